@@ -1,0 +1,107 @@
+// One sensor's readings, and what they say about a span of time.
+//
+// Channels are sampled at different rates, so a span rarely starts or ends on a reading. Each
+// question is answered from the readings around the span: those inside it, and the nearest one
+// beyond each end that has no reading of its own.
+
+pub type Seconds = Decimal(6)
+
+// A time on the logger's clock. The range has room for Unix time, and keeps differences in range.
+pub type Time = Seconds where -100_000_000_000 <= it <= 100_000_000_000
+
+pub data Span { from: Time, to: Time } where from < to
+
+pub fn Span.duration(self) -> Seconds { @to - @from }
+
+pub data Reading { time: Time, value: F64 }
+
+pub type Channel { pub readonly readings: List<Reading> = [] }
+  claim every j in 0..@readings.size {
+    every i in 0..j { @readings[i].time < @readings[j].time }
+  }
+
+pub fn Channel.new() -> Channel { Channel {} }
+
+// Returns false if the reading is out of order. An exact repeat of the last one is harmless.
+pub fn Channel.add(edit self, reading: Reading) -> Bool {
+  if @readings.last() is some(last) and reading.time <= last.time { return reading == last }
+  @readings.push(reading)
+  true
+}
+
+// There are readings from the start of the span to its end, never more than `max_gap` apart.
+pub spec fn is_unbroken(readings: [Reading], span: Span, max_gap: Seconds) -> Bool {
+  readings.size > 0
+    and readings[0].time <= span.from
+    and span.to <= readings[readings.size - 1].time
+    and every i in 1..readings.size {
+      if readings[i - 1].time < span.to and span.from < readings[i].time {
+        readings[i].time - readings[i - 1].time <= max_gap
+      }
+    }
+}
+
+// The reading is inside the span, or no other reading comes between it and the span.
+pub spec fn is_around(readings: [Reading], at: Int, span: Span) -> Bool {
+  0 <= at < readings.size
+    and (at == 0 or readings[at - 1].time < span.to)
+    and (at == readings.size - 1 or span.from < readings[at + 1].time)
+}
+
+// No reading around the span is further from zero than `limit`.
+pub spec fn is_quiet(readings: [Reading], span: Span, limit: F64) -> Bool {
+  every i in 0..readings.size {
+    if is_around(readings, i, span) { readings[i].value.abs() <= limit }
+  }
+}
+
+// Returns the range of the readings around the span, as a start and an exclusive end.
+fn Channel.bounds(self, span: Span) -> (Size, Size) {
+  claim result.0 <= result.1 <= @readings.size
+  claim every i in 0..@readings.size { is_around(@readings, i, span) == (result.0 <= i < result.1) }
+
+  first_after_start = @readings.partition_point(reading => reading.time <= span.from)
+  first_from_end = @readings.partition_point(reading => reading.time < span.to)
+  (max(first_after_start - 1, 0), min(first_from_end + 1, @readings.size))
+}
+
+pub fn Channel.around(self, span: Span) -> [Reading] {
+  (start, end) = @bounds(span)
+  @readings[start..end]
+}
+
+pub fn Channel.covers(self, span: Span, max_gap: Seconds) -> Bool {
+  claim result == is_unbroken(@readings, span, max_gap)
+
+  (start, end) = @bounds(span)
+  if start == end { return false }
+  if span.from < @readings[start].time or @readings[end - 1].time < span.to { return false }
+  for i in start + 1..end {
+    if @readings[i].time - @readings[i - 1].time > max_gap { return false }
+  }
+
+  true
+}
+
+// A motor may have run at any moment between a reading that shows power and the next that doesn't,
+// which is why the readings just outside the span count too.
+pub fn Channel.stays_within(self, span: Span, limit: F64) -> Bool {
+  claim result == is_quiet(@readings, span, limit)
+
+  (start, end) = @bounds(span)
+  for i in start..end {
+    if not (@readings[i].value.abs() <= limit) { return false }
+  }
+
+  true
+}
+
+// Interpolates between the readings on either side. Returns none outside the channel's readings.
+pub fn Channel.value_at(self, time: Time) -> F64? {
+  next = @readings.partition_point(reading => reading.time < time)
+  after = try @readings.get(next)
+  if after.time == time { return after.value }
+  before = try @readings.get(next - 1)
+  share = F64(time - before.time) / F64(after.time - before.time)
+  before.value + (after.value - before.value) * share
+}
