@@ -1,0 +1,62 @@
+// The surveyed test sections of the road. A position is a distance along the road, in metres.
+import ./sheet { Mistake, Sheet }
+
+data Mark { position: F64, elevation: F64 }
+
+// A section runs from its first mark to its last, and the road is straight between marks.
+pub type Section { pub readonly name: Text, marks: List<Mark> } where marks.size >= 2
+
+pub fn Section.start(self) -> F64 { @marks[0].position }
+
+pub fn Section.end(self) -> F64 { @marks[@marks.size - 1].position }
+
+pub fn Section.contains(self, position: F64) -> Bool { @start() <= position <= @end() }
+
+// Returns the metres of climb for each metre along the road, heading for higher positions.
+pub fn Section.grade_at(self, position: F64) -> F64 {
+  // Leaving out the end marks gives the section's last position the grade that leads up to it.
+  at = @marks[1..@marks.size - 1].partition_point(mark => mark.position <= position)
+  (before, after) = (@marks[at], @marks[at + 1])
+  (after.elevation - before.elevation) / (after.position - before.position)
+}
+
+fn read_marks(text: Str) -> Map<Text, List<Mark>> {
+  var rows = Sheet(text, ["section", "position", "elevation"]), surveys = Map<Text, List<Mark>>()
+  while rows.next() {
+    mark = Mark { position: rows.number("position"), elevation: rows.number("elevation") }
+    edit marks = surveys.get_or_insert(rows.name("section"), [])
+    if marks.last() is some(last) {
+      if mark.position <= last.position { fail rows.mistake("a section's positions have to rise") }
+      if (mark.elevation - last.elevation).abs() >= mark.position - last.position {
+        fail rows.mistake("the elevation changes by as much as the position, or more")
+      }
+    }
+
+    marks.push(mark)
+  }
+
+  surveys
+}
+
+// Returns the sections in order along the road. They may touch, but not overlap.
+pub fn parse(text: Str) -> List<Section> {
+  var sections = List<Section>()
+  for name, marks in read_marks(text) {
+    if marks.size < 2 {
+      fail Mistake { line: none, message: "the section \"{name}\" needs at least two rows" }
+    }
+
+    sections.push(Section { name, marks })
+  }
+
+  sections.sort_by(section => section.start())
+  for i in 1..sections.size {
+    (first, second) = (sections[i - 1], sections[i])
+    if second.start() < first.end() {
+      message = "the sections \"{first.name}\" and \"{second.name}\" overlap"
+      fail Mistake { line: none, message }
+    }
+  }
+
+  sections
+}
