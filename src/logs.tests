@@ -1,0 +1,74 @@
+import ./setups
+
+// Seven lines, with one row of each kind.
+const opening = """
+  time,channel,value
+  0,setup,bare
+  1,speed,20
+  1,position,0
+  1,power,0
+  1,brake,0
+  1,steering,0
+
+  """
+
+fn read_log(text: Str) -> TestLog {
+  parse(text, setups.parse("setup,mass\nbare,250\nfaired,255"))
+}
+
+test "each channel keeps its own times, and other channels are passed over" {
+  log = read_log(opening + "2.5,Speed,19.5\n1.25,brake,1\n2,battery,full\n")
+  expect log.speed.readings
+    == [Reading { time: 1, value: 20.0 }, Reading { time: 2.5, value: 19.5 }]
+  expect log.brake.readings[1] == Reading { time: 1.25, value: 1.0 }
+}
+
+test "Unix time keeps its microseconds" {
+  expect read_log(opening + "1799400000.000001,speed,1").speed.readings[1].time == 1799400000.000001
+}
+
+test "an empty or NaN value is a missing reading, and not a zero" {
+  expect read_log(opening + "2,brake,\n3,brake,NaN\n").brake.readings.size == 1
+}
+
+test "the ticks reach from the first reading of any sensor to the last" {
+  expect read_log(opening).ticks() == [1]
+  text = opening.replace("1,power", "0.5,power") + "2,speed,19\n2.2,brake,0\n3,steering,0\n"
+  expect read_log(text).ticks() == [0.5, 1, 2, 3]
+}
+
+test "a setup holds until the next different one" {
+  log = read_log(opening + "5,setup,bare\n10,setup,faired\n20,setup,\n30,setup,bare\n")
+  expect log.setup_during(Span { from: -1, to: 1 }) is none
+  expect log.setup_during(Span { from: 0, to: 10 }) == "bare"
+  expect log.setup_during(Span { from: 9, to: 11 }) is none
+  expect log.setup_during(Span { from: 10, to: 11 }) == "faired"
+  expect log.setup_during(Span { from: 21, to: 22 }) is none
+  expect log.setup_during(Span { from: 9, to: 31 }) is none
+  expect log.setup_during(Span { from: 30, to: 99 }) == "bare"
+}
+
+test "a mistake is reported with its line" {
+  (row, message) = each(
+    ("0.5,speed,20", "the time isn't after that of the last speed row"),
+    ("1,power,40", "the time isn't after that of the last power row"),
+    ("-1,setup,bare", "the time isn't after that of the last setup row"),
+    ("2,setup,bear", "the setup \"bear\" isn't in the list of setups"),
+    ("2,brake,on", "the value should be a number, but is \"on\""),
+    ("10:32,brake,0", "the time should be a number, but is \"10:32\""),
+    ("1799400000000,brake,0", "the time is too large to be in seconds"),
+    ("2,,1", "the channel has no name"),
+  )
+  expect read_log(opening + row) fails Mistake { line: 8, message }
+}
+
+test "a log without one of the channels is refused" {
+  name = each(Sensor.all).name
+  message = "there are no {name} readings"
+  expect read_log(opening.replace(name, "other")) fails Mistake { line: none, message }
+}
+
+test "a log without a setup is refused" {
+  message = "no row names the setup"
+  expect read_log(opening.replace("setup", "other")) fails Mistake { line: none, message }
+}
