@@ -1,0 +1,15 @@
+// The thresholds that a team can tune to its sensors and its road.
+import ./channel { Seconds }
+
+pub type Wait = Seconds where it > 0, "has to be above 0"
+pub type Positive = F64 where it > 0.0, "has to be above 0"
+pub type Tolerance = F64 where it >= 0.0, "can't be below 0"
+
+pub data Criteria {
+  max_gap: Wait = 1.5,            // most seconds between a channel's readings in a coast
+  power_noise: Tolerance = 0.0,   // most watts that the power sensor shows with the motor off
+  speed_noise: Tolerance = 0.5,   // most m/s that speed readings jump by from noise alone
+  max_steering: Tolerance = 5.0,  // most degrees of steering that count as straight
+  min_speed: Positive = 3.0,      // lowest m/s in a coast
+  min_duration: Wait = 10,        // fewest seconds in a coast
+}

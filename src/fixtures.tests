@@ -1,0 +1,48 @@
+// A small log that tests can spoil in one place, to see what the program makes of it.
+import ./channel { Seconds }
+import ./logs { Sensor, TestLog }
+import ./road { Section }
+import ./setups
+
+pub const setups_text = "setup,mass\nbare,250\nfaired,255\n"
+pub const road_text = "section,position,elevation\nstraight,0,0\nstraight,2000,0\n"
+
+pub fn flat_road() -> List<Section> { road.parse(road_text) }
+
+pub data Row { time: Seconds, channel: Text, value: Text }
+pub data Draft { rows: List<Row> }
+
+// A minute of slowing from 20 to 14 m/s, between 100 and 1,120 m. Speed and the brake are read
+// twice a second, and the others once.
+pub fn Draft.new() -> Draft {
+  var rows: List<Row> = [Row { time: 0, channel: "setup", value: "bare" }]
+  for half in 0..=120 {
+    time = Seconds.units(half * 500_000)
+    t = F64(time)
+    rows.push(Row { time, channel: "speed", value: "{20.0 - t / 10.0}" })
+    rows.push(Row { time, channel: "brake", value: "0" })
+    if half % 2 == 1 { continue }
+    rows.push(Row { time, channel: "position", value: "{100.0 + 20.0 * t - t * t / 20.0}" })
+    rows.push(Row { time, channel: "power", value: "0" })
+    rows.push(Row { time, channel: "steering", value: "0" })
+  }
+
+  Draft { rows }
+}
+
+// Adds a row, in place of any that the channel had at that time.
+pub fn Draft.set(edit self, channel: Str, time: Seconds, value: Str) {
+  @erase(channel, time, time)
+  @rows.push(Row { time, channel, value })
+}
+
+pub fn Draft.erase(edit self, channel: Str, from: Seconds, to: Seconds) {
+  @rows.retain(row => not (row.channel == channel and from <= row.time <= to))
+}
+
+pub fn Draft.text(self) -> Text {
+  lines = @rows.sorted_by(row => row.time).map(row => "{row.time},{row.channel},{row.value}\n")
+  "time,channel,value\n" + lines.join("")
+}
+
+pub fn Draft.log(self) -> TestLog { logs.parse(@text(), setups.parse(setups_text)) }

@@ -1,0 +1,93 @@
+// Cuts a log into segments in which the car rolls freely, and segments in which it doesn't.
+//
+// Each step from one speed reading to the next is judged alone, and like neighbours are joined.
+import ./channel { Span, Time, is_quiet, is_unbroken }
+import ./criteria { Criteria }
+import ./logs { Sensor, TestLog, has_setup }
+import ./road { Section }
+
+// m/s². Drag and a steep hill together stay under this, so anything more is a glitch or a knock.
+const max_coasting_acceleration = 1.5
+
+// If several of these apply to a step, the first is given.
+pub type Obstacle =
+  | gap(Sensor)
+  | pit_change
+  | motor_power
+  | braking
+  | turning
+  | too_slow
+  | off_section
+  | speed_jump
+
+pub type State = rolling(setup: Text, section: Size) | blocked(Obstacle)
+pub data Segment { span: Span, state: State }
+
+// What has to be true of the log's own readings for the span to be part of a coast.
+pub spec fn is_clean(log: TestLog, span: Span, setup: Str, criteria: Criteria) -> Bool {
+  is_quiet(log.power.readings, span, criteria.power_noise)
+    and is_quiet(log.brake.readings, span, 0.0)
+    and is_quiet(log.steering.readings, span, criteria.max_steering)
+    and is_unbroken(log.speed.readings, span, criteria.max_gap)
+    and is_unbroken(log.position.readings, span, criteria.max_gap)
+    and is_unbroken(log.power.readings, span, criteria.max_gap)
+    and is_unbroken(log.brake.readings, span, criteria.max_gap)
+    and is_unbroken(log.steering.readings, span, criteria.max_gap)
+    and has_setup(log.fittings, span, setup)
+}
+
+fn section_during(log: TestLog, step: Span, sections: [Section]) -> Size? {
+  from = try log.position.value_at(step.from)
+  to = try log.position.value_at(step.to)
+  sections.find_where(section => section.contains(from) and section.contains(to))
+}
+
+fn is_too_slow(log: TestLog, step: Span, criteria: Criteria) -> Bool {
+  log.speed.around(step).any(reading => reading.value < criteria.min_speed)
+}
+
+fn has_speed_jump(log: TestLog, step: Span, criteria: Criteria) -> Bool {
+  readings = log.speed.around(step)
+  for i in 1..readings.size {
+    elapsed = F64(readings[i].time - readings[i - 1].time)
+    change = (readings[i].value - readings[i - 1].value).abs()
+    if change > criteria.speed_noise + max_coasting_acceleration * elapsed { return true }
+  }
+
+  false
+}
+
+fn judge(log: TestLog, step: Span, sections: [Section], criteria: Criteria) -> State {
+  claim if result is :rolling(setup, _) { is_clean(log, step, setup, criteria) }
+
+  if Sensor.all.first_where(sensor => not log.channel(sensor).covers(step, criteria.max_gap))
+      is some(silent) {
+    return :blocked(:gap(silent))
+  }
+
+  setup = log.setup_during(step) else return :blocked(:pit_change)
+  if not log.power.stays_within(step, criteria.power_noise) { return :blocked(:motor_power) }
+  if not log.brake.stays_within(step, 0.0) { return :blocked(:braking) }
+  if not log.steering.stays_within(step, criteria.max_steering) { return :blocked(:turning) }
+  if is_too_slow(log, step, criteria) { return :blocked(:too_slow) }
+  section = section_during(log, step, sections) else return :blocked(:off_section)
+  if has_speed_jump(log, step, criteria) { return :blocked(:speed_jump) }
+  :rolling(setup, section)
+}
+
+pub fn split(log: TestLog, sections: [Section], criteria: Criteria) -> List<Segment> {
+  ticks = log.ticks()
+  var segments = List<Segment>()
+  for i in 1..ticks.size {
+    var span = Span { from: ticks[i - 1], to: ticks[i] }
+    state = judge(log, span, sections, criteria)
+    if segments.last() is some(last) and last.state == state {
+      span = Span { from: last.span.from, to: span.to }
+      _ = segments.pop()
+    }
+
+    segments.push(Segment { span, state })
+  }
+
+  segments
+}
