@@ -17,7 +17,7 @@ pub type TestLog {
   pub readonly fittings: List<Fitting> = [],
 }
   claim every j in 0..@fittings.size {
-    every i in 0..j { @fittings[i].time <= @fittings[j].time }
+    every i in 0..j { @fittings[i].time < @fittings[j].time }
   }
 
 pub fn TestLog.channel(self, sensor: Sensor) -> read Channel {
@@ -80,9 +80,9 @@ fn TestLog.add_reading(edit self, sensor: Sensor, reading: Reading) -> Bool {
   }
 }
 
-// Returns false if the fitting is out of order.
+// Returns false if the fitting is out of order. An exact repeat of the last one is harmless.
 fn TestLog.add_fitting(edit self, take fitting: Fitting) -> Bool {
-  if @fittings.last() is some(last) and fitting.time < last.time { return false }
+  if @fittings.last() is some(last) and fitting.time <= last.time { return fitting == last }
   @fittings.push(fitting)
   true
 }

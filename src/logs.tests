@@ -53,6 +53,7 @@ test "a mistake is reported with its line" {
     ("0.5,speed,20", "the time isn't after that of the last speed row"),
     ("1,power,40", "the time isn't after that of the last power row"),
     ("-1,setup,bare", "the time isn't after that of the last setup row"),
+    ("0,setup,faired", "the time isn't after that of the last setup row"),
     ("2,setup,bear", "the setup \"bear\" isn't in the list of setups"),
     ("2,brake,on", "the value should be a number, but is \"on\""),
     ("10:32,brake,0", "the time should be a number, but is \"10:32\""),

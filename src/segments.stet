@@ -75,13 +75,32 @@ fn judge(log: TestLog, step: Span, sections: [Section], criteria: Criteria) -> S
   :rolling(setup, section)
 }
 
+// Being clean is kept when a span is extended by the step that follows it.
+proof fn join_clean(log: TestLog, first: Span, second: Span, setup: Str, criteria: Criteria) {
+  require first.to == second.from
+  require is_clean(log, first, setup, criteria), is_clean(log, second, setup, criteria)
+  claim is_clean(log, Span { from: first.from, to: second.to }, setup, criteria)
+}
+
 pub fn split(log: TestLog, sections: [Section], criteria: Criteria) -> List<Segment> {
+  claim every segment in result {
+    if segment.state is :rolling(setup, _) { is_clean(log, segment.span, setup, criteria) }
+  }
+
+  claim every i in 1..result.size { result[i - 1].span.to == result[i].span.from }
+
   ticks = log.ticks()
   var segments = List<Segment>()
   for i in 1..ticks.size {
+    invariant if segments.last() is some(last) { last.span.to == ticks[i - 1] }
+
     var span = Span { from: ticks[i - 1], to: ticks[i] }
     state = judge(log, span, sections, criteria)
     if segments.last() is some(last) and last.state == state {
+      if state is :rolling(setup, _) {
+        proof join_clean(log, last.span, span, setup, criteria)
+      }
+
       span = Span { from: last.span.from, to: span.to }
       _ = segments.pop()
     }
