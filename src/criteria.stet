@@ -1,4 +1,5 @@
 // The thresholds that a team can tune to its sensors and its road.
+import cli
 import ./channel { Seconds }
 
 pub type Wait = Seconds where it > 0, "has to be above 0"
@@ -13,3 +14,5 @@ pub data Criteria {
   min_speed: Positive = 3.0,      // lowest m/s in a coast
   min_duration: Wait = 10,        // fewest seconds in a coast
 }
+
+pub Criteria is cli.Cli
