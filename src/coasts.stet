@@ -13,6 +13,15 @@ pub data Range { low: F64, high: F64 }
 
 pub fn Range.width(self) -> F64 { @high - @low }
 
+// The result's width is negative if the ranges are apart.
+pub fn Range.overlap(self, other: Range) -> Range {
+  Range { low: max(@low, other.low), high: min(@high, other.high) }
+}
+
+pub fn Range.hull(self, other: Range) -> Range {
+  Range { low: min(@low, other.low), high: max(@high, other.high) }
+}
+
 // Outbound is towards higher positions.
 pub type Direction = outbound | inbound
 
@@ -73,7 +82,7 @@ fn trace_coast(log: TestLog, span: Span, setup: Str, section: Section) -> Coast 
     speed = reading.value
     climb = sign * section.grade_at(positions[i])
     points.push(Point { elapsed: F64(reading.time - span.from), speed, climb })
-    speeds = Range { low: min(speeds.low, speed), high: max(speeds.high, speed) }
+    speeds = speeds.hull(Range { low: speed, high: speed })
   }
 
   Coast {

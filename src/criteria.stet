@@ -13,6 +13,8 @@ pub data Criteria {
   max_steering: Tolerance = 5.0,  // most degrees of steering that count as straight
   min_speed: Positive = 3.0,      // lowest m/s in a coast
   min_duration: Wait = 10,        // fewest seconds in a coast
+  min_overlap: Positive = 1.0,    // fewest m/s of speed range that a pair shares
+  max_wait: Wait = 600,           // most seconds between a pair's coasts
 }
 
 pub Criteria is cli.Cli

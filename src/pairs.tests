@@ -1,0 +1,55 @@
+import ./channel { Seconds, Span }
+import ./coasts { Direction }
+
+// A coast that lasts for the given minute.
+fn coast(minute: Int, direction: Direction, high: F64 = 20.0, low: F64 = 14.0) -> Coast {
+  Coast {
+    span: Span { from: Seconds(minute * 60), to: Seconds(minute * 60 + 60) },
+    setup: "bare",
+    section: "straight",
+    direction,
+    speeds: Range { low, high },
+    positions: Range { low: 0.0, high: 1000.0 },
+    points: [],
+  }
+}
+
+fn chosen(coasts: [Coast]) -> List<(Int, Int)> {
+  choose(coasts, Criteria {}).map(pair => (Int(pair.first), Int(pair.second))).sorted()
+}
+
+expect chosen([]).is_empty()
+
+test "identical runs back and forth are paired in order, and the odd one is left" {
+  directions: [Direction] = [:outbound, :inbound, :outbound, :inbound, :outbound]
+  expect chosen(List.filled_by(5, i => coast(i * 2, directions[i]))) == [(0, 1), (2, 3)]
+}
+
+test "any one difference keeps two coasts apart" {
+  back = coast(2, :inbound)
+  other = each(
+    coast(2, :outbound),
+    Coast { ..back, setup: "faired" },
+    Coast { ..back, section: "bridge" },
+    Coast { ..back, positions: Range { low: 1000.0, high: 2000.0 } },
+    coast(2, :inbound, 14.9, 9.0),
+    coast(2, :inbound, 12.0, 6.0),
+    coast(12, :inbound),
+  )
+  expect chosen([coast(0, :outbound), other]).is_empty()
+}
+
+test "coasts are paired right at the limits" {
+  expect chosen([coast(0, :outbound), coast(11, :inbound, 15.0, 9.0)]) == [(0, 1)]
+}
+
+test "a run that lost its partner doesn't break up the pairs after it" {
+  runs = [
+    coast(0, :inbound, 25.0, 18.0),
+    coast(2, :outbound, 20.0, 13.0),
+    coast(4, :inbound, 20.0, 13.0),
+    coast(6, :outbound, 15.0, 9.0),
+    coast(8, :inbound, 15.0, 9.0),
+  ]
+  expect chosen(runs) == [(1, 2), (3, 4)]
+}
