@@ -28,7 +28,7 @@ pub type Direction = outbound | inbound
 pub data Point {
   elapsed: F64,  // s since the coast began
   speed: F64,    // m/s
-  climb: F64,    // metres gained for each metre that the car rolls
+  climb: F64,    // metres gained for each metre rolled since the point before
 }
 
 pub data Coast {
@@ -80,7 +80,7 @@ fn trace_coast(log: TestLog, span: Span, setup: Str, section: Section) -> Coast 
   var points = List<Point>(), speeds = Range { low: readings[0].value, high: readings[0].value }
   for i, reading in readings {
     speed = reading.value
-    climb = sign * section.grade_at(positions[i])
+    climb = sign * section.grade_between(positions[max(i - 1, 0)], positions[i])
     points.push(Point { elapsed: F64(reading.time - span.from), speed, climb })
     speeds = speeds.hull(Range { low: speed, high: speed })
   }

@@ -12,12 +12,27 @@ pub fn Section.end(self) -> F64 { @marks[@marks.size - 1].position }
 
 pub fn Section.contains(self, position: F64) -> Bool { @start() <= position <= @end() }
 
-// Returns the metres of climb for each metre along the road, heading for higher positions.
-pub fn Section.grade_at(self, position: F64) -> F64 {
-  // Leaving out the end marks gives the section's last position the grade that leads up to it.
-  at = @marks[1..@marks.size - 1].partition_point(mark => mark.position <= position)
-  (before, after) = (@marks[at], @marks[at + 1])
+// Returns the index of the mark that begins this position's piece of road. The last mark begins
+// none.
+fn Section.piece_at(self, position: F64) -> Size {
+  @marks[1..@marks.size - 1].partition_point(mark => mark.position <= position)
+}
+
+fn Section.grade_of(self, piece: Size) -> F64 {
+  (before, after) = (@marks[piece], @marks[piece + 1])
   (after.elevation - before.elevation) / (after.position - before.position)
+}
+
+fn Section.elevation_at(self, position: F64) -> F64 {
+  piece = @piece_at(position)
+  @marks[piece].elevation + @grade_of(piece) * (position - @marks[piece].position)
+}
+
+// Returns the mean climb for each metre between two positions, heading for the higher one.
+pub fn Section.grade_between(self, a: F64, b: F64) -> F64 {
+  piece = @piece_at(a)
+  if piece == @piece_at(b) { return @grade_of(piece) }
+  (@elevation_at(b) - @elevation_at(a)) / (b - a)
 }
 
 fn read_marks(text: Str) -> Map<Text, List<Mark>> {

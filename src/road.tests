@@ -7,10 +7,12 @@ test "sections are put in order, and may touch" {
   expect not sections[0].contains(-0.1) and not sections[0].contains(500.1)
 }
 
-test "the grade is that of the piece of road between two marks" {
+test "the grade between two positions follows the marks between them" {
   hill = parse(header + "hill,0,10\nhill,100,11\nhill,300,7\n")[0]
-  expect hill.grade_at(each(0.0, 50.0, 99.9)) == 0.01
-  expect hill.grade_at(each(100.0, 200.0, 300.0)) == -0.02
+  expect hill.grade_between(0.0, each(0.0, 50.0, 99.9)) == 0.01
+  expect hill.grade_between(300.0, each(100.0, 200.0, 300.0)) == -0.02
+  expect hill.grade_between(50.0, 150.0) == -0.005
+  expect hill.grade_between(150.0, 50.0) == -0.005
 }
 
 test "a survey that can't be right is refused" {
