@@ -1,9 +1,6 @@
 import ./simulator { Car, Run, there_and_back }
 
-fn measure_runs(runs: [Run]) -> Measurement {
-  [first, second] = Car {}.coasts(runs) else panic("expected two coasts")
-  measure(first, second, setups.parse(simulator.setups_text)[0])
-}
+fn measure_runs(runs: [Run]) -> Measurement { Car {}.measurements(runs)[0] }
 
 test "in still air, both directions feel the car's own resistance, whatever the slope" {
   measurement = measure_runs(there_and_back([each(12.0, 18.0, 25.0)]))

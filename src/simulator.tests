@@ -3,9 +3,10 @@
 import random
 import ./coasts { Coast, Direction }
 import ./criteria { Criteria }
+import ./forces { Measurement }
 import ./logs
 import ./road
-import ./setups
+import ./setups { Setup }
 
 pub const setups_text = "setup,mass,rotating_mass,air_density\nbare,250,10,1.15\n"
 pub const road_text = "section,position,elevation\nhill,0,0\nhill,400,2\nhill,700,1\nhill,1200,3\n"
@@ -60,3 +61,12 @@ pub fn Car.coasts(self, runs: [Run], noise: F64 = 0.0, seed: Int = 0) -> List<Co
   coasts.find(log, road.parse(road_text), Criteria {})
     .filter_map(stretch => if stretch is :accepted(coast) { coast } else { none })
 }
+
+// Each run is measured with the one after it.
+pub fn Car.measurements(self, runs: [Run], noise: F64 = 0.0, seed: Int = 0) -> List<Measurement> {
+  found = @coasts(runs, noise, seed)
+  expect found.size == runs.size
+  List.filled_by(found.size / 2, i => forces.measure(found[2 * i], found[2 * i + 1], setup()))
+}
+
+pub fn setup() -> Setup { setups.parse(setups_text)[0] }
