@@ -5,6 +5,8 @@ import ./channel { Seconds }
 pub type Wait = Seconds where it > 0, "has to be above 0"
 pub type Positive = F64 where it > 0.0, "has to be above 0"
 pub type Tolerance = F64 where it >= 0.0, "can't be below 0"
+pub type PairCount = Int where it >= 2, "has to be at least 2"
+pub type Percent = F64 where 0.0 < it <= 100.0, "has to be above 0 and at most 100"
 
 pub data Criteria {
   max_gap: Wait = 1.5,            // most seconds between a channel's readings in a coast
@@ -15,6 +17,9 @@ pub data Criteria {
   min_duration: Wait = 10,        // fewest seconds in a coast
   min_overlap: Positive = 1.0,    // fewest m/s of speed range that a pair shares
   max_wait: Wait = 600,           // most seconds between a pair's coasts
+  min_pairs: PairCount = 3,       // fewest pairs for an estimate
+  min_span: Positive = 5.0,       // fewest m/s between the slowest and fastest paired speeds
+  max_margin: Percent = 50.0,     // widest margin of error for an estimate, in percent
 }
 
 pub Criteria is cli.Cli

@@ -75,7 +75,8 @@ fn measure_leg(coast: Coast, band: Range, setup: Setup) -> Leg {
 pub fn measure(a: Coast, b: Coast, setup: Setup) -> Measurement {
   require a.direction != b.direction
 
-  (outbound, inbound) = if a.direction == :outbound { (a, b) } else { (b, a) }
+  outbound = if a.direction == :outbound { a } else { b }
+  inbound = if a.direction == :outbound { b } else { a }
   speeds = a.speeds.overlap(b.speeds)
   count = (speeds.width() / band_width).floor().to_int_clamped(1, max_bands)
   width = speeds.width() / F64(count)

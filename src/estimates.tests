@@ -1,0 +1,62 @@
+import ./simulator { Car, setup, there_and_back }
+
+fn pairs_from(speeds: [F64], car: Car = Car {}) -> List<Measurement> {
+  car.measurements(there_and_back(speeds, wind: 2.0))
+}
+
+fn outcome_of(measurements: [Measurement], criteria: Criteria = Criteria {}) -> Outcome {
+  estimate(measurements, setup(), criteria)
+}
+
+test "three good pairs give the car's coefficients" {
+  :estimated(found) = outcome_of(pairs_from([25.0, 19.0, 13.0])) else panic("expected an estimate")
+  expect found.crr.value.is_near(0.005, 0.00001)
+  expect found.cda.value.is_near(0.12, 0.0002)
+}
+
+test "fewer pairs give no estimate, unless that's allowed" {
+  pairs = pairs_from([25.0, 13.0])
+  expect outcome_of(pairs[..each(0..=2)]) == :withheld(:too_few_pairs)
+  expect outcome_of(pairs, Criteria { min_pairs: 2 }) is :estimated(_)
+}
+
+test "pairs that all cover the same few speeds give no estimate" {
+  pairs = pairs_from([15.0, 15.0, 15.0], Car { crr: 0.003, cda: 0.06 })
+  expect outcome_of(pairs) is :withheld(:narrow_speeds(span)) and 1.0 < span < 5.0
+}
+
+test "an estimate can't hang on one pair" {
+  car = Car { crr: 0.003, cda: 0.06 }
+  pairs = pairs_from([15.0, 15.0, 25.0], car)
+  expect pairs[0].bands.size == 1
+  expect outcome_of(pairs) == :withheld(:too_uncertain)
+}
+
+test "pairs that disagree give no estimate" {
+  pairs = pairs_from([25.0, 13.0]) + pairs_from([19.0], Car { crr: 0.012 })
+  expect outcome_of(pairs) == :withheld(:too_uncertain)
+}
+
+test "a car that seems to push itself along gets no estimate" {
+  pairs = pairs_from([25.0, 22.0, 19.0], Car { crr: -0.001, cda: 0.2 })
+  expect outcome_of(pairs) == :withheld(:implausible)
+}
+
+// The jackknife of a mean is its usual standard error. For 1, 2 and 6, that's the root of 7/3.
+expect margin_of([4.0, 3.5, 1.5]).is_near(4.303 * 1.527525, 0.0001)
+expect t_value(11).is_near(2.201, 0.01) and t_value(60).is_near(2.0, 0.01)
+
+test "with noisy sensors, the figures are unbiased, and the margins usually hold the truth" {
+  runs = there_and_back([25.0, 22.0, 19.0, 16.0, 13.0], wind: 2.0)
+  found = List.filled_by(60, seed => {
+    outcome = outcome_of(Car {}.measurements(runs, noise: 0.08, seed: seed))
+    :estimated(each_day) = outcome else panic("expected an estimate")
+    each_day
+  })
+
+  for (figures, truth) in [(found.map(day => day.crr), 0.005), (found.map(day => day.cda), 0.12)] {
+    expect (figures.sum(figure => figure.value) / 60.0).is_near(truth, truth * 0.005)
+    expect figures.count(figure => figure.value.is_near(truth, figure.margin)) >= 54
+    expect figures.all(figure => figure.margin < truth * 0.1)
+  }
+}
