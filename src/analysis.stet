@@ -1,12 +1,44 @@
 // Everything that's worked out from the logs, ready to be reported.
-import ./coasts { Stretch }
+import ./coasts { Coast, Stretch }
 import ./criteria { Criteria }
+import ./estimates { Outcome }
+import ./forces { Measurement }
 import ./logs { TestLog }
+import ./pairs { Pair }
 import ./road { Section }
+import ./setups { Setup }
 
-// One log. Each has its own clock, so times are never compared between sessions.
-pub data Session { name: Text, stretches: List<Stretch> }
+// One log. Each has its own clock, so coasts are never paired between sessions.
+pub data Session { name: Text, stretches: List<Stretch>, coasts: List<Coast>, pairs: List<Pair> }
 
 pub fn Session.new(name: Str, log: TestLog, sections: [Section], criteria: Criteria) -> Session {
-  Session { name, stretches: coasts.find(log, sections, criteria) }
+  stretches = coasts.find(log, sections, criteria)
+  accepted = stretches.filter_map(stretch => if stretch is :accepted(coast) { coast } else { none })
+  Session { name, stretches, pairs: pairs.choose(accepted, criteria), coasts: accepted }
+}
+
+// True of a log and a copy of it, or of a part of it, whose coasts would otherwise count twice.
+pub fn Session.shares_a_coast(self, other: Session) -> Bool {
+  @coasts.any(coast => other.coasts.has(coast))
+}
+
+// A pair, with where to find it in the logs.
+pub data Evidence { log: Text, section: Text, pair: Pair, measurement: Measurement }
+
+// An estimate's winds are in the same order as the evidence.
+pub data Finding { setup: Text, evidence: List<Evidence>, outcome: Outcome }
+
+pub fn assess(setup: Setup, sessions: [Session], criteria: Criteria) -> Finding {
+  var evidence = List<Evidence>()
+  for session in sessions {
+    for pair in session.pairs {
+      first = session.coasts[pair.first]
+      if first.setup != setup.name { continue }
+      measurement = forces.measure(first, session.coasts[pair.second], setup)
+      evidence.push(Evidence { log: session.name, section: first.section, pair, measurement })
+    }
+  }
+
+  outcome = estimates.estimate(evidence.map(item => item.measurement), setup, criteria)
+  Finding { setup: setup.name, evidence, outcome }
 }

@@ -39,10 +39,16 @@ fn analyse(options: Options) -> Text {
   var sessions = List<Session>()
   for file in options.logs {
     log = load(file, text => logs.parse(text, known_setups))
-    sessions.push(Session(file.text(), log, sections, options.criteria))
+    session = Session(file.text(), log, sections, options.criteria)
+    if sessions.first_where(other => other.shares_a_coast(session)) is some(original) {
+      fail BadInput { message: "{session.name}: repeats a coast from {original.name}" }
+    }
+
+    sessions.push(session)
   }
 
-  report.render(sessions)
+  findings = known_setups.map(setup => analysis.assess(setup, sessions, options.criteria))
+  report.render(sessions, findings, options.criteria)
 }
 
 fn main() -> u8 {

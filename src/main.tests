@@ -1,6 +1,7 @@
 // These tests run the real main on a simulated machine.
 import server/scenarios { CommandResult, run_command, write_file }
 import ./fixtures { Draft, road_text, setups_text }
+import ./simulator { Car, Run, there_and_back }
 
 const inputs = "--road road.csv --setups setups.csv"
 
@@ -31,6 +32,14 @@ test "the report lists every stretch" with scenarios {
             30.5      57  coast 2   bare, outbound on straight, 14.3-16.9 m/s
               57      60  rejected  gap in the steering readings
 
+        Pairs
+        none
+
+        Estimates, with 95% margins
+        setup   pairs  rolling (Crr)  air (CdA, m²)
+        bare        0  -              -              no estimate: it needs 3 pairs
+        faired      0  -              -              no estimate: it needs 3 pairs
+
         """,
     }
   })
@@ -57,5 +66,63 @@ test "a bad file is named, and nothing is reported" with scenarios {
     expect run_command("lost.csv {inputs}") == refusal("lost.csv: no such file or folder")
     expect run_command("road.csv {inputs}")
       == refusal("road.csv: the first row has no column named time")
+  })
+}
+
+// The setup "faired" is like "bare", but is listed as tested in air that's half as dense.
+fn with_hill(scene: fn()) {
+  with_tool(() => {
+    write_file("road.csv", simulator.road_text)
+    write_file("setups.csv", simulator.setups_text + "faired,250,10,0.575\n")
+    scene()
+  })
+}
+
+fn summary_of(arguments: Str) -> Text {
+  (_, some(summary)) =
+    run_command("{arguments} {inputs}").stdout.cut_text("Pairs\n") else panic("expected a report")
+  summary
+}
+
+test "each setup is estimated from its own pairs, in all the logs" with scenarios {
+  with_hill(() => {
+    write_file("sat.csv", Car {}.log_text(there_and_back([25.0, 19.0], wind: 2.0)))
+    write_file("sun.csv", Car {}.log_text(there_and_back([13.0], wind: -1.0)))
+    faired = Car { crr: 0.006, cda: 0.05 }.log_text(there_and_back([25.0, 19.0, 13.0], wind: 3.0))
+    write_file("mon.csv", faired.replace("bare", "faired"))
+    expect summary_of("sat.csv sun.csv mon.csv") == """
+      setup   log      coasts   section  shared speeds  wind (m/s)
+      bare    sat.csv  1 and 2  hill     18.2-24.8 m/s         2.0
+      bare    sat.csv  3 and 4  hill     13.4-18.9 m/s         2.0
+      bare    sun.csv  1 and 2  hill      6.3-12.9 m/s        -1.0
+      faired  mon.csv  1 and 2  hill     21.0-24.9 m/s         3.0
+      faired  mon.csv  3 and 4  hill     15.2-18.9 m/s         3.0
+      faired  mon.csv  5 and 6  hill      8.6-12.9 m/s         3.0
+
+      Estimates, with 95% margins
+      setup   pairs  rolling (Crr)      air (CdA, m²)
+      bare        3  0.00500 ± 0.00001  0.1200 ± 0.0001
+      faired      3  0.00600 ± 0.00001  0.1000 ± 0.0001
+
+      """
+  })
+}
+
+test "coasts in different logs aren't paired" with scenarios {
+  with_hill(() => {
+    write_file("out.csv", Car {}.log_text([Run { direction: :outbound, speed: 20.0 }]))
+    write_file("back.csv", Car {}.log_text([Run { direction: :inbound, speed: 20.0 }]))
+    expect summary_of("out.csv back.csv").starts_with("none\n")
+  })
+}
+
+test "a log can't be counted twice, even in part" with scenarios {
+  with_hill(() => {
+    write_file("day.csv", Car {}.log_text(there_and_back([25.0, 19.0])))
+    write_file("noon.csv", Car {}.log_text(there_and_back([25.0])))
+    expect run_command("day.csv day.csv {inputs}")
+      == refusal("day.csv: repeats a coast from day.csv")
+    expect run_command("day.csv noon.csv {inputs}")
+      == refusal("noon.csv: repeats a coast from day.csv")
   })
 }

@@ -1,9 +1,11 @@
 // Words the results for a terminal.
 import printf
 import unicode
-import ./analysis { Session }
+import ./analysis { Finding, Session }
 import ./channel { Seconds }
 import ./coasts { Coast, Range, Reason }
+import ./criteria { Criteria }
+import ./estimates { Figure, Shortfall }
 
 // Times are given exactly, so that they can be looked up in the log.
 fn seconds_text(seconds: Seconds) -> Text { seconds.text().without_trailing_zeros() }
@@ -46,12 +48,64 @@ fn stretches_table(session: Session) -> Text {
   unicode.format_table(rows, [:right, :right])
 }
 
-pub fn render(sessions: [Session]) -> Text {
-  var parts = List<Text>()
-  for session in sessions {
-    name = printf.replace_control_chars(session.name)
-    parts.push("Stretches of {name}\n{stretches_table(session)}")
+fn pairs_table(findings: [Finding]) -> Text {
+  var rows: List<List<Text>> = [
+    ["setup", "log", "coasts", "section", "shared speeds", "wind (m/s)"],
+  ]
+  for finding in findings {
+    for i, item in finding.evidence {
+      rows.push([
+        finding.setup,
+        item.log,
+        "{item.pair.first + 1} and {item.pair.second + 1}",
+        item.section,
+        speeds_text(item.measurement.speeds),
+        if finding.outcome is :estimated(estimate) { estimate.winds[i].to_fixed(1) } else { "" },
+      ])
+    }
   }
 
+  if rows.size == 1 { return "none\n" }
+  unicode.format_table(rows, [:left, :left, :left, :left, :right, :right])
+}
+
+// The margin is rounded up, so that it never reads as smaller than it is.
+fn figure_text(figure: Figure, places: Int) -> Text {
+  scale = 10.0.powi(places)
+  "{figure.value.to_fixed(places)} ± {((figure.margin * scale).ceil() / scale).to_fixed(places)}"
+}
+
+fn shortfall_text(shortfall: Shortfall, criteria: Criteria) -> Text {
+  match shortfall {
+    :too_few_pairs => "it needs {criteria.min_pairs} pairs"
+    :narrow_speeds(span) =>
+      "its speeds span {span.to_fixed(2)} m/s, and it needs {criteria.min_span}"
+    :implausible => "no positive resistances and steady winds fit its pairs"
+    :too_uncertain => "the margin of error is over {criteria.max_margin}%"
+  }
+}
+
+fn estimates_table(findings: [Finding], criteria: Criteria) -> Text {
+  var rows: List<List<Text>> = [["setup", "pairs", "rolling (Crr)", "air (CdA, m²)"]]
+  for finding in findings {
+    cells: List<Text> = match finding.outcome {
+      :estimated(estimate) => [figure_text(estimate.crr, 5), figure_text(estimate.cda, 4)]
+      :withheld(shortfall) => ["-", "-", "no estimate: {shortfall_text(shortfall, criteria)}"]
+    }
+
+    rows.push([finding.setup, "{finding.evidence.size}"] + cells)
+  }
+
+  unicode.format_table(rows, [:left, :right])
+}
+
+// The estimates come last, where they're still on the screen after a long list of stretches.
+pub fn render(sessions: [Session], findings: [Finding], criteria: Criteria) -> Text {
+  var parts = sessions.map(session => {
+    "Stretches of {printf.replace_control_chars(session.name)}\n{stretches_table(session)}"
+  })
+
+  parts.push("Pairs\n{pairs_table(findings)}")
+  parts.push("Estimates, with 95% margins\n{estimates_table(findings, criteria)}")
   parts.join("\n")
 }
