@@ -27,9 +27,9 @@ test "the report lists every stretch" with scenarios {
         from (s)  to (s)  verdict   detail
                0       4  rejected  too short
                4       6  rejected  motor power
-               6    29.5  coast 1   bare, outbound on straight, 17.1-19.4 m/s
+               6    29.5  coast 1   bare, outbound on straight, 17.1-19.4 m/s; unpaired: no opposite coast has this setup
             29.5    30.5  rejected  braking
-            30.5      57  coast 2   bare, outbound on straight, 14.3-16.9 m/s
+            30.5      57  coast 2   bare, outbound on straight, 14.3-16.9 m/s; unpaired: no opposite coast has this setup
               57      60  rejected  gap in the steering readings
 
         Pairs
@@ -105,6 +105,18 @@ test "each setup is estimated from its own pairs, in all the logs" with scenario
       faired      3  0.00600 ± 0.00001  0.1000 ± 0.0001
 
       """
+  })
+}
+
+test "each coast names its partner, or says why it has none" with scenarios {
+  with_hill(() => {
+    write_file("day.csv", Car {}.log_text(there_and_back([20.0, 20.0])[..3]))
+    lines = run_command("day.csv {inputs}").stdout.lines().filter_map(line => line.cut_text("; ").1)
+    expect lines == [
+      "paired with coast 2",
+      "paired with coast 1",
+      "unpaired: every matching coast is in another pair",
+    ]
   })
 }
 

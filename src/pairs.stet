@@ -7,13 +7,22 @@ pub data Pair { first: Size, second: Size }
 
 pub fn Pair.has(self, coast: Size) -> Bool { @first == coast or @second == coast }
 
+// Why a coast has no partner. A later case is a nearer miss.
+pub type Miss = no_opposite | other_road | other_speeds | too_long_apart | partners_taken
+
+fn mismatch(first: Coast, second: Coast, criteria: Criteria) -> Miss? {
+  if first.direction == second.direction or first.setup != second.setup { return :no_opposite }
+  shares_road =
+    first.section == second.section and first.positions.overlap(second.positions).width() > 0.0
+  if not shares_road { return :other_road }
+  shares_speeds = first.speeds.overlap(second.speeds).width() >= criteria.min_overlap
+  if not shares_speeds { return :other_speeds }
+  if second.span.from - first.span.to > criteria.max_wait { return :too_long_apart }
+  none
+}
+
 fn can_pair(first: Coast, second: Coast, criteria: Criteria) -> Bool {
-  first.direction != second.direction
-    and first.setup == second.setup
-    and first.section == second.section
-    and first.positions.overlap(second.positions).width() > 0.0
-    and first.speeds.overlap(second.speeds).width() >= criteria.min_overlap
-    and second.span.from - first.span.to <= criteria.max_wait
+  mismatch(first, second, criteria) is none
 }
 
 // Two coasts that were meant as a pair share most of their speeds.
@@ -115,4 +124,16 @@ pub fn choose(coasts: [Coast], criteria: Criteria) -> List<Pair> {
   pairing.match_up(coasts, criteria, must_match_well: true)
   pairing.match_up(coasts, criteria, must_match_well: false)
   pairing.pairs
+}
+
+// Explains a coast that `choose` left over, by the other coast that came nearest to suiting it.
+pub fn nearest_miss(coasts: [Coast], lone: Size, criteria: Criteria) -> Miss {
+  var nearest = Miss.no_opposite
+  for other in 0..coasts.size {
+    miss =
+      mismatch(coasts[min(lone, other)], coasts[max(lone, other)], criteria) else :partners_taken
+    if Int(miss) > Int(nearest) { nearest = miss }
+  }
+
+  nearest
 }

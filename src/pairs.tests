@@ -25,18 +25,26 @@ test "identical runs back and forth are paired in order, and the odd one is left
   expect chosen(List.filled_by(5, i => coast(i * 2, directions[i]))) == [(0, 1), (2, 3)]
 }
 
-test "any one difference keeps two coasts apart" {
+test "any one difference keeps two coasts apart, and is given as the reason" {
   back = coast(2, :inbound)
-  other = each(
-    coast(2, :outbound),
-    Coast { ..back, setup: "faired" },
-    Coast { ..back, section: "bridge" },
-    Coast { ..back, positions: Range { low: 1000.0, high: 2000.0 } },
-    coast(2, :inbound, 14.9, 9.0),
-    coast(2, :inbound, 12.0, 6.0),
-    coast(12, :inbound),
+  (other, miss) = each(
+    (coast(2, :outbound), Miss.no_opposite),
+    (Coast { ..back, setup: "faired" }, Miss.no_opposite),
+    (Coast { ..back, section: "bridge" }, Miss.other_road),
+    (Coast { ..back, positions: Range { low: 1000.0, high: 2000.0 } }, Miss.other_road),
+    (coast(2, :inbound, 14.9, 9.0), Miss.other_speeds),
+    (coast(2, :inbound, 12.0, 6.0), Miss.other_speeds),
+    (coast(12, :inbound), Miss.too_long_apart),
   )
-  expect chosen([coast(0, :outbound), other]).is_empty()
+  runs = [coast(0, :outbound), other]
+  expect chosen(runs).is_empty()
+  expect nearest_miss(runs, each(0, 1), Criteria {}) == miss
+}
+
+test "a coast whose only partner is used says so" {
+  runs = [coast(0, :outbound), coast(2, :inbound), coast(4, :outbound), coast(30, :inbound)]
+  expect chosen(runs) == [(0, 1)]
+  expect nearest_miss(runs, 2, Criteria {}) == :partners_taken
 }
 
 test "coasts are paired right at the limits" {

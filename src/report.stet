@@ -6,6 +6,7 @@ import ./channel { Seconds }
 import ./coasts { Coast, Range, Reason }
 import ./criteria { Criteria }
 import ./estimates { Figure, Shortfall }
+import ./pairs { Miss }
 
 // Times are given exactly, so that they can be looked up in the log.
 fn seconds_text(seconds: Seconds) -> Text { seconds.text().without_trailing_zeros() }
@@ -31,15 +32,33 @@ fn coast_text(coast: Coast) -> Text {
   "{coast.setup}, {coast.direction.name} on {coast.section}, {speeds_text(coast.speeds)}"
 }
 
-fn stretches_table(session: Session) -> Text {
+fn miss_text(miss: Miss) -> Str {
+  match miss {
+    :no_opposite => "no opposite coast has this setup"
+    :other_road => "no opposite coast covers this piece of road"
+    :other_speeds => "no opposite coast shares enough of its speeds"
+    :too_long_apart => "no matching coast is near enough in time"
+    :partners_taken => "every matching coast is in another pair"
+  }
+}
+
+fn pairing_text(session: Session, coast: Size, criteria: Criteria) -> Text {
+  pair = session.pairs.first_where(pair => pair.has(coast))
+    else return "unpaired: {miss_text(pairs.nearest_miss(session.coasts, coast, criteria))}"
+  partner = if pair.first == coast { pair.second } else { pair.first }
+  "paired with coast {partner + 1}"
+}
+
+fn stretches_table(session: Session, criteria: Criteria) -> Text {
   var rows: List<List<Text>> = [["from (s)", "to (s)", "verdict", "detail"]], coast_count = 0
   for stretch in session.stretches {
     span = stretch.span()
     times: List<Text> = [seconds_text(span.from), seconds_text(span.to)]
     match stretch {
       :accepted(coast) => {
+        detail = "{coast_text(coast)}; {pairing_text(session, coast_count, criteria)}"
         coast_count += 1
-        rows.push(times + ["coast {coast_count}", coast_text(coast)])
+        rows.push(times + ["coast {coast_count}", detail])
       }
       :rejected(_, reason) => rows.push(times + ["rejected", reason_text(reason)])
     }
@@ -102,7 +121,8 @@ fn estimates_table(findings: [Finding], criteria: Criteria) -> Text {
 // The estimates come last, where they're still on the screen after a long list of stretches.
 pub fn render(sessions: [Session], findings: [Finding], criteria: Criteria) -> Text {
   var parts = sessions.map(session => {
-    "Stretches of {printf.replace_control_chars(session.name)}\n{stretches_table(session)}"
+    name = printf.replace_control_chars(session.name)
+    "Stretches of {name}\n{stretches_table(session, criteria)}"
   })
 
   parts.push("Pairs\n{pairs_table(findings)}")
