@@ -1,10 +1,37 @@
 #!/bin/sh
-# Tests the output and exit codes of the built program, $PROGRAM. It runs in an empty folder.
+# Runs the built program, $PROGRAM, on the example's test day, whose true coefficients are known.
 set -eu
+example=$(dirname "$0")/../example
+
+coasts() { "$PROGRAM" "$@" --road "$example/road.csv" --setups "$example/setups.csv"; }
+
+# expect_figures SETUP CRR CDA: the report's figures are within 3% of these.
+expect_figures() {
+  sed -n '/^Estimates/,$s/^'"$1"' *//p' report | awk -v crr="$2" -v cda="$3" '
+    function is_near(value, truth) { return value > truth * 0.97 && value < truth * 1.03 }
+    { is_right = is_near($2, crr) && is_near($5, cda) }
+    END { exit !is_right }' || { tail -5 report; exit 1; }
+}
+
+# Eight hours of driving, in about 800,000 rows.
+python3 "$example/make_log.py" 10 > day.csv
+coasts day.csv > report
+expect_figures 'open wheels' 0.0045 0.150
+expect_figures fairings 0.0045 0.110
+grep -q '^long tail .*no estimate: its speeds span' report
+for reason in 'motor power' braking turning 'pit change' 'gap in the position'; do
+  grep -q "rejected  *$reason" report
+done
 
 "$PROGRAM" --help | grep -q -- '--max-gap'
 
 code=0
-"$PROGRAM" day.csv --road road.csv --setups setups.csv 2> err || code=$?
+coasts lost.csv 2> err || code=$?
 test "$code" = 2
-grep -q 'road.csv: no such file or folder' err
+grep -q 'lost.csv: no such file or folder' err
+
+if [ -w /dev/full ]; then
+  code=0
+  coasts day.csv > /dev/full 2> err || code=$?
+  test "$code" = 3
+fi
