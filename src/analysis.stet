@@ -14,7 +14,8 @@ pub data Session { name: Text, stretches: List<Stretch>, coasts: List<Coast>, pa
 pub fn Session.new(name: Str, log: TestLog, sections: [Section], criteria: Criteria) -> Session {
   stretches = coasts.find(log, sections, criteria)
   accepted = stretches.filter_map(stretch => if stretch is :accepted(coast) { coast } else { none })
-  Session { name, stretches, pairs: pairs.choose(accepted, criteria), coasts: accepted }
+  chosen = pairs.choose(accepted, criteria).sorted_by(pair => pair.first)
+  Session { name, stretches, coasts: accepted, pairs: chosen }
 }
 
 // True of a log and a copy of it, or of a part of it, whose coasts would otherwise count twice.

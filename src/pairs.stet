@@ -10,13 +10,14 @@ pub fn Pair.has(self, coast: Size) -> Bool { @first == coast or @second == coast
 // Why a coast has no partner. A later case is a nearer miss.
 pub type Miss = no_opposite | other_road | other_speeds | too_long_apart | partners_taken
 
+fn shared_speed(a: Coast, b: Coast) -> F64 { a.speeds.overlap(b.speeds).width() }
+
 fn mismatch(first: Coast, second: Coast, criteria: Criteria) -> Miss? {
   if first.direction == second.direction or first.setup != second.setup { return :no_opposite }
   shares_road =
     first.section == second.section and first.positions.overlap(second.positions).width() > 0.0
   if not shares_road { return :other_road }
-  shares_speeds = first.speeds.overlap(second.speeds).width() >= criteria.min_overlap
-  if not shares_speeds { return :other_speeds }
+  if not (shared_speed(first, second) >= criteria.min_overlap) { return :other_speeds }
   if second.span.from - first.span.to > criteria.max_wait { return :too_long_apart }
   none
 }
@@ -25,9 +26,19 @@ fn can_pair(first: Coast, second: Coast, criteria: Criteria) -> Bool {
   mismatch(first, second, criteria) is none
 }
 
-// Two coasts that were meant as a pair share most of their speeds.
-fn is_well_matched(first: Coast, second: Coast) -> Bool {
-  first.speeds.overlap(second.speeds).width() >= first.speeds.hull(second.speeds).width() / 2.0
+// Returns, for each coast, the widest range of speeds that it shares with any possible partner.
+fn best_overlaps(coasts: [Coast], criteria: Criteria) -> List<F64> {
+  var best = List.filled(coasts.size, 0.0)
+  for second in 0..coasts.size {
+    for first in 0..second {
+      if not can_pair(coasts[first], coasts[second], criteria) { continue }
+      shared = shared_speed(coasts[first], coasts[second])
+      best[first] = max(best[first], shared)
+      best[second] = max(best[second], shared)
+    }
+  }
+
+  best
 }
 
 spec fn meet(a: Range, b: Range) -> Bool { a.low < b.high and b.low < a.high }
@@ -68,38 +79,53 @@ spec fn are_allowed(pairs: [Pair], coasts: [Coast], criteria: Criteria) -> Bool 
   }
 }
 
-// None of the first `count` coasts is free and has a free partner after it.
-spec fn Pairing.is_settled(self, coasts: [Coast], criteria: Criteria, count: Int) -> Bool {
-  count <= coasts.size == @is_used.size and every a in 0..count {
-    every b in a + 1..coasts.size {
-      @is_used[a] or @is_used[b] or not can_pair(coasts[a], coasts[b], criteria)
+// No two free coasts that are fewer than `distance` places apart could be a pair.
+spec fn Pairing.is_settled(self, coasts: [Coast], criteria: Criteria, distance: Int) -> Bool {
+  coasts.size == @is_used.size and every b in 0..coasts.size {
+    every a in 0..b {
+      b - a >= distance
+        or @is_used[a]
+        or @is_used[b]
+        or not can_pair(coasts[a], coasts[b], criteria)
     }
   }
 }
 
-// Gives each free coast the earliest free partner after it, since the wind changes with time.
-fn Pairing.match_up(edit self, coasts: [Coast], criteria: Criteria, must_match_well: Bool) {
+// Pairs neighbours first, then coasts with one between them, and so on, since the wind changes with
+// time. Going by places and not by seconds keeps a series of runs in its natural twos.
+// If `wanted` is given, it has the least range of speeds that each coast will settle for sharing.
+fn Pairing.match_up(edit self, coasts: [Coast], criteria: Criteria, wanted: [F64]?) {
   require @is_used.size == coasts.size
   proved require are_allowed(@pairs, coasts, criteria)
   claim are_allowed(@pairs, coasts, criteria) and @is_used.size == coasts.size
-  claim must_match_well or @is_settled(coasts, criteria, coasts.size)
+  claim wanted is not none or @is_settled(coasts, criteria, coasts.size)
 
-  for first in 0..coasts.size {
+  for distance in 1..coasts.size {
     invariant are_allowed(@pairs, coasts, criteria)
-    invariant must_match_well or @is_settled(coasts, criteria, first)
+    invariant wanted is not none or @is_settled(coasts, criteria, distance)
 
-    if @is_used[first] { continue }
-    for second in first + 1..coasts.size {
-      if @is_used[second] or not can_pair(coasts[first], coasts[second], criteria) { continue }
-      if must_match_well and not is_well_matched(coasts[first], coasts[second]) { continue }
+    for second in distance..coasts.size {
+      invariant are_allowed(@pairs, coasts, criteria) and @is_used.size == coasts.size
+      invariant wanted is not none or @is_settled(coasts, criteria, distance)
+      invariant wanted is not none or every b in distance..second {
+        @is_used[b - distance]
+          or @is_used[b]
+          or not can_pair(coasts[b - distance], coasts[b], criteria)
+      }
+
+      first = second - distance
+      if @is_used[first] or @is_used[second] { continue }
+      if not can_pair(coasts[first], coasts[second], criteria) { continue }
+      shared = shared_speed(coasts[first], coasts[second])
+      if wanted is some(least) and shared < max(least[first], least[second]) { continue }
       @add(Pair { first, second })
-      break
     }
   }
 }
 
-// Well-matched coasts go first. Otherwise a fast run that lost its partner would take the next,
-// slower run's for the sake of a sliver of shared speed, and so on down the whole series.
+// At first, a coast holds out for half of the best overlap that it could get. Otherwise a fast run
+// that lost its partner would take the next, slower run's for the sake of a sliver of shared speed,
+// and so on down the whole series. Then the coasts that are left take what they can.
 pub fn choose(coasts: [Coast], criteria: Criteria) -> List<Pair> {
   claim are_allowed(result, coasts, criteria)
   claim every pair in result { are_opposite_runs(coasts[pair.first], coasts[pair.second]) }
@@ -121,8 +147,8 @@ pub fn choose(coasts: [Coast], criteria: Criteria) -> List<Pair> {
   }
 
   var pairing = Pairing { pairs: [], is_used: List.filled(coasts.size, false) }
-  pairing.match_up(coasts, criteria, must_match_well: true)
-  pairing.match_up(coasts, criteria, must_match_well: false)
+  pairing.match_up(coasts, criteria, best_overlaps(coasts, criteria).map(best => best / 2.0))
+  pairing.match_up(coasts, criteria, none)
   pairing.pairs
 }
 

@@ -61,3 +61,21 @@ test "a run that lost its partner doesn't break up the pairs after it" {
   ]
   expect chosen(runs) == [(1, 2), (3, 4)]
 }
+
+test "a scrap of an earlier run doesn't take a partner from its neighbour" {
+  runs = [
+    coast(0, :outbound, 12.7, 10.0),
+    coast(5, :outbound, 13.0, 3.0),
+    coast(7, :inbound, 13.0, 10.8),
+  ]
+  expect chosen(runs) == [(1, 2)]
+}
+
+test "when a run is cut in two, the larger part is paired" {
+  runs = [
+    coast(0, :outbound, 20.0, 16.0),
+    coast(1, :outbound, 15.5, 14.0),
+    coast(3, :inbound, 20.0, 14.0),
+  ]
+  expect chosen(runs) == [(0, 2)]
+}
