@@ -6,6 +6,8 @@
   convert them first.
 - SPEC.md doesn't say how long a "long" gap is, or how little evidence is "too little". Both are
   options, whose defaults should be tried on a real car's logs.
+- Should coasts in different logs be paired? They aren't, since each log may have its own clock,
+  and a pair needs the same wind. A logger that starts a file for each run needs its files joined.
 
 ## Rules that must always hold
 1. No accepted coast contains motor power or braking.
@@ -15,3 +17,23 @@
 5. No coast is used in more than one pair.
 6. A setup with too little evidence gets no estimate.
 7. A hill or a steady wind doesn't pass for the car's own resistance.
+
+## Other rules that a user would notice
+- Power, braking or steering in one reading spoils the time back to that channel's reading before,
+  and on to the one after, since nobody knows when it began or ended.
+- A rejected stretch gives one reason, the first of: a gap, a pit change, power, braking, turning,
+  too slow, off a section, a jump in speed. A new stretch begins when the reason changes.
+- A jump in speed is a change between two readings of more than `--speed-noise`, plus 1.5 m/s for
+  each second between them.
+- A coast is rejected if its change in position is over 10% off the distance that its speeds give.
+- A coast ends at its section's edge, even if another section begins there.
+- Paired coasts have to overlap on the road, and not only be in one section.
+- A coast first looks for a partner with at least half the shared speed range of its best one, and
+  then for any. Each time, it takes the nearest in the order of coasts.
+- A run that's cut in two by a gap or a tap of the brake is two coasts, and each may be paired.
+- A setup gets no estimate if it would take over 30 m/s of wind to explain one of its pairs.
+- An empty or NaN value is a missing reading.
+- A log is refused if it lacks a channel, names a setup that isn't listed, or has a channel whose
+  times don't rise. An exact repeat of a channel's last row is ignored. Times are rounded to 1 µs.
+- Two logs that hold the very same coast are refused, so that a copy can't double the evidence.
+- One bad file stops the run, with its name and, where there is one, the line.
