@@ -102,11 +102,11 @@ fn Pairing.match_up(edit self, coasts: [Coast], criteria: Criteria, wanted: [F64
 
   for distance in 1..coasts.size {
     invariant are_allowed(@pairs, coasts, criteria)
+
+    // A coast never becomes free again, so a distance that's been settled stays settled.
     invariant wanted is not none or @is_settled(coasts, criteria, distance)
 
     for second in distance..coasts.size {
-      invariant are_allowed(@pairs, coasts, criteria) and @is_used.size == coasts.size
-      invariant wanted is not none or @is_settled(coasts, criteria, distance)
       invariant wanted is not none or every b in distance..second {
         @is_used[b - distance]
           or @is_used[b]
