@@ -26,9 +26,16 @@ test "any car's resistance is found on a hilly road, with a different wind for e
 }
 
 test "a tailwind that outruns the car is allowed for" {
-  measurements = Car {}.measurements(there_and_back([24.0, 16.0, 9.0], wind: 7.0))
+  measurements = Car {}.measurements(there_and_back([24.0, 16.0, each(8.0, 9.0)], wind: 7.0))
   fit = solve(measurements) else panic("expected a fit")
   expect_true_line(fit.line, Car {})
+}
+
+test "a car that nearly stops on a rise is measured" {
+  car = Car { crr: 0.003, cda: 0.3048 }
+  measurements = car.measurements(there_and_back([25.0, 19.0, 13.0], wind: -2.08))
+  fit = solve(measurements) else panic("expected a fit")
+  expect_true_line(fit.line, car)
 }
 
 test "a force that falls with speed has no fit" {

@@ -62,9 +62,10 @@ pub fn Car.coasts(self, runs: [Run], noise: F64 = 0.0, seed: Int = 0) -> List<Co
     .filter_map(stretch => if stretch is :accepted(coast) { coast } else { none })
 }
 
-// Each run is measured with the one after it.
+// Each run is measured with the one after it. A car that drops below the lowest speed on a rise may
+// creep back over it on the way down, and that second coast is left out.
 pub fn Car.measurements(self, runs: [Run], noise: F64 = 0.0, seed: Int = 0) -> List<Measurement> {
-  found = @coasts(runs, noise, seed)
+  found = @coasts(runs, noise, seed).filter(coast => coast.points[0].speed > 3.1)
   expect found.size == runs.size
   List.filled_by(found.size / 2, i => forces.measure(found[2 * i], found[2 * i + 1], setup()))
 }
