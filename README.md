@@ -75,7 +75,8 @@ Proved, for any log once it has been read:
   channel has a gap longer than the limit, and the log names one setup throughout.
 - Each stretch begins where the one before it ends.
 - Paired coasts have the same setup and section and opposite directions, and their positions and
-  speeds overlap. No coast of a log is in two pairs, and no two that could pair are left over.
+  speeds overlap. No coast of a log is in two pairs, and no two that pass the test for a pair are
+  left over.
 - There's no estimate from too few pairs or too narrow a span of speeds, nor one with a figure that
   isn't positive, or whose computed margin is over the limit.
 
@@ -83,6 +84,7 @@ Only tested:
 - Reading the files, refusing a log that's given twice, and wording the report.
 - That clean coasts are found, that the stretches reach both ends of the log, and that each reason
   is the right one.
+- That the test for a pair applies its thresholds, and which partner is chosen.
 - Working out a coast's section, direction and speeds, and handing each setup its own pairs.
 - All the physics and the margins, against simulated cars on hilly roads, in wind and with noisy
   sensors. No real car's log has been tried.

@@ -63,7 +63,8 @@ pub fn estimate(measurements: [Measurement], setup: Setup, criteria: Criteria) -
   }
 
   claim if result is :estimated(found) {
-    found.crr.is_sure(criteria) and found.cda.is_sure(criteria)
+    found.crr.margin <= found.crr.value * (criteria.max_margin / 100.0)
+      and found.cda.margin <= found.cda.value * (criteria.max_margin / 100.0)
   }
 
   // The harm: whatever the options, no figure rests on one pair, or is zero, negative or NaN.
