@@ -14,7 +14,7 @@
 2. No accepted coast contains a long gap in any channel.
 3. Every moment of a log is in exactly one stretch, and a rejected stretch says why.
 4. Paired coasts run opposite ways, and share the same setup, road section and some speed range.
-5. No coast is used in more than one pair.
+5. No coast is used in more than one pair, even by way of a second log that holds it too.
 6. A setup with too little evidence gets no estimate.
 7. A hill or a steady wind doesn't pass for the car's own resistance.
 
@@ -35,5 +35,6 @@
 - An empty or NaN value is a missing reading.
 - A log is refused if it lacks a channel, names a setup that isn't listed, or has a channel whose
   times don't rise. An exact repeat of a channel's last row is ignored. Times are rounded to 1 µs.
-- Two logs that hold the very same coast are refused, so that a copy can't double the evidence.
+- Two logs that hold the same run, or overlapping parts of it, are refused. Two coasts are one run
+  if they have the same speed and position at some time, and the same speed whenever both read it.
 - One bad file stops the run, with its name and, where there is one, the line.

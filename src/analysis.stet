@@ -1,5 +1,6 @@
 // Everything that's worked out from the logs, ready to be reported.
 import ./coasts { Coast, Stretch }
+import ./copies
 import ./criteria { Criteria }
 import ./estimates { Outcome }
 import ./forces { Measurement }
@@ -20,7 +21,7 @@ pub fn Session.new(name: Str, log: TestLog, sections: [Section], criteria: Crite
 
 // True of a log and a copy of it, or of a part of it, whose coasts would otherwise count twice.
 pub fn Session.shares_a_coast(self, other: Session) -> Bool {
-  @coasts.any(coast => other.coasts.has(coast))
+  @coasts.any(coast => other.coasts.any(twin => copies.are_one_run(coast, twin)))
 }
 
 // A pair, with where to find it in the logs.

@@ -1,5 +1,5 @@
 // Decides which parts of a log are coasts that can be measured, and says why the rest aren't.
-import ./channel { Span }
+import ./channel { Span, Time }
 import ./criteria { Criteria }
 import ./logs { TestLog }
 import ./road { Section }
@@ -26,9 +26,11 @@ pub fn Range.hull(self, other: Range) -> Range {
 pub type Direction = outbound | inbound
 
 pub data Point {
-  elapsed: F64,  // s since the coast began
-  speed: F64,    // m/s
-  climb: F64,    // metres gained for each metre rolled since the point before
+  time: Time,     // of the speed reading
+  elapsed: F64,   // s since the coast began
+  speed: F64,     // m/s
+  position: F64,  // metres along the road
+  climb: F64,     // metres gained for each metre rolled since the point before
 }
 
 pub data Coast {
@@ -79,9 +81,9 @@ fn trace_coast(log: TestLog, span: Span, setup: Str, section: Section) -> Coast 
 
   var points = List<Point>(), speeds = Range { low: readings[0].value, high: readings[0].value }
   for i, reading in readings {
-    speed = reading.value
-    climb = sign * section.grade_between(positions[max(i - 1, 0)], positions[i])
-    points.push(Point { elapsed: F64(reading.time - span.from), speed, climb })
+    (time, speed, position) = (reading.time, reading.value, positions[i])
+    climb = sign * section.grade_between(positions[max(i - 1, 0)], position)
+    points.push(Point { time, elapsed: F64(time - span.from), speed, position, climb })
     speeds = speeds.hull(Range { low: speed, high: speed })
   }
 

@@ -5,13 +5,6 @@ import ./road
 
 fn stretches_of(draft: Draft) -> List<Stretch> { find(draft.log(), flat_road(), Criteria {}) }
 
-fn Draft.convert(edit self, channel: Str, convert: fn(F64) -> F64) {
-  for edit row in @rows {
-    if row.channel != channel { continue }
-    row.value = "{convert(row.value.to_float() else panic("a draft has numbers"))}"
-  }
-}
-
 test "a clean minute is one coast" {
   [:accepted(coast)] = stretches_of(Draft()) else panic("expected one coast")
   expect coast.span == Span { from: 0, to: 60 }

@@ -40,9 +40,25 @@ pub fn Draft.erase(edit self, channel: Str, from: Seconds, to: Seconds) {
   @rows.retain(row => not (row.channel == channel and from <= row.time <= to))
 }
 
+pub fn Draft.convert(edit self, channel: Str, convert: fn(F64) -> F64) {
+  for edit row in @rows {
+    if row.channel != channel { continue }
+    row.value = "{convert(row.value.to_float() else panic("a draft has numbers"))}"
+  }
+}
+
 pub fn Draft.text(self) -> Text {
   lines = @rows.sorted_by(row => row.time).map(row => "{row.time},{row.channel},{row.value}\n")
   "time,channel,value\n" + lines.join("")
+}
+
+// Returns a log's text with only the readings whose time passes the test. Its setup rows all stay.
+pub fn keep_times(text: Str, is_kept: fn(F64) -> Bool) -> Text {
+  rows = text.lines().filter(row => {
+    row.contains(",setup,") or not (row.cut(',').0.to_float() is some(time) and not is_kept(time))
+  })
+
+  rows.join("\n")
 }
 
 pub fn Draft.log(self) -> TestLog { logs.parse(@text(), setups.parse(setups_text)) }

@@ -35,6 +35,13 @@ test "only the speeds that both coasts share are measured" {
 }
 
 test "a band that falls between two readings is measured from those two" {
-  points = [9.0, 8.0, 5.0, 4.0].map(speed => Point { elapsed: 9.0 - speed, speed, climb: 0.0 })
+  points = [9.0, 8.0, 5.0, 4.0].map(speed => Point {
+    time: 0,
+    elapsed: 9.0 - speed,
+    speed,
+    position: 0.0,
+    climb: 0.0,
+  })
+
   expect passage(points, Range { low: 6.0, high: 7.0 }).map(point => point.speed) == [8.0, 5.0]
 }

@@ -1,6 +1,6 @@
 // These tests run the real main on a simulated machine.
 import server/scenarios { CommandResult, run_command, write_file }
-import ./fixtures { Draft, road_text, setups_text }
+import ./fixtures { Draft, keep_times, road_text, setups_text }
 import ./simulator { Car, Run, there_and_back }
 
 const inputs = "--road road.csv --setups setups.csv"
@@ -136,5 +136,18 @@ test "a log can't be counted twice, even in part" with scenarios {
       == refusal("day.csv: repeats a coast from day.csv")
     expect run_command("day.csv noon.csv {inputs}")
       == refusal("noon.csv: repeats a coast from day.csv")
+  })
+}
+
+test "one pair of runs can't count as three, by way of copies with their ends cut off"
+    with scenarios {
+  day = Car {}.log_text(there_and_back([25.0]))
+  with_hill(() => {
+    write_file("day.csv", day)
+    write_file("a.csv", keep_times(day, time => 2.0 <= time <= 350.0))
+    write_file("b.csv", keep_times(day, time => 4.0 <= time <= 347.0))
+    expect run_command("day.csv a.csv b.csv {inputs}")
+      == refusal("a.csv: repeats a coast from day.csv")
+    expect run_command("b.csv a.csv {inputs}") == refusal("a.csv: repeats a coast from b.csv")
   })
 }

@@ -1,0 +1,46 @@
+import ./channel { Seconds }
+import ./criteria { Criteria }
+import ./fixtures { Draft, flat_road }
+
+fn coast_of(draft: Draft) -> Coast {
+  stretches = coasts.find(draft.log(), flat_road(), Criteria {})
+  [coast] = stretches.filter_map(s => if s is :accepted(coast) { coast } else { none })
+    else panic("expected one coast")
+  coast
+}
+
+// The answer mustn't depend on which log is given first.
+fn are_copies(a: Draft, b: Draft) -> Bool {
+  (first, second) = (coast_of(a), coast_of(b))
+  expect are_one_run(first, second) == are_one_run(second, first)
+  are_one_run(first, second)
+}
+
+fn part(from: Seconds, to: Seconds) -> Draft {
+  Draft { rows: Draft().rows.filter(row => row.channel == "setup" or from <= row.time <= to) }
+}
+
+test "two parts of a run are copies if they share even one reading" {
+  starts: [Seconds] = [0, 5, 20, 29, 30, 31, 45]
+  (from, to) = (each(starts), each<Seconds>(57, 60))
+  expect are_copies(part(3, 30), part(from, to)) == (from <= 30)
+}
+
+test "a copy that lost some rows, or names another setup, is still a copy" {
+  var other = part(2, 58)
+  other.erase("speed", 10.5, 11)
+  other.erase("speed", 40, 40)
+  other.set("position", 20.25, "484.5")
+  other.set("setup", 0, "faired")
+  expect are_copies(Draft(), other)
+}
+
+test "another run by the same clock isn't a copy, even if some of its readings are the same" {
+  var other = Draft()
+  match each("faster", "further on") {
+    "faster" => other.convert("speed", speed => if speed < 19.0 { speed + 0.1 } else { speed })
+    else => other.convert("position", position => position + 1.0)
+  }
+
+  expect not are_copies(Draft(), other)
+}
