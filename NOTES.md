@@ -8,6 +8,8 @@
   options, whose defaults should be tried on a real car's logs.
 - Should coasts in different logs be paired? They aren't, since each log may have its own clock,
   and a pair needs the same wind. A logger that starts a file for each run needs its files joined.
+- A log doesn't say which run it's of, so copies are known by their readings. One whose values were
+  rounded or resampled passes for another run. Should logs have to name their runs?
 
 ## Rules that must always hold
 1. No accepted coast contains motor power or braking.
@@ -37,4 +39,6 @@
   times don't rise. An exact repeat of a channel's last row is ignored. Times are rounded to 1 µs.
 - Two logs that hold the same run, or overlapping parts of it, are refused. Two coasts are one run
   if they have the same speed and position at some time, and the same speed whenever both read it.
+  Whatever their clocks say, they're also one run if one begins within the other, and has its speeds
+  and positions for as long as both go on, which has to be at least 10 s.
 - One bad file stops the run, with its name and, where there is one, the line.

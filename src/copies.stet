@@ -2,14 +2,18 @@
 //
 // Being at the same time isn't enough, since many loggers start each file's clock at 0. Nor is one
 // equal reading, which coarse sensors give by chance.
+import ./channel { Seconds }
 import ./coasts { Coast, Point }
+
+// With no clock to go by, two coasts have to be alike for this long before it can't be chance.
+const min_retraced: Seconds = 10
 
 fn are_alike(a: Point, b: Point) -> Bool { a.speed == b.speed and a.position == b.position }
 
 // Both coasts have some one point, and they agree on the speed at every time that both have read.
 // So either may have been cut short, or have lost rows. Positions needn't agree throughout, since a
 // lost row changes those that are interpolated from it.
-pub fn are_one_run(a: Coast, b: Coast) -> Bool {
+fn agree_by_the_clock(a: Coast, b: Coast) -> Bool {
   if a.span.to < b.span.from or b.span.to < a.span.from { return false }
 
   var shares_a_point = false
@@ -22,4 +26,26 @@ pub fn are_one_run(a: Coast, b: Coast) -> Bool {
   }
 
   shares_a_point
+}
+
+// The later coast begins at some point of the earlier, and follows it until one of them ends. Times
+// aren't compared, since a tool that cuts a log may also restart its clock.
+fn retraces(later: Coast, earlier: Coast) -> Bool {
+  first = later.points.first() else return false
+  if later.direction != earlier.direction { return false }
+  if not (earlier.speeds.low <= first.speed <= earlier.speeds.high) { return false }
+
+  for start, point in earlier.points {
+    if not are_alike(point, first) { continue }
+    rest = earlier.points[start..]
+    count = min(rest.size, later.points.size)
+    is_followed = every i in 0..count { are_alike(rest[i], later.points[i]) }
+    if is_followed and rest[count - 1].time - point.time >= min_retraced { return true }
+  }
+
+  false
+}
+
+pub fn are_one_run(a: Coast, b: Coast) -> Bool {
+  agree_by_the_clock(a, b) or retraces(a, b) or retraces(b, a)
 }

@@ -1,6 +1,6 @@
 import ./channel { Seconds }
 import ./criteria { Criteria }
-import ./fixtures { Draft, flat_road }
+import ./fixtures { Draft, Row, flat_road }
 
 fn coast_of(draft: Draft) -> Coast {
   stretches = coasts.find(draft.log(), flat_road(), Criteria {})
@@ -35,10 +35,21 @@ test "a copy that lost some rows, or names another setup, is still a copy" {
   expect are_copies(Draft(), other)
 }
 
-test "another run by the same clock isn't a copy, even if some of its readings are the same" {
-  var other = Draft()
+fn delayed(draft: Draft, delay: Seconds) -> Draft {
+  Draft { rows: draft.rows.map(row => Row { ..row, time: row.time + delay }) }
+}
+
+test "parts of a run with different clocks are copies if they share ten seconds" {
+  starts: [Seconds] = [0, 3, 5, 20, 21, 45]
+  from = each(starts)
+  other = delayed(part(from, 60), each<Seconds>(-7, 0.25, 1000))
+  expect are_copies(part(3, 30), other) == (from <= 20)
+}
+
+test "another run by any clock isn't a copy, even if many of its readings are the same" {
+  var other = delayed(Draft(), each<Seconds>(0, 1000))
   match each("faster", "further on") {
-    "faster" => other.convert("speed", speed => if speed < 19.0 { speed + 0.1 } else { speed })
+    "faster" => other.convert("speed", speed => if speed < 16.0 { speed + 0.1 } else { speed })
     else => other.convert("position", position => position + 1.0)
   }
 
