@@ -10,6 +10,28 @@ pub fn Pair.has(self, coast: Size) -> Bool { @first == coast or @second == coast
 // Why a coast has no partner. A later case is a nearer miss.
 pub type Miss = no_opposite | other_road | other_speeds | too_long_apart | partners_taken
 
+spec fn meet(a: Range, b: Range) -> Bool { a.low < b.high and b.low < a.high }
+
+// What SPEC.md asks of a pair, whatever the criteria are.
+pub spec fn are_opposite_runs(a: Coast, b: Coast) -> Bool {
+  a.setup == b.setup
+    and a.section == b.section
+    and a.direction != b.direction
+    and meet(a.positions, b.positions)
+    and meet(a.speeds, b.speeds)
+}
+
+// From the higher of the two bottoms to the lower of the two tops.
+spec fn shared_width(a: Range, b: Range) -> F64 { min(a.high, b.high) - max(a.low, b.low) }
+
+// All that a pair has to be, with `first` the earlier coast. It calls none of the code that pairs.
+pub spec fn are_a_match(first: Coast, second: Coast, criteria: Criteria) -> Bool {
+  are_opposite_runs(first, second)
+    and shared_width(first.positions, second.positions) > 0.0
+    and shared_width(first.speeds, second.speeds) >= criteria.min_overlap
+    and second.span.from <= first.span.to + criteria.max_wait
+}
+
 fn shared_speed(a: Coast, b: Coast) -> F64 { a.speeds.overlap(b.speeds).width() }
 
 fn mismatch(first: Coast, second: Coast, criteria: Criteria) -> Miss? {
@@ -23,6 +45,8 @@ fn mismatch(first: Coast, second: Coast, criteria: Criteria) -> Miss? {
 }
 
 fn can_pair(first: Coast, second: Coast, criteria: Criteria) -> Bool {
+  claim result == are_a_match(first, second, criteria)
+
   mismatch(first, second, criteria) is none
 }
 
@@ -39,17 +63,6 @@ fn best_overlaps(coasts: [Coast], criteria: Criteria) -> List<F64> {
   }
 
   best
-}
-
-spec fn meet(a: Range, b: Range) -> Bool { a.low < b.high and b.low < a.high }
-
-// What SPEC.md asks of a pair, whatever the criteria are.
-spec fn are_opposite_runs(a: Coast, b: Coast) -> Bool {
-  a.setup == b.setup
-    and a.section == b.section
-    and a.direction != b.direction
-    and meet(a.positions, b.positions)
-    and meet(a.speeds, b.speeds)
 }
 
 type Pairing { pairs: List<Pair>, is_used: List<Bool> }
@@ -72,10 +85,10 @@ fn Pairing.add(edit self, pair: Pair) {
   @is_used[pair.second] = true
 }
 
-spec fn are_allowed(pairs: [Pair], coasts: [Coast], criteria: Criteria) -> Bool {
+pub spec fn are_allowed(pairs: [Pair], coasts: [Coast], criteria: Criteria) -> Bool {
   every pair in pairs {
     pair.first < pair.second < coasts.size
-      and can_pair(coasts[pair.first], coasts[pair.second], criteria)
+      and are_a_match(coasts[pair.first], coasts[pair.second], criteria)
   }
 }
 
@@ -86,7 +99,7 @@ spec fn Pairing.is_settled(self, coasts: [Coast], criteria: Criteria, distance: 
       b - a >= distance
         or @is_used[a]
         or @is_used[b]
-        or not can_pair(coasts[a], coasts[b], criteria)
+        or not are_a_match(coasts[a], coasts[b], criteria)
     }
   }
 }
@@ -110,7 +123,7 @@ fn Pairing.match_up(edit self, coasts: [Coast], criteria: Criteria, wanted: [F64
       invariant wanted is not none or every b in distance..second {
         @is_used[b - distance]
           or @is_used[b]
-          or not can_pair(coasts[b - distance], coasts[b], criteria)
+          or not are_a_match(coasts[b - distance], coasts[b], criteria)
       }
 
       first = second - distance
@@ -140,7 +153,7 @@ pub fn choose(coasts: [Coast], criteria: Criteria) -> List<Pair> {
   // No two coasts are left over that could have been a pair.
   claim every second in 0..coasts.size {
     every first in 0..second {
-      if can_pair(coasts[first], coasts[second], criteria) {
+      if are_a_match(coasts[first], coasts[second], criteria) {
         any pair in result { pair.has(first) or pair.has(second) }
       }
     }
