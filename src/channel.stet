@@ -13,7 +13,8 @@ pub data Span { from: Time, to: Time } where from < to
 
 pub fn Span.duration(self) -> Seconds { @to - @from }
 
-pub data Reading { time: Time, value: F64 }
+pub type Finite = F64 where it.is_finite()
+pub data Reading { time: Time, value: Finite }
 
 pub type Channel { pub readonly readings: List<Reading> = [] }
   claim every j in 0..@readings.size {
@@ -27,6 +28,10 @@ pub fn Channel.add(edit self, reading: Reading) -> Bool {
   if @readings.last() is some(last) and reading.time <= last.time { return reading == last }
   @readings.push(reading)
   true
+}
+
+pub spec fn Channel.reads_at(self, time: Time) -> Bool {
+  any reading in @readings { reading.time == time }
 }
 
 // There are readings from the start of the span to its end, never more than `max_gap` apart.
@@ -55,6 +60,21 @@ pub spec fn is_quiet(readings: [Reading], span: Span, limit: F64) -> Bool {
   }
 }
 
+// The channel read this value at this time, or else it's on the straight line between the readings
+// on either side.
+pub spec fn is_value_at(readings: [Reading], time: Time, value: F64) -> Bool {
+  any i in 0..readings.size {
+    (readings[i].time == time and identical(value, readings[i].value))
+      or (i > 0
+        and readings[i - 1].time < time < readings[i].time
+        and identical(value, on_line(readings[i - 1], readings[i], time)))
+  }
+}
+
+spec fn on_line(a: Reading, b: Reading, time: Time) -> F64 {
+  a.value + (b.value - a.value) * (F64(time - a.time) / F64(b.time - a.time))
+}
+
 // Returns the range of the readings around the span, as a start and an exclusive end.
 fn Channel.bounds(self, span: Span) -> (Size, Size) {
   claim result.0 <= result.1 <= @readings.size
@@ -66,6 +86,22 @@ fn Channel.bounds(self, span: Span) -> (Size, Size) {
 }
 
 pub fn Channel.around(self, span: Span) -> [Reading] {
+  claim every reading in result {
+    any i in 0..@readings.size {
+      is_around(@readings, i, span) and identical(reading, @readings[i])
+    }
+  }
+
+  claim every i in 0..@readings.size {
+    if is_around(@readings, i, span) {
+      any reading in result { identical(reading, @readings[i]) }
+    }
+  }
+
+  claim every j in 0..result.size {
+    every i in 0..j { result[i].time < result[j].time }
+  }
+
   (start, end) = @bounds(span)
   @readings[start..end]
 }
@@ -98,6 +134,10 @@ pub fn Channel.stays_within(self, span: Span, limit: F64) -> Bool {
 
 // Interpolates between the readings on either side. Returns none outside the channel's readings.
 pub fn Channel.value_at(self, time: Time) -> F64? {
+  claim if result is some(value) { is_value_at(@readings, time, value) }
+  claim (result is not none)
+    == (@readings.size > 0 and @readings[0].time <= time <= @readings[@readings.size - 1].time)
+
   next = @readings.partition_point(reading => reading.time < time)
   after = try @readings.get(next)
   if after.time == time { return after.value }

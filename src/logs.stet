@@ -30,8 +30,20 @@ pub fn TestLog.channel(self, sensor: Sensor) -> read Channel {
   }
 }
 
+// No speed is read between the two times, and it's read at each that's within the speed channel.
+pub spec fn TestLog.is_step(self, from: Time, to: Time) -> Bool {
+  speeds = @speed.readings
+  from < to
+    and (every reading in speeds { not (from < reading.time < to) })
+    and if speeds.size > 0 and speeds[0].time <= from and to <= speeds[speeds.size - 1].time {
+      @speed.reads_at(from) and @speed.reads_at(to)
+    }
+}
+
 // Returns the times at which the log is cut into steps: its first, each speed reading's, its last.
 pub fn TestLog.ticks(self) -> List<Time> {
+  claim every i in 1..result.size { @is_step(result[i - 1], result[i]) }
+
   var times = @speed.readings.map(reading => reading.time), ends = List<Time>()
   for sensor in Sensor.all {
     readings = @channel(sensor).readings

@@ -10,7 +10,16 @@ pub fn Section.start(self) -> F64 { @marks[0].position }
 
 pub fn Section.end(self) -> F64 { @marks[@marks.size - 1].position }
 
-pub fn Section.contains(self, position: F64) -> Bool { @start() <= position <= @end() }
+// The position is between the first and last of the section's surveyed marks.
+pub spec fn Section.spans(self, position: F64) -> Bool {
+  @marks[0].position <= position and position <= @marks[@marks.size - 1].position
+}
+
+pub fn Section.contains(self, position: F64) -> Bool {
+  claim result == @spans(position)
+
+  @start() <= position <= @end()
+}
 
 // Returns the index of the mark that begins this position's piece of road. The last mark begins
 // none.

@@ -36,6 +36,33 @@ pub spec fn is_clean(log: TestLog, span: Span, setup: Str, criteria: Criteria) -
     and has_setup(log.fittings, span, setup)
 }
 
+// At each speed reading in the span, the car was fast enough, and on this section of the road.
+pub spec fn is_under_way(log: TestLog, span: Span, section: Section, criteria: Criteria) -> Bool {
+  every reading in log.speed.readings {
+    if span.from <= reading.time <= span.to {
+      reading.value >= criteria.min_speed
+        and log.position.value_at(reading.time) is some(position)
+        and section.spans(position)
+    }
+  }
+}
+
+// The segment is all that its state says, if that's rolling.
+pub spec fn is_sound(
+  log: TestLog,
+  segment: Segment,
+  sections: [Section],
+  criteria: Criteria,
+) -> Bool {
+  if segment.state is :rolling(setup, section) {
+    is_clean(log, segment.span, setup, criteria)
+      and section < sections.size
+      and is_under_way(log, segment.span, sections[section], criteria)
+      and log.speed.reads_at(segment.span.from)
+      and log.speed.reads_at(segment.span.to)
+  }
+}
+
 fn section_during(log: TestLog, step: Span, sections: [Section]) -> Size? {
   from = try log.position.value_at(step.from)
   to = try log.position.value_at(step.to)
@@ -58,7 +85,8 @@ fn has_speed_jump(log: TestLog, step: Span, criteria: Criteria) -> Bool {
 }
 
 fn judge(log: TestLog, step: Span, sections: [Section], criteria: Criteria) -> State {
-  claim if result is :rolling(setup, _) { is_clean(log, step, setup, criteria) }
+  proved require log.is_step(step.from, step.to)
+  claim is_sound(log, Segment { span: step, state: result }, sections, criteria)
 
   if Sensor.all.first_where(sensor => not log.channel(sensor).covers(step, criteria.max_gap))
       is some(silent) {
@@ -83,10 +111,7 @@ proof fn join_clean(log: TestLog, first: Span, second: Span, setup: Str, criteri
 }
 
 pub fn split(log: TestLog, sections: [Section], criteria: Criteria) -> List<Segment> {
-  claim every segment in result {
-    if segment.state is :rolling(setup, _) { is_clean(log, segment.span, setup, criteria) }
-  }
-
+  claim every segment in result { is_sound(log, segment, sections, criteria) }
   claim every i in 1..result.size { result[i - 1].span.to == result[i].span.from }
 
   ticks = log.ticks()
