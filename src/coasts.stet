@@ -3,7 +3,7 @@ import ./channel { Span, Time }
 import ./criteria { Criteria }
 import ./logs { TestLog }
 import ./road { Section }
-import ./segments { Obstacle, Segment, is_clean }
+import ./segments { Obstacle, Segment, is_clean, is_sound, is_under_way }
 
 // How far the change in position may differ from the distance that the speeds add up to, as a
 // share of that distance. It catches a speed that's logged in km/h, or a position that has frozen.
@@ -53,6 +53,69 @@ pub fn Stretch.span(self) -> Span {
   }
 }
 
+// The points rise in time, from the start of the coast to its end.
+pub spec fn Coast.is_in_order(self) -> Bool {
+  @points.size >= 2
+    and @points[0].time == @span.from
+    and @points[@points.size - 1].time == @span.to
+    and every j in 0..@points.size {
+      every i in 0..j { @points[i].time < @points[j].time }
+    }
+}
+
+// The points are the log's speed readings during the coast, each with the position at its time.
+spec fn Coast.has_points_of(self, log: TestLog) -> Bool {
+  (every point in @points {
+    (any reading in log.speed.readings {
+      reading.time == point.time and reading.value == point.speed
+    })
+      and log.position.value_at(point.time) is some(position)
+      and identical(position, point.position)
+  })
+    and every reading in log.speed.readings {
+      if @span.from <= reading.time <= @span.to {
+        any point in @points { point.time == reading.time }
+      }
+    }
+}
+
+// The range is from the lowest speed that was read during the span to the highest.
+pub spec fn has_speeds(log: TestLog, span: Span, speeds: Range) -> Bool {
+  readings = log.speed.readings
+  (every reading in readings {
+    if span.from <= reading.time <= span.to { speeds.low <= reading.value <= speeds.high }
+  })
+    and (any slow in readings {
+      span.from <= slow.time <= span.to and slow.value == speeds.low
+    })
+    and (any fast in readings {
+      span.from <= fast.time <= span.to and fast.value == speeds.high
+    })
+}
+
+// By the log's positions, the car went from one end of the range to the other, in this direction.
+pub spec fn travels(log: TestLog, span: Span, direction: Direction, positions: Range) -> Bool {
+  log.position.value_at(span.from) is some(start)
+    and log.position.value_at(span.to) is some(end)
+    and match direction {
+      :outbound => start < end and positions.low == start and positions.high == end
+      :inbound => end <= start and positions.low == end and positions.high == start
+    }
+}
+
+// The coast meets the criteria, and all that pairing goes by is true of the log and the road.
+pub spec fn Coast.is_true_to(self, log: TestLog, sections: [Section], criteria: Criteria) -> Bool {
+  is_clean(log, @span, @setup, criteria)
+    and @span.from + criteria.min_duration <= @span.to
+    and (any section in sections {
+      section.name == @section and is_under_way(log, @span, section, criteria)
+    })
+    and has_speeds(log, @span, @speeds)
+    and travels(log, @span, @direction, @positions)
+    and @has_points_of(log)
+    and @is_in_order()
+}
+
 fn distance_rolled(points: [Point]) -> F64 {
   var distance = 0.0
   for i in 1..points.size {
@@ -63,11 +126,22 @@ fn distance_rolled(points: [Point]) -> F64 {
   distance
 }
 
-// The span has to be that of a rolling segment, which begins and ends on a speed reading.
 fn trace_coast(log: TestLog, span: Span, setup: Str, section: Section) -> Coast {
+  proved require log.speed.reads_at(span.from), log.speed.reads_at(span.to)
+  proved require every time in [span.from, span.to] {
+    log.position.value_at(time) is some(position) and section.spans(position)
+  }
+
   claim result.span == span and result.setup == setup and result.section == section.name
+  claim result.is_in_order() and result.has_points_of(log)
+  claim has_speeds(log, span, result.speeds)
+  claim travels(log, span, result.direction, result.positions)
 
   readings = log.speed.around(span)
+  prove every reading in readings { span.from <= reading.time <= span.to }
+  prove readings.size >= 2
+    and readings[0].time == span.from
+    and readings[readings.size - 1].time == span.to
   positions = readings.map(reading => {
     log.position.value_at(reading.time) else panic("a rolling car has a position")
   })
@@ -81,6 +155,17 @@ fn trace_coast(log: TestLog, span: Span, setup: Str, section: Section) -> Coast 
 
   var points = List<Point>(), speeds = Range { low: readings[0].value, high: readings[0].value }
   for i, reading in readings {
+    invariant points.size == i
+    invariant every k in 0..i {
+      points[k].time == readings[k].time
+        and identical(points[k].speed, readings[k].value)
+        and identical(points[k].position, positions[k])
+    }
+
+    invariant every k in 0..i { speeds.low <= readings[k].value <= speeds.high }
+    invariant any slow in readings { slow.value == speeds.low }
+    invariant any fast in readings { fast.value == speeds.high }
+
     (time, speed, position) = (reading.time, reading.value, positions[i])
     climb = sign * section.grade_between(positions[max(i - 1, 0)], position)
     points.push(Point { time, elapsed: F64(time - span.from), speed, position, climb })
@@ -99,10 +184,9 @@ fn trace_coast(log: TestLog, span: Span, setup: Str, section: Section) -> Coast 
 }
 
 fn review(log: TestLog, segment: Segment, sections: [Section], criteria: Criteria) -> Stretch {
+  proved require is_sound(log, segment, sections, criteria)
   claim result.span() == segment.span
-  claim if result is :accepted(coast) {
-    segment.state is :rolling(setup, _) and coast.setup == setup
-  }
+  claim if result is :accepted(coast) { coast.is_true_to(log, sections, criteria) }
 
   span = segment.span
   match segment.state {
@@ -120,7 +204,7 @@ fn review(log: TestLog, segment: Segment, sections: [Section], criteria: Criteri
 // Returns the whole log as stretches, in order of time.
 pub fn find(log: TestLog, sections: [Section], criteria: Criteria) -> List<Stretch> {
   claim every stretch in result {
-    if stretch is :accepted(coast) { is_clean(log, coast.span, coast.setup, criteria) }
+    if stretch is :accepted(coast) { coast.is_true_to(log, sections, criteria) }
   }
 
   // The harm, said without `is_clean`: no reading taken during a coast shows power or braking.
