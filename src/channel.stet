@@ -13,6 +13,8 @@ pub data Span { from: Time, to: Time } where from < to
 
 pub fn Span.duration(self) -> Seconds { @to - @from }
 
+pub spec fn Span.has(self, moment: Time) -> Bool { @from <= moment < @to }
+
 pub type Finite = F64 where it.is_finite()
 pub data Reading { time: Time, value: Finite }
 

@@ -201,6 +201,17 @@ fn review(log: TestLog, segment: Segment, sections: [Section], criteria: Criteri
   }
 }
 
+// Stretches that meet end to end leave out no moment between the first's start and the last's end.
+proof fn none_left_out(stretches: [Stretch], moment: Time) {
+  require every i in 1..stretches.size { stretches[i - 1].span().to == stretches[i].span().from }
+  claim if stretches.size > 0
+      and stretches[0].span().from <= moment < stretches[stretches.size - 1].span().to {
+    any stretch in stretches { stretch.span().has(moment) }
+  }
+
+  if stretches.size > 1 { none_left_out(stretches[..stretches.size - 1], moment) }
+}
+
 // Returns the whole log as stretches, in order of time.
 pub fn find(log: TestLog, sections: [Section], criteria: Criteria) -> List<Stretch> {
   claim every stretch in result {
@@ -221,5 +232,36 @@ pub fn find(log: TestLog, sections: [Section], criteria: Criteria) -> List<Stret
 
   claim every i in 1..result.size { result[i - 1].span().to == result[i].span().from }
 
-  segments.split(log, sections, criteria).map(segment => review(log, segment, sections, criteria))
+  // Each moment from the log's first reading up to its last is in a stretch, and in only one.
+  claim every span: Span {
+    if log.reads_at(span.from) and log.reads_at(span.to) {
+      every moment: Time {
+        if span.has(moment) {
+          any stretch in result { stretch.span().has(moment) }
+        }
+      }
+    }
+  }
+
+  claim every j in 0..result.size {
+    every i in 0..j { result[i].span().to <= result[j].span().from }
+  }
+
+  // No stretch goes beyond the log.
+  claim every stretch in result {
+    log.reads_at(stretch.span().from) and log.reads_at(stretch.span().to)
+  }
+
+  stretches =
+    segments.split(log, sections, criteria).map(segment => review(log, segment, sections, criteria))
+  prove every moment: Time {
+    if stretches.size > 0
+        and stretches[0].span().from <= moment < stretches[stretches.size - 1].span().to {
+      any stretch in stretches { stretch.span().has(moment) }
+    }
+  } by {
+    none_left_out(stretches, moment)
+  }
+
+  stretches
 }

@@ -30,6 +30,11 @@ pub fn TestLog.channel(self, sensor: Sensor) -> read Channel {
   }
 }
 
+// Some sensor has a reading at this time.
+pub spec fn TestLog.reads_at(self, time: Time) -> Bool {
+  any sensor: Sensor { @channel(sensor).reads_at(time) }
+}
+
 // No speed is read between the two times, and it's read at each that's within the speed channel.
 pub spec fn TestLog.is_step(self, from: Time, to: Time) -> Bool {
   speeds = @speed.readings
@@ -40,20 +45,52 @@ pub spec fn TestLog.is_step(self, from: Time, to: Time) -> Bool {
     }
 }
 
-// Returns the times at which the log is cut into steps: its first, each speed reading's, its last.
-pub fn TestLog.ticks(self) -> List<Time> {
-  claim every i in 1..result.size { @is_step(result[i - 1], result[i]) }
+// Returns the times of the log's first and last readings, or none if it has no readings.
+fn TestLog.extent(self) -> (Time, Time)? {
+  claim if result is some((start, end)) { @reads_at(start) and @reads_at(end) }
+  claim every sensor: Sensor {
+    every reading in @channel(sensor).readings {
+      result is some((start, end)) and start <= reading.time <= end
+    }
+  }
 
-  var times = @speed.readings.map(reading => reading.time), ends = List<Time>()
-  for sensor in Sensor.all {
+  var ends = List<Time>()
+  for i, sensor in Sensor.all {
+    invariant every end in ends { @reads_at(end) }
+    invariant every done in Sensor.all[..i] {
+      (@channel(done).readings.first() is some(first)
+          and ends.has(first.time)
+          and @channel(done).readings.last() is some(last)
+          and ends.has(last.time))
+        or @channel(done).readings.is_empty()
+    }
+
     readings = @channel(sensor).readings
     if readings.first() is some(first) { ends.push(first.time) }
     if readings.last() is some(last) { ends.push(last.time) }
   }
 
-  if ends.min() is some(start) { times.insert(0, start) }
-  if ends.max() is some(end) { times.push(end) }
-  times.dedup()
+  (try ends.min(), try ends.max())
+}
+
+// Returns the times at which the log is cut into steps: its first, each speed reading's, its last.
+pub fn TestLog.ticks(self) -> List<Time> {
+  claim every i in 1..result.size { @is_step(result[i - 1], result[i]) }
+  claim every time in result { @reads_at(time) }
+  claim every time: Time {
+    if @reads_at(time) {
+      result.size > 0 and result[0] <= time <= result[result.size - 1]
+    }
+  }
+
+  (start, end) = @extent() else return []
+  prove every reading in @channel(:speed).readings {
+    start <= reading.time <= end and @reads_at(reading.time)
+  }
+
+  var times = @speed.readings.map(reading => reading.time)
+  if times.first() != start { times.insert(0, start) }
+  if times.last() != end { times.push(end) }
   times
 }
 

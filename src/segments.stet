@@ -113,11 +113,23 @@ proof fn join_clean(log: TestLog, first: Span, second: Span, setup: Str, criteri
 pub fn split(log: TestLog, sections: [Section], criteria: Criteria) -> List<Segment> {
   claim every segment in result { is_sound(log, segment, sections, criteria) }
   claim every i in 1..result.size { result[i - 1].span.to == result[i].span.from }
+  claim every segment in result {
+    log.reads_at(segment.span.from) and log.reads_at(segment.span.to)
+  }
+
+  claim every span: Span {
+    if log.reads_at(span.from) and log.reads_at(span.to) {
+      result.size > 0
+        and result[0].span.from <= span.from
+        and span.to <= result[result.size - 1].span.to
+    }
+  }
 
   ticks = log.ticks()
   var segments = List<Segment>()
   for i in 1..ticks.size {
     invariant if segments.last() is some(last) { last.span.to == ticks[i - 1] }
+    invariant if i > 1 { segments.size > 0 and segments[0].span.from == ticks[0] }
 
     var span = Span { from: ticks[i - 1], to: ticks[i] }
     state = judge(log, span, sections, criteria)
