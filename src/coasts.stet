@@ -3,7 +3,7 @@ import ./channel { Span, Time }
 import ./criteria { Criteria }
 import ./logs { TestLog }
 import ./road { Section }
-import ./segments { Obstacle, Segment, is_clean, is_sound, is_under_way }
+import ./segments { Obstacle, Segment, is_clean, is_fast_enough, is_sound, shows, stays_on }
 
 // How far the change in position may differ from the distance that the speeds add up to, as a
 // share of that distance. It catches a speed that's logged in km/h, or a position that has frozen.
@@ -106,14 +106,28 @@ pub spec fn travels(log: TestLog, span: Span, direction: Direction, positions: R
 // The coast meets the criteria, and all that pairing goes by is true of the log and the road.
 pub spec fn Coast.is_true_to(self, log: TestLog, sections: [Section], criteria: Criteria) -> Bool {
   is_clean(log, @span, @setup, criteria)
+    and is_fast_enough(log, @span, criteria)
     and @span.from + criteria.min_duration <= @span.to
-    and (any section in sections {
-      section.name == @section and is_under_way(log, @span, section, criteria)
-    })
+    and (any section in sections { section.name == @section and stays_on(log, @span, section) })
     and has_speeds(log, @span, @speeds)
     and travels(log, @span, @direction, @positions)
     and @has_points_of(log)
     and @is_in_order()
+}
+
+// The reason is true of the span. A mismatch in the distance is only tested.
+pub spec fn Reason.is_true_of(
+  self,
+  span: Span,
+  log: TestLog,
+  sections: [Section],
+  criteria: Criteria,
+) -> Bool {
+  match self {
+    :blocked(obstacle) => shows(log, span, obstacle, sections, criteria)
+    :too_short => span.to < span.from + criteria.min_duration
+    :distance_mismatch => true
+  }
 }
 
 fn distance_rolled(points: [Point]) -> F64 {
@@ -187,6 +201,7 @@ fn review(log: TestLog, segment: Segment, sections: [Section], criteria: Criteri
   proved require is_sound(log, segment, sections, criteria)
   claim result.span() == segment.span
   claim if result is :accepted(coast) { coast.is_true_to(log, sections, criteria) }
+  claim if result is :rejected(span, reason) { reason.is_true_of(span, log, sections, criteria) }
 
   span = segment.span
   match segment.state {
@@ -216,6 +231,10 @@ proof fn none_left_out(stretches: [Stretch], moment: Time) {
 pub fn find(log: TestLog, sections: [Section], criteria: Criteria) -> List<Stretch> {
   claim every stretch in result {
     if stretch is :accepted(coast) { coast.is_true_to(log, sections, criteria) }
+  }
+
+  claim every stretch in result {
+    if stretch is :rejected(span, reason) { reason.is_true_of(span, log, sections, criteria) }
   }
 
   // The harm, said without `is_clean`: no reading taken during a coast shows power or braking.

@@ -106,6 +106,9 @@ pub spec fn has_setup(fittings: [Fitting], span: Span, setup: Str) -> Bool {
 // Returns none if the car had no setup for some of the span, or changed it.
 pub fn TestLog.setup_during(self, span: Span) -> Str? {
   claim if result is some(setup) { has_setup(@fittings, span, setup) }
+  claim if result is none {
+    every setup: Text { not has_setup(@fittings, span, setup) }
+  }
 
   start = @fittings.partition_point(fitting => fitting.time <= span.from)
   end = @fittings.partition_point(fitting => fitting.time < span.to)

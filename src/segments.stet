@@ -36,30 +36,64 @@ pub spec fn is_clean(log: TestLog, span: Span, setup: Str, criteria: Criteria) -
     and has_setup(log.fittings, span, setup)
 }
 
-// At each speed reading in the span, the car was fast enough, and on this section of the road.
-pub spec fn is_under_way(log: TestLog, span: Span, section: Section, criteria: Criteria) -> Bool {
+pub spec fn is_fast_enough(log: TestLog, span: Span, criteria: Criteria) -> Bool {
+  every reading in log.speed.readings {
+    if span.from <= reading.time <= span.to { reading.value >= criteria.min_speed }
+  }
+}
+
+// The car was on this section of the road at each speed reading in the span.
+pub spec fn stays_on(log: TestLog, span: Span, section: Section) -> Bool {
   every reading in log.speed.readings {
     if span.from <= reading.time <= span.to {
-      reading.value >= criteria.min_speed
-        and log.position.value_at(reading.time) is some(position)
-        and section.spans(position)
+      log.position.value_at(reading.time) is some(position) and section.spans(position)
     }
   }
 }
 
-// The segment is all that its state says, if that's rolling.
+// The log shows the obstacle at some time in the span.
+pub spec fn shows(
+  log: TestLog,
+  span: Span,
+  obstacle: Obstacle,
+  sections: [Section],
+  criteria: Criteria,
+) -> Bool {
+  speeds = log.speed.readings
+  match obstacle {
+    :gap(sensor) => not is_unbroken(log.channel(sensor).readings, span, criteria.max_gap)
+    :pit_change => every setup: Text { not has_setup(log.fittings, span, setup) }
+    :motor_power => not is_quiet(log.power.readings, span, criteria.power_noise)
+    :braking => not is_quiet(log.brake.readings, span, 0.0)
+    :turning => not is_quiet(log.steering.readings, span, criteria.max_steering)
+    :too_slow => not is_fast_enough(log, span, criteria)
+    :off_section => every section in sections { not stays_on(log, span, section) }
+    :speed_jump => any after in speeds {
+      any before in speeds {
+        span.from <= before.time < after.time <= span.to
+          and (after.value - before.value).abs()
+            > criteria.speed_noise + max_coasting_acceleration * F64(after.time - before.time)
+      }
+    }
+  }
+}
+
+// The segment is all that its state says.
 pub spec fn is_sound(
   log: TestLog,
   segment: Segment,
   sections: [Section],
   criteria: Criteria,
 ) -> Bool {
-  if segment.state is :rolling(setup, section) {
-    is_clean(log, segment.span, setup, criteria)
+  span = segment.span
+  match segment.state {
+    :blocked(obstacle) => shows(log, span, obstacle, sections, criteria)
+    :rolling(setup, section) => is_clean(log, span, setup, criteria)
+      and is_fast_enough(log, span, criteria)
       and section < sections.size
-      and is_under_way(log, segment.span, sections[section], criteria)
-      and log.speed.reads_at(segment.span.from)
-      and log.speed.reads_at(segment.span.to)
+      and stays_on(log, span, sections[section])
+      and log.speed.reads_at(span.from)
+      and log.speed.reads_at(span.to)
   }
 }
 
@@ -103,11 +137,23 @@ fn judge(log: TestLog, step: Span, sections: [Section], criteria: Criteria) -> S
   :rolling(setup, section)
 }
 
-// Being clean is kept when a span is extended by the step that follows it.
-proof fn join_clean(log: TestLog, first: Span, second: Span, setup: Str, criteria: Criteria) {
-  require first.to == second.from
-  require is_clean(log, first, setup, criteria), is_clean(log, second, setup, criteria)
-  claim is_clean(log, Span { from: first.from, to: second.to }, setup, criteria)
+// A segment is still sound when it's extended by a step in the same state.
+proof fn join_sound(
+  log: TestLog,
+  last: Segment,
+  step: Span,
+  sections: [Section],
+  criteria: Criteria,
+) {
+  require last.span.to == step.from
+  require is_sound(log, last, sections, criteria)
+  require is_sound(log, Segment { span: step, state: last.state }, sections, criteria)
+  claim is_sound(
+    log,
+    Segment { span: Span { from: last.span.from, to: step.to }, state: last.state },
+    sections,
+    criteria,
+  )
 }
 
 pub fn split(log: TestLog, sections: [Section], criteria: Criteria) -> List<Segment> {
@@ -134,10 +180,7 @@ pub fn split(log: TestLog, sections: [Section], criteria: Criteria) -> List<Segm
     var span = Span { from: ticks[i - 1], to: ticks[i] }
     state = judge(log, span, sections, criteria)
     if segments.last() is some(last) and last.state == state {
-      if state is :rolling(setup, _) {
-        proof join_clean(log, last.span, span, setup, criteria)
-      }
-
+      proof join_sound(log, last, span, sections, criteria)
       span = Span { from: last.span.from, to: span.to }
       _ = segments.pop()
     }
