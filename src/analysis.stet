@@ -1,22 +1,65 @@
 // Everything that's worked out from the logs, ready to be reported.
+import ./channel { Span }
 import ./coasts { Coast, Stretch }
 import ./copies
 import ./criteria { Criteria }
 import ./estimates { Outcome }
 import ./forces { Measurement }
-import ./logs { TestLog }
-import ./pairs { Pair }
+import ./logs { TestLog, has_setup }
+import ./pairs { Pair, are_allowed, are_disjoint, are_opposite_runs, leave_no_match }
 import ./road { Section }
 import ./setups { Setup }
 
 // One log. Each has its own clock, so coasts are never paired between sessions.
-pub data Session { name: Text, stretches: List<Stretch>, coasts: List<Coast>, pairs: List<Pair> }
+pub type Session {
+  pub readonly name: Text,
+  pub readonly stretches: List<Stretch>,
+  pub readonly coasts: List<Coast>,
+  pub readonly pairs: List<Pair>,
+}
+  // The report numbers the coasts as it goes through the stretches.
+  claim identical(@coasts, @stretches.filter_map(stretch => stretch.coast()))
+  claim every coast in @coasts { coast.is_in_order() }
+
+  // No time is in two coasts, and no coast is in two pairs.
+  claim every j in 0..@coasts.size {
+    every i in 0..j { @coasts[i].span.to <= @coasts[j].span.from }
+  }
+  claim are_disjoint(@pairs)
+  claim every pair in @pairs {
+    pair.first < pair.second < @coasts.size
+      and are_opposite_runs(@coasts[pair.first], @coasts[pair.second])
+  }
 
 pub fn Session.new(name: Str, log: TestLog, sections: [Section], criteria: Criteria) -> Session {
+  claim identical(result.stretches, coasts.find(log, sections, criteria))
+  claim every coast in result.coasts { coast.is_true_to(log, sections, criteria) }
+  claim are_allowed(result.pairs, result.coasts, criteria)
+  claim leave_no_match(result.pairs, result.coasts, criteria)
+
+  // The harm, said of the log and not of the coasts' fields: a pair's coasts never have different
+  // setups, or go the same way, or miss each other on the road.
+  claim every pair in result.pairs {
+    (a, b) = (result.coasts[pair.first].span, result.coasts[pair.second].span)
+    has_setup(log.fittings, a, result.coasts[pair.first].setup)
+      and has_setup(log.fittings, b, result.coasts[pair.first].setup)
+      and pass_each_other(log, a, b)
+  }
+
   stretches = coasts.find(log, sections, criteria)
-  accepted = stretches.filter_map(stretch => if stretch is :accepted(coast) { coast } else { none })
+  accepted = coasts.accepted(stretches)
   chosen = pairs.choose(accepted, criteria).sorted_by(pair => pair.first)
   Session { name, stretches, coasts: accepted, pairs: chosen }
+}
+
+// One went up the road and the other down, and each began before the place where the other did.
+spec fn pass_each_other(log: TestLog, a: Span, b: Span) -> Bool {
+  log.position.value_at(a.from) is some(a_from)
+    and log.position.value_at(a.to) is some(a_to)
+    and log.position.value_at(b.from) is some(b_from)
+    and log.position.value_at(b.to) is some(b_to)
+    and ((a_from < a_to and b_to < b_from and a_from < b_from and b_to < a_to)
+      or (a_to < a_from and b_from < b_to and b_from < a_from and a_to < b_to))
 }
 
 // True of a log and a copy of it, or of a part of it, whose coasts would otherwise count twice.

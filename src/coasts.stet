@@ -53,6 +53,10 @@ pub fn Stretch.span(self) -> Span {
   }
 }
 
+pub fn Stretch.coast(self) -> Coast? {
+  if self is :accepted(coast) { coast } else { none }
+}
+
 // The points rise in time, from the start of the coast to its end.
 pub spec fn Coast.is_in_order(self) -> Bool {
   @points.size >= 2
@@ -283,4 +287,17 @@ pub fn find(log: TestLog, sections: [Section], criteria: Criteria) -> List<Stret
   }
 
   stretches
+}
+
+pub fn accepted(stretches: [Stretch]) -> List<Coast> {
+  proved require every j in 0..stretches.size {
+    every i in 0..j { stretches[i].span().to <= stretches[j].span().from }
+  }
+
+  claim identical(result, stretches.filter_map(stretch => stretch.coast()))
+  claim every j in 0..result.size {
+    every i in 0..j { result[i].span.to <= result[j].span.from }
+  }
+
+  stretches.filter_map(stretch => stretch.coast())
 }

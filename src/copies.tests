@@ -4,8 +4,7 @@ import ./fixtures { Draft, Row, flat_road }
 
 fn coast_of(draft: Draft) -> Coast {
   stretches = coasts.find(draft.log(), flat_road(), Criteria {})
-  [coast] = stretches.filter_map(s => if s is :accepted(coast) { coast } else { none })
-    else panic("expected one coast")
+  [coast] = stretches.filter_map(stretch => stretch.coast()) else panic("expected one coast")
   coast
 }
 

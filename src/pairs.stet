@@ -5,12 +5,19 @@ import ./criteria { Criteria }
 // Indexes into a session's coasts, which are in order of time.
 pub data Pair { first: Size, second: Size }
 
-pub fn Pair.has(self, coast: Size) -> Bool { @first == coast or @second == coast }
+pub fn Pair.has(self, coast: Size) -> Bool {
+  claim result == [@first, @second].has(coast)
+
+  @first == coast or @second == coast
+}
 
 // Why a coast has no partner. A later case is a nearer miss.
 pub type Miss = no_opposite | other_road | other_speeds | too_long_apart | partners_taken
 
-spec fn meet(a: Range, b: Range) -> Bool { a.low < b.high and b.low < a.high }
+// The ranges share more than a single value.
+spec fn meet(a: Range, b: Range) -> Bool {
+  a.low < a.high and a.low < b.high and b.low < a.high and b.low < b.high
+}
 
 // What SPEC.md asks of a pair, whatever the criteria are.
 pub spec fn are_opposite_runs(a: Coast, b: Coast) -> Bool {
@@ -27,7 +34,6 @@ spec fn shared_width(a: Range, b: Range) -> F64 { min(a.high, b.high) - max(a.lo
 // All that a pair has to be, with `first` the earlier coast. It calls none of the code that pairs.
 pub spec fn are_a_match(first: Coast, second: Coast, criteria: Criteria) -> Bool {
   are_opposite_runs(first, second)
-    and shared_width(first.positions, second.positions) > 0.0
     and shared_width(first.speeds, second.speeds) >= criteria.min_overlap
     and second.span.from <= first.span.to + criteria.max_wait
 }
@@ -63,6 +69,26 @@ fn best_overlaps(coasts: [Coast], criteria: Criteria) -> List<F64> {
   }
 
   best
+}
+
+// No coast is in two of the pairs.
+pub spec fn are_disjoint(pairs: [Pair]) -> Bool {
+  every j in 0..pairs.size {
+    every i in 0..j {
+      not pairs[i].has(pairs[j].first) and not pairs[i].has(pairs[j].second)
+    }
+  }
+}
+
+// No two coasts are left over that could have been a pair.
+pub spec fn leave_no_match(pairs: [Pair], coasts: [Coast], criteria: Criteria) -> Bool {
+  every second in 0..coasts.size {
+    every first in 0..second {
+      if are_a_match(coasts[first], coasts[second], criteria) {
+        any pair in pairs { pair.has(first) or pair.has(second) }
+      }
+    }
+  }
 }
 
 type Pairing { pairs: List<Pair>, is_used: List<Bool> }
@@ -142,22 +168,8 @@ fn Pairing.match_up(edit self, coasts: [Coast], criteria: Criteria, wanted: [F64
 pub fn choose(coasts: [Coast], criteria: Criteria) -> List<Pair> {
   claim are_allowed(result, coasts, criteria)
   claim every pair in result { are_opposite_runs(coasts[pair.first], coasts[pair.second]) }
-
-  // No coast is used twice.
-  claim every j in 0..result.size {
-    every i in 0..j {
-      not result[i].has(result[j].first) and not result[i].has(result[j].second)
-    }
-  }
-
-  // No two coasts are left over that could have been a pair.
-  claim every second in 0..coasts.size {
-    every first in 0..second {
-      if are_a_match(coasts[first], coasts[second], criteria) {
-        any pair in result { pair.has(first) or pair.has(second) }
-      }
-    }
-  }
+  claim are_disjoint(result)
+  claim leave_no_match(result, coasts, criteria)
 
   var pairing = Pairing { pairs: [], is_used: List.filled(coasts.size, false) }
   pairing.match_up(coasts, criteria, best_overlaps(coasts, criteria).map(best => best / 2.0))
