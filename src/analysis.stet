@@ -1,7 +1,7 @@
 // Everything that's worked out from the logs, ready to be reported.
 import ./channel { Span }
 import ./coasts { Coast, Stretch }
-import ./copies
+import ./copies { share_readings }
 import ./criteria { Criteria }
 import ./estimates { Outcome }
 import ./forces { Measurement }
@@ -62,9 +62,39 @@ spec fn pass_each_other(log: TestLog, a: Span, b: Span) -> Bool {
       or (a_to < a_from and b_from < b_to and b_from < a_from and a_to < b_to))
 }
 
+spec fn are_separate(a: Session, b: Session) -> Bool {
+  every coast in a.coasts {
+    every other in b.coasts { not share_readings(coast, other) }
+  }
+}
+
 // True of a log and a copy of it, or of a part of it, whose coasts would otherwise count twice.
-pub fn Session.shares_a_coast(self, other: Session) -> Bool {
+fn Session.shares_a_coast(self, other: Session) -> Bool {
+  claim result or are_separate(self, other)
+
   @coasts.any(coast => other.coasts.any(twin => copies.are_one_run(coast, twin)))
+}
+
+// The sessions whose pairs are pooled.
+pub type Logbook { pub readonly sessions: List<Session> = [] }
+  claim every j in 0..@sessions.size {
+    every i in 0..j { are_separate(@sessions[i], @sessions[j]) }
+  }
+
+// `original` is the name of the earlier session.
+pub data Repeat { original: Text }
+
+pub fn Logbook.new() -> Logbook { Logbook {} }
+
+pub fn Logbook.add(edit self, take session: Session) {
+  claim fails == any other in old @sessions { other.shares_a_coast(old session) }
+  claim identical(@sessions, if fails { old @sessions } else { old @sessions + [old session] })
+
+  if @sessions.first_where(other => other.shares_a_coast(session)) is some(original) {
+    fail Repeat { original: original.name }
+  }
+
+  @sessions.push(session)
 }
 
 // A pair, with where to find it in the logs.
@@ -73,9 +103,9 @@ pub data Evidence { log: Text, section: Text, pair: Pair, measurement: Measureme
 // An estimate's winds are in the same order as the evidence.
 pub data Finding { setup: Text, evidence: List<Evidence>, outcome: Outcome }
 
-pub fn assess(setup: Setup, sessions: [Session], criteria: Criteria) -> Finding {
+pub fn assess(setup: Setup, logbook: Logbook, criteria: Criteria) -> Finding {
   var evidence = List<Evidence>()
-  for session in sessions {
+  for session in logbook.sessions {
     for pair in session.pairs {
       first = session.coasts[pair.first]
       if first.setup != setup.name { continue }

@@ -13,7 +13,23 @@ fn are_alike(a: Point, b: Point) -> Bool { a.speed == b.speed and a.position == 
 // Both coasts have some one point, and they agree on the speed at every time that both have read.
 // So either may have been cut short, or have lost rows. Positions needn't agree throughout, since a
 // lost row changes those that are interpolated from it.
+pub spec fn share_readings(a: Coast, b: Coast) -> Bool {
+  (any p in a.points {
+    any q in b.points {
+      p.time == q.time and p.speed == q.speed and p.position == q.position
+    }
+  })
+    and every p in a.points {
+      every q in b.points {
+        if p.time == q.time { p.speed == q.speed }
+      }
+    }
+}
+
 fn agree_by_the_clock(a: Coast, b: Coast) -> Bool {
+  proved require a.is_in_order(), b.is_in_order()
+  claim result == share_readings(a, b)
+
   if a.span.to < b.span.from or b.span.to < a.span.from { return false }
 
   var shares_a_point = false
@@ -47,5 +63,8 @@ fn retraces(later: Coast, earlier: Coast) -> Bool {
 }
 
 pub fn are_one_run(a: Coast, b: Coast) -> Bool {
+  proved require a.is_in_order(), b.is_in_order()
+  claim if share_readings(a, b) { result }
+
   agree_by_the_clock(a, b) or retraces(a, b) or retraces(b, a)
 }

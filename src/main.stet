@@ -2,7 +2,7 @@
 import cli
 import io
 import system
-import ./analysis { Session }
+import ./analysis { Logbook, Session }
 import ./criteria { Criteria }
 import ./logs
 import ./report
@@ -36,19 +36,16 @@ fn load<T: Owned>(file: cli.File, parse: fn(Str) -> T fails Mistake) -> T {
 fn analyse(options: Options) -> Text {
   sections = load(options.road, text => road.parse(text))
   known_setups = load(options.setups, text => setups.parse(text))
-  var sessions = List<Session>()
+  var logbook = Logbook()
   for file in options.logs {
     log = load(file, text => logs.parse(text, known_setups))
-    session = Session(file.text(), log, sections, options.criteria)
-    if sessions.first_where(other => other.shares_a_coast(session)) is some(original) {
-      fail BadInput { message: "{session.name}: repeats a coast from {original.name}" }
+    logbook.add(Session(file.text(), log, sections, options.criteria)) catch repeat {
+      fail BadInput { message: "{file.text()}: repeats a coast from {repeat.original}" }
     }
-
-    sessions.push(session)
   }
 
-  findings = known_setups.map(setup => analysis.assess(setup, sessions, options.criteria))
-  report.render(sessions, findings, options.criteria)
+  findings = known_setups.map(setup => analysis.assess(setup, logbook, options.criteria))
+  report.render(logbook.sessions, findings, options.criteria)
 }
 
 fn main() -> u8 {
