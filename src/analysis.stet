@@ -97,20 +97,82 @@ pub fn Logbook.add(edit self, take session: Session) {
   @sessions.push(session)
 }
 
-// A pair, with where to find it in the logs.
-pub data Evidence { log: Text, section: Text, pair: Pair, measurement: Measurement }
+// A pair, with where to find it. `session` is an index into the logbook's sessions.
+pub data Evidence { session: Size, section: Text, pair: Pair, measurement: Measurement }
 
 // An estimate's winds are in the same order as the evidence.
 pub data Finding { setup: Text, evidence: List<Evidence>, outcome: Outcome }
 
+// It's one of the logbook's pairs, and both of its coasts have this setup.
+spec fn Evidence.is_of(self, setup: Str, sessions: [Session]) -> Bool {
+  @session < sessions.size
+    and sessions[@session].pairs.has(@pair)
+    and every index in [@pair.first, @pair.second] {
+      sessions[@session].coasts.get(index) is some(coast)
+        and coast.setup == setup
+        and coast.section == @section
+    }
+}
+
+spec fn Evidence.shares_a_coast(self, other: Evidence) -> Bool {
+  @session == other.session and (@pair.has(other.pair.first) or @pair.has(other.pair.second))
+}
+
+// The evidence is the setup's own pairs, all of them, and has no coast twice.
+pub spec fn Finding.has_own_pairs(self, sessions: [Session]) -> Bool {
+  (every item in @evidence { item.is_of(@setup, sessions) })
+    and (every at, session in sessions {
+      every pair in session.pairs {
+        if session.coasts[pair.first].setup == @setup {
+          any item in @evidence { item.session == at and item.pair == pair }
+        }
+      }
+    })
+    and every j in 0..@evidence.size {
+      every i in 0..j { not @evidence[i].shares_a_coast(@evidence[j]) }
+    }
+}
+
+// There are enough pairs, and their shared speeds span enough.
+pub spec fn Finding.has_enough(self, criteria: Criteria) -> Bool {
+  @evidence.size >= criteria.min_pairs and any fast in @evidence {
+    any slow in @evidence {
+      fast.measurement.speeds.high - slow.measurement.speeds.low >= criteria.min_span
+    }
+  }
+}
+
 pub fn assess(setup: Setup, logbook: Logbook, criteria: Criteria) -> Finding {
+  claim result.setup == setup.name and result.has_own_pairs(logbook.sessions)
+  claim if result.outcome is :estimated(_) { result.has_enough(criteria) }
+
+  // Each measurement is of its own pair, and nothing but those goes into the estimate.
+  claim every item in result.evidence {
+    found = logbook.sessions[item.session].coasts
+    identical(
+      item.measurement,
+      forces.measure(found[item.pair.first], found[item.pair.second], setup),
+    )
+  }
+
+  claim identical(
+    result.outcome,
+    estimates.estimate(result.evidence.map(item => item.measurement), setup, criteria),
+  )
+
   var evidence = List<Evidence>()
-  for session in logbook.sessions {
-    for pair in session.pairs {
+  for at, session in logbook.sessions {
+    invariant every item in evidence { item.session < at }
+
+    for done, pair in session.pairs {
+      invariant every item in evidence {
+        item.session < at or (item.session == at and session.pairs[..done].has(item.pair))
+      }
+
       first = session.coasts[pair.first]
       if first.setup != setup.name { continue }
       measurement = forces.measure(first, session.coasts[pair.second], setup)
-      evidence.push(Evidence { log: session.name, section: first.section, pair, measurement })
+      evidence.push(Evidence { session: at, section: first.section, pair, measurement })
     }
   }
 

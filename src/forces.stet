@@ -74,6 +74,8 @@ fn measure_leg(coast: Coast, band: Range, setup: Setup) -> Leg {
 // The two coasts may come in either order.
 pub fn measure(a: Coast, b: Coast, setup: Setup) -> Measurement {
   require a.direction != b.direction
+  claim identical(result.speeds.low, max(a.speeds.low, b.speeds.low))
+  claim identical(result.speeds.high, min(a.speeds.high, b.speeds.high))
 
   outbound = if a.direction == :outbound { a } else { b }
   inbound = if a.direction == :outbound { b } else { a }

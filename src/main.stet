@@ -45,7 +45,7 @@ fn analyse(options: Options) -> Text {
   }
 
   findings = known_setups.map(setup => analysis.assess(setup, logbook, options.criteria))
-  report.render(logbook.sessions, findings, options.criteria)
+  report.render(logbook, findings, options.criteria)
 }
 
 fn main() -> u8 {

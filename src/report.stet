@@ -1,7 +1,7 @@
 // Words the results for a terminal.
 import printf
 import unicode
-import ./analysis { Finding, Session }
+import ./analysis { Finding, Logbook, Session }
 import ./channel { Seconds }
 import ./coasts { Coast, Range, Reason }
 import ./criteria { Criteria }
@@ -67,7 +67,7 @@ fn stretches_table(session: Session, criteria: Criteria) -> Text {
   unicode.format_table(rows, [:right, :right])
 }
 
-fn pairs_table(findings: [Finding]) -> Text {
+fn pairs_table(sessions: [Session], findings: [Finding]) -> Text {
   var rows: List<List<Text>> = [
     ["setup", "log", "coasts", "section", "shared speeds", "wind (m/s)"],
   ]
@@ -75,7 +75,7 @@ fn pairs_table(findings: [Finding]) -> Text {
     for i, item in finding.evidence {
       rows.push([
         finding.setup,
-        item.log,
+        sessions[item.session].name,
         "{item.pair.first + 1} and {item.pair.second + 1}",
         item.section,
         speeds_text(item.measurement.speeds),
@@ -119,13 +119,22 @@ fn estimates_table(findings: [Finding], criteria: Criteria) -> Text {
 }
 
 // The estimates come last, where they're still on the screen after a long list of stretches.
-pub fn render(sessions: [Session], findings: [Finding], criteria: Criteria) -> Text {
+pub fn render(logbook: Logbook, findings: [Finding], criteria: Criteria) -> Text {
+  // Whatever main does, no estimate is reported unless it has enough pairs of its own.
+  proved require every finding in findings {
+    finding.has_own_pairs(logbook.sessions)
+      and if finding.outcome is :estimated(_) { finding.has_enough(criteria) }
+  }
+
+  proved require findings.all_distinct(finding => finding.setup)
+
+  sessions = logbook.sessions
   var parts = sessions.map(session => {
     name = printf.replace_control_chars(session.name)
     "Stretches of {name}\n{stretches_table(session, criteria)}"
   })
 
-  parts.push("Pairs\n{pairs_table(findings)}")
+  parts.push("Pairs\n{pairs_table(sessions, findings)}")
   parts.push("Estimates, with 95% margins\n{estimates_table(findings, criteria)}")
   parts.join("\n")
 }

@@ -11,6 +11,8 @@ pub data Setup {
 }
 
 pub fn parse(text: Str) -> List<Setup> {
+  claim if succeeds { result.all_distinct(setup => setup.name) }
+
   var rows = Sheet(text, ["setup", "mass"]), setups = List<Setup>()
   while rows.next() {
     setup = Setup {
