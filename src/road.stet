@@ -64,6 +64,9 @@ fn read_marks(text: Str) -> Map<Text, List<Mark>> {
 
 // Returns the sections in order along the road. They may touch, but not overlap.
 pub fn parse(text: Str) -> List<Section> {
+  // Coasts name their section, so a name has to mean one piece of road.
+  claim if succeeds { result.all_distinct(section => section.name) }
+
   var sections = List<Section>()
   for name, marks in read_marks(text) {
     if marks.size < 2 {
