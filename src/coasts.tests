@@ -47,6 +47,13 @@ test "speed in km/h or mph, or a frozen position, is caught" {
   expect stretches_of(draft) == [:rejected(Span { from: 0, to: 60 }, :distance_mismatch)]
 }
 
+test "speed and position may disagree by up to a tenth of the distance" {
+  (scale, is_accepted) = each((0.8995, false), (0.9005, true), (1.0995, true), (1.1005, false))
+  var draft = Draft()
+  draft.convert("position", position => position * scale)
+  expect (stretches_of(draft) is [:accepted(_)]) == is_accepted
+}
+
 type Tenth = Int where 0 <= it <= 600
 type Fault = spike(Sensor, Tenth) | outage(Sensor, Tenth) | pit_change(Tenth)
 

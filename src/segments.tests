@@ -1,4 +1,5 @@
-import ./fixtures { Draft, flat_road }
+import ./channel { Seconds }
+import ./fixtures { Draft, Row, flat_road }
 
 const rolling = State.rolling("bare", 0)
 
@@ -84,4 +85,131 @@ test "no segment rolls from one section into another, or off the survey" {
     segment(10.5, 40, :rolling("bare", 1)),
     segment(40, 60, :blocked(:off_section)),
   ]
+}
+
+test "a change in speed is a jump only if noise and slowing together can't explain it" {
+  // The speeds on either side are 17.05 and 16.95, and half a second allows 0.5 + 0.75 m/s.
+  (value, is_jump) = each(("18.19", false), ("18.26", true), ("15.81", false), ("15.74", true))
+  var draft = Draft()
+  draft.set("speed", 30, value)
+  expect (segments_of(draft).size > 1) == is_jump
+  expect segments_of(draft, Criteria { speed_noise: 0.6 }).size == 1
+}
+
+// A plain version of the rules in README.md and NOTES.md, which works on a draft's own rows.
+
+fn number_in(row: Row) -> F64 {
+  row.value.to_float() else panic("a sensor's row has a number")
+}
+
+// The channel's rows from the last that's no later than the step to the first that's no earlier.
+fn rows_around(rows: [Row], channel: Str, step: Span) -> List<Row> {
+  own = rows.filter(row => row.channel == channel)
+  from = own.last_where(row => row.time <= step.from)?.time else return []
+  to = own.first_where(row => row.time >= step.to)?.time else return []
+  own.filter(row => from <= row.time <= to)
+}
+
+fn plain_position(rows: [Row], time: Time) -> F64 {
+  before = rows.last_where(row => row.time <= time) else panic("there's no gap")
+  after = rows.first_where(row => row.time >= time) else panic("there's no gap")
+  if before.time == after.time { return number_in(before) }
+  (since, until) = (F64(time - before.time), F64(after.time - time))
+  (number_in(before) * until + number_in(after) * since) / (since + until)
+}
+
+fn plain_state(rows: [Row], step: Span) -> State {
+  for sensor in Sensor.all {
+    around = rows_around(rows, sensor.name, step)
+    has_gap = any i in 1..around.size { around[i].time - around[i - 1].time > 1.5 }
+    if around.is_empty() or has_gap { return :blocked(:gap(sensor)) }
+  }
+
+  named = rows.filter(row => row.channel == "setup" and row.time < step.to)
+  setup = named.last_where(row => row.time <= step.from)?.value else ""
+  if setup == "" or named.any(row => row.time > step.from and row.value != setup) {
+    return :blocked(:pit_change)
+  }
+
+  limits = [
+    ("power", 0.0, Obstacle.motor_power),
+    ("brake", 0.0, :braking),
+    ("steering", 5.0, :turning),
+  ]
+  for (channel, limit, obstacle) in limits {
+    if rows_around(rows, channel, step).any(row => number_in(row).abs() > limit) {
+      return :blocked(obstacle)
+    }
+  }
+
+  [before, after] =
+    rows_around(rows, "speed", step).map(row => number_in(row)) else panic("one step")
+  if min(before, after) < 3.0 { return :blocked(:too_slow) }
+  positions = rows_around(rows, "position", step)
+  if [step.from, step.to].any(time => plain_position(positions, time) < 0.0) {
+    return :blocked(:off_section)
+  }
+
+  if (after - before).abs() > 0.5 + 1.5 * F64(step.duration()) { return :blocked(:speed_jump) }
+  :rolling(setup, 0)
+}
+
+fn plain_segments(draft: Draft) -> List<Segment> {
+  rows = draft.rows.sorted_by(row => row.time)
+  times = rows.filter(row => row.channel != "setup").map(row => row.time)
+  var cuts = rows.filter(row => row.channel == "speed").map(row => row.time)
+  cuts.extend([times[0], times[times.size - 1]])
+  cuts.sort()
+  cuts.dedup()
+  steps = List.filled_by(cuts.size - 1, i => {
+    segment(cuts[i], cuts[i + 1], plain_state(rows, Span { from: cuts[i], to: cuts[i + 1] }))
+  })
+
+  steps.chunks_by(step => step.state).map(alike => {
+    segment(alike[0].span.from, alike[alike.size - 1].span.to, alike[0].state)
+  })
+}
+
+// Faults are kept to a log of eight seconds, so that they often meet.
+type Tenth = Int where 0 <= it <= 80
+
+table Fault | channel: Str | value: Str {
+  outage    | ""           | ""
+  pit       | "setup"      | ""
+  refit     | "setup"      | "faired"
+  power     | "power"      | "-0.1"
+  brake     | "brake"      | "1"
+  turn      | "steering"   | "5.1"
+  crawl     | "speed"      | "2.99"
+  off       | "position"   | "-5000"
+  jump      | "speed"      | "3"
+}
+
+fn Draft.spoil(edit self, fault: Fault, sensor: Sensor, at: Tenth) {
+  time = Seconds.units(at * 100_000)
+  if fault == :outage {
+    // The reading in the middle stays, since a log without the channel is refused.
+    @rows.retain(
+      row => row.channel != sensor.name or row.time == 4 or not (time <= row.time <= time + 1)
+    )
+  } else {
+    @set(fault.channel, time, fault.value)
+  }
+}
+
+fn short_draft() -> Draft { Draft { rows: Draft().rows.filter(row => row.time <= 8) } }
+
+test "of any two faults at one time, the first in the list of reasons is given" {
+  var draft = short_draft()
+  draft.spoil(each(Fault.all), :steering, 20)
+  draft.spoil(each(Fault.all), :power, 20)
+  expect segments_of(draft) == plain_segments(draft)
+}
+
+test "any spoiled log is cut just as the plain version cuts it" (
+  faults: List<(Fault, Sensor, Tenth)>,
+) {
+  var draft = short_draft()
+  for (fault, sensor, at) in faults.first_items(12) { draft.spoil(fault, sensor, at) }
+  expect segments_of(draft) == plain_segments(draft)
 }
