@@ -1,3 +1,5 @@
+import math { pi }
+import ./coasts { Range }
 import ./simulator { Car, setup, there_and_back }
 
 fn pairs_from(speeds: [F64], car: Car = Car {}) -> List<Measurement> {
@@ -25,6 +27,14 @@ test "pairs that all cover the same few speeds give no estimate" {
   expect outcome_of(pairs) is :withheld(:narrow_speeds(span)) and 1.0 < span < 5.0
 }
 
+test "the span of speeds is from the slowest of any pair to the fastest, and may equal the limit" {
+  ranges = [(12.0, 14.0), (10.0, 16.0), (13.0, 15.0)]
+  var pairs = pairs_from([25.0, 19.0, 13.0])
+  for i, (low, high) in ranges { pairs[i].speeds = Range { low, high } }
+  expect outcome_of(pairs, Criteria { min_span: 6.0 }) is :estimated(_)
+  expect outcome_of(pairs, Criteria { min_span: 6.01 }) == :withheld(:narrow_speeds(6.0))
+}
+
 test "an estimate can't hang on one pair" {
   car = Car { crr: 0.003, cda: 0.06 }
   pairs = pairs_from([15.0, 15.0, 25.0], car)
@@ -42,9 +52,33 @@ test "a car that seems to push itself along gets no estimate" {
   expect outcome_of(pairs) == :withheld(:implausible)
 }
 
+test "pairs that nothing fits give no estimate" {
+  pairs =
+    pairs_from([12.0, 13.0], Car { crr: 0.02 }) + pairs_from([25.0], Car { crr: 0.002, cda: 0.05 })
+  expect fit.solve(pairs) is none
+  expect outcome_of(pairs) == :withheld(:implausible)
+}
+
 // The jackknife of a mean is its usual standard error. For 1, 2 and 6, that's the root of 7/3.
 expect margin_of([4.0, 3.5, 1.5]).is_near(4.303 * 1.527525, 0.0001)
 expect t_value(11).is_near(2.201, 0.01) and t_value(60).is_near(2.0, 0.01)
+
+// The share of Student's distribution that's within `t` of 0. If t is √freedom · tan(angle), the
+// density of the angle goes as its cosine to the power of one less than the freedom.
+fn confidence(t: F64, freedom: Int) -> F64 {
+  area_up_to((t / F64(freedom).sqrt()).atan(), freedom) / area_up_to(pi / 2.0, freedom)
+}
+
+fn area_up_to(angle: F64, freedom: Int) -> F64 {
+  width = angle / 1000.0
+  width * List.filled_by(1000, i => (width * (F64(i) + 0.5)).cos().powi(freedom - 1)).sum()
+}
+
+test "the margin is for 95% confidence, however many pairs there are" {
+  freedom = each(1..=60)
+  expect confidence(t_value(freedom), freedom)
+    .is_near(0.95, if freedom <= 10 { 0.0001 } else { 0.001 })
+}
 
 test "with noisy sensors, the figures are unbiased, and the margins usually hold the truth" {
   runs = there_and_back([25.0, 22.0, 19.0, 16.0, 13.0], wind: 2.0)

@@ -1,3 +1,4 @@
+import ./coasts { Range }
 import ./simulator { Car, there_and_back }
 
 fn expect_true_line(line: Line, car: Car) {
@@ -49,6 +50,41 @@ test "leaving out the one bad pair gives the true line" {
   measurements = good + Car { crr: 0.007 }.measurements(there_and_back([19.0]))
   fit = solve(measurements) else panic("expected a fit")
   expect_true_line(fit.lines_without_each_pair(measurements)[3], Car {})
+}
+
+// An exact leg for a car that has 12 N of rolling resistance and a drag of 0.07.
+fn leg_at(speed: F64, headwind: F64, duration: F64) -> Leg {
+  air = speed + headwind
+  Leg { force: 12.0 + 0.07 * air * air.abs(), speed, speed_squared: speed * speed, duration }
+}
+
+fn band_at(speed: F64, wind: F64, duration: F64 = 10.0) -> Band {
+  Band { outbound: leg_at(speed, wind, duration), inbound: leg_at(speed, -wind, duration) }
+}
+
+fn pair_of(take bands: List<Band>) -> Measurement {
+  Measurement { speeds: Range { low: 10.0, high: 25.0 }, bands }
+}
+
+test "a wind of up to 30 m/s can explain a pair, but no more" {
+  wind = each(29.9, 30.1) * each(1.0, -1.0)
+  calm = pair_of([band_at(10.0, 0.0, 1000.0), band_at(25.0, 0.0, 1000.0)])
+  found = solve([calm, pair_of([band_at(20.0, wind)])])
+  if wind.abs() < 30.0 {
+    expect found is some(fit) and fit.winds[1].is_near(wind, 0.001)
+  } else {
+    expect found is none
+  }
+}
+
+test "a band counts for little if either of its legs is brief" {
+  var wild = band_at(15.0, 0.0)
+  edit leg = if each(true, false) { wild.outbound } else { wild.inbound }
+  leg.duration = 0.001
+  leg.force += 20.0
+  fit = solve([pair_of([band_at(10.0, 0.0), wild, band_at(25.0, 0.0)])])
+    else panic("expected a fit")
+  expect fit.line.rolling.is_near(12.0, 0.01)
 }
 
 expect solve([]) is none
