@@ -120,6 +120,32 @@ test "each coast names its partner, or says why it has none" with scenarios {
   })
 }
 
+test "pairs are listed in order of their first coasts" with scenarios {
+  (fast, slow) = (there_and_back([25.0]), there_and_back([13.0]))
+  with_hill(() => {
+    write_file("day.csv", Car {}.log_text([fast[0], slow[0], slow[1], fast[1]]))
+    lines = summary_of("day.csv --max-wait 900").lines()
+    expect lines[1].contains("1 and 4") and lines[2].contains("2 and 3")
+  })
+}
+
+test "each option about coasts, pairs or estimates can withhold an estimate" with scenarios {
+  (option, reason) = each(
+    ("--min-duration 200", "rejected  too short"),
+    ("--min-overlap 8", "unpaired: no opposite coast shares enough of its speeds"),
+    ("--max-wait 100", "unpaired: no matching coast is near enough in time"),
+    ("--min-pairs 4", "no estimate: it needs 4 pairs"),
+    ("--min-span 30", "m/s, and it needs 30"),
+    ("--max-margin 0.001", "no estimate: the margin of error is over 0.001%"),
+  )
+  with_hill(() => {
+    write_file("day.csv", Car {}.log_text(there_and_back([25.0, 19.0, 13.0])))
+    expect summary_of("day.csv").contains("±")
+    output = run_command("day.csv {inputs} {option}").stdout
+    expect output.contains(reason) and not output.contains("±")
+  })
+}
+
 test "coasts in different logs aren't paired" with scenarios {
   with_hill(() => {
     write_file("out.csv", Car {}.log_text([Run { direction: :outbound, speed: 20.0 }]))

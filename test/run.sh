@@ -23,6 +23,22 @@ for reason in 'motor power' braking turning 'pit change' 'gap in the position'; 
   grep -q "rejected  *$reason" report
 done
 
+# Part of the day is a copy even with its clock restarted, and the rest of the day isn't.
+part() {
+  awk -F, -v OFS=, -v from="$1" -v to="$2" '
+    NR == 1 { print; print "0,setup,open wheels" }
+    NR > 1 && from < $1 && $1 < to { $1 = sprintf("%.2f", $1 - from); print }' day.csv
+}
+part 25 65 > scrap.csv
+part 0 400 > first.csv
+part 400 800 > second.csv
+coasts first.csv second.csv > report
+test "$(grep -c ' coast 1  ' report)" = 2
+code=0
+coasts day.csv scrap.csv 2> err || code=$?
+test "$code" = 2
+grep -q 'scrap.csv: repeats a coast from day.csv' err
+
 "$PROGRAM" --help | grep -q -- '--max-gap'
 
 code=0

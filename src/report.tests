@@ -1,0 +1,29 @@
+test reason_text {
+  :blocked(:gap(:brake)) => "gap in the brake readings"
+  :blocked(:pit_change)  => "pit change, or no setup named"
+  :blocked(:motor_power) => "motor power"
+  :blocked(:braking)     => "braking"
+  :blocked(:turning)     => "turning"
+  :blocked(:too_slow)    => "too slow"
+  :blocked(:off_section) => "not within one road section"
+  :blocked(:speed_jump)  => "sudden jump in speed"
+  :too_short             => "too short"
+  :distance_mismatch     => "speed and position disagree about the distance"
+}
+
+test miss_text {
+  :no_opposite    => "no opposite coast has this setup"
+  :other_road     => "no opposite coast covers this piece of road"
+  :other_speeds   => "no opposite coast shares enough of its speeds"
+  :too_long_apart => "no matching coast is near enough in time"
+  :partners_taken => "every matching coast is in another pair"
+}
+
+const strict = Criteria { min_pairs: 4, min_span: 7.5, max_margin: 20.0 }
+
+test shortfall_text {
+  :too_few_pairs, strict      => "it needs 4 pairs"
+  :narrow_speeds(6.0), strict => "its speeds span 6.00 m/s, and it needs 7.5"
+  :implausible, strict        => "no positive resistances and steady winds fit its pairs"
+  :too_uncertain, strict      => "the margin of error is over 20%"
+}
