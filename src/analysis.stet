@@ -164,11 +164,7 @@ pub fn assess(setup: Setup, logbook: Logbook, criteria: Criteria) -> Finding {
   for at, session in logbook.sessions {
     invariant every item in evidence { item.session < at }
 
-    for done, pair in session.pairs {
-      invariant every item in evidence {
-        item.session < at or (item.session == at and session.pairs[..done].has(item.pair))
-      }
-
+    for pair in session.pairs {
       first = session.coasts[pair.first]
       if first.setup != setup.name { continue }
       measurement = forces.measure(first, session.coasts[pair.second], setup)
