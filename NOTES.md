@@ -10,6 +10,8 @@
   and a pair needs the same wind. A logger that starts a file for each run needs its files joined.
 - A log doesn't say which run it's of, so copies are known by their readings. One whose values were
   rounded or resampled passes for another run. Should logs have to name their runs?
+- Should the pieces of one run count as separate evidence? They do, since they share no time. So one
+  run each way, each cut in three, can meet `--min-pairs`, though the pieces had much the same wind.
 
 ## Rules that must always hold
 1. No accepted coast contains motor power or braking.
@@ -17,12 +19,13 @@
 3. Every moment of a log is in exactly one stretch, and a rejected stretch says why.
 4. Paired coasts run opposite ways, and share the same setup, road section and some speed range.
 5. No coast is used in more than one pair, even by way of a second log that holds it too.
-6. A setup with too little evidence gets no estimate.
+6. A setup's estimate rests on its own pairs alone, and one with too little evidence gets none.
 7. A hill or a steady wind doesn't pass for the car's own resistance.
 
 ## Other rules that a user would notice
 - Power, braking or steering in one reading spoils the time back to that channel's reading before,
   and on to the one after, since nobody knows when it began or ended.
+- The stretches go from a log's first sensor reading to its last, so a log of one instant has none.
 - A rejected stretch gives one reason, the first of: a gap, a pit change, power, braking, turning,
   too slow, off a section, a jump in speed. A new stretch begins when the reason changes.
 - A jump in speed is a change between two readings of more than `--speed-noise`, plus 1.5 m/s for

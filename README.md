@@ -35,7 +35,7 @@ couldn't be written.
 
 ## Your own files
 All are CSV with a heading row. Give as many logs as you like. Coasts are paired within a log, and
-a setup's pairs are pooled from all of them.
+a setup's pairs are pooled from all of them. Two logs that hold the same run are refused.
 
 **A log** has the columns `time` (seconds), `channel` and `value`. A row is one reading, so each
 channel keeps its own rate. These channels are needed, and others are ignored:
@@ -70,21 +70,41 @@ The margins come from refitting with each pair left out. They show how well the 
 can't show what all of them share, such as a wrong mass, a crosswind or a dragging motor.
 
 ## What's proved, and what's tested
-Proved, for any log once it has been read:
-- In an accepted coast, no reading shows braking, or power or steering beyond its threshold. No
-  channel has a gap longer than the limit, and the log names one setup throughout.
-- Each stretch begins where the one before it ends.
-- Paired coasts have the same setup and section and opposite directions, and their positions and
-  speeds overlap. No coast of a log is in two pairs, and no two that pass the test for a pair are
-  left over.
-- There's no estimate from too few pairs or too narrow a span of speeds, nor one with a figure that
+The proofs begin once the files and options have been read, and end where the findings are handed
+over to be worded. They hold for any logs, road and thresholds, whenever the program gets that far.
+
+Proved:
+- **Coasts.** In an accepted coast, no reading shows braking, or power or steering beyond its
+  threshold. No channel has a gap longer than the limit, and the log names one setup throughout. It
+  lasts at least `--min-duration`. At each of its speed readings, the car is at `--min-speed` or
+  more, and on the section that the coast names. No two sections have one name.
+- A coast's range of speeds is from its lowest reading to its highest. Its direction and range of
+  positions are those of the log's positions at its two ends, interpolated between readings.
+- **Stretches.** Every moment from a log's first sensor reading up to its last is in exactly one
+  stretch, and no stretch goes beyond them. A rejected stretch's reason is true of at least some of
+  it, unless the reason is that speed and position disagree, which is only tested.
+- **Pairs.** Paired coasts have the same setup and section, and by the log's own positions they go
+  opposite ways over some of the same road. They share at least `--min-overlap` of speed, and are at
+  most `--max-wait` apart. No two that could be a pair are left over.
+- **Single use.** A log's coasts don't overlap in time, and none is in two pairs. Two logs are never
+  pooled if a coast of each has the same speed and position at some time, and the same speed
+  whenever both read it.
+- **Estimates.** A setup's estimate is worked out from its own pairs alone, all of them, and each
+  once. There's none from too few pairs or too narrow a span of speeds, nor one with a figure that
   isn't positive, or whose computed margin is over the limit.
 
 Only tested:
-- Reading the files, refusing a log that's given twice, and wording the report.
-- That clean coasts are found, that the stretches reach both ends of the log, and that each reason
-  is the right one.
-- That the test for a pair applies its thresholds, and which partner is chosen.
-- Working out a coast's section, direction and speeds, and handing each setup its own pairs.
-- All the physics and the margins, against simulated cars on hilly roads, in wind and with noisy
-  sensors. No real car's log has been tried.
+- Reading the files and options, handing each of them on, and wording the report.
+- That all the clean time goes into coasts, that an accepted coast has no jump in speed, and which
+  reason is given when several apply. These are compared with a plain version on generated logs.
+- That speed and position agree about a coast's distance.
+- Which partner is chosen, and the reason that's given for a coast that has none.
+- That a copy with its ends cut off or some rows lost meets that test, that one whose clock was
+  restarted is refused too, and that separate runs aren't. A copy whose values were rounded or
+  resampled **isn't noticed**.
+- That enough good evidence does get an estimate.
+- All the physics and the margins, including the slope and the wind, against simulated cars on hilly
+  roads and with noisy sensors. No real car's log has been tried.
+
+Checked as it runs: indexes, overflow, and a few assumptions such as that a coast passes through
+each of its speeds. If one failed, the program would stop with code 101 and no report.

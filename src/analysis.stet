@@ -21,7 +21,7 @@ pub type Session {
   claim identical(@coasts, @stretches.filter_map(stretch => stretch.coast()))
   claim every coast in @coasts { coast.is_in_order() }
 
-  // No time is in two coasts, and no coast is in two pairs.
+  // No two coasts overlap in time, and no coast is in two pairs.
   claim every j in 0..@coasts.size {
     every i in 0..j { @coasts[i].span.to <= @coasts[j].span.from }
   }
@@ -52,7 +52,7 @@ pub fn Session.new(name: Str, log: TestLog, sections: [Section], criteria: Crite
   Session { name, stretches, coasts: accepted, pairs: chosen }
 }
 
-// One went up the road and the other down, and each began before the place where the other did.
+// One went up the road and the other down, and some of the road is in both.
 spec fn pass_each_other(log: TestLog, a: Span, b: Span) -> Bool {
   log.position.value_at(a.from) is some(a_from)
     and log.position.value_at(a.to) is some(a_to)
