@@ -177,3 +177,29 @@ test "one pair of runs can't count as three, by way of copies with their ends cu
     expect run_command("b.csv a.csv {inputs}") == refusal("a.csv: repeats a coast from b.csv")
   })
 }
+
+// The log of a receiver that repeats its last fix while the car is between these two positions.
+fn with_held_fix(text: Str, low: F64, high: F64) -> Text {
+  var rows = List<Text>(), fix = ""
+  for row in text.lines() {
+    (time, some(position)) = row.cut_text(",position,") else {
+      rows.push(row)
+      continue
+    }
+
+    if not (position.to_float() is some(metres) and low < metres < high) { fix = position }
+    rows.push("{time},position,{fix}")
+  }
+
+  rows.join("\n")
+}
+
+test "a position that sticks on a crest doesn't make the hill pass for resistance" with scenarios {
+  day = Car {}.log_text(there_and_back([25.0, 22.0, 19.0, 16.0]))
+  with_hill(() => {
+    write_file("day.csv", with_held_fix(day, 350.0, 450.0))
+    expect run_command("day.csv {inputs}").stdout.contains("rejected  position isn't changing")
+    summary = summary_of("day.csv")
+    expect summary.contains("0.00500 ±") and summary.contains("0.1200 ±")
+  })
+}
