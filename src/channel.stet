@@ -48,6 +48,25 @@ pub spec fn is_unbroken(readings: [Reading], span: Span, max_gap: Seconds) -> Bo
     }
 }
 
+// No value that stands during the span is left unchanged for more than `max_gap`.
+pub spec fn is_fresh(readings: [Reading], span: Span, max_gap: Seconds) -> Bool {
+  every next in 0..readings.size {
+    every first in 0..next {
+      if readings[first].time < span.to
+          and span.from < readings[next].time
+          and repeats(readings, first, next) {
+        readings[next].time - readings[first].time <= max_gap
+      }
+    }
+  }
+}
+
+// The readings from `first` up to `next` all have one value.
+spec fn repeats(readings: [Reading], first: Int, next: Int) -> Bool {
+  0 <= first < next <= readings.size
+    and every i in first..next { readings[i].value == readings[first].value }
+}
+
 // The reading is inside the span, or no other reading comes between it and the span.
 pub spec fn is_around(readings: [Reading], at: Int, span: Span) -> Bool {
   0 <= at < readings.size

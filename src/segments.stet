@@ -1,7 +1,7 @@
 // Cuts a log into segments in which the car rolls freely, and segments in which it doesn't.
 //
 // Each step from one speed reading to the next is judged alone, and like neighbours are joined.
-import ./channel { Span, Time, is_quiet, is_unbroken }
+import ./channel { Span, Time, is_fresh, is_quiet, is_unbroken }
 import ./criteria { Criteria }
 import ./logs { Sensor, TestLog, has_setup }
 import ./road { Section }
@@ -33,6 +33,7 @@ pub spec fn is_clean(log: TestLog, span: Span, setup: Str, criteria: Criteria) -
     and is_unbroken(log.power.readings, span, criteria.max_gap)
     and is_unbroken(log.brake.readings, span, criteria.max_gap)
     and is_unbroken(log.steering.readings, span, criteria.max_gap)
+    and is_fresh(log.position.readings, span, criteria.max_gap)
     and has_setup(log.fittings, span, setup)
 }
 
