@@ -15,7 +15,7 @@
 
 ## Rules that must always hold
 1. No accepted coast contains motor power or braking.
-2. No accepted coast contains a long gap in any channel.
+2. No accepted coast contains a long gap in any channel, or a position that sticks for as long.
 3. Every moment of a log is in exactly one stretch, and a rejected stretch says why.
 4. Paired coasts run opposite ways, and share the same setup, road section and some speed range.
 5. No coast is used in more than one pair, even by way of a second log that holds it too.
@@ -27,7 +27,9 @@
   and on to the one after, since nobody knows when it began or ended.
 - The stretches go from a log's first sensor reading to its last, so a log of one instant has none.
 - A rejected stretch gives one reason, the first of: a gap, a pit change, power, braking, turning,
-  too slow, off a section, a jump in speed. A new stretch begins when the reason changes.
+  too slow, off a section, a jump in speed, a stuck position. A new stretch begins when the reason
+  changes.
+- A position is stuck from when it's first read until another is, if that's over `--max-gap`.
 - A jump in speed is a change between two readings of more than `--speed-noise`, plus 1.5 m/s for
   each second between them.
 - A coast is rejected if its change in position is over 10% off the distance that its speeds give.

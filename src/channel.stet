@@ -140,6 +140,52 @@ pub fn Channel.covers(self, span: Span, max_gap: Seconds) -> Bool {
   true
 }
 
+// A sensor that has lost its signal may repeat its last value, which is a gap in disguise.
+pub fn Channel.keeps_changing(self, span: Span, max_gap: Seconds) -> Bool {
+  claim result == is_fresh(@readings, span, max_gap)
+
+  (start, end) = @bounds(span)
+  for i in start + 1..end {
+    invariant every next in start + 1..@readings.size {
+      every first in 0..next {
+        if max(first, start) < i - 1 and repeats(@readings, first, next) {
+          @readings[next].time - @readings[first].time <= max_gap
+        }
+      }
+    }
+
+    if @is_stuck_at(i - 1, max_gap) { return false }
+  }
+
+  true
+}
+
+// Measures from when the reading's value was first read to when another was, or the channel ended.
+fn Channel.is_stuck_at(self, at: Size, max_gap: Seconds) -> Bool {
+  require at + 1 < @readings.size
+  claim result == any next in at + 1..@readings.size {
+    any first in 0..=at {
+      repeats(@readings, first, next) and @readings[next].time - @readings[first].time > max_gap
+    }
+  }
+
+  var first: Int = at, next: Int = at + 1
+  while @readings[next].time - @readings[first].time <= max_gap {
+    invariant 0 <= first <= at < next < @readings.size
+    invariant repeats(@readings, first, next)
+
+    if first > 0 and @readings[first - 1].value == @readings[at].value {
+      first -= 1
+    } else if next + 1 < @readings.size and @readings[next].value == @readings[at].value {
+      next += 1
+    } else {
+      return false
+    }
+  }
+
+  true
+}
+
 // A motor may have run at any moment between a reading that shows power and the next that doesn't,
 // which is why the readings just outside the span count too.
 pub fn Channel.stays_within(self, span: Span, limit: F64) -> Bool {

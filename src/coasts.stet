@@ -6,7 +6,7 @@ import ./road { Section }
 import ./segments { Obstacle, Segment, is_clean, is_fast_enough, is_sound, shows, stays_on }
 
 // How far the change in position may differ from the distance that the speeds add up to, as a
-// share of that distance. It catches a speed that's logged in km/h, or a position that has frozen.
+// share of that distance. It catches a speed that's logged in km/h, or a position in feet.
 const max_distance_error = 0.1
 
 pub data Range { low: F64, high: F64 }

@@ -36,15 +36,23 @@ test "a coast has to last the minimum time" {
   expect stretches[4] is :accepted(coast) and coast.span == Span { from: 50, to: 60 }
 }
 
-test "speed in km/h or mph, or a frozen position, is caught" {
+test "speed in km/h or mph, or a position in feet, is caught" {
   var draft = Draft()
-  match each("km/h", "mph", "frozen") {
+  match each("km/h", "mph", "feet") {
     "km/h" => draft.convert("speed", speed => speed * 3.6)
     "mph" => draft.convert("speed", speed => speed * 2.237)
-    else => draft.convert("position", _ => 500.0)
+    else => draft.convert("position", position => position * 3.281)
   }
 
-  expect stretches_of(draft) == [:rejected(Span { from: 0, to: 60 }, :distance_mismatch)]
+  long_road = road.parse("section,position,elevation\nlong,0,0\nlong,4000,0")
+  expect find(draft.log(), long_road, Criteria {})
+    == [:rejected(Span { from: 0, to: 60 }, :distance_mismatch)]
+}
+
+test "a frozen position is caught" {
+  var draft = Draft()
+  draft.convert("position", _ => 500.0)
+  expect stretches_of(draft) == [:rejected(Span { from: 0, to: 60 }, :blocked(:stuck_position))]
 }
 
 test "speed and position may disagree by up to a tenth of the distance" {

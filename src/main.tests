@@ -195,11 +195,15 @@ fn with_held_fix(text: Str, low: F64, high: F64) -> Text {
 }
 
 test "a position that sticks on a crest doesn't make the hill pass for resistance" with scenarios {
-  day = Car {}.log_text(there_and_back([25.0, 22.0, 19.0, 16.0]))
+  // The inbound runs start slower, so that they still share speeds on the road beyond the crest.
+  runs = [25.0, 22.0, 19.0, 16.0].flat_map(speed => {
+    [Run { direction: :outbound, speed }, Run { direction: :inbound, speed: speed - 4.0 }]
+  })
+
   with_hill(() => {
-    write_file("day.csv", with_held_fix(day, 350.0, 450.0))
-    expect run_command("day.csv {inputs}").stdout.contains("rejected  position isn't changing")
-    summary = summary_of("day.csv")
-    expect summary.contains("0.00500 ±") and summary.contains("0.1200 ±")
+    write_file("day.csv", with_held_fix(Car {}.log_text(runs), 350.0, 450.0))
+    output = run_command("day.csv {inputs}").stdout
+    expect output.contains("0.00500 ±") and output.contains("0.1200 ±")
+    expect output.contains("rejected  position isn't changing")
   })
 }

@@ -23,6 +23,7 @@ fn reason_text(reason: Reason) -> Text {
     :blocked(:too_slow) => "too slow"
     :blocked(:off_section) => "not within one road section"
     :blocked(:speed_jump) => "sudden jump in speed"
+    :blocked(:stuck_position) => "position isn't changing"
     :too_short => "too short"
     :distance_mismatch => "speed and position disagree about the distance"
   }

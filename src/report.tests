@@ -1,14 +1,15 @@
 test reason_text {
-  :blocked(:gap(:brake)) => "gap in the brake readings"
-  :blocked(:pit_change)  => "pit change, or no setup named"
-  :blocked(:motor_power) => "motor power"
-  :blocked(:braking)     => "braking"
-  :blocked(:turning)     => "turning"
-  :blocked(:too_slow)    => "too slow"
-  :blocked(:off_section) => "not within one road section"
-  :blocked(:speed_jump)  => "sudden jump in speed"
-  :too_short             => "too short"
-  :distance_mismatch     => "speed and position disagree about the distance"
+  :blocked(:gap(:brake))    => "gap in the brake readings"
+  :blocked(:pit_change)     => "pit change, or no setup named"
+  :blocked(:motor_power)    => "motor power"
+  :blocked(:braking)        => "braking"
+  :blocked(:turning)        => "turning"
+  :blocked(:too_slow)       => "too slow"
+  :blocked(:off_section)    => "not within one road section"
+  :blocked(:speed_jump)     => "sudden jump in speed"
+  :blocked(:stuck_position) => "position isn't changing"
+  :too_short                => "too short"
+  :distance_mismatch        => "speed and position disagree about the distance"
 }
 
 test miss_text {

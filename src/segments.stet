@@ -19,6 +19,7 @@ pub type Obstacle =
   | too_slow
   | off_section
   | speed_jump
+  | stuck_position
 
 pub type State = rolling(setup: Text, section: Size) | blocked(Obstacle)
 pub data Segment { span: Span, state: State }
@@ -76,6 +77,7 @@ pub spec fn shows(
             > criteria.speed_noise + max_coasting_acceleration * F64(after.time - before.time)
       }
     }
+    :stuck_position => not is_fresh(log.position.readings, span, criteria.max_gap)
   }
 }
 
@@ -135,6 +137,7 @@ fn judge(log: TestLog, step: Span, sections: [Section], criteria: Criteria) -> S
   if is_too_slow(log, step, criteria) { return :blocked(:too_slow) }
   section = section_during(log, step, sections) else return :blocked(:off_section)
   if has_speed_jump(log, step, criteria) { return :blocked(:speed_jump) }
+  if not log.position.keeps_changing(step, criteria.max_gap) { return :blocked(:stuck_position) }
   :rolling(setup, section)
 }
 

@@ -96,6 +96,14 @@ test "a change in speed is a jump only if noise and slowing together can't expla
   expect segments_of(draft, Criteria { speed_noise: 0.6 }).size == 1
 }
 
+test "a position that's repeated for too long is blocked, just as if it were missing" {
+  var draft = Draft()
+  draft.set("position", 31, "655")
+  expect segments_of(draft, Criteria { max_gap: 1.999999 })
+    == blocked_between(30, 32, :stuck_position)
+  expect segments_of(draft, Criteria { max_gap: 2 }) == [segment(0, 60, rolling)]
+}
+
 // A plain version of the rules in README.md and NOTES.md, which works on a draft's own rows.
 
 fn number_in(row: Row) -> F64 {
@@ -118,11 +126,21 @@ fn plain_position(rows: [Row], time: Time) -> F64 {
   (number_in(before) * until + number_in(after) * since) / (since + until)
 }
 
+fn has_gap(rows: [Row]) -> Bool {
+  rows.is_empty() or any i in 1..rows.size { rows[i].time - rows[i - 1].time > 1.5 }
+}
+
+// The position's rows without those that repeat the one before, though the last row always stays.
+fn new_positions(rows: [Row]) -> List<Row> {
+  var own = rows.filter(row => row.channel == "position")
+  last = own.pop() else panic("a log has a position")
+  own.dedup_by(row => row.value)
+  own + [last]
+}
+
 fn plain_state(rows: [Row], step: Span) -> State {
   for sensor in Sensor.all {
-    around = rows_around(rows, sensor.name, step)
-    has_gap = any i in 1..around.size { around[i].time - around[i - 1].time > 1.5 }
-    if around.is_empty() or has_gap { return :blocked(:gap(sensor)) }
+    if has_gap(rows_around(rows, sensor.name, step)) { return :blocked(:gap(sensor)) }
   }
 
   named = rows.filter(row => row.channel == "setup" and row.time < step.to)
@@ -151,6 +169,10 @@ fn plain_state(rows: [Row], step: Span) -> State {
   }
 
   if (after - before).abs() > 0.5 + 1.5 * F64(step.duration()) { return :blocked(:speed_jump) }
+  if has_gap(rows_around(new_positions(rows), "position", step)) {
+    return :blocked(:stuck_position)
+  }
+
   :rolling(setup, 0)
 }
 
@@ -183,6 +205,7 @@ table Fault | channel: Str | value: Str {
   crawl     | "speed"      | "2.99"
   off       | "position"   | "-5000"
   jump      | "speed"      | "3"
+  stick     | "position"   | "150"
 }
 
 fn Draft.spoil(edit self, fault: Fault, sensor: Sensor, at: Tenth) {
@@ -194,6 +217,7 @@ fn Draft.spoil(edit self, fault: Fault, sensor: Sensor, at: Tenth) {
     )
   } else {
     @set(fault.channel, time, fault.value)
+    if fault == :stick { @set(fault.channel, Seconds(at / 10 + 1), fault.value) }
   }
 }
 
