@@ -207,3 +207,22 @@ test "a position that sticks on a crest doesn't make the hill pass for resistanc
     expect output.contains("rejected  position isn't changing")
   })
 }
+
+test "one pair of runs can't count as three, by way of copies with a new clock and a lost row"
+    with scenarios {
+  day = Car {}.log_text(there_and_back([25.0]))
+  with_hill(() => {
+    write_file("day.csv", day)
+    for (name, delay, lost) in [("a.csv", 1000.0, 20.0), ("b.csv", 2000.0, 40.0)] {
+      rows = keep_times(day, time => time != lost and time != lost + 300.0).lines().map(row => {
+        (first, some(rest)) = row.cut(',') else panic("a row has three cells")
+        if first.to_float() is some(time) { "{time + delay},{rest}" } else { "{row}" }
+      })
+
+      write_file(name, rows.join("\n"))
+    }
+
+    expect run_command("day.csv a.csv b.csv {inputs}")
+      == refusal("a.csv: repeats a coast from day.csv")
+  })
+}
