@@ -2,8 +2,9 @@ import ./channel { Seconds }
 import ./criteria { Criteria }
 import ./fixtures { Draft, Row, flat_road }
 
+// Gaps are allowed, so that a draft is still one coast when it has lost rows.
 fn coast_of(draft: Draft) -> Coast {
-  stretches = coasts.find(draft.log(), flat_road(), Criteria {})
+  stretches = coasts.find(draft.log(), flat_road(), Criteria { max_gap: 10 })
   [coast] = stretches.filter_map(stretch => stretch.coast()) else panic("expected one coast")
   coast
 }
@@ -53,4 +54,40 @@ test "another run by any clock isn't a copy, even if many of its readings are th
   }
 
   expect not are_copies(Draft(), other)
+}
+
+type Trim = Int where 0 <= it <= 10
+type Stride = Int where 1 <= it <= 3
+type Tick = Int where 0 <= it <= 120
+type Delay = Seconds where -1_000_000 <= it <= 1_000_000
+
+// All that may happen to a copy, short of changing its values. A tick is half a second.
+data Damage {
+  head: Trim,
+  tail: Trim,
+  lost_speeds: [Tick; 4],
+  lost_positions: [Tick; 2],
+  delay: Delay,
+}
+
+// The speed is kept only at every `stride`th tick.
+fn damaged(damage: Damage, stride: Stride = 1) -> Draft {
+  rows = part(Seconds(damage.head), Seconds(60 - damage.tail)).rows.filter(row => {
+    tick = (F64(row.time) * 2.0).to_int() else panic("a draft lasts a minute")
+    match row.channel {
+      "speed" => tick % stride == 0 and not damage.lost_speeds.any(lost => lost == tick)
+      "position" => not damage.lost_positions.any(lost => lost == tick)
+      else => true
+    }
+  })
+
+  delayed(Draft { rows }, damage.delay)
+}
+
+test "two copies are one run, however each was trimmed, lost rows or had its clock restarted" (
+  first: Damage,
+  second: Damage,
+  stride: Stride,
+) {
+  expect are_copies(damaged(first), damaged(second, stride))
 }
