@@ -45,5 +45,7 @@
 - Two logs that hold the same run, or overlapping parts of it, are refused. Two coasts are one run
   if they have the same speed and position at some time, and the same speed whenever both read it.
   Whatever their clocks say, they're also one run if one begins within the other, and has its speeds
-  and positions for as long as both go on, which has to be at least 10 s.
+  and positions for as long as both go on, which has to be at least 10 s. So are two whose
+  clocks can be set to overlap by 10 s, with the same speed whenever both read it, and the same
+  position too at most of the sparser one's readings, including one in the first 10 s.
 - One bad file stops the run, with its name and, where there is one, the line.

@@ -101,9 +101,9 @@ Only tested:
   reason is given when several apply. These are compared with a plain version on generated logs.
 - That speed and position agree about a coast's distance.
 - Which partner is chosen, and the reason that's given for a coast that has none.
-- That a copy with its ends cut off or some rows lost meets that test, that one whose clock was
-  restarted is refused too, and that separate runs aren't. A copy whose values were rounded or
-  resampled **isn't noticed**.
+- That a copy with its ends cut off or some rows lost meets that test, that it's still refused if
+  its clock was restarted too, and that separate runs aren't. A copy **may not be noticed** if its
+  values were rounded or resampled, or it lost many of its positions. Nor is one within a log.
 - That enough good evidence does get an estimate.
 - All the physics and the margins, including the slope and the wind, against simulated cars on hilly
   roads and with noisy sensors. No real car's log has been tried.

@@ -45,7 +45,7 @@ fn agree_by_the_clock(a: Coast, b: Coast) -> Bool {
 }
 
 // The later coast begins at some point of the earlier, and follows it until one of them ends. Times
-// aren't compared, since a tool that cuts a log may also restart its clock.
+// aren't compared, since a tool that cuts a log may also restart its clock, and round it.
 fn retraces(later: Coast, earlier: Coast) -> Bool {
   first = later.points.first() else return false
   if later.direction != earlier.direction { return false }
@@ -62,9 +62,54 @@ fn retraces(later: Coast, earlier: Coast) -> Bool {
   false
 }
 
+// Sets b's clock back by `lead`. The coasts then have to agree on every speed that both read, and
+// share most of the sparser one's points, since separate runs may share a few by chance.
+fn agree_with_lead(a: Coast, b: Coast, lead: Seconds) -> Bool {
+  (from, to) = (max(a.span.from, b.span.from - lead), min(a.span.to, b.span.to - lead))
+  if to - from < min_retraced { return false }
+
+  var shared = 0
+  for point in a.points {
+    at = b.points.partition_point(other => other.time - lead < point.time)
+    twin = b.points.get(at) else break
+    if twin.time - lead != point.time { continue }
+    if twin.speed != point.speed { return false }
+    if are_alike(point, twin) { shared += 1 }
+  }
+
+  2 * shared > min(
+    a.points.count(point => from <= point.time <= to),
+    b.points.count(point => from <= point.time - lead <= to),
+  )
+}
+
+// Walks down the road with both coasts, and tries setting their clocks by each point that they
+// share. So either may have lost rows, as well as having a new clock.
+fn agree_by_the_road(a: Coast, b: Coast) -> Bool {
+  if a.direction != b.direction or a.speeds.overlap(b.speeds).width() < 0.0 { return false }
+
+  var i = 0, j = 0, last_tried: Seconds? = none
+  while a.points.get(i) is some(p) and b.points.get(j) is some(q) {
+    // A copy shares a point soon after both have begun, so there's no need to walk further.
+    if min(p.time - a.span.from, q.time - b.span.from) > min_retraced { break }
+
+    lead = q.time - p.time
+    if are_alike(p, q) and last_tried != lead {
+      if agree_with_lead(a, b, lead) { return true }
+      last_tried = lead
+    }
+
+    ahead = if a.direction == :outbound { p.position - q.position } else { q.position - p.position }
+    if ahead <= 0.0 { i += 1 }
+    if ahead >= 0.0 { j += 1 }
+  }
+
+  false
+}
+
 pub fn are_one_run(a: Coast, b: Coast) -> Bool {
   proved require a.is_in_order(), b.is_in_order()
   claim if share_readings(a, b) { result }
 
-  agree_by_the_clock(a, b) or retraces(a, b) or retraces(b, a)
+  agree_by_the_clock(a, b) or agree_by_the_road(a, b) or retraces(a, b) or retraces(b, a)
 }

@@ -91,3 +91,25 @@ test "two copies are one run, however each was trimmed, lost rows or had its clo
 ) {
   expect are_copies(damaged(first), damaged(second, stride))
 }
+
+test "by different clocks, equal speeds make a copy only if most positions are equal too" {
+  // A moved position changes the point before it too, so this leaves 61 or 59 of the 121 alike.
+  (last_kept, is_copy) = each((655.0, true), (650.0, false))
+  var other = delayed(Draft(), 1000)
+  other.convert("position", position => if position > last_kept {
+    position + 1.0
+  } else {
+    position
+  })
+
+  expect are_copies(Draft(), other) == is_copy
+}
+
+test "an inbound copy with a new clock and a lost row is a copy too" {
+  var back = Draft()
+  back.convert("position", position => 2000.0 - position)
+  var other = delayed(back, 1000)
+  other.erase("speed", 1000, 1002)
+  other.erase("speed", 1020, 1020)
+  expect are_copies(back, other)
+}
