@@ -8,10 +8,17 @@
   options, whose defaults should be tried on a real car's logs.
 - Should coasts in different logs be paired? They aren't, since each log may have its own clock,
   and a pair needs the same wind. A logger that starts a file for each run needs its files joined.
-- A log doesn't say which run it's of, so copies are known by their readings. One whose values were
-  rounded or resampled passes for another run. Should logs have to name their runs?
-- Should the pieces of one run count as separate evidence? They do, since they share no time. So one
-  run each way, each cut in three, can meet `--min-pairs`, though the pieces had much the same wind.
+- Should logs have to name their runs? Copies are known only by their readings. One that was rounded
+  or resampled, or joined into the same log, passes for another run, so one run each way can get an
+  estimate with tiny margins. A looser test would refuse more real repeats, as this one already can
+  if speeds are in whole m/s.
+- Should the pieces of one run count as separate evidence? They do, so in a steep dip one run each
+  way, each cut in three, can meet `--min-pairs`. The alternative is to count runs.
+- Should a speed that's only repeated count as a gap, as a position does? It doesn't, since a coarse
+  sensor looks the same. But one that sticks for a few seconds can spoil an estimate. The
+  alternative is an option for the longest hold.
+- Is sharing a section enough for a pair? Its coasts also have to overlap on the road. So runs that
+  are all cut near the middle may get no pairs, as their pieces of like speed are at opposite ends.
 
 ## Rules that must always hold
 1. No accepted coast contains motor power or braking.
@@ -34,7 +41,6 @@
   each second between them.
 - A coast is rejected if its change in position is over 10% off the distance that its speeds give.
 - A coast ends at its section's edge, even if another section begins there.
-- Paired coasts have to overlap on the road, and not only be in one section.
 - A coast first looks for a partner with at least half the shared speed range of its best one, and
   then for any. Each time, it takes the nearest in the order of coasts.
 - A run that's cut in two by a gap or a tap of the brake is two coasts, and each may be paired.

@@ -31,7 +31,7 @@ The log is of a made-up day, on which Crr is really 0.0045, and CdA is 0.150 wit
 
 Outbound is towards higher positions, and a positive wind blows against an outbound car. The exit
 code is 0 for a report, even one with no estimate, 2 for a bad file or option, and 3 if the report
-couldn't be written.
+couldn't be written. A closed pipe, as with `| head`, ends it quietly with 141.
 
 ## Your own files
 All are CSV with a heading row. Give as many logs as you like. Coasts are paired within a log, and
@@ -67,8 +67,9 @@ A pair's shared speeds are cut into bands about 2 m/s wide. In each, a coast's f
 times its slowing, less the slope's pull. The two directions are averaged, and their difference
 gives the wind. A line through all the bands gives `force = Crr·m·g + ½·ρ·CdA·airspeed²`.
 
-The margins come from refitting with each pair left out. They show how well the pairs agree, and
-can't show what all of them share, such as a wrong mass, a crosswind or a dragging motor.
+The margins come from refitting the line with each pair left out, and the winds kept. They show how
+well the pairs agree, and can't show what all of them share, such as a wrong mass, a crosswind or a
+dragging motor.
 
 ## What's proved, and what's tested
 The proofs begin once the files and options have been read, and end where the findings are handed
