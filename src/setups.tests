@@ -32,3 +32,8 @@ expect parse("setup,weight\n") fails Mistake {
 }
 
 expect parse("setup,mass\na,250,6\n") fails Mistake { line: 2, .. }
+
+expect parse("setup,mass,air density\na,250,1.0\n") fails Mistake {
+  line: none,
+  message: "the column \"air density\" has to be named air_density",
+}
