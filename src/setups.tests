@@ -37,3 +37,14 @@ expect parse("setup,mass,air density\na,250,1.0\n") fails Mistake {
   line: none,
   message: "the column \"air density\" has to be named air_density",
 }
+
+test "an optional column is either used or refused, however its words are joined" {
+  (first, second) = each(("Air", "density"), ("rotating", "Mass"))
+  (joint, unit) = (each("_", " ", "-", ".", ""), each("", " (kg)", "_kg"))
+  text = "setup,mass,{first}{joint}{second}{unit}\na,250,2\n"
+  if joint == "_" and unit == "" {
+    expect parse(text) is [setup] and max(setup.air_density, setup.rotating_mass) == 2.0
+  } else {
+    expect parse(text) fails Mistake { line: none, .. }
+  }
+}
