@@ -13,7 +13,8 @@ pub data Setup {
 pub fn parse(text: Str) -> List<Setup> {
   claim if succeeds { result.all_distinct(setup => setup.name) }
 
-  var rows = Sheet(text, ["setup", "mass"]), setups = List<Setup>()
+  var rows = Sheet(text, ["setup", "mass"], optional: ["rotating_mass", "air_density"])
+  var setups = List<Setup>()
   while rows.next() {
     setup = Setup {
       name: rows.name("setup"),

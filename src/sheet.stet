@@ -11,14 +11,24 @@ fn syntax_mistake(error: csv.ParseError) -> Mistake {
   Mistake { line: error.line, message: "{error.kind.message()}" }
 }
 
-// Fails unless the first row names all of these columns. It may name others too.
-pub fn Sheet.new(text: Str, columns: [Str]) -> Sheet {
+fn letters_of(name: Str) -> List<u8> { name.bytes.filter(byte => byte.is_letter()) }
+
+// Fails unless the first row names all of these columns. It may name others too, but not one that
+// looks meant for a missing optional column, whose default would then be used unnoticed.
+pub fn Sheet.new(text: Str, columns: [Str], optional: [Str] = []) -> Sheet {
   var reader = csv.named_reader(text, ',') catch e { fail syntax_mistake(e) }
   reader.rename_columns(name => name.trim().lower_ascii()) catch e { fail syntax_mistake(e) }
   for column in columns {
     if not reader.names.any(name => name == column) {
       fail Mistake { line: none, message: "the first row has no column named {column}" }
     }
+  }
+
+  for column in optional {
+    if reader.names.any(name => name == column) { continue }
+    wanted = letters_of(column)
+    near = reader.names.first_where(name => letters_of(name).contains(wanted)) else continue
+    fail Mistake { line: none, message: "the column \"{near}\" has to be named {column}" }
   }
 
   Sheet { reader }
