@@ -73,3 +73,8 @@ test "a log without a setup is refused" {
   message = "no row names the setup"
   expect read_log(opening.replace("setup", "other")) fails Mistake { line: none, message }
 }
+
+test "NaN is a missing reading with either sign, and in any case" {
+  (sign, word) = (each("", "-", "+"), each("nan", "NaN", "NAN"))
+  expect read_log(opening + "2,speed,{sign}{word}\n").speed.readings.size == 1
+}
