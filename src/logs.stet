@@ -160,7 +160,8 @@ fn read_fitting(row: Sheet, setups: [Setup]) -> Fitting {
 // Returns none if the sensor had nothing to say, which leaves a gap in its channel.
 fn read_reading(row: Sheet) -> Reading? {
   value = row.text("value")
-  if value.is_empty() or value.equals_no_case_ascii("nan") { return none }
+  is_nan = ["nan", "-nan", "+nan"].any(word => value.equals_no_case_ascii(word))
+  if value.is_empty() or is_nan { return none }
   Reading { time: read_time(row), value: row.number("value") }
 }
 
