@@ -90,3 +90,10 @@ test "however a log is spoiled, all of it is accounted for, and no coast has a f
     expect not inside.any(row => row.value == "9999")
   }
 }
+
+test "a speed that's too high for the positions is caught, however high it is" {
+  var draft = Draft()
+  speed = each(100.0, 1e38, 1e300, 1e307, F64.max_value())
+  draft.convert("speed", _ => speed)
+  expect stretches_of(draft) == [:rejected(Span { from: 0, to: 60 }, :distance_mismatch)]
+}
