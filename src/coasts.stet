@@ -214,7 +214,7 @@ fn review(log: TestLog, segment: Segment, sections: [Section], criteria: Criteri
     :rolling(setup, section) => {
       coast = trace_coast(log, span, setup, sections[section])
       rolled = distance_rolled(coast.points)
-      is_consistent = (coast.positions.width() - rolled).abs() <= max_distance_error * rolled
+      is_consistent = (coast.positions.width() / rolled - 1.0).abs() <= max_distance_error
       if is_consistent { :accepted(coast) } else { :rejected(span, :distance_mismatch) }
     }
   }
