@@ -226,3 +226,11 @@ test "one pair of runs can't count as three, by way of copies with a new clock a
       == refusal("a.csv: repeats a coast from day.csv")
   })
 }
+
+test "a calm has no sign" with scenarios {
+  runs = there_and_back([25.0, 19.0, 13.0], wind: each(-0.02, 0.02))
+  with_hill(() => {
+    write_file("day.csv", Car {}.log_text(runs))
+    expect summary_of("day.csv").lines()[1..4].all(line => line.ends_with(" 0.0"))
+  })
+}

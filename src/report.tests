@@ -28,3 +28,8 @@ test shortfall_text {
   :implausible, strict        => "no positive resistances and steady winds fit its pairs"
   :too_uncertain, strict      => "the margin of error is over 20%"
 }
+
+test "a span that's too narrow never reads as wide enough" {
+  expect shortfall_text(:narrow_speeds(each(7.491, 7.496, 7.499999)), strict)
+    == "its speeds span 7.49 m/s, and it needs 7.5"
+}
