@@ -68,6 +68,9 @@ fn stretches_table(session: Session, criteria: Criteria) -> Text {
   unicode.format_table(rows, [:right, :right])
 }
 
+// Rounding first keeps a calm from reading as -0.0.
+fn wind_text(wind: F64) -> Text { wind.round_to(1).to_fixed(1) }
+
 fn pairs_table(sessions: [Session], findings: [Finding]) -> Text {
   var rows: List<List<Text>> = [
     ["setup", "log", "coasts", "section", "shared speeds", "wind (m/s)"],
@@ -80,7 +83,7 @@ fn pairs_table(sessions: [Session], findings: [Finding]) -> Text {
         "{item.pair.first + 1} and {item.pair.second + 1}",
         item.section,
         speeds_text(item.measurement.speeds),
-        if finding.outcome is :estimated(estimate) { estimate.winds[i].to_fixed(1) } else { "" },
+        if finding.outcome is :estimated(estimate) { wind_text(estimate.winds[i]) } else { "" },
       ])
     }
   }
@@ -98,8 +101,12 @@ fn figure_text(figure: Figure, places: Int) -> Text {
 fn shortfall_text(shortfall: Shortfall, criteria: Criteria) -> Text {
   match shortfall {
     :too_few_pairs => "it needs {criteria.min_pairs} pairs"
-    :narrow_speeds(span) =>
-      "its speeds span {span.to_fixed(2)} m/s, and it needs {criteria.min_span}"
+    :narrow_speeds(span) => {
+      // It mustn't be rounded up to the limit that it missed.
+      nearest = span.round_to(2)
+      shown = if nearest < criteria.min_span { nearest } else { nearest - 0.01 }
+      "its speeds span {shown.to_fixed(2)} m/s, and it needs {criteria.min_span}"
+    }
     :implausible => "no positive resistances and steady winds fit its pairs"
     :too_uncertain => "the margin of error is over {criteria.max_margin}%"
   }
