@@ -171,7 +171,6 @@ fn Channel.is_stuck_at(self, at: Size, max_gap: Seconds) -> Bool {
 
   var first: Int = at, next: Int = at + 1
   while @readings[next].time - @readings[first].time <= max_gap {
-    invariant 0 <= first <= at < next < @readings.size
     invariant repeats(@readings, first, next)
 
     if first > 0 and @readings[first - 1].value == @readings[at].value {
