@@ -47,6 +47,15 @@ pub fn Draft.convert(edit self, channel: Str, convert: fn(F64) -> F64) {
   }
 }
 
+// The channel repeats its last value in its readings after `from` and before `to`.
+pub fn Draft.freeze(edit self, channel: Str, from: Seconds, to: Seconds) {
+  before = @rows.filter(row => row.channel == channel and row.time <= from)
+  value = before.max_by(row => row.time)?.value else return
+  for edit row in @rows {
+    if row.channel == channel and from < row.time < to { row.value = value }
+  }
+}
+
 pub fn Draft.text(self) -> Text {
   lines = @rows.sorted_by(row => row.time).map(row => "{row.time},{row.channel},{row.value}\n")
   "time,channel,value\n" + lines.join("")

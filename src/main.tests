@@ -2,6 +2,7 @@
 import server/scenarios { CommandResult, run_command, write_file }
 import ./fixtures { Draft, keep_times, road_text, setups_text }
 import ./simulator { Car, Run, there_and_back }
+import ./strip { outbound }
 
 const inputs = "--road road.csv --setups setups.csv"
 
@@ -232,5 +233,45 @@ test "a calm has no sign" with scenarios {
   with_hill(() => {
     write_file("day.csv", Car {}.log_text(runs))
     expect summary_of("day.csv").lines()[1..4].all(line => line.ends_with(" 0.0"))
+  })
+}
+
+fn with_strip(scene: fn()) {
+  with_tool(() => {
+    write_file("road.csv", strip.road_text)
+    write_file("setups.csv", strip.setups_text)
+    scene()
+  })
+}
+
+// The speed is held for 5 s, and later for 6 s.
+fn frozen_run() -> Draft {
+  var draft = strip.draft([outbound(0, 42, 22.0, 50.0)])
+  draft.freeze("speed", 4, 9)
+  draft.freeze("speed", 20, 26)
+  draft
+}
+
+test "a speed that's frozen for over 5 s is cut out" with scenarios {
+  with_strip(() => {
+    write_file("log.csv", frozen_run().text())
+    expect run_command("log.csv {inputs}") == CommandResult {
+      stdout: """
+        Stretches of log.csv
+        from (s)  to (s)  verdict   detail
+               0      20  coast 1   plain, outbound on strip, 18.7-22.0 m/s; unpaired: no opposite coast has this setup
+              20      26  rejected  speed isn't changing
+              26      42  coast 2   plain, outbound on strip, 15.8-17.9 m/s; unpaired: no opposite coast has this setup
+
+        Pairs
+        none
+
+        Estimates, with 95% margins
+        setup   pairs  rolling (Crr)  air (CdA, m²)
+        plain       0  -              -              no estimate: it needs 3 pairs
+        faired      0  -              -              no estimate: it needs 3 pairs
+
+        """,
+    }
   })
 }

@@ -1,0 +1,41 @@
+// Drafts the logs of a car on a flat strip, with every channel read once a second.
+import ./channel { Seconds }
+import ./coasts { Direction }
+import ./fixtures { Draft, Row }
+
+pub const setups_text = "setup,mass,air_density\nplain,260,1.2\nfaired,260,1.2\n"
+pub const road_text = "section,position,elevation\nstrip,0,0\nstrip,1000,0\n"
+
+pub data Roll { start: Seconds, duration: Int, direction: Direction, speed: F64, position: F64 }
+
+pub fn rows_at(time: Seconds, speed: Str, position: Str) -> List<Row> {
+  [
+    Row { time, channel: "speed", value: speed },
+    Row { time, channel: "position", value: position },
+    Row { time, channel: "power", value: "0" },
+    Row { time, channel: "brake", value: "0" },
+    Row { time, channel: "steering", value: "0" },
+  ]
+}
+
+// The logger runs only during the rolls. The car's Crr is 0.005 and its CdA is 0.12, in a calm.
+pub fn draft(rolls: [Roll]) -> Draft {
+  var rows: List<Row> = [Row { time: 0, channel: "setup", value: "plain" }]
+  for roll in rolls {
+    sign = if roll.direction == :outbound { 1.0 } else { -1.0 }
+    var speed = roll.speed, position = roll.position
+    for second in 0..=roll.duration {
+      rows.append(rows_at(roll.start + Seconds(second), speed.to_fixed(3), position.to_fixed(1)))
+      for _ in 0..100 {
+        position += sign * speed / 100.0
+        speed -= (0.005 * 9.80665 + 0.5 * 1.2 * 0.12 * speed * speed / 260.0) / 100.0
+      }
+    }
+  }
+
+  Draft { rows }
+}
+
+pub fn outbound(start: Seconds, duration: Int, speed: F64, position: F64) -> Roll {
+  Roll { start, duration, direction: :outbound, speed, position }
+}
