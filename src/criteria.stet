@@ -10,6 +10,7 @@ pub type Percent = F64 where 0.0 < it <= 100.0, "has to be above 0 and at most 1
 
 pub data Criteria {
   max_gap: Wait = 1.5,            // most seconds between a channel's readings in a coast
+  max_hold: Wait = 5,             // most seconds that the speed may stay the same in a coast
   power_noise: Tolerance = 0.0,   // most watts that the power sensor shows with the motor off
   speed_noise: Tolerance = 0.5,   // most m/s that speed readings jump by from noise alone
   max_steering: Tolerance = 5.0,  // most degrees of steering that count as straight

@@ -2,6 +2,7 @@
 test "the defaults are those that README.md gives" {
   expect Criteria {} == Criteria {
     max_gap: 1.5,
+    max_hold: 5,
     power_noise: 0.0,
     speed_noise: 0.5,
     max_steering: 5.0,

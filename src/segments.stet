@@ -35,6 +35,7 @@ pub spec fn is_clean(log: TestLog, span: Span, setup: Str, criteria: Criteria) -
     and is_unbroken(log.brake.readings, span, criteria.max_gap)
     and is_unbroken(log.steering.readings, span, criteria.max_gap)
     and is_fresh(log.position.readings, span, criteria.max_gap)
+    and is_fresh(log.speed.readings, span, criteria.max_hold)
     and has_setup(log.fittings, span, setup)
 }
 
