@@ -14,15 +14,13 @@
   if speeds are in whole m/s.
 - Should the pieces of one run count as separate evidence? They do, so in a steep dip one run each
   way, each cut in three, can meet `--min-pairs`. The alternative is to count runs.
-- Should a speed that's only repeated count as a gap, as a position does? It doesn't, since a coarse
-  sensor looks the same. But one that sticks for a few seconds can spoil an estimate. The
-  alternative is an option for the longest hold.
 - Is sharing a section enough for a pair? Its coasts also have to overlap on the road. So runs that
   are all cut near the middle may get no pairs, as their pieces of like speed are at opposite ends.
 
 ## Rules that must always hold
 1. No accepted coast contains motor power or braking.
 2. No accepted coast contains a long gap in any channel, or a position that sticks for as long.
+   Nor does it contain a speed that stays the same for longer than `--max-hold`.
 3. Every moment of a log is in exactly one stretch, and a rejected stretch says why.
 4. Paired coasts run opposite ways, and share the same setup, road section and some speed range.
 5. No coast is used in more than one pair, even by way of a second log that holds it too.
@@ -34,9 +32,11 @@
   and on to the one after, since nobody knows when it began or ended.
 - The stretches go from a log's first sensor reading to its last, so a log of one instant has none.
 - A rejected stretch gives one reason, the first of: a gap, a pit change, power, braking, turning,
-  too slow, off a section, a jump in speed, a stuck position. A new stretch begins when the reason
-  changes.
-- A position is stuck from when it's first read until another is, if that's over `--max-gap`.
+  too slow, off a section, a jump in speed, a stuck position, a stuck speed. A new stretch begins
+  when the reason changes.
+- A value is held from when it's first read until another is, or its channel ends, even if it's read
+  only once. The whole hold is stuck if it's over `--max-gap` for a position, or `--max-hold` for a
+  speed.
 - A jump in speed is a change between two readings of more than `--speed-noise`, plus 1.5 m/s for
   each second between them.
 - A coast is rejected if its change in position is over 10% off the distance that its speeds give.

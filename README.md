@@ -59,6 +59,8 @@ section that's fit for testing. Sections may touch, but not overlap.
 - A coast lasts at least 10 s, at 3 m/s or more, with steering within 5° and no channel silent for
   over 1.5 s. Its power reads exactly 0, so **if your power sensor is noisy, set `--power-noise`**.
   A position that's only repeated counts as silent, so a coarse one may need a longer `--max-gap`.
+- A speed that stays the same for over 5 s is rejected for all of that time. A shorter freeze
+  passes, and can still bias an estimate. A coarse sensor may need a longer `--max-hold`.
 - A pair's coasts share at least 1 m/s of speed range, and are at most 10 minutes apart.
 - An estimate needs 3 pairs whose speeds span 5 m/s, and margins within 50% of its figures.
 
@@ -78,9 +80,9 @@ over to be worded. They hold for any logs, road and thresholds, whenever the pro
 Proved:
 - **Coasts.** In an accepted coast, no reading shows braking, or power or steering beyond its
   threshold. No channel has a gap longer than the limit, nor does the position stay the same for
-  longer, and the log names one setup throughout. It lasts at least `--min-duration`. At each of its
-  speed readings, the car is at `--min-speed` or more, and on the section that the coast names. No
-  two sections have one name.
+  longer. The speed never stays the same for longer than `--max-hold`, and the log names one setup
+  throughout. It lasts at least `--min-duration`. At each of its speed readings, the car is at
+  `--min-speed` or more, and on the section that the coast names. No two sections have one name.
 - A coast's range of speeds is from its lowest reading to its highest. Its direction and range of
   positions are those of the log's positions at its two ends, interpolated between readings.
 - **Stretches.** Every moment from a log's first sensor reading up to its last is in exactly one

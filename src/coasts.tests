@@ -95,5 +95,8 @@ test "a speed that's too high for the positions is caught, however high it is" {
   var draft = Draft()
   speed = each(100.0, 1e38, 1e300, 1e307, F64.max_value())
   draft.convert("speed", _ => speed)
-  expect stretches_of(draft) == [:rejected(Span { from: 0, to: 60 }, :distance_mismatch)]
+  minute = Span { from: 0, to: 60 }
+  expect stretches_of(draft) == [:rejected(minute, :blocked(:stuck_speed))]
+  expect find(draft.log(), flat_road(), Criteria { max_hold: 60 })
+    == [:rejected(minute, :distance_mismatch)]
 }

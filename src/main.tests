@@ -275,3 +275,29 @@ test "a speed that's frozen for over 5 s is cut out" with scenarios {
     }
   })
 }
+
+test "--max-hold sets the longest hold, and has to be above 0" with scenarios {
+  with_strip(() => {
+    write_file("log.csv", frozen_run().text())
+    expect run_command("log.csv {inputs} --max-hold 6") == CommandResult {
+      stdout: """
+        Stretches of log.csv
+        from (s)  to (s)  verdict  detail
+               0      42  coast 1  plain, outbound on strip, 15.8-22.0 m/s; unpaired: no opposite coast has this setup
+
+        Pairs
+        none
+
+        Estimates, with 95% margins
+        setup   pairs  rolling (Crr)  air (CdA, m²)
+        plain       0  -              -              no estimate: it needs 3 pairs
+        faired      0  -              -              no estimate: it needs 3 pairs
+
+        """,
+    }
+
+    refused = run_command("log.csv {inputs} --max-hold 0")
+    expect refused.exit_code == 2 and refused.stdout.is_empty()
+    expect refused.stderr.contains("--max-hold: has to be above 0")
+  })
+}

@@ -24,6 +24,7 @@ fn reason_text(reason: Reason) -> Text {
     :blocked(:off_section) => "not within one road section"
     :blocked(:speed_jump) => "sudden jump in speed"
     :blocked(:stuck_position) => "position isn't changing"
+    :blocked(:stuck_speed) => "speed isn't changing"
     :too_short => "too short"
     :distance_mismatch => "speed and position disagree about the distance"
   }

@@ -20,6 +20,7 @@ pub type Obstacle =
   | off_section
   | speed_jump
   | stuck_position
+  | stuck_speed
 
 pub type State = rolling(setup: Text, section: Size) | blocked(Obstacle)
 pub data Segment { span: Span, state: State }
@@ -79,6 +80,7 @@ pub spec fn shows(
       }
     }
     :stuck_position => not is_fresh(log.position.readings, span, criteria.max_gap)
+    :stuck_speed => not is_fresh(speeds, span, criteria.max_hold)
   }
 }
 
@@ -139,6 +141,7 @@ fn judge(log: TestLog, step: Span, sections: [Section], criteria: Criteria) -> S
   section = section_during(log, step, sections) else return :blocked(:off_section)
   if has_speed_jump(log, step, criteria) { return :blocked(:speed_jump) }
   if not log.position.keeps_changing(step, criteria.max_gap) { return :blocked(:stuck_position) }
+  if not log.speed.keeps_changing(step, criteria.max_hold) { return :blocked(:stuck_speed) }
   :rolling(setup, section)
 }
 

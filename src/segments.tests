@@ -104,6 +104,36 @@ test "a position that's repeated for too long is blocked, just as if it were mis
   expect segments_of(draft, Criteria { max_gap: 2 }) == [segment(0, 60, rolling)]
 }
 
+test "a speed that's held for too long is blocked until another is read" {
+  var draft = Draft()
+  draft.freeze("speed", 30, 35)
+  expect segments_of(draft) == [segment(0, 60, rolling)]
+  expect segments_of(draft, Criteria { max_hold: 4.999999 })
+    == blocked_between(30, 35, :stuck_speed)
+}
+
+test "a hold may begin or end with the log" {
+  var draft = Draft()
+  draft.freeze("speed", 0, 5.5)
+  draft.freeze("speed", 54.5, 61)
+  stuck = State.blocked(:stuck_speed)
+  expect segments_of(draft)
+    == [segment(0, 5.5, stuck), segment(5.5, 54.5, rolling), segment(54.5, 60, stuck)]
+}
+
+test "a hold is measured whole, even where some of it has an earlier reason" {
+  var draft = Draft()
+  draft.freeze("speed", 30, 36)
+  draft.freeze("position", 32, 34)
+  expect segments_of(draft) == [
+    segment(0, 30, rolling),
+    segment(30, 32, :blocked(:stuck_speed)),
+    segment(32, 34, :blocked(:stuck_position)),
+    segment(34, 36, :blocked(:stuck_speed)),
+    segment(36, 60, rolling),
+  ]
+}
+
 // A plain version of the rules in README.md and NOTES.md, which works on a draft's own rows.
 
 fn number_in(row: Row) -> F64 {
@@ -126,14 +156,14 @@ fn plain_position(rows: [Row], time: Time) -> F64 {
   (number_in(before) * until + number_in(after) * since) / (since + until)
 }
 
-fn has_gap(rows: [Row]) -> Bool {
-  rows.is_empty() or any i in 1..rows.size { rows[i].time - rows[i - 1].time > 1.5 }
+fn has_gap(rows: [Row], limit: Seconds = 1.5) -> Bool {
+  rows.is_empty() or any i in 1..rows.size { rows[i].time - rows[i - 1].time > limit }
 }
 
-// The position's rows without those that repeat the one before, though the last row always stays.
-fn new_positions(rows: [Row]) -> List<Row> {
-  var own = rows.filter(row => row.channel == "position")
-  last = own.pop() else panic("a log has a position")
+// The channel's rows without those that repeat the one before, though the last row always stays.
+fn new_values(rows: [Row], channel: Str) -> List<Row> {
+  var own = rows.filter(row => row.channel == channel)
+  last = own.pop() else panic("a log has every channel")
   own.dedup_by(row => row.value)
   own + [last]
 }
@@ -169,8 +199,12 @@ fn plain_state(rows: [Row], step: Span) -> State {
   }
 
   if (after - before).abs() > 0.5 + 1.5 * F64(step.duration()) { return :blocked(:speed_jump) }
-  if has_gap(rows_around(new_positions(rows), "position", step)) {
+  if has_gap(rows_around(new_values(rows, "position"), "position", step)) {
     return :blocked(:stuck_position)
+  }
+
+  if has_gap(rows_around(new_values(rows, "speed"), "speed", step), 5) {
+    return :blocked(:stuck_speed)
   }
 
   :rolling(setup, 0)
@@ -206,6 +240,7 @@ table Fault | channel: Str | value: Str {
   off       | "position"   | "-5000"
   jump      | "speed"      | "3"
   stick     | "position"   | "150"
+  freeze    | "speed"      | ""
 }
 
 fn Draft.spoil(edit self, fault: Fault, sensor: Sensor, at: Tenth) {
@@ -215,6 +250,8 @@ fn Draft.spoil(edit self, fault: Fault, sensor: Sensor, at: Tenth) {
     @rows.retain(
       row => row.channel != sensor.name or row.time == 4 or not (time <= row.time <= time + 1)
     )
+  } else if fault == :freeze {
+    @freeze(fault.channel, time, time + 5.1)
   } else {
     @set(fault.channel, time, fault.value)
     if fault == :stick { @set(fault.channel, Seconds(at / 10 + 1), fault.value) }
