@@ -18,16 +18,36 @@ pub spec fn Span.has(self, moment: Time) -> Bool { @from <= moment < @to }
 pub type Finite = F64 where it.is_finite()
 pub data Reading { time: Time, value: Finite }
 
-pub type Channel { pub readonly readings: List<Reading> = [] }
+// The readings from `first` up to `next` have one value, and those on either side don't.
+data Hold { first: Size, next: Size }
+
+pub type Channel { pub readonly readings: List<Reading> = [], holds: List<Hold> = [] }
   claim every j in 0..@readings.size {
     every i in 0..j { @readings[i].time < @readings[j].time }
   }
+
+  // The holds divide up the readings, in order.
+  claim every hold in @holds {
+    repeats(@readings, hold.first, hold.next)
+      and (hold.first == 0 or @readings[hold.first - 1].value != @readings[hold.first].value)
+  }
+  claim every j in 0..@holds.size {
+    @holds[j].first == (if j == 0 { 0 } else { @holds[j - 1].next })
+      and every i in 0..j { @holds[i].next < @holds[j].next }
+  }
+  claim @readings.size == (@holds.last()?.next else 0)
 
 pub fn Channel.new() -> Channel { Channel {} }
 
 // Returns false if the reading is out of order. An exact repeat of the last one is harmless.
 pub fn Channel.add(edit self, reading: Reading) -> Bool {
   if @readings.last() is some(last) and reading.time <= last.time { return reading == last }
+  if @readings.last()?.value == reading.value {
+    @holds[@holds.size - 1].next += 1
+  } else {
+    @holds.push(Hold { first: @readings.size, next: @readings.size + 1 })
+  }
+
   @readings.push(reading)
   true
 }
@@ -169,20 +189,8 @@ fn Channel.is_stuck_at(self, at: Size, max_gap: Seconds) -> Bool {
     }
   }
 
-  var first: Int = at, next: Int = at + 1
-  while @readings[next].time - @readings[first].time <= max_gap {
-    invariant repeats(@readings, first, next)
-
-    if first > 0 and @readings[first - 1].value == @readings[at].value {
-      first -= 1
-    } else if next + 1 < @readings.size and @readings[next].value == @readings[at].value {
-      next += 1
-    } else {
-      return false
-    }
-  }
-
-  true
+  hold = @holds[@holds.partition_point(hold => hold.next <= at)]
+  @readings[min(hold.next, @readings.size - 1)].time - @readings[hold.first].time > max_gap
 }
 
 // A motor may have run at any moment between a reading that shows power and the next that doesn't,

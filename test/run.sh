@@ -39,6 +39,21 @@ coasts day.csv scrap.csv 2> err || code=$?
 test "$code" = 2
 grep -q 'scrap.csv: repeats a coast from day.csv' err
 
+# Eight hours of one speed, all of it allowed. Measuring the hold anew at each step takes minutes.
+awk 'BEGIN {
+  print "time,channel,value\n0,setup,fairings"
+  for (tick = 0; tick <= 576000; tick++) {
+    time = sprintf("%.2f", tick / 20)
+    print time ",speed,20"
+    if (tick % 20 > 0) continue
+    print time ",position," tick "\n" time ",power,0\n" time ",brake,0\n" time ",steering,0"
+  }
+}' > held.csv
+printf 'section,position,elevation\nlong,0,0\nlong,576000,0\n' > long.csv
+timeout 30 "$PROGRAM" held.csv --road long.csv --setups "$example/setups.csv" --max-hold 28800 \
+  > report
+grep -q ' 0  *28800  coast 1 ' report
+
 "$PROGRAM" --help | grep -q -- '--max-gap'
 
 code=0
