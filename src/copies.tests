@@ -1,6 +1,6 @@
 import ./channel { Seconds }
 import ./criteria { Criteria }
-import ./fixtures { Draft, Row, flat_road }
+import ./fixtures { Draft, flat_road }
 
 // Gaps are allowed, so that a draft is still one coast when it has lost rows.
 fn coast_of(draft: Draft) -> Coast {
@@ -16,9 +16,7 @@ fn are_copies(a: Draft, b: Draft) -> Bool {
   are_one_run(first, second)
 }
 
-fn part(from: Seconds, to: Seconds) -> Draft {
-  Draft { rows: Draft().rows.filter(row => row.channel == "setup" or from <= row.time <= to) }
-}
+fn part(from: Seconds, to: Seconds) -> Draft { Draft().part(from, to) }
 
 test "two parts of a run are copies if they share even one reading" {
   starts: [Seconds] = [0, 5, 20, 29, 30, 31, 45]
@@ -35,19 +33,15 @@ test "a copy that lost some rows, or names another setup, is still a copy" {
   expect are_copies(Draft(), other)
 }
 
-fn delayed(draft: Draft, delay: Seconds) -> Draft {
-  Draft { rows: draft.rows.map(row => Row { ..row, time: row.time + delay }) }
-}
-
 test "parts of a run with different clocks are copies if they share ten seconds" {
   starts: [Seconds] = [0, 3, 5, 20, 21, 45]
   from = each(starts)
-  other = delayed(part(from, 60), each<Seconds>(-7, 0.25, 1000))
+  other = part(from, 60).delayed(each<Seconds>(-7, 0.25, 1000))
   expect are_copies(part(3, 30), other) == (from <= 20)
 }
 
 test "another run by any clock isn't a copy, even if many of its readings are the same" {
-  var other = delayed(Draft(), each<Seconds>(0, 1000))
+  var other = Draft().delayed(each<Seconds>(0, 1000))
   match each("faster", "further on") {
     "faster" => other.convert("speed", speed => if speed < 16.0 { speed + 0.1 } else { speed })
     else => other.convert("position", position => position + 1.0)
@@ -81,7 +75,7 @@ fn damaged(damage: Damage, stride: Stride = 1) -> Draft {
     }
   })
 
-  delayed(Draft { rows }, damage.delay)
+  Draft { rows }.delayed(damage.delay)
 }
 
 test "two copies are one run, however each was trimmed, lost rows or had its clock restarted" (
@@ -95,7 +89,7 @@ test "two copies are one run, however each was trimmed, lost rows or had its clo
 test "by different clocks, equal speeds make a copy only if most positions are equal too" {
   // A moved position changes the point before it too, so this leaves 61 or 59 of the 121 alike.
   (last_kept, is_copy) = each((655.0, true), (650.0, false))
-  var other = delayed(Draft(), 1000)
+  var other = Draft().delayed(1000)
   other.convert("position", position => if position > last_kept {
     position + 1.0
   } else {
@@ -108,7 +102,7 @@ test "by different clocks, equal speeds make a copy only if most positions are e
 test "an inbound copy with a new clock and a lost row is a copy too" {
   var back = Draft()
   back.convert("position", position => 2000.0 - position)
-  var other = delayed(back, 1000)
+  var other = back.delayed(1000)
   other.erase("speed", 1000, 1002)
   other.erase("speed", 1020, 1020)
   expect are_copies(back, other)

@@ -56,6 +56,14 @@ pub fn Draft.freeze(edit self, channel: Str, from: Seconds, to: Seconds) {
   }
 }
 
+pub fn Draft.part(self, from: Seconds, to: Seconds) -> Draft {
+  Draft { rows: @rows.filter(row => row.channel == "setup" or from <= row.time <= to) }
+}
+
+pub fn Draft.delayed(self, delay: Seconds) -> Draft {
+  Draft { rows: @rows.map(row => Row { ..row, time: row.time + delay }) }
+}
+
 pub fn Draft.text(self) -> Text {
   lines = @rows.sorted_by(row => row.time).map(row => "{row.time},{row.channel},{row.value}\n")
   "time,channel,value\n" + lines.join("")

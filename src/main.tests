@@ -301,3 +301,13 @@ test "--max-hold sets the longest hold, and has to be above 0" with scenarios {
     expect refused.stderr.contains("--max-hold: has to be above 0")
   })
 }
+
+test "a copy that begins within a freeze, by a new clock, is refused" with scenarios {
+  // Only 4 s of the freeze are left, so the copy has a coast that mostly isn't one in the log.
+  with_strip(() => {
+    write_file("log.csv", frozen_run().text())
+    write_file("cut.csv", frozen_run().part(22, 33).delayed(-22).text())
+    expect run_command("log.csv cut.csv {inputs}")
+      == refusal("cut.csv: repeats a coast from log.csv")
+  })
+}
