@@ -1,5 +1,5 @@
 // Everything that's worked out from the logs, ready to be reported.
-import ./channel { Span }
+import ./channel { Span, longest_span }
 import ./coasts { Coast, Stretch }
 import ./copies { share_readings }
 import ./criteria { Criteria }
@@ -16,10 +16,12 @@ pub type Session {
   pub readonly stretches: List<Stretch>,
   pub readonly coasts: List<Coast>,
   pub readonly pairs: List<Pair>,
+  frozen: List<Coast>,  // They'd be coasts but for a held speed, and serve only to find copies.
 }
   // The report numbers the coasts as it goes through the stretches.
   claim identical(@coasts, @stretches.filter_map(stretch => stretch.coast()))
   claim every coast in @coasts { coast.is_in_order() }
+  claim every coast in @frozen { coast.is_in_order() }
 
   // No two coasts overlap in time, and no coast is in two pairs.
   claim every j in 0..@coasts.size {
@@ -49,7 +51,14 @@ pub fn Session.new(name: Str, log: TestLog, sections: [Section], criteria: Crite
   stretches = coasts.find(log, sections, criteria)
   accepted = coasts.accepted(stretches)
   chosen = pairs.choose(accepted, criteria).sorted_by(pair => pair.first)
-  Session { name, stretches, coasts: accepted, pairs: chosen }
+  frozen = if stretches.any(stretch => stretch is :rejected(_, :blocked(:stuck_speed))) {
+    coasts.accepted(coasts.find(log, sections, Criteria { ..criteria, max_hold: longest_span }))
+      .filter(whole => not accepted.any(coast => coast.span == whole.span))
+  } else {
+    []
+  }
+
+  Session { name, stretches, coasts: accepted, pairs: chosen, frozen }
 }
 
 // One went up the road and the other down, and some of the road is in both.
@@ -68,11 +77,21 @@ spec fn are_separate(a: Session, b: Session) -> Bool {
   }
 }
 
+fn Session.has_a_copy_of(self, originals: [Coast]) -> Bool {
+  proved require every coast in originals { coast.is_in_order() }
+
+  originals.any(coast => {
+    @coasts.any(twin => copies.are_one_run(coast, twin))
+      or @frozen.any(twin => copies.are_one_run(coast, twin))
+  })
+}
+
 // True of a log and a copy of it, or of a part of it, whose coasts would otherwise count twice.
+// Trimming or a lost row can shorten a hold, so what's frozen in one may be a coast in the other.
 fn Session.shares_a_coast(self, other: Session) -> Bool {
   claim result or are_separate(self, other)
 
-  @coasts.any(coast => other.coasts.any(twin => copies.are_one_run(coast, twin)))
+  other.has_a_copy_of(@coasts) or other.has_a_copy_of(@frozen)
 }
 
 // The sessions whose pairs are pooled.

@@ -11,6 +11,8 @@ pub type Time = Seconds where -100_000_000_000 <= it <= 100_000_000_000
 
 pub data Span { from: Time, to: Time } where from < to
 
+pub const longest_span: Seconds = 200_000_000_000
+
 pub fn Span.duration(self) -> Seconds { @to - @from }
 
 pub spec fn Span.has(self, moment: Time) -> Bool { @from <= moment < @to }
