@@ -2,7 +2,7 @@
 import server/scenarios { CommandResult, run_command, write_file }
 import ./fixtures { Draft, keep_times, road_text, setups_text }
 import ./simulator { Car, Run, there_and_back }
-import ./strip { outbound }
+import ./strip { inbound, outbound }
 
 const inputs = "--road road.csv --setups setups.csv"
 
@@ -309,5 +309,53 @@ test "a copy that begins within a freeze, by a new clock, is refused" with scena
     write_file("cut.csv", frozen_run().part(22, 33).delayed(-22).text())
     expect run_command("log.csv cut.csv {inputs}")
       == refusal("cut.csv: repeats a coast from log.csv")
+  })
+}
+
+test "two runs each way get no estimate, though a twitch cuts each in two" with scenarios {
+  rolls = [
+    outbound(0, 40, 22.0, 50.0),
+    inbound(100, 40, 22.0, 820.0),
+    outbound(200, 40, 18.5, 50.0),
+    inbound(300, 40, 18.5, 820.0),
+  ]
+  var draft = strip.draft(rolls)
+  for roll in rolls { draft.set("steering", roll.start + 20, "8") }
+  with_strip(() => {
+    write_file("log.csv", draft.text())
+    expect run_command("log.csv {inputs}") == CommandResult {
+      stdout: """
+        Stretches of log.csv
+        from (s)  to (s)  verdict   detail
+               0      19  coast 1   plain, outbound on strip, 18.9-22.0 m/s; paired with coast 3
+              19      21  rejected  turning
+              21      40  coast 2   plain, outbound on strip, 16.1-18.6 m/s; paired with coast 7
+              40     100  rejected  gap in the speed readings
+             100     119  coast 3   plain, inbound on strip, 18.9-22.0 m/s; paired with coast 1
+             119     121  rejected  turning
+             121     140  coast 4   plain, inbound on strip, 16.1-18.6 m/s; paired with coast 5
+             140     200  rejected  gap in the speed readings
+             200     219  coast 5   plain, outbound on strip, 16.0-18.5 m/s; paired with coast 4
+             219     221  rejected  turning
+             221     240  coast 6   plain, outbound on strip, 13.7-15.8 m/s; paired with coast 8
+             240     300  rejected  gap in the speed readings
+             300     319  coast 7   plain, inbound on strip, 16.0-18.5 m/s; paired with coast 2
+             319     321  rejected  turning
+             321     340  coast 8   plain, inbound on strip, 13.7-15.8 m/s; paired with coast 6
+
+        Pairs
+        setup  log      coasts   section  shared speeds  wind (m/s)
+        plain  log.csv  1 and 3  strip    18.9-22.0 m/s
+        plain  log.csv  2 and 7  strip    16.1-18.5 m/s
+        plain  log.csv  4 and 5  strip    16.1-18.5 m/s
+        plain  log.csv  6 and 8  strip    13.7-15.8 m/s
+
+        Estimates, with 95% margins
+        setup   pairs  rolling (Crr)  air (CdA, m²)
+        plain       4  -              -              no estimate: it needs 3 runs each way, and has 2
+        faired      0  -              -              no estimate: it needs 3 pairs
+
+        """,
+    }
   })
 }

@@ -39,3 +39,7 @@ pub fn draft(rolls: [Roll]) -> Draft {
 pub fn outbound(start: Seconds, duration: Int, speed: F64, position: F64) -> Roll {
   Roll { start, duration, direction: :outbound, speed, position }
 }
+
+pub fn inbound(start: Seconds, duration: Int, speed: F64, position: F64) -> Roll {
+  Roll { start, duration, direction: :inbound, speed, position }
+}
