@@ -1,6 +1,6 @@
 // Everything that's worked out from the logs, ready to be reported.
 import ./channel { Span, longest_span }
-import ./coasts { Coast, Stretch }
+import ./coasts { Coast, Direction, Stretch }
 import ./copies { share_readings }
 import ./criteria { Criteria }
 import ./estimates { Outcome }
@@ -8,6 +8,7 @@ import ./forces { Measurement }
 import ./logs { TestLog, has_setup }
 import ./pairs { Pair, are_allowed, are_disjoint, are_opposite_runs, leave_no_match }
 import ./road { Section }
+import ./runs { are_in_one_run }
 import ./setups { Setup }
 
 // One log. Each has its own clock, so coasts are never paired between sessions.
@@ -137,6 +138,39 @@ spec fn Evidence.shares_a_coast(self, other: Evidence) -> Bool {
   @session == other.session and (@pair.has(other.pair.first) or @pair.has(other.pair.second))
 }
 
+// Both have a coast from one run that went this way.
+spec fn Evidence.shares_a_run(
+  self,
+  other: Evidence,
+  direction: Direction,
+  sessions: [Session],
+) -> Bool {
+  @session == other.session
+    and sessions.get(@session) is some(session)
+    and any ours in [@pair.first, @pair.second] {
+      session.coasts.get(ours)?.direction == direction
+        and any theirs in [other.pair.first, other.pair.second] {
+          are_in_one_run(session.coasts, ours, theirs)
+        }
+    }
+}
+
+// Each run is counted at the first pair that has a coast from it.
+spec fn run_count(evidence: [Evidence], direction: Direction, sessions: [Session]) -> Int {
+  range_list(0, evidence.size).count(j => is_new_run(evidence, j, direction, sessions))
+}
+
+spec fn is_new_run(
+  evidence: [Evidence],
+  at: Int,
+  direction: Direction,
+  sessions: [Session],
+) -> Bool {
+  0 <= at < evidence.size and every i in 0..at {
+    not evidence[i].shares_a_run(evidence[at], direction, sessions)
+  }
+}
+
 // The evidence is the setup's own pairs, all of them, and has no coast twice.
 pub spec fn Finding.has_own_pairs(self, sessions: [Session]) -> Bool {
   (every item in @evidence { item.is_of(@setup, sessions) })
@@ -152,18 +186,21 @@ pub spec fn Finding.has_own_pairs(self, sessions: [Session]) -> Bool {
     }
 }
 
-// There are enough pairs, and their shared speeds span enough.
-pub spec fn Finding.has_enough(self, criteria: Criteria) -> Bool {
-  @evidence.size >= criteria.min_pairs and any fast in @evidence {
-    any slow in @evidence {
-      fast.measurement.speeds.high - slow.measurement.speeds.low >= criteria.min_span
+// There are enough pairs, from enough runs each way, and their shared speeds span enough.
+pub spec fn Finding.has_enough(self, sessions: [Session], criteria: Criteria) -> Bool {
+  @evidence.size >= criteria.min_pairs
+    and run_count(@evidence, :outbound, sessions) >= criteria.min_pairs
+    and run_count(@evidence, :inbound, sessions) >= criteria.min_pairs
+    and any fast in @evidence {
+      any slow in @evidence {
+        fast.measurement.speeds.high - slow.measurement.speeds.low >= criteria.min_span
+      }
     }
-  }
 }
 
 pub fn assess(setup: Setup, logbook: Logbook, criteria: Criteria) -> Finding {
   claim result.setup == setup.name and result.has_own_pairs(logbook.sessions)
-  claim if result.outcome is :estimated(_) { result.has_enough(criteria) }
+  claim if result.outcome is :estimated(_) { result.has_enough(logbook.sessions, criteria) }
 
   // Each measurement is of its own pair, and nothing but those goes into the estimate.
   claim every item in result.evidence {

@@ -129,10 +129,10 @@ fn estimates_table(findings: [Finding], criteria: Criteria) -> Text {
 
 // The estimates come last, where they're still on the screen after a long list of stretches.
 pub fn render(logbook: Logbook, findings: [Finding], criteria: Criteria) -> Text {
-  // Whatever main does, no estimate is reported unless it has enough pairs of its own.
+  // Whatever main does, no estimate is reported unless it has enough pairs and runs of its own.
   proved require every finding in findings {
     finding.has_own_pairs(logbook.sessions)
-      and if finding.outcome is :estimated(_) { finding.has_enough(criteria) }
+      and if finding.outcome is :estimated(_) { finding.has_enough(logbook.sessions, criteria) }
   }
 
   proved require findings.all_distinct(finding => finding.setup)
