@@ -12,8 +12,6 @@
   or resampled, or joined into the same log, passes for another run, so one run each way can get an
   estimate with tiny margins. A looser test would refuse more real repeats, as this one already can
   if speeds are in whole m/s.
-- Should the pieces of one run count as separate evidence? They do, so in a steep dip one run each
-  way, each cut in three, can meet `--min-pairs`. The alternative is to count runs.
 - Is sharing a section enough for a pair? Its coasts also have to overlap on the road. So runs that
   are all cut near the middle may get no pairs, as their pieces of like speed are at opposite ends.
 
@@ -25,6 +23,7 @@
 4. Paired coasts run opposite ways, and share the same setup, road section and some speed range.
 5. No coast is used in more than one pair, even by way of a second log that holds it too.
 6. A setup's estimate rests on its own pairs alone, and one with too little evidence gets none.
+   No setup gets an estimate from fewer than `--min-pairs` runs each way.
 7. A hill or a steady wind doesn't pass for the car's own resistance.
 
 ## Other rules that a user would notice
@@ -44,6 +43,8 @@
 - A coast first looks for a partner with at least half the shared speed range of its best one, and
   then for any. Each time, it takes the nearest in the order of coasts.
 - A run that's cut in two by a gap or a tap of the brake is two coasts, and each may be paired.
+- A setup with no estimate gives one reason. Too few pairs comes first, then too few runs, then too
+  narrow a span of speeds.
 - A setup gets no estimate if it would take over 30 m/s of wind to explain one of its pairs.
 - An empty or NaN value is a missing reading.
 - A log is refused if it lacks a channel, names a setup that isn't listed, or has a channel whose

@@ -63,6 +63,11 @@ section that's fit for testing. Sections may touch, but not overlap.
   passes, and can still bias an estimate. A coarse sensor may need a longer `--max-hold`.
 - A pair's coasts share at least 1 m/s of speed range, and are at most 10 minutes apart.
 - An estimate needs 3 pairs whose speeds span 5 m/s, and margins within 50% of its figures.
+- Its paired coasts also have to come from 3 runs each way. `--min-pairs` sets both numbers.
+
+A twitch or a gap can cut one run into several coasts. So a coast belongs to the same run as the
+coast before it in its log, paired or not, if both have the same setup and direction, and it begins
+at most 30 s after that one ends. Runs in different logs are different.
 
 ## How it estimates
 A pair's shared speeds are cut into bands about 2 m/s wide. In each, a coast's force is its inertia
@@ -95,8 +100,9 @@ Proved:
   pooled if a coast of each has the same speed and position at some time, and the same speed
   whenever both read it.
 - **Estimates.** A setup's estimate is worked out from its own pairs alone, all of them, and each
-  once. There's none from too few pairs or too narrow a span of speeds, nor one with a figure that
-  isn't positive, or whose computed margin is over the limit.
+  once. There's none from too few pairs, fewer than `--min-pairs` runs either way or too narrow a
+  span of speeds, nor one with a figure that isn't positive, or whose computed margin is over the
+  limit. When too few runs is the reason, the count that's given is right.
 
 Only tested:
 - Reading the files and options, handing each of them on, and wording the report.

@@ -120,18 +120,20 @@ pub fn Logbook.add(edit self, take session: Session) {
 // A pair, with where to find it. `session` is an index into the logbook's sessions.
 pub data Evidence { session: Size, section: Text, pair: Pair, measurement: Measurement }
 
-// An estimate's winds are in the same order as the evidence.
-pub data Finding { setup: Text, evidence: List<Evidence>, outcome: Outcome }
+// `runs` is for the direction that has fewer. An estimate's winds are in the evidence's order.
+pub data Finding { setup: Text, evidence: List<Evidence>, runs: Size, outcome: Outcome }
+
+spec fn Evidence.is_in(self, sessions: [Session]) -> Bool {
+  @session < sessions.size and sessions[@session].pairs.has(@pair)
+}
 
 // It's one of the logbook's pairs, and both of its coasts have this setup.
 spec fn Evidence.is_of(self, setup: Str, sessions: [Session]) -> Bool {
-  @session < sessions.size
-    and sessions[@session].pairs.has(@pair)
-    and every index in [@pair.first, @pair.second] {
-      sessions[@session].coasts.get(index) is some(coast)
-        and coast.setup == setup
-        and coast.section == @section
-    }
+  @is_in(sessions) and every index in [@pair.first, @pair.second] {
+    sessions[@session].coasts.get(index) is some(coast)
+      and coast.setup == setup
+      and coast.section == @section
+  }
 }
 
 spec fn Evidence.shares_a_coast(self, other: Evidence) -> Bool {
@@ -198,9 +200,57 @@ pub spec fn Finding.has_enough(self, sessions: [Session], criteria: Criteria) ->
     }
 }
 
+// Returns the session, and the first coast of the run, of the pair's coast that went this way.
+fn Evidence.run(self, direction: Direction, sessions: [Session]) -> (Size, Size) {
+  proved require @is_in(sessions)
+
+  found = sessions[@session].coasts
+  coast = if found[@pair.first].direction == direction { @pair.first } else { @pair.second }
+  (@session, runs.start_of(found, coast))
+}
+
+proof fn same_run(a: Evidence, b: Evidence, direction: Direction, sessions: [Session]) {
+  require a.is_in(sessions), b.is_in(sessions)
+  claim a.shares_a_run(b, direction, sessions)
+    == (a.run(direction, sessions) == b.run(direction, sessions))
+
+  if a.session == b.session {
+    found = sessions[a.session].coasts
+    runs.same_start(found, a.pair.first, b.pair.first)
+    runs.same_start(found, a.pair.first, b.pair.second)
+    runs.same_start(found, a.pair.second, b.pair.first)
+    runs.same_start(found, a.pair.second, b.pair.second)
+  }
+}
+
+fn count_runs(evidence: [Evidence], direction: Direction, sessions: [Session]) -> Size {
+  proved require every item in evidence { item.is_in(sessions) }
+  claim result == run_count(evidence, direction, sessions)
+
+  keys = evidence.map(item => item.run(direction, sessions))
+  var count = 0
+  for at, key in keys {
+    invariant count == range_list(0, at).count(j => is_new_run(evidence, j, direction, sessions))
+
+    prove every i in 0..at {
+      evidence[i].shares_a_run(evidence[at], direction, sessions) == (keys[i] == key)
+    } by {
+      same_run(evidence[i], evidence[at], direction, sessions)
+    }
+
+    if not keys[..at].has(key) { count += 1 }
+  }
+
+  count
+}
+
 pub fn assess(setup: Setup, logbook: Logbook, criteria: Criteria) -> Finding {
   claim result.setup == setup.name and result.has_own_pairs(logbook.sessions)
   claim if result.outcome is :estimated(_) { result.has_enough(logbook.sessions, criteria) }
+  claim result.runs == min(
+    run_count(result.evidence, :outbound, logbook.sessions),
+    run_count(result.evidence, :inbound, logbook.sessions),
+  )
 
   // Each measurement is of its own pair, and nothing but those goes into the estimate.
   claim every item in result.evidence {
@@ -213,7 +263,7 @@ pub fn assess(setup: Setup, logbook: Logbook, criteria: Criteria) -> Finding {
 
   claim identical(
     result.outcome,
-    estimates.estimate(result.evidence.map(item => item.measurement), setup, criteria),
+    estimates.estimate(result.evidence.map(item => item.measurement), result.runs, setup, criteria),
   )
 
   var evidence = List<Evidence>()
@@ -228,6 +278,10 @@ pub fn assess(setup: Setup, logbook: Logbook, criteria: Criteria) -> Finding {
     }
   }
 
-  outcome = estimates.estimate(evidence.map(item => item.measurement), setup, criteria)
-  Finding { setup: setup.name, evidence, outcome }
+  fewer = min(
+    count_runs(evidence, :outbound, logbook.sessions),
+    count_runs(evidence, :inbound, logbook.sessions),
+  )
+  outcome = estimates.estimate(evidence.map(item => item.measurement), fewer, setup, criteria)
+  Finding { setup: setup.name, evidence, runs: fewer, outcome }
 }

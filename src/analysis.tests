@@ -1,5 +1,6 @@
 import ./channel { Seconds }
 import ./fixtures { Draft, flat_road }
+import ./strip { inbound, outbound }
 
 fn session_of(draft: Draft) -> Session { Session("log", draft.log(), flat_road(), Criteria {}) }
 
@@ -27,4 +28,73 @@ test "wherever the speed froze, a copy is refused, though it's trimmed and lost 
     logbook.add(session_of(first))
     expect logbook.add(session_of(second)) fails Repeat { .. }
   }
+}
+
+fn finding_of(drafts: [Draft]) -> Finding {
+  var logbook = Logbook()
+  for draft in drafts {
+    log = logs.parse(draft.text(), setups.parse(strip.setups_text))
+    logbook.add(Session("log", log, road.parse(strip.road_text), Criteria {}))
+  }
+
+  assess(setups.parse(strip.setups_text)[0], logbook, Criteria {})
+}
+
+test "a coast with no partner joins the coasts on either side into one run" {
+  var draft = strip.draft([
+    outbound(0, 20, 24.0, 50.0),
+    outbound(45, 20, 9.0, 50.0),
+    outbound(90, 20, 18.0, 500.0),
+    inbound(200, 20, 24.0, 800.0),
+    inbound(300, 20, 18.0, 700.0),
+  ])
+  finding = finding_of([draft])
+  expect finding.evidence.size == 2 and finding.runs == 1
+
+  // With another setup, it keeps them apart.
+  draft.set("setup", 30, "faired")
+  draft.set("setup", 80, "plain")
+  expect finding_of([draft]).runs == 2
+}
+
+test "turning round begins a new run, however soon, and so does another log" {
+  first = strip.draft([
+    outbound(0, 20, 24.0, 300.0),
+    inbound(22, 20, 24.0, 700.0),
+    outbound(44, 20, 18.0, 300.0),
+    inbound(66, 20, 18.0, 700.0),
+  ])
+  second = strip.draft([outbound(0, 20, 13.0, 400.0), inbound(22, 20, 13.0, 600.0)])
+  finding = finding_of([first, second])
+  expect finding.runs == 3 and finding.outcome is :estimated(_)
+}
+
+type Mishap = twitch | tap | dropout | freeze
+type Middle = Int where 12 <= it <= 24
+
+test "however two runs each way are cut up, they never count as more" (
+  mishaps: [(Mishap, Middle); 4],
+) {
+  rolls = [
+    outbound(0, 40, 22.0, 50.0),
+    inbound(100, 40, 22.0, 820.0),
+    outbound(200, 40, 18.5, 50.0),
+    inbound(300, 40, 18.5, 820.0),
+  ]
+  var draft = strip.draft(rolls)
+  for i, (mishap, middle) in mishaps {
+    time = rolls[i].start + Seconds(middle)
+    match mishap {
+      :twitch => draft.set("steering", time, "8")
+      :tap => draft.set("brake", time, "1")
+      :dropout => draft.erase("position", time, time + 2)
+      :freeze => draft.freeze("speed", time, time + 6)
+    }
+  }
+
+  finding = finding_of([draft])
+  expect finding.runs <= 2
+  expect finding.outcome == :withheld(
+    if finding.evidence.size < 3 { :too_few_pairs } else { :too_few_runs(finding.runs) }
+  )
 }

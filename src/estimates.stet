@@ -18,6 +18,7 @@ pub data Estimate {
 
 pub type Shortfall =
   | too_few_pairs
+  | too_few_runs(Size)
   | narrow_speeds(F64)  // Only a range of speeds can tell rolling from air resistance.
   | implausible
   | too_uncertain
@@ -53,9 +54,16 @@ fn speed_span(measurements: [Measurement]) -> F64 {
   fastest.speeds.high - slowest.speeds.low
 }
 
-// Takes a measurement for each of the setup's pairs.
-pub fn estimate(measurements: [Measurement], setup: Setup, criteria: Criteria) -> Outcome {
+// Takes a measurement for each of the setup's pairs, which come from at least `runs` runs each way.
+pub fn estimate(
+  measurements: [Measurement],
+  runs: Size,
+  setup: Setup,
+  criteria: Criteria,
+) -> Outcome {
   claim (result is :withheld(:too_few_pairs)) == (measurements.size < criteria.min_pairs)
+  claim (result is :withheld(:too_few_runs(_))) == (runs < criteria.min_pairs <= measurements.size)
+  claim if result is :withheld(:too_few_runs(count)) { count == runs }
   claim if result is :estimated(_) {
     any fast in measurements {
       any slow in measurements { fast.speeds.high - slow.speeds.low >= criteria.min_span }
@@ -73,6 +81,7 @@ pub fn estimate(measurements: [Measurement], setup: Setup, criteria: Criteria) -
   }
 
   if measurements.size < criteria.min_pairs { return :withheld(:too_few_pairs) }
+  if runs < criteria.min_pairs { return :withheld(:too_few_runs(runs)) }
   span = speed_span(measurements)
   if not (span >= criteria.min_span) { return :withheld(:narrow_speeds(span)) }
 

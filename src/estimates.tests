@@ -7,7 +7,7 @@ fn pairs_from(speeds: [F64], car: Car = Car {}) -> List<Measurement> {
 }
 
 fn outcome_of(measurements: [Measurement], criteria: Criteria = Criteria {}) -> Outcome {
-  estimate(measurements, setup(), criteria)
+  estimate(measurements, measurements.size, setup(), criteria)
 }
 
 test "three good pairs give the car's coefficients" {
@@ -25,6 +25,12 @@ test "fewer pairs give no estimate, unless that's allowed" {
 test "pairs that all cover the same few speeds give no estimate" {
   pairs = pairs_from([15.0, 15.0, 15.0], Car { crr: 0.003, cda: 0.06 })
   expect outcome_of(pairs) is :withheld(:narrow_speeds(span)) and 1.0 < span < 5.0
+}
+
+test "the number of runs is checked after that of pairs, and before the span of speeds" {
+  narrow = pairs_from([15.0, 15.0, 15.0], Car { crr: 0.003, cda: 0.06 })
+  expect estimate(narrow[..2], 1, setup(), Criteria {}) == :withheld(:too_few_pairs)
+  expect estimate(narrow, 2, setup(), Criteria {}) == :withheld(:too_few_runs(2))
 }
 
 test "the span of speeds is from the slowest of any pair to the fastest, and may equal the limit" {

@@ -1,5 +1,6 @@
 // These tests run the real main on a simulated machine.
 import server/scenarios { CommandResult, run_command, write_file }
+import ./channel { Seconds }
 import ./fixtures { Draft, keep_times, road_text, setups_text }
 import ./simulator { Car, Run, there_and_back }
 import ./strip { inbound, outbound }
@@ -354,6 +355,89 @@ test "two runs each way get no estimate, though a twitch cuts each in two" with 
         setup   pairs  rolling (Crr)  air (CdA, m²)
         plain       4  -              -              no estimate: it needs 3 runs each way, and has 2
         faired      0  -              -              no estimate: it needs 3 pairs
+
+        """,
+    }
+  })
+}
+
+// The first two inbound rolls are 31 s apart.
+fn six_rolls(second_start: Seconds) -> Draft {
+  strip.draft([
+    outbound(0, 20, 24.0, 50.0),
+    outbound(second_start, 20, 18.0, 500.0),
+    inbound(120, 20, 24.0, 800.0),
+    inbound(171, 20, 18.0, 700.0),
+    outbound(240, 20, 13.0, 400.0),
+    inbound(320, 20, 13.0, 650.0),
+  ])
+}
+
+test "coasts that are 30 s apart are one run, and the direction with fewer runs decides"
+    with scenarios {
+  with_strip(() => {
+    write_file("log.csv", six_rolls(50).text())
+    expect run_command("log.csv {inputs}") == CommandResult {
+      stdout: """
+        Stretches of log.csv
+        from (s)  to (s)  verdict   detail
+               0      20  coast 1   plain, outbound on strip, 20.3-24.0 m/s; paired with coast 3
+              20      50  rejected  gap in the speed readings
+              50      70  coast 2   plain, outbound on strip, 15.5-18.0 m/s; paired with coast 4
+              70     120  rejected  gap in the speed readings
+             120     140  coast 3   plain, inbound on strip, 20.3-24.0 m/s; paired with coast 1
+             140     171  rejected  gap in the speed readings
+             171     191  coast 4   plain, inbound on strip, 15.5-18.0 m/s; paired with coast 2
+             191     240  rejected  gap in the speed readings
+             240     260  coast 5   plain, outbound on strip, 11.2-13.0 m/s; paired with coast 6
+             260     320  rejected  gap in the speed readings
+             320     340  coast 6   plain, inbound on strip, 11.2-13.0 m/s; paired with coast 5
+
+        Pairs
+        setup  log      coasts   section  shared speeds  wind (m/s)
+        plain  log.csv  1 and 3  strip    20.3-24.0 m/s
+        plain  log.csv  2 and 4  strip    15.5-18.0 m/s
+        plain  log.csv  5 and 6  strip    11.2-13.0 m/s
+
+        Estimates, with 95% margins
+        setup   pairs  rolling (Crr)  air (CdA, m²)
+        plain       3  -              -              no estimate: it needs 3 runs each way, and has 2
+        faired      0  -              -              no estimate: it needs 3 pairs
+
+        """,
+    }
+  })
+}
+
+test "coasts that are 31 s apart are two runs" with scenarios {
+  with_strip(() => {
+    write_file("log.csv", six_rolls(51).text())
+    expect run_command("log.csv {inputs}") == CommandResult {
+      stdout: """
+        Stretches of log.csv
+        from (s)  to (s)  verdict   detail
+               0      20  coast 1   plain, outbound on strip, 20.3-24.0 m/s; paired with coast 3
+              20      51  rejected  gap in the speed readings
+              51      71  coast 2   plain, outbound on strip, 15.5-18.0 m/s; paired with coast 4
+              71     120  rejected  gap in the speed readings
+             120     140  coast 3   plain, inbound on strip, 20.3-24.0 m/s; paired with coast 1
+             140     171  rejected  gap in the speed readings
+             171     191  coast 4   plain, inbound on strip, 15.5-18.0 m/s; paired with coast 2
+             191     240  rejected  gap in the speed readings
+             240     260  coast 5   plain, outbound on strip, 11.2-13.0 m/s; paired with coast 6
+             260     320  rejected  gap in the speed readings
+             320     340  coast 6   plain, inbound on strip, 11.2-13.0 m/s; paired with coast 5
+
+        Pairs
+        setup  log      coasts   section  shared speeds  wind (m/s)
+        plain  log.csv  1 and 3  strip    20.3-24.0 m/s         0.0
+        plain  log.csv  2 and 4  strip    15.5-18.0 m/s         0.0
+        plain  log.csv  5 and 6  strip    11.2-13.0 m/s         0.0
+
+        Estimates, with 95% margins
+        setup   pairs  rolling (Crr)      air (CdA, m²)
+        plain       3  0.00500 ± 0.00001  0.1200 ± 0.0002
+        faired      0  -                  -                no estimate: it needs 3 pairs
 
         """,
     }

@@ -102,6 +102,7 @@ fn figure_text(figure: Figure, places: Int) -> Text {
 fn shortfall_text(shortfall: Shortfall, criteria: Criteria) -> Text {
   match shortfall {
     :too_few_pairs => "it needs {criteria.min_pairs} pairs"
+    :too_few_runs(runs) => "it needs {criteria.min_pairs} runs each way, and has {runs}"
     :narrow_speeds(span) => {
       // It mustn't be rounded up to the limit that it missed.
       nearest = span.round_to(2)

@@ -25,6 +25,7 @@ const strict = Criteria { min_pairs: 4, min_span: 7.5, max_margin: 20.0 }
 
 test shortfall_text {
   :too_few_pairs, strict      => "it needs 4 pairs"
+  :too_few_runs(3), strict    => "it needs 4 runs each way, and has 3"
   :narrow_speeds(6.0), strict => "its speeds span 6.00 m/s, and it needs 7.5"
   :implausible, strict        => "no positive resistances and steady winds fit its pairs"
   :too_uncertain, strict      => "the margin of error is over 20%"

@@ -14,3 +14,30 @@ pub spec fn are_in_one_run(coasts: [Coast], a: Int, b: Int) -> Bool {
       and coasts[i + 1].span.from <= coasts[i].span.to + max_break
   }
 }
+
+fn continues(before: Coast, coast: Coast) -> Bool {
+  coast.setup == before.setup
+    and coast.direction == before.direction
+    and coast.span.from - before.span.to <= max_break
+}
+
+// Returns the index of the coast that begins this one's run.
+pub fn start_of(coasts: [Coast], coast: Size) -> Size {
+  require coast < coasts.size
+  claim result <= coast and are_in_one_run(coasts, result, coast)
+  claim not are_in_one_run(coasts, result - 1, result)
+
+  var first = coast
+  while first > 0 and continues(coasts[first - 1], coasts[first]) { first -= 1 }
+  first
+}
+
+pub proof fn same_start(coasts: [Coast], a: Size, b: Size) {
+  require a < coasts.size, b < coasts.size
+  decreases a + b
+  claim are_in_one_run(coasts, a, b) == (start_of(coasts, a) == start_of(coasts, b))
+  claim if are_in_one_run(coasts, a, b) { coasts[a].direction == coasts[b].direction }
+
+  if a < b { same_start(coasts, a, b - 1) }
+  if b < a { same_start(coasts, a - 1, b) }
+}
