@@ -1,7 +1,7 @@
 // These tests run the real main on a simulated machine.
 import server/scenarios { CommandResult, run_command, write_file }
 import ./channel { Seconds }
-import ./fixtures { Draft, keep_times, road_text, setups_text }
+import ./fixtures { Draft, Row, keep_times, road_text, setups_text }
 import ./simulator { Car, Run, there_and_back }
 import ./strip { inbound, outbound }
 
@@ -441,5 +441,56 @@ test "coasts that are 31 s apart are two runs" with scenarios {
 
         """,
     }
+  })
+}
+
+// The speed is read in steps of 0.25 m/s.
+fn coarse_run(setup: Str, positions: [Int]) -> Draft {
+  var rows: List<Row> = [Row { time: 0, channel: "setup", value: setup }]
+  for second, position in positions {
+    rows.append(strip.rows_at(Seconds(second), "{20.0 - F64(second / 3) / 4.0}", "{position}"))
+  }
+
+  Draft { rows }
+}
+
+const steady_positions = [50, 69, 88, 107, 126, 145, 164, 183, 202, 221, 240, 259, 278]
+
+test "coarse logs with the same speeds aren't copies for sharing one position" with scenarios {
+  others = [53, 71, 91, 108, 128, 146, 164, 182, 201, 219, 239, 256, 276]
+  with_strip(() => {
+    write_file("one.csv", coarse_run("plain", steady_positions).text())
+    write_file("two.csv", coarse_run("faired", others).text())
+    expect run_command("one.csv two.csv {inputs}") == CommandResult {
+      stdout: """
+        Stretches of one.csv
+        from (s)  to (s)  verdict  detail
+               0      12  coast 1  plain, outbound on strip, 19.0-20.0 m/s; unpaired: no opposite coast has this setup
+
+        Stretches of two.csv
+        from (s)  to (s)  verdict  detail
+               0      12  coast 1  faired, outbound on strip, 19.0-20.0 m/s; unpaired: no opposite coast has this setup
+
+        Pairs
+        none
+
+        Estimates, with 95% margins
+        setup   pairs  rolling (Crr)  air (CdA, m²)
+        plain       0  -              -              no estimate: it needs 3 pairs
+        faired      0  -              -              no estimate: it needs 3 pairs
+
+        """,
+    }
+  })
+}
+
+test "a coarse copy that lost every other position is refused" with scenarios {
+  var thinned = coarse_run("faired", steady_positions)
+  for second in 1..12 by 2 { thinned.erase("position", Seconds(second), Seconds(second)) }
+  with_strip(() => {
+    write_file("one.csv", coarse_run("plain", steady_positions).text())
+    write_file("two.csv", thinned.text())
+    expect run_command("one.csv two.csv {inputs} --max-gap 2")
+      == refusal("two.csv: repeats a coast from one.csv")
   })
 }
