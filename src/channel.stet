@@ -149,6 +149,25 @@ pub fn Channel.around(self, span: Span) -> [Reading] {
   @readings[start..end]
 }
 
+// Returns the readings from the start of the span to its end, including any at either.
+pub fn Channel.during(self, span: Span) -> [Reading] {
+  claim every reading in result {
+    span.from <= reading.time <= span.to and @readings.has(reading)
+  }
+
+  claim every reading in @readings {
+    if span.from <= reading.time <= span.to { result.has(reading) }
+  }
+
+  claim every j in 0..result.size {
+    every i in 0..j { result[i].time < result[j].time }
+  }
+
+  start = @readings.partition_point(reading => reading.time < span.from)
+  end = @readings.partition_point(reading => reading.time <= span.to)
+  @readings[start..end]
+}
+
 pub fn Channel.covers(self, span: Span, max_gap: Seconds) -> Bool {
   claim result == is_unbroken(@readings, span, max_gap)
 

@@ -1,5 +1,5 @@
 // Decides which parts of a log are coasts that can be measured, and says why the rest aren't.
-import ./channel { Span, Time }
+import ./channel { Reading, Span, Time }
 import ./criteria { Criteria }
 import ./logs { TestLog }
 import ./road { Section }
@@ -41,6 +41,7 @@ pub data Coast {
   speeds: Range,
   positions: Range,
   points: List<Point>,
+  fixes: List<Reading>,  // the positions that were read during the span, and not interpolated
 }
 
 pub type Reason = blocked(Obstacle) | too_short | distance_mismatch
@@ -57,13 +58,16 @@ pub fn Stretch.coast(self) -> Coast? {
   if self is :accepted(coast) { coast } else { none }
 }
 
-// The points rise in time, from the start of the coast to its end.
+// The points rise in time, from the start of the coast to its end, and the fixes rise too.
 pub spec fn Coast.is_in_order(self) -> Bool {
   @points.size >= 2
     and @points[0].time == @span.from
     and @points[@points.size - 1].time == @span.to
-    and every j in 0..@points.size {
+    and (every j in 0..@points.size {
       every i in 0..j { @points[i].time < @points[j].time }
+    })
+    and every j in 0..@fixes.size {
+      every i in 0..j { @fixes[i].time < @fixes[j].time }
     }
 }
 
@@ -80,6 +84,16 @@ spec fn Coast.has_points_of(self, log: TestLog) -> Bool {
       if @span.from <= reading.time <= @span.to {
         any point in @points { point.time == reading.time }
       }
+    }
+}
+
+// The fixes are the log's position readings during the coast, all of them and no others.
+spec fn Coast.has_fixes_of(self, log: TestLog) -> Bool {
+  (every fix in @fixes {
+    @span.from <= fix.time <= @span.to and log.position.readings.has(fix)
+  })
+    and every reading in log.position.readings {
+      if @span.from <= reading.time <= @span.to { @fixes.has(reading) }
     }
 }
 
@@ -116,6 +130,7 @@ pub spec fn Coast.is_true_to(self, log: TestLog, sections: [Section], criteria: 
     and has_speeds(log, @span, @speeds)
     and travels(log, @span, @direction, @positions)
     and @has_points_of(log)
+    and @has_fixes_of(log)
     and @is_in_order()
 }
 
@@ -151,7 +166,7 @@ fn trace_coast(log: TestLog, span: Span, setup: Str, section: Section) -> Coast 
   }
 
   claim result.span == span and result.setup == setup and result.section == section.name
-  claim result.is_in_order() and result.has_points_of(log)
+  claim result.is_in_order() and result.has_points_of(log) and result.has_fixes_of(log)
   claim has_speeds(log, span, result.speeds)
   claim travels(log, span, result.direction, result.positions)
 
@@ -198,6 +213,7 @@ fn trace_coast(log: TestLog, span: Span, setup: Str, section: Section) -> Coast 
     speeds,
     positions: Range { low: min(start, end), high: max(start, end) },
     points,
+    fixes: log.position.during(span),
   }
 }
 

@@ -10,18 +10,23 @@ const min_retraced: Seconds = 10
 
 fn are_alike(a: Point, b: Point) -> Bool { a.speed == b.speed and a.position == b.position }
 
-// Both coasts have some one point, and they agree on the speed at every time that both have read.
-// So either may have been cut short, or have lost rows. Positions needn't agree throughout, since a
-// lost row changes those that are interpolated from it.
+// Both coasts have some one point, and they agree on the speed and on the position whenever both
+// read it. So either may have been cut short, or have lost rows. The points' positions needn't
+// agree throughout, since a lost row changes those that are interpolated from it.
 pub spec fn share_readings(a: Coast, b: Coast) -> Bool {
   (any p in a.points {
     any q in b.points {
       p.time == q.time and p.speed == q.speed and p.position == q.position
     }
   })
-    and every p in a.points {
+    and (every p in a.points {
       every q in b.points {
         if p.time == q.time { p.speed == q.speed }
+      }
+    })
+    and every p in a.fixes {
+      every q in b.fixes {
+        if p.time == q.time { p.value == q.value }
       }
     }
 }

@@ -107,3 +107,29 @@ test "an inbound copy with a new clock and a lost row is a copy too" {
   other.erase("speed", 1020, 1020)
   expect are_copies(back, other)
 }
+
+type Second = Int where 0 <= it <= 60
+
+test "runs with the same speeds and clock aren't copies for meeting at a few positions" (
+  meetings: [Second; 3],
+) {
+  var other = Draft()
+  other.convert("position", position => position + 1.0)
+  for row in Draft().rows {
+    if row.channel == "position" and meetings.any(second => Seconds(second) == row.time) {
+      other.set("position", row.time, row.value)
+    }
+  }
+
+  expect not are_copies(Draft(), other)
+}
+
+test "one position that differs tells two coasts apart, if both logs read it during both" {
+  // The coasts share the time from 25 to 30, which is too short for the tests that ignore clocks.
+  var first = part(3, 32), second = part(23, 60)
+  first.set("brake", 30.5, "1")
+  second.set("brake", 24.5, "1")
+  time = Seconds(each(24, 25, 27, 30, 31))
+  second.set("position", time, "600")
+  expect are_copies(first, second) == (time < 25 or time > 30)
+}
