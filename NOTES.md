@@ -50,7 +50,8 @@
 - A log is refused if it lacks a channel, names a setup that isn't listed, or has a channel whose
   times don't rise. An exact repeat of a channel's last row is ignored. Times are rounded to 1 µs.
 - Two logs that hold the same run, or overlapping parts of it, are refused. Two coasts are one run
-  if they have the same speed and position at some time, and the same speed whenever both read it.
+  if they have the same speed and position at some time, the same speed whenever both read it, and
+  the same position whenever both logs read it during both coasts.
   Whatever their clocks say, they're also one run if one begins within the other, and has its speeds
   and positions for as long as both go on, which has to be at least 10 s. So are two whose
   clocks can be set to overlap by 10 s, with the same speed whenever both read it, and the same

@@ -36,6 +36,7 @@ couldn't be written. A closed pipe, as with `| head`, ends it quietly with 141.
 ## Your own files
 All are CSV with a heading row. Give as many logs as you like. Coasts are paired within a log, and
 a setup's pairs are pooled from all of them. Two logs that hold the same run are refused.
+Copies are known only by their readings, so very coarse separate logs can still be refused too.
 
 **A log** has the columns `time` (seconds), `channel` and `value`. A row is one reading, so each
 channel keeps its own rate. These channels are needed, and others are ignored:
@@ -97,8 +98,8 @@ Proved:
   opposite ways over some of the same road. They share at least `--min-overlap` of speed, and are at
   most `--max-wait` apart. No two that could be a pair are left over.
 - **Single use.** A log's coasts don't overlap in time, and none is in two pairs. Two logs are never
-  pooled if a coast of each has the same speed and position at some time, and the same speed
-  whenever both read it.
+  pooled if a coast of each has the same speed and position at some time, the same speed whenever
+  both read it, and the same position whenever both logs read it during both coasts.
 - **Estimates.** A setup's estimate is worked out from its own pairs alone, all of them, and each
   once. There's none from too few pairs, fewer than `--min-pairs` runs either way or too narrow a
   span of speeds, nor one with a figure that isn't positive, or whose computed margin is over the

@@ -31,6 +31,16 @@ pub spec fn share_readings(a: Coast, b: Coast) -> Bool {
     }
 }
 
+fn agree_on_fixes(a: Coast, b: Coast) -> Bool {
+  for fix in a.fixes {
+    at = b.fixes.partition_point(other => other.time < fix.time)
+    twin = b.fixes.get(at) else continue
+    if twin.time == fix.time and twin.value != fix.value { return false }
+  }
+
+  true
+}
+
 fn agree_by_the_clock(a: Coast, b: Coast) -> Bool {
   proved require a.is_in_order(), b.is_in_order()
   claim result == share_readings(a, b)
@@ -46,7 +56,7 @@ fn agree_by_the_clock(a: Coast, b: Coast) -> Bool {
     if are_alike(point, twin) { shares_a_point = true }
   }
 
-  shares_a_point
+  shares_a_point and agree_on_fixes(a, b)
 }
 
 // The later coast begins at some point of the earlier, and follows it until one of them ends. Times
