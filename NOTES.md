@@ -1,20 +1,5 @@
 # Notes
 
-## Open questions
-- SPEC.md gives no log format. The program reads CSV with a row for each reading, and expects the
-  car's place as metres along a surveyed road. A team that logs only latitude and longitude has to
-  convert them first.
-- SPEC.md doesn't say how long a "long" gap is, or how little evidence is "too little". Both are
-  options, whose defaults should be tried on a real car's logs.
-- Should coasts in different logs be paired? They aren't, since each log may have its own clock,
-  and a pair needs the same wind. A logger that starts a file for each run needs its files joined.
-- Should logs have to name their runs? Copies are known only by their readings. One that was rounded
-  or resampled, or joined into the same log, passes for another run, so one run each way can get an
-  estimate with tiny margins. A looser test would refuse more real repeats, as this one already can
-  if speeds are in whole m/s.
-- Is sharing a section enough for a pair? Its coasts also have to overlap on the road. So runs that
-  are all cut near the middle may get no pairs, as their pieces of like speed are at opposite ends.
-
 ## Rules that must always hold
 1. No accepted coast contains motor power or braking.
 2. No accepted coast contains a long gap in any channel, or a position that sticks for as long.
@@ -22,6 +7,7 @@
 3. Every moment of a log is in exactly one stretch, and a rejected stretch says why.
 4. Paired coasts run opposite ways, and share the same setup, road section and some speed range.
 5. No coast is used in more than one pair, even by way of a second log that holds it too.
+   A copy of a log is refused, even if it was trimmed, lost some rows or had its clock restarted.
 6. A setup's estimate rests on its own pairs alone, and one with too little evidence gets none.
    No setup gets an estimate from fewer than `--min-pairs` runs each way.
 7. A hill or a steady wind doesn't pass for the car's own resistance.

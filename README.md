@@ -34,9 +34,13 @@ code is 0 for a report, even one with no estimate, 2 for a bad file or option, a
 couldn't be written. A closed pipe, as with `| head`, ends it quietly with 141.
 
 ## Your own files
-All are CSV with a heading row. Give as many logs as you like. Coasts are paired within a log, and
-a setup's pairs are pooled from all of them. Two logs that hold the same run are refused.
-Copies are known only by their readings, so very coarse separate logs can still be refused too.
+All are CSV with a heading row. Give as many logs as you like, and a setup's pairs are pooled from
+all of them. Coasts in different logs aren't paired, so if your logger starts a file for each run,
+join the files first.
+
+Two logs that hold the same run are refused. Logs don't name their runs, so copies are known only by
+their readings. Very coarse separate logs can still be refused, and a copy that was rounded,
+resampled or joined into the same log may go unnoticed, and count as more evidence.
 
 **A log** has the columns `time` (seconds), `channel` and `value`. A row is one reading, so each
 channel keeps its own rate. These channels are needed, and others are ignored:
@@ -50,19 +54,23 @@ channel keeps its own rate. These channels are needed, and others are ignored:
 | `steering` | degrees from straight ahead |
 | `setup` | the name of the setup from now on, or empty during a pit change |
 
+A log that has only latitude and longitude needs them converted to `position` first.
+
 **The road** has `section`, `position` and `elevation` (metres), with two or more rows for each
 section that's fit for testing. Sections may touch, but not overlap.
 
 **The setups** have `setup` and `mass` (kg, with the driver). They may also have `rotating_mass`
 (kg, the wheels' inertia over their radius squared; 0 by default) and `air_density` (kg/m³; 1.225).
 
-`--help` lists the thresholds. By default:
+`--help` lists the thresholds. Their defaults haven't been tried on a real car's logs:
 - A coast lasts at least 10 s, at 3 m/s or more, with steering within 5° and no channel silent for
   over 1.5 s. Its power reads exactly 0, so **if your power sensor is noisy, set `--power-noise`**.
   A position that's only repeated counts as silent, so a coarse one may need a longer `--max-gap`.
 - A speed that stays the same for over 5 s is rejected for all of that time. A shorter freeze
   passes, and can still bias an estimate. A coarse sensor may need a longer `--max-hold`.
-- A pair's coasts share at least 1 m/s of speed range, and are at most 10 minutes apart.
+- A pair's coasts share at least 1 m/s of speed range, and are at most 10 minutes apart. They also
+  have to overlap on the road. So runs that are all cut near the middle may get no pairs, as their
+  pieces of like speed are at opposite ends.
 - An estimate needs 3 pairs whose speeds span 5 m/s, and margins within 50% of its figures.
 - Its paired coasts also have to come from 3 runs each way. `--min-pairs` sets both numbers.
 
@@ -112,8 +120,9 @@ Only tested:
 - That speed and position agree about a coast's distance.
 - Which partner is chosen, and the reason that's given for a coast that has none.
 - That a copy with its ends cut off or some rows lost meets that test, that it's still refused if
-  its clock was restarted too, and that separate runs aren't. A copy **may not be noticed** if its
-  values were rounded or resampled, or it lost many of its positions. Nor is one within a log.
+  its clock was restarted or its speed froze, and that separate runs aren't. A copy **may not be
+  noticed** if its values were rounded or resampled, or it lost many of its positions, or it has a
+  new clock and shares under 10 s of any coast. Nor is one within a log.
 - That enough good evidence does get an estimate.
 - All the physics and the margins, including the slope and the wind, against simulated cars on hilly
   roads and with noisy sensors. No real car's log has been tried.
