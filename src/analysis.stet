@@ -230,8 +230,6 @@ fn count_runs(evidence: [Evidence], direction: Direction, sessions: [Session]) -
   keys = evidence.map(item => item.run(direction, sessions))
   var count = 0
   for at, key in keys {
-    invariant count == range_list(0, at).count(j => is_new_run(evidence, j, direction, sessions))
-
     prove every i in 0..at {
       evidence[i].shares_a_run(evidence[at], direction, sessions) == (keys[i] == key)
     } by {
