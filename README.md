@@ -76,7 +76,8 @@ section that's fit for testing. Sections may touch, but not overlap.
 
 A twitch or a gap can cut one run into several coasts. So a coast belongs to the same run as the
 coast before it in its log, paired or not, if both have the same setup and direction, and it begins
-at most 30 s after that one ends. Runs in different logs are different.
+at most 30 s after that one ends. Runs in different logs are different. So a run that's broken for
+over 30 s still counts as two.
 
 ## How it estimates
 A pair's shared speeds are cut into bands about 2 m/s wide. In each, a coast's force is its inertia
