@@ -1,5 +1,9 @@
 # Notes
 
+## Open question
+- Where two sections touch, a fix at the shared row goes to "the earlier section". That's taken to
+  mean earlier along the road, and not in the road file, whose order of sections may be another.
+
 ## Rules that must always hold
 1. No accepted coast contains motor power or braking.
 2. No accepted coast contains a long gap in any channel, or a position that sticks for as long.
@@ -11,14 +15,27 @@
 6. A setup's estimate rests on its own pairs alone, and one with too little evidence gets none.
    No setup gets an estimate from fewer than `--min-pairs` runs each way.
 7. A hill or a steady wind doesn't pass for the car's own resistance.
+8. No accepted coast rests on a fix that's more than `--max-offset` from the coast's section, or
+   beyond its ends.
+9. No accepted coast contains a sudden jump between fixes.
+10. Coordinates that aren't needed never change a report, or get a file refused.
 
 ## Other rules that a user would notice
 - Power, braking or steering in one reading spoils the time back to that channel's reading before,
   and on to the one after, since nobody knows when it began or ended.
 - The stretches go from a log's first sensor reading to its last, so a log of one instant has none.
 - A rejected stretch gives one reason, the first of: a gap, a pit change, power, braking, turning,
-  too slow, off a section, a jump in speed, a stuck position, a stuck speed. A new stretch begins
-  when the reason changes.
+  too slow, too far from the road, off a section, a jump in position, a jump in speed, a stuck
+  position, a stuck speed. A new stretch begins when the reason changes.
+- A fix that's too far from the road, or beyond its section's first or last row, spoils the time
+  back to the fix before and on to the one after. Two neighbouring fixes spoil the time between them
+  if they're on different sections, or jump. Each step between speed readings is judged whole.
+- A jump in position is a change between two neighbouring fixes of more than the distance between
+  them, plus twice `--max-offset`.
+- The road follows a great circle between rows, on a sphere of radius 6,371 km. Of the points that
+  are nearest to a fix, it takes the lowest position, and then the earlier section.
+- To allow for rounding, distances within 1 µm are a tie, and a fix within 1 mm of being level with
+  a section's first or last row isn't beyond it.
 - A value is held from when it's first read until another is, or its channel ends, even if it's read
   only once. The whole hold is stuck if it's over `--max-gap` for a position, or `--max-hold` for a
   speed.
@@ -32,7 +49,10 @@
 - A setup with no estimate gives one reason. Too few pairs comes first, then too few runs, then too
   narrow a span of speeds.
 - A setup gets no estimate if it would take over 30 m/s of wind to explain one of its pairs.
-- An empty or NaN value is a missing reading.
+- An empty or NaN value is a missing reading. So is a latitude with no longitude at the same time, or
+  the reverse, and a fix of exactly 0, 0. Those still have to be in range, and in order of time.
+- Where coordinates are needed, a file is refused if one isn't a number or is beyond ±90 or ±180, or
+  if two neighbouring rows of a section are at the same place.
 - A log is refused if it lacks a channel, names a setup that isn't listed, or has a channel whose
   times don't rise. An exact repeat of a channel's last row is ignored. Times are rounded to 1 µs.
 - Two logs that hold the same run, or overlapping parts of it, are refused. Two coasts are one run
@@ -44,5 +64,6 @@
   position too at most of the sparser one's readings, including one in the first 10 s.
 - Copies are also looked for among the coasts that the logs would have without `--max-hold`.
 - A heading such as `Air density (kg/m3)` is refused, unless the column that it resembles is there
-  too. Any other unknown column is ignored.
+  too. That goes for a road's `Position (m)`, even with coordinates beside it. Any other unknown
+  column is ignored.
 - One bad file stops the run, with its name and, where there is one, the line.
