@@ -15,7 +15,7 @@ type LogFiles = List<cli.File> where it.size > 0
 // Finds the clean coasts in a solar car's test logs, and estimates each setup's drag.
 data Options {
   logs: LogFiles,    // CSV with the columns time, channel and value
-  road: cli.File,    // CSV with the columns section, position and elevation
+  road: cli.File,    // CSV with the columns section, elevation, and position or coordinates
   setups: cli.File,  // CSV with the columns setup and mass
   criteria: Criteria,
 }

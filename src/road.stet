@@ -1,7 +1,9 @@
 // The surveyed test sections of the road. A position is a distance along the road, in metres.
+import ./globe { Coordinate, Place }
 import ./sheet { Mistake, Sheet }
 
-data Mark { position: F64, elevation: F64 }
+// `place` is none unless the road's coordinates were needed.
+data Mark { position: F64, elevation: F64, place: Place? }
 
 // A section runs from its first mark to its last, and the road is straight between marks.
 pub type Section { pub readonly name: Text, marks: List<Mark> } where marks.size >= 2
@@ -44,12 +46,42 @@ pub fn Section.grade_between(self, a: F64, b: F64) -> F64 {
   (@elevation_at(b) - @elevation_at(a)) / (b - a)
 }
 
+fn read_place(row: Sheet) -> Place {
+  Place(Coordinate.latitude.read(row, "latitude"), Coordinate.longitude.read(row, "longitude"))
+}
+
+// Measures a row's position from the row before it in the file, whatever that one's section.
+fn measure_position(place: Place?, previous: Mark?) -> F64 {
+  before = previous else return 0.0
+  (some(from), some(to)) = (before.place, place) else panic("a road with no positions has places")
+  before.position + from.distance_to(to)
+}
+
 fn read_marks(text: Str) -> Map<Text, List<Mark>> {
-  var rows = Sheet(text, ["section", "position", "elevation"]), surveys = Map<Text, List<Mark>>()
+  var rows = Sheet(text, ["section", "elevation"], optional: ["position"])
+  has_positions = rows.has("position")
+  has_places = Coordinate.all.all(coordinate => rows.has(coordinate.name))
+  if not has_positions and not has_places {
+    message = "the first row has no column named position, nor both latitude and longitude"
+    fail Mistake { line: none, message }
+  }
+
+  var surveys = Map<Text, List<Mark>>(), previous: Mark? = none
   while rows.next() {
-    mark = Mark { position: rows.number("position"), elevation: rows.number("elevation") }
+    place: Place? = if has_positions { none } else { read_place(rows) }
+    position = if has_positions {
+      rows.number("position")
+    } else {
+      measure_position(place, previous)
+    }
+
+    mark = Mark { position, elevation: rows.number("elevation"), place }
     edit marks = surveys.get_or_insert(rows.name("section"), [])
     if marks.last() is some(last) {
+      if place is not none and place == last.place {
+        fail rows.mistake("the row is at the same place as its section's row before")
+      }
+
       if mark.position <= last.position { fail rows.mistake("a section's positions have to rise") }
       if (mark.elevation - last.elevation).abs() >= mark.position - last.position {
         fail rows.mistake("the elevation changes by as much as the position, or more")
@@ -57,6 +89,7 @@ fn read_marks(text: Str) -> Map<Text, List<Mark>> {
     }
 
     marks.push(mark)
+    previous = mark
   }
 
   surveys

@@ -36,3 +36,55 @@ test "a survey that can't be right is refused" {
     message: "the sections \"a\" and \"b\" overlap",
   }
 }
+
+const by_place = "section,latitude,longitude,elevation\n"
+
+test "without positions, each row adds its distance from the row before, even across sections" {
+  rows = "a,0,0,0\na,0.001,0,0\na,0.001,0.002,0\nb,0.002,0.002,0\nb,0.003,0.002,0\n"
+  sections = parse(by_place + rows + "c,0.003,0.002,0\nc,0.002,0.002,0\n")
+  expect sections.map(section => section.marks.map(mark => mark.position.to_fixed(1)).join(" "))
+    == ["0.0 111.2 333.6", "444.8 556.0", "556.0 667.2"]
+}
+
+test "a road with positions uses them, whatever its coordinates are" {
+  (columns, cells) = each(
+    ("latitude,longitude", "1,1"),
+    ("latitude,longitude", "3454.0,"),
+    ("latitude,Longitude (deg)", "south,2"),
+  )
+  text = "section,position,elevation,{columns}\na,5,0,{cells}\na,50,1,{cells}\n"
+  expect parse(text) == parse(header + "a,5,0\na,50,1\n")
+}
+
+test "a bad row of coordinates is refused with its line" {
+  (row, message) = each(
+    ("a,south,180,0", "the latitude should be a number, but is \"south\""),
+    ("a,NaN,180,0", "the latitude should be a number, but is \"NaN\""),
+    ("a,10,,0", "the longitude should be a number, but is \"\""),
+    ("a,-90.001,180,0", "the latitude has to be from -90 to 90, but is -90.001"),
+    ("a,10,180.001,0", "the longitude has to be from -180 to 180, but is 180.001"),
+    ("a,10,180,0", "the row is at the same place as its section's row before"),
+    ("a,10,-180,0", "the row is at the same place as its section's row before"),
+    ("a,10.001,180,112", "the elevation changes by as much as the position, or more"),
+  )
+  expect parse(by_place + "a,10,180,0\n" + row) fails Mistake { line: 3, message }
+}
+
+test "sections whose rows are shuffled together overlap" {
+  expect parse(by_place + "a,1,0,0\nb,2,0,0\na,3,0,0\nb,4,0,0\n") fails Mistake {
+    line: none,
+    message: "the sections \"a\" and \"b\" overlap",
+  }
+}
+
+test "a road needs a position or both coordinates" {
+  expect parse("section,elevation,{each("latitude", "longitude", "width")}\n") fails Mistake {
+    line: none,
+    message: "the first row has no column named position, nor both latitude and longitude",
+  }
+
+  expect parse("section,elevation,latitude,longitude,Position (m)\n") fails Mistake {
+    line: none,
+    message: "the column \"position (m)\" has to be named position",
+  }
+}

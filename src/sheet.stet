@@ -45,6 +45,8 @@ pub fn Sheet.next(edit self) -> Bool {
 
 pub fn Sheet.mistake(self, message: Str) -> Mistake { Mistake { line: @reader.line, message } }
 
+pub fn Sheet.has(self, column: Str) -> Bool { @reader.names.any(name => name == column) }
+
 // An optional column that the file leaves out reads as empty.
 pub fn Sheet.text(self, column: Str) -> Str { (@reader.get(column) else "").trim() }
 
