@@ -34,3 +34,31 @@ pub fn Place.new(latitude: F64, longitude: F64) -> Place {
 pub fn Place.distance_to(self, other: Place) -> F64 {
   2.0 * radius * (@up - other.up).length().atan2((@up + other.up).length())
 }
+
+// Returns metres straight through the Earth. That's quicker to work out than `distance_to`, and
+// ranks places in the same order.
+pub fn Place.chord_to(self, other: Place) -> F64 { radius * (@up - other.up).length() }
+
+// The shortest way from one place to another. `left` is at right angles to all of it.
+pub type Arc { pub readonly from: Place, pub readonly to: Place, left: Vec3<F64> }
+
+pub fn Arc.new(from: Place, to: Place) -> Arc {
+  Arc { from, to, left: from.up.cross(to.up - from.up).normalize_or_zero() }
+}
+
+pub fn Arc.length(self) -> F64 { @from.distance_to(@to) }
+
+// Returns the metres by which a place is ahead of one of the arc's ends. It's negative if behind.
+pub fn Arc.lead(self, place: Place, end: Place) -> F64 {
+  radius * (place.up - end.up).dot(@left.cross(end.up))
+}
+
+// An end is returned exactly, so arcs that meet there agree about it.
+pub fn Arc.nearest_to(self, place: Place) -> Place {
+  if @lead(place, @from) > 0.0 and @lead(place, @to) < 0.0 {
+    foot = place.up - @left.scale(place.up.dot(@left))
+    if foot.normalize() is some(up) { return Place { up } }
+  }
+
+  if place.chord_to(@from) <= place.chord_to(@to) { @from } else { @to }
+}

@@ -3,10 +3,10 @@ import ./globe { Coordinate, Place }
 import ./sheet { Mistake, Sheet }
 
 // `place` is none unless the road's coordinates were needed.
-data Mark { position: F64, elevation: F64, place: Place? }
+pub data Mark { position: F64, elevation: F64, place: Place? }
 
 // A section runs from its first mark to its last, and the road is straight between marks.
-pub type Section { pub readonly name: Text, marks: List<Mark> } where marks.size >= 2
+pub type Section { pub readonly name: Text, pub readonly marks: List<Mark> } where marks.size >= 2
 
 pub fn Section.start(self) -> F64 { @marks[0].position }
 
@@ -57,7 +57,7 @@ fn measure_position(place: Place?, previous: Mark?) -> F64 {
   before.position + from.distance_to(to)
 }
 
-fn read_marks(text: Str) -> Map<Text, List<Mark>> {
+fn read_marks(text: Str, needs_places: Bool) -> Map<Text, List<Mark>> {
   var rows = Sheet(text, ["section", "elevation"], optional: ["position"])
   has_positions = rows.has("position")
   has_places = Coordinate.all.all(coordinate => rows.has(coordinate.name))
@@ -66,9 +66,10 @@ fn read_marks(text: Str) -> Map<Text, List<Mark>> {
     fail Mistake { line: none, message }
   }
 
+  reads_places = has_places and (needs_places or not has_positions)
   var surveys = Map<Text, List<Mark>>(), previous: Mark? = none
   while rows.next() {
-    place: Place? = if has_positions { none } else { read_place(rows) }
+    place: Place? = if reads_places { read_place(rows) } else { none }
     position = if has_positions {
       rows.number("position")
     } else {
@@ -78,7 +79,7 @@ fn read_marks(text: Str) -> Map<Text, List<Mark>> {
     mark = Mark { position, elevation: rows.number("elevation"), place }
     edit marks = surveys.get_or_insert(rows.name("section"), [])
     if marks.last() is some(last) {
-      if place is not none and place == last.place {
+      if (last.place, place) is (some(from), some(to)) and from.distance_to(to) == 0.0 {
         fail rows.mistake("the row is at the same place as its section's row before")
       }
 
@@ -95,13 +96,14 @@ fn read_marks(text: Str) -> Map<Text, List<Mark>> {
   surveys
 }
 
-// Returns the sections in order along the road. They may touch, but not overlap.
-pub fn parse(text: Str) -> List<Section> {
+// Returns the sections in order along the road. They may touch, but not overlap. A road that has
+// positions has its coordinates read, and checked, only if `needs_places` is set.
+pub fn parse(text: Str, needs_places: Bool = false) -> List<Section> {
   // Coasts name their section, so a name has to mean one piece of road.
   claim if succeeds { result.all_distinct(section => section.name) }
 
   var sections = List<Section>()
-  for name, marks in read_marks(text) {
+  for name, marks in read_marks(text, needs_places) {
     if marks.size < 2 {
       fail Mistake { line: none, message: "the section \"{name}\" needs at least two rows" }
     }

@@ -88,3 +88,13 @@ test "a road needs a position or both coordinates" {
     message: "the column \"position (m)\" has to be named position",
   }
 }
+
+test "a road with positions has its coordinates checked when they're needed" {
+  (cells, message) = each(
+    ("3454.0,2", "the latitude has to be from -90 to 90, but is 3454.0"),
+    ("0,2", "the row is at the same place as its section's row before"),
+    ("1e-200,2", "the row is at the same place as its section's row before"),
+  )
+  text = "section,position,elevation,latitude,longitude\na,0,0,0,2\na,50,0,{cells}\n"
+  expect parse(text, needs_places: true) fails Mistake { line: 3, message }
+}
