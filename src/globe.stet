@@ -10,14 +10,11 @@ pub table Coordinate | limit: F64 {
   longitude          | 180.0
 }
 
-// Reads this coordinate, in degrees, from a column of the row.
-pub fn Coordinate.read(self, row: Sheet, column: Str) -> F64 {
-  degrees = row.number(column)
+// Fails if the degrees, which were read from this row, are out of range.
+pub fn Coordinate.check(self, degrees: F64, row: Sheet) {
   if degrees.abs() > @limit {
-    fail row.mistake("the {@name} has to be from -{@limit} to {@limit}, but is {row.text(column)}")
+    fail row.mistake("the {@name} has to be from -{@limit} to {@limit}, but is {degrees}")
   }
-
-  degrees
 }
 
 pub type Place { up: Vec3<F64> }  // Its length is 1.

@@ -1,12 +1,18 @@
 // A test log: CSV with a row for each reading, so that every channel keeps its own rate.
 import ./channel { Channel, Reading, Seconds, Span, Time }
+import ./globe { Coordinate, Place }
+import ./route { Placement, Route }
 import ./setups { Setup }
 import ./sheet { Mistake, Sheet }
+
+const columns = ["time", "channel", "value"]
 
 pub type Sensor = speed | position | power | brake | steering
 
 // From this time on, the car has this setup, or none while the crew works on it.
 pub data Fitting { time: Time, setup: Text? }
+
+pub data Fix { time: Time, place: Place }
 
 pub type TestLog {
   pub readonly speed: Channel = Channel.new(),     // m/s
@@ -15,10 +21,21 @@ pub type TestLog {
   pub readonly brake: Channel = Channel.new(),     // 0 when released
   pub readonly steering: Channel = Channel.new(),  // degrees from straight ahead
   pub readonly fittings: List<Fitting> = [],
+
+  // Only a log with no positions of its own has fixes. It gets its positions by placing them.
+  pub readonly fixes: List<Fix> = [],
+  pub readonly placements: List<Placement> = [],
 }
   claim every j in 0..@fittings.size {
     every i in 0..j { @fittings[i].time < @fittings[j].time }
   }
+  claim every j in 0..@fixes.size {
+    every i in 0..j { @fixes[i].time < @fixes[j].time }
+  }
+
+  // A log of fixes has no position that doesn't come from a fix, with its placement beside it.
+  claim @placements.size == (if @fixes.is_empty() { 0 } else { @position.readings.size })
+  claim every i, placement in @placements { placement.position == @position.readings[i].value }
 
 pub fn TestLog.channel(self, sensor: Sensor) -> read Channel {
   match sensor {
@@ -121,8 +138,28 @@ pub fn TestLog.setup_during(self, span: Span) -> Str? {
   setup
 }
 
+// Turns each fix into a position reading, however far from the road it is.
+pub fn TestLog.place_fixes(edit self, route: Route) {
+  require not @fixes.is_empty()
+  claim @placements.size == @fixes.size and every i, fix in @fixes {
+    @position.readings[i].time == fix.time and identical(@placements[i], route.place(fix.place))
+  }
+
+  placements = @fixes.map(fix => route.place(fix.place))
+  var position = Channel.new()
+  for i, fix in @fixes {
+    is_in_order = position.add(Reading { time: fix.time, value: placements[i].position })
+    if not is_in_order { panic("the fixes' times rise") }
+  }
+
+  @position = position
+  @placements = placements
+}
+
 // Returns false if the reading is out of order.
 fn TestLog.add_reading(edit self, sensor: Sensor, reading: Reading) -> Bool {
+  proved require @fixes.is_empty()
+
   match sensor {
     :speed => @speed.add(reading)
     :position => @position.add(reading)
@@ -165,9 +202,37 @@ fn read_reading(row: Sheet) -> Reading? {
   Reading { time: read_time(row), value: row.number("value") }
 }
 
+// Sorting would hide a clock that restarted, and shuffle two runs together.
+fn out_of_order(row: Sheet, channel: Str) -> Mistake {
+  row.mistake("the time isn't after that of the last {channel} row")
+}
+
+// A fix is a latitude and a longitude at one time. A receiver with no signal may give 0, 0.
+fn read_fixes(text: Str) -> List<Fix> {
+  var rows = Sheet(text, columns), latitudes = Channel.new(), longitudes = Channel.new()
+  while rows.next() {
+    coordinate = Coordinate.from_name(rows.name("channel").lower_ascii()) else continue
+    reading = read_reading(rows) else continue
+    coordinate.check(reading.value, rows)
+    edit readings = if coordinate == :latitude { latitudes } else { longitudes }
+    if not readings.add(reading) { fail out_of_order(rows, coordinate.name) }
+  }
+
+  var fixes = List<Fix>()
+  for latitude in latitudes.readings {
+    at = longitudes.readings.partition_point(longitude => longitude.time < latitude.time)
+    longitude = longitudes.readings.get(at) else break
+    if longitude.time != latitude.time { continue }
+    if latitude.value == 0.0 and longitude.value == 0.0 { continue }
+    fixes.push(Fix { time: latitude.time, place: Place(latitude.value, longitude.value) })
+  }
+
+  fixes
+}
+
 // Rows of other channels, such as the battery's, are passed over.
 pub fn parse(text: Str, setups: [Setup]) -> TestLog {
-  var rows = Sheet(text, ["time", "channel", "value"]), log = TestLog {}
+  var rows = Sheet(text, columns), log = TestLog {}
   while rows.next() {
     name = rows.name("channel").lower_ascii()
     is_in_order = if name == "setup" {
@@ -178,16 +243,17 @@ pub fn parse(text: Str, setups: [Setup]) -> TestLog {
       log.add_reading(sensor, reading)
     }
 
-    // Sorting would hide a clock that restarted, and shuffle two runs together.
-    if not is_in_order {
-      fail rows.mistake("the time isn't after that of the last {name} row")
-    }
+    if not is_in_order { fail out_of_order(rows, name) }
   }
 
+  // Only now is it known whether the coordinates are needed. If they aren't, they can't be wrong.
+  if log.position.readings.is_empty() { log.fixes = read_fixes(text) }
+
   for sensor in Sensor.all {
-    if log.channel(sensor).readings.is_empty() {
-      fail Mistake { line: none, message: "there are no {sensor.name} readings" }
-    }
+    if not log.channel(sensor).readings.is_empty() { continue }
+    if sensor == :position and not log.fixes.is_empty() { continue }
+    nor_fixes = if sensor == :position { ", and no fix of latitude and longitude" } else { "" }
+    fail Mistake { line: none, message: "there are no {sensor.name} readings{nor_fixes}" }
   }
 
   if log.fittings.is_empty() {

@@ -1,4 +1,5 @@
 import ./setups
+import ./road
 
 // Seven lines, with one row of each kind.
 const opening = """
@@ -65,7 +66,8 @@ test "a mistake is reported with its line" {
 
 test "a log without one of the channels is refused" {
   name = each(Sensor.all).name
-  message = "there are no {name} readings"
+  nor_fixes = if name == "position" { ", and no fix of latitude and longitude" } else { "" }
+  message = "there are no {name} readings{nor_fixes}"
   expect read_log(opening.replace(name, "other")) fails Mistake { line: none, message }
 }
 
@@ -77,4 +79,65 @@ test "a log without a setup is refused" {
 test "NaN is a missing reading with either sign, and in any case" {
   (sign, word) = (each("", "-", "+"), each("nan", "NaN", "NAN"))
   expect read_log(opening + "2,speed,{sign}{word}\n").speed.readings.size == 1
+}
+
+// Eight lines, with a fix in place of the position.
+const with_fix = opening.replace("1,position,0", "1,latitude,10\n1,longitude,20")
+
+test "a fix is a latitude and a longitude at one time, unless both are 0" {
+  rows = """
+    2,longitude,21
+    3,Longitude,22
+    3,Latitude,11
+    3,latitude,11
+    4,latitude,12
+    4.000001,longitude,23
+    5,latitude,NaN
+    5,longitude,24
+    6,latitude,0
+    6,longitude,-0.0
+    7,latitude,0
+    7,longitude,-180
+    8,latitude,90
+    8,longitude,0
+    9,latitude,13
+    9,longitude,
+    9,position,
+    """
+  expect read_log(with_fix + rows).fixes == [
+    Fix { time: 1, place: Place(10.0, 20.0) },
+    Fix { time: 3, place: Place(11.0, 22.0) },
+    Fix { time: 7, place: Place(0.0, -180.0) },
+    Fix { time: 8, place: Place(90.0, 0.0) },
+  ]
+}
+
+test "a bad coordinate is reported with its line, unless the log has a position" {
+  (row, message) = each(
+    ("2,latitude,34S", "the value should be a number, but is \"34S\""),
+    ("2,latitude,90.5", "the latitude has to be from -90 to 90, but is 90.5"),
+    ("2,longitude,-181", "the longitude has to be from -180 to 180, but is -181"),
+    ("0.5,latitude,10", "the time isn't after that of the last latitude row"),
+    ("1,longitude,21", "the time isn't after that of the last longitude row"),
+    ("noon,latitude,10", "the time should be a number, but is \"noon\""),
+  )
+  expect read_log(with_fix + row) fails Mistake { line: 9, message }
+  expect read_log(with_fix + row + "\n1,position,0") == read_log(opening)
+}
+
+test "coordinates that make no fix don't stand in for a position" {
+  rows = each("1,latitude,10", "1,latitude,10\n2,longitude,20", "1,latitude,0\n1,longitude,0")
+  expect read_log(opening.replace("1,position,0", rows)) fails Mistake {
+    line: none,
+    message: "there are no position readings, and no fix of latitude and longitude",
+  }
+}
+
+test "placed fixes are the log's positions, and a lone coordinate doesn't lengthen it" {
+  sections =
+    road.parse("section,position,latitude,longitude,elevation\na,5,10,20,0\na,9,11,20,0", true)
+  var log = read_log(with_fix + "2,latitude,12\n2,longitude,20\n3,latitude,10\n")
+  log.place_fixes(Route(sections) else panic("the road has coordinates"))
+  expect log.position.readings == [Reading { time: 1, value: 5.0 }, Reading { time: 2, value: 9.0 }]
+  expect log.ticks() == [1, 2]
 }

@@ -47,7 +47,10 @@ pub fn Section.grade_between(self, a: F64, b: F64) -> F64 {
 }
 
 fn read_place(row: Sheet) -> Place {
-  Place(Coordinate.latitude.read(row, "latitude"), Coordinate.longitude.read(row, "longitude"))
+  (latitude, longitude) = (row.number("latitude"), row.number("longitude"))
+  Coordinate.latitude.check(latitude, row)
+  Coordinate.longitude.check(longitude, row)
+  Place(latitude, longitude)
 }
 
 // Measures a row's position from the row before it in the file, whatever that one's section.

@@ -91,7 +91,7 @@ test "a road needs a position or both coordinates" {
 
 test "a road with positions has its coordinates checked when they're needed" {
   (cells, message) = each(
-    ("3454.0,2", "the latitude has to be from -90 to 90, but is 3454.0"),
+    ("3454.5,2", "the latitude has to be from -90 to 90, but is 3454.5"),
     ("0,2", "the row is at the same place as its section's row before"),
     ("1e-200,2", "the row is at the same place as its section's row before"),
   )
