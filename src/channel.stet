@@ -119,7 +119,7 @@ spec fn on_line(a: Reading, b: Reading, time: Time) -> F64 {
 }
 
 // Returns the range of the readings around the span, as a start and an exclusive end.
-fn Channel.bounds(self, span: Span) -> (Size, Size) {
+pub fn Channel.bounds(self, span: Span) -> (Size, Size) {
   claim result.0 <= result.1 <= @readings.size
   claim every i in 0..@readings.size { is_around(@readings, i, span) == (result.0 <= i < result.1) }
 

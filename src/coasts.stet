@@ -3,7 +3,9 @@ import ./channel { Reading, Span, Time }
 import ./criteria { Criteria }
 import ./logs { TestLog }
 import ./road { Section }
-import ./segments { Obstacle, Segment, is_clean, is_fast_enough, is_sound, shows, stays_on }
+import ./segments {
+  Obstacle, Segment, has_fixes_on, is_clean, is_fast_enough, is_sound, shows, stays_on,
+}
 
 // How far the change in position may differ from the distance that the speeds add up to, as a
 // share of that distance. It catches a speed that's logged in km/h, or a position in feet.
@@ -126,7 +128,9 @@ pub spec fn Coast.is_true_to(self, log: TestLog, sections: [Section], criteria: 
   is_clean(log, @span, @setup, criteria)
     and is_fast_enough(log, @span, criteria)
     and @span.from + criteria.min_duration <= @span.to
-    and (any section in sections { section.name == @section and stays_on(log, @span, section) })
+    and (any index, section in sections {
+      section.name == @section and stays_on(log, @span, section) and has_fixes_on(log, @span, index)
+    })
     and has_speeds(log, @span, @speeds)
     and travels(log, @span, @direction, @positions)
     and @has_points_of(log)

@@ -14,6 +14,7 @@ pub data Criteria {
   power_noise: Tolerance = 0.0,   // most watts that the power sensor shows with the motor off
   speed_noise: Tolerance = 0.5,   // most m/s that speed readings jump by from noise alone
   max_steering: Tolerance = 5.0,  // most degrees of steering that count as straight
+  max_offset: Positive = 15.0,    // most metres that a fix may be from the road in a coast
   min_speed: Positive = 3.0,      // lowest m/s in a coast
   min_duration: Wait = 10,        // fewest seconds in a coast
   min_overlap: Positive = 1.0,    // fewest m/s of speed range that a pair shares

@@ -6,6 +6,7 @@ test "the defaults are those that README.md gives" {
     power_noise: 0.0,
     speed_noise: 0.5,
     max_steering: 5.0,
+    max_offset: 15.0,
     min_speed: 3.0,
     min_duration: 10,
     min_overlap: 1.0,

@@ -2,6 +2,7 @@
 import ./channel { Seconds }
 import ./logs { Sensor, TestLog }
 import ./road { Section }
+import ./route { Route }
 import ./setups
 
 pub const setups_text = "setup,mass\nbare,250\nfaired,255\n"
@@ -79,3 +80,42 @@ pub fn keep_times(text: Str, is_kept: fn(F64) -> Bool) -> Text {
 }
 
 pub fn Draft.log(self) -> TestLog { logs.parse(@text(), setups.parse(setups_text)) }
+
+// Fixes are drafted in metres east and north of a place on the equator.
+fn degrees(east: F64, north: F64) -> (F64, F64) {
+  (north / 111_194.926645, 30.0 + east / 111_194.926645)
+}
+
+// Each row has a section, a position, and metres east and north.
+pub fn mapped_road(rows: [(Str, F64, F64, F64)]) -> List<Section> {
+  var text = "section,position,latitude,longitude,elevation\n"
+  for (section, position, east, north) in rows {
+    (latitude, longitude) = degrees(east, north)
+    text.add("{section},{position},{latitude},{longitude},0\n")
+  }
+
+  road.parse(text, needs_places: true)
+}
+
+pub fn Draft.set_fix(edit self, time: Seconds, east: F64, north: F64) {
+  (latitude, longitude) = degrees(east, north)
+  @set("latitude", time, "{latitude}")
+  @set("longitude", time, "{longitude}")
+}
+
+// Each position becomes a fix that's as many metres north.
+pub fn Draft.with_fixes(self) -> Draft {
+  var draft = Draft { rows: @rows.filter(row => row.channel != "position") }
+  for row in @rows {
+    if row.channel != "position" { continue }
+    draft.set_fix(row.time, 0.0, row.value.to_float() else panic("a draft has numbers"))
+  }
+
+  draft
+}
+
+pub fn Draft.log_on(self, sections: [Section]) -> TestLog {
+  var log = @log()
+  log.place_fixes(Route(sections) else panic("the road has coordinates"))
+  log
+}

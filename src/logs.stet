@@ -156,6 +156,13 @@ pub fn TestLog.place_fixes(edit self, route: Route) {
   @placements = placements
 }
 
+// Returns the placements of the fixes around the span. A log of positions has none.
+pub fn TestLog.placements_around(self, span: Span) -> [Placement] {
+  if @placements.is_empty() { return @placements }
+  (start, end) = @position.bounds(span)
+  @placements[start..end]
+}
+
 // Returns false if the reading is out of order.
 fn TestLog.add_reading(edit self, sensor: Sensor, reading: Reading) -> Bool {
   proved require @fixes.is_empty()

@@ -7,6 +7,7 @@ import ./criteria { Criteria }
 import ./logs
 import ./report
 import ./road
+import ./route { Route }
 import ./setups
 import ./sheet { Mistake }
 
@@ -24,21 +25,37 @@ Options is cli.Cli { logs as "LOG" }
 
 type BadInput { message: Text }
 
-// Reads and parses a file, and puts its name in any failure.
-fn load<T: Owned>(file: cli.File, parse: fn(Str) -> T fails Mistake) -> T {
-  text = io.read_text(file.path()) catch e { fail BadInput { message: "{e.unquoted()}" } }
-  parse(text) catch mistake {
+fn read_text(file: cli.File) -> Text {
+  io.read_text(file.path()) catch e { fail BadInput { message: "{e.unquoted()}" } }
+}
+
+// Puts the file's name in any failure to parse it.
+fn in_file<T: Owned>(file: cli.File, parse: fn() -> T fails Mistake) -> T {
+  parse() catch mistake {
     place = if mistake.line is some(line) { "{file.text()}:{line}" } else { "{file.text()}" }
     fail BadInput { message: "{place}: {mistake.message}" }
   }
 }
 
+fn load<T: Owned>(file: cli.File, parse: fn(Str) -> T fails Mistake) -> T {
+  text = read_text(file)
+  in_file(file, () => parse(text))
+}
+
 fn analyse(options: Options) -> Text {
-  sections = load(options.road, text => road.parse(text))
+  road_text = read_text(options.road)
+  sections = in_file(options.road, () => road.parse(road_text))
   known_setups = load(options.setups, text => setups.parse(text))
   var logbook = Logbook()
   for file in options.logs {
-    log = load(file, text => logs.parse(text, known_setups))
+    var log = load(file, text => logs.parse(text, known_setups))
+    if not log.fixes.is_empty() {
+      // A road's coordinates aren't checked until a log needs them.
+      surveyed = in_file(options.road, () => road.parse(road_text, needs_places: true))
+      lack = "its fixes need rows with latitude and longitude in {options.road.text()}"
+      log.place_fixes(Route(surveyed) else fail BadInput { message: "{file.text()}: {lack}" })
+    }
+
     logbook.add(Session(file.text(), log, sections, options.criteria)) catch repeat {
       fail BadInput { message: "{file.text()}: repeats a coast from {repeat.original}" }
     }

@@ -494,3 +494,29 @@ test "a coarse copy that lost every other position is refused" with scenarios {
       == refusal("two.csv: repeats a coast from one.csv")
   })
 }
+
+test "a road with positions has its coordinates checked only for a log of fixes" with scenarios {
+  with_tool(() => {
+    write_file("day.csv", Draft().text())
+    write_file("gps.csv", Draft().with_fixes().text())
+    before = run_command("day.csv {inputs}")
+    write_file(
+      "road.csv",
+      """
+        section,position,elevation,latitude,longitude
+        straight,0,0,0,30
+        straight,2000,0,north,30
+        """,
+    )
+    expect before.exit_code == 0 and run_command("day.csv {inputs}") == before
+    expect run_command("day.csv gps.csv {inputs}")
+      == refusal("road.csv:3: the latitude should be a number, but is \"north\"")
+  })
+}
+
+test "--max-offset has to be above 0" with scenarios {
+  with_tool(() => {
+    refused = run_command("day.csv {inputs} --max-offset {each("0", "-1")}")
+    expect refused.exit_code == 2 and refused.stderr.contains("--max-offset: has to be above 0")
+  })
+}

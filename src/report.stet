@@ -21,7 +21,9 @@ fn reason_text(reason: Reason) -> Text {
     :blocked(:braking) => "braking"
     :blocked(:turning) => "turning"
     :blocked(:too_slow) => "too slow"
+    :blocked(:off_road) => "too far from the road"
     :blocked(:off_section) => "not within one road section"
+    :blocked(:position_jump) => "sudden jump in position"
     :blocked(:speed_jump) => "sudden jump in speed"
     :blocked(:stuck_position) => "position isn't changing"
     :blocked(:stuck_speed) => "speed isn't changing"

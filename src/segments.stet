@@ -1,7 +1,7 @@
 // Cuts a log into segments in which the car rolls freely, and segments in which it doesn't.
 //
 // Each step from one speed reading to the next is judged alone, and like neighbours are joined.
-import ./channel { Span, Time, is_fresh, is_quiet, is_unbroken }
+import ./channel { Span, Time, is_around, is_fresh, is_quiet, is_unbroken }
 import ./criteria { Criteria }
 import ./logs { Sensor, TestLog, has_setup }
 import ./road { Section }
@@ -17,7 +17,9 @@ pub type Obstacle =
   | braking
   | turning
   | too_slow
+  | off_road
   | off_section
+  | position_jump
   | speed_jump
   | stuck_position
   | stuck_speed
@@ -38,6 +40,36 @@ pub spec fn is_clean(log: TestLog, span: Span, setup: Str, criteria: Criteria) -
     and is_fresh(log.position.readings, span, criteria.max_gap)
     and is_fresh(log.speed.readings, span, criteria.max_hold)
     and has_setup(log.fittings, span, setup)
+    and is_near_road(log, span, criteria)
+    and has_steady_fixes(log, span, criteria)
+}
+
+// No fix around the span is further than the limit from its nearest point on the road.
+pub spec fn is_near_road(log: TestLog, span: Span, criteria: Criteria) -> Bool {
+  every i, placement in log.placements {
+    if is_around(log.position.readings, i, span) { placement.offset <= criteria.max_offset }
+  }
+}
+
+// Every fix around the span is nearest to this section, and isn't beyond its ends.
+pub spec fn has_fixes_on(log: TestLog, span: Span, section: Int) -> Bool {
+  every i, placement in log.placements {
+    if is_around(log.position.readings, i, span) {
+      placement.section == section and not placement.is_beyond
+    }
+  }
+}
+
+// From one fix to the next, in any of the span, the position changes by no more than the distance
+// between them and twice the greatest offset.
+pub spec fn has_steady_fixes(log: TestLog, span: Span, criteria: Criteria) -> Bool {
+  readings = log.position.readings
+  every i in 1..log.placements.size {
+    if readings[i - 1].time < span.to and span.from < readings[i].time {
+      (readings[i].value - readings[i - 1].value).abs()
+        <= log.placements[i - 1].fix.distance_to(log.placements[i].fix) + 2.0 * criteria.max_offset
+    }
+  }
 }
 
 pub spec fn is_fast_enough(log: TestLog, span: Span, criteria: Criteria) -> Bool {
@@ -71,7 +103,11 @@ pub spec fn shows(
     :braking => not is_quiet(log.brake.readings, span, 0.0)
     :turning => not is_quiet(log.steering.readings, span, criteria.max_steering)
     :too_slow => not is_fast_enough(log, span, criteria)
-    :off_section => every section in sections { not stays_on(log, span, section) }
+    :off_road => not is_near_road(log, span, criteria)
+    :off_section => every index, section in sections {
+      not (stays_on(log, span, section) and has_fixes_on(log, span, index))
+    }
+    :position_jump => not has_steady_fixes(log, span, criteria)
     :speed_jump => any after in speeds {
       any before in speeds {
         span.from <= before.time < after.time <= span.to
@@ -98,6 +134,7 @@ pub spec fn is_sound(
       and is_fast_enough(log, span, criteria)
       and section < sections.size
       and stays_on(log, span, sections[section])
+      and has_fixes_on(log, span, section)
       and log.speed.reads_at(span.from)
       and log.speed.reads_at(span.to)
   }
@@ -106,7 +143,39 @@ pub spec fn is_sound(
 fn section_during(log: TestLog, step: Span, sections: [Section]) -> Size? {
   from = try log.position.value_at(step.from)
   to = try log.position.value_at(step.to)
-  sections.find_where(section => section.contains(from) and section.contains(to))
+  for index, section in sections {
+    if section.contains(from) and section.contains(to) and are_fixes_on(log, step, index) {
+      return index
+    }
+  }
+
+  none
+}
+
+fn are_fixes_on(log: TestLog, step: Span, section: Size) -> Bool {
+  claim result == has_fixes_on(log, step, section)
+
+  log.placements_around(step).all(placed => placed.section == section and not placed.is_beyond)
+}
+
+fn is_off_road(log: TestLog, step: Span, criteria: Criteria) -> Bool {
+  claim result == not is_near_road(log, step, criteria)
+
+  not log.placements_around(step).all(placed => placed.offset <= criteria.max_offset)
+}
+
+// Where a road closes a lap or doubles back, a fix's nearest point can leap along it.
+fn has_position_jump(log: TestLog, step: Span, criteria: Criteria) -> Bool {
+  claim result == not has_steady_fixes(log, step, criteria)
+
+  placed = log.placements_around(step)
+  for i in 1..placed.size {
+    (before, after) = (placed[i - 1], placed[i])
+    limit = before.fix.distance_to(after.fix) + 2.0 * criteria.max_offset
+    if not ((after.position - before.position).abs() <= limit) { return true }
+  }
+
+  false
 }
 
 fn is_too_slow(log: TestLog, step: Span, criteria: Criteria) -> Bool {
@@ -138,7 +207,9 @@ fn judge(log: TestLog, step: Span, sections: [Section], criteria: Criteria) -> S
   if not log.brake.stays_within(step, 0.0) { return :blocked(:braking) }
   if not log.steering.stays_within(step, criteria.max_steering) { return :blocked(:turning) }
   if is_too_slow(log, step, criteria) { return :blocked(:too_slow) }
+  if is_off_road(log, step, criteria) { return :blocked(:off_road) }
   section = section_during(log, step, sections) else return :blocked(:off_section)
+  if has_position_jump(log, step, criteria) { return :blocked(:position_jump) }
   if has_speed_jump(log, step, criteria) { return :blocked(:speed_jump) }
   if not log.position.keeps_changing(step, criteria.max_gap) { return :blocked(:stuck_position) }
   if not log.speed.keeps_changing(step, criteria.max_hold) { return :blocked(:stuck_speed) }

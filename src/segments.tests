@@ -1,5 +1,5 @@
 import ./channel { Seconds }
-import ./fixtures { Draft, Row, flat_road }
+import ./fixtures { Draft, Row, flat_road, mapped_road }
 
 const rolling = State.rolling("bare", 0)
 
@@ -132,6 +132,70 @@ test "a hold is measured whole, even where some of it has an earlier reason" {
     segment(34, 36, :blocked(:stuck_speed)),
     segment(36, 60, rolling),
   ]
+}
+
+fn segments_on(sections: [Section], draft: Draft, max_offset: F64 = 15.0) -> List<Segment> {
+  split(draft.log_on(sections), sections, Criteria { max_offset })
+}
+
+fn north_road() -> List<Section> {
+  mapped_road([("a", 0.0, 0.0, 0.0), ("a", 2000.0, 0.0, 2000.0)])
+}
+
+test "a fix that's too far from the road blocks the time up to the good ones on either side" {
+  var draft = Draft().with_fixes()
+  draft.set_fix(30, each(-15.01, 15.01), 655.0)
+  expect segments_on(north_road(), draft) == blocked_between(29, 31, :off_road)
+  expect segments_on(north_road(), draft, max_offset: 15.02) == [segment(0, 60, rolling)]
+}
+
+test "a bad fix between two speed readings is seen, though good ones are on either side" {
+  (east, north, obstacle) = each((16.0, 658.0, Obstacle.off_road), (0.0, -1.0, :off_section))
+  var draft = Draft().with_fixes()
+  draft.set_fix(30.1, 0.0, 657.0)
+  draft.set_fix(30.2, east, north)
+  draft.set_fix(30.3, 0.0, 660.0)
+  expect segments_on(north_road(), draft) == blocked_between(30, 30.5, obstacle)
+}
+
+test "fixes on different sections block all the time between them" {
+  sections = mapped_road([
+    ("a", 0.0, 0.0, 0.0),
+    ("a", 300.0, 0.0, 300.0),
+    ("b", 300.0, 0.0, 300.0),
+    ("b", 1110.0, 0.0, 1110.0),
+  ])
+  expect segments_on(sections, Draft().with_fixes()) == [
+    segment(0, 10, rolling),
+    segment(10, 11, :blocked(:off_section)),
+    segment(11, 59, :rolling("bare", 1)),
+    segment(59, 60, :blocked(:off_section)),
+  ]
+}
+
+test "a coast is on its fixes' section, though another ends at the same position" {
+  sections = mapped_road([
+    ("a", 0.0, 500.0, 0.0),
+    ("a", 100.0, 500.0, 100.0),
+    ("b", 100.0, 0.0, 100.0),
+    ("b", 2000.0, 0.0, 2000.0),
+  ])
+  var draft = Draft().with_fixes()
+  draft.set_fix(0.5, 0.0, 100.0)
+  expect segments_on(sections, draft) == [segment(0, 60, :rolling("bare", 1))]
+}
+
+test "a change in position is a jump only if the fixes' distance and offsets can't explain it" {
+  // The road's positions gain 30.5 m on the ground between the fixes at 30 and 31 s.
+  sections = mapped_road([
+    ("a", 0.0, 0.0, 0.0),
+    ("a", 660.0, 0.0, 660.0),
+    ("a", 691.5, 0.0, 661.0),
+    ("a", 2030.5, 0.0, 2000.0),
+  ])
+  draft = Draft().with_fixes()
+  expect segments_on(sections, draft, max_offset: 15.24) == blocked_between(30, 31, :position_jump)
+  expect segments_on(sections, draft, max_offset: 15.26) == [segment(0, 60, rolling)]
 }
 
 // A plain version of the rules in README.md and NOTES.md, which works on a draft's own rows.
