@@ -18,8 +18,9 @@ pub fn rows_at(time: Seconds, speed: Str, position: Str) -> List<Row> {
   ]
 }
 
-// The logger runs only during the rolls. The car's Crr is 0.005 and its CdA is 0.12, in a calm.
-pub fn draft(rolls: [Roll]) -> Draft {
+// The logger runs only during the rolls. The car's Crr is 0.005 and its CdA is 0.12. Any wind
+// blows against an outbound car, and any grade climbs that way.
+pub fn draft(rolls: [Roll], wind: F64 = 0.0, grade: F64 = 0.0) -> Draft {
   var rows: List<Row> = [Row { time: 0, channel: "setup", value: "plain" }]
   for roll in rolls {
     sign = if roll.direction == :outbound { 1.0 } else { -1.0 }
@@ -28,7 +29,9 @@ pub fn draft(rolls: [Roll]) -> Draft {
       rows.append(rows_at(roll.start + Seconds(second), speed.to_fixed(3), position.to_fixed(1)))
       for _ in 0..100 {
         position += sign * speed / 100.0
-        speed -= (0.005 * 9.80665 + 0.5 * 1.2 * 0.12 * speed * speed / 260.0) / 100.0
+        airspeed = speed + sign * wind
+        drag = 0.5 * 1.2 * 0.12 * airspeed * airspeed / 260.0
+        speed -= ((0.005 + sign * grade) * 9.80665 + drag) / 100.0
       }
     }
   }
