@@ -232,6 +232,53 @@ fn new_values(rows: [Row], channel: Str) -> List<Row> {
   own + [last]
 }
 
+// This road runs north. Its positions leap by 99 m after the first kilometre.
+fn leaping_road() -> List<Section> {
+  mapped_road([
+    ("a", 0.0, 0.0, 0.0),
+    ("a", 1000.0, 0.0, 1000.0),
+    ("a", 1100.0, 0.0, 1001.0),
+    ("a", 1599.0, 0.0, 1500.0),
+    ("b", 1599.0, 0.0, 1500.0),
+    ("b", 2099.0, 0.0, 2000.0),
+  ])
+}
+
+data PlainFix { east: F64, north: F64 }
+
+fn PlainFix.position(self) -> F64 {
+  if @north > 1000.0 { @north + 99.0 } else { max(@north, 0.0) }
+}
+
+fn PlainFix.section(self) -> Size {
+  if @north > 1500.0 { 1 } else { 0 }
+}
+
+fn plain_fix(rows: [Row], latitude: Row) -> PlainFix {
+  longitude = rows.first_where(row => row.channel == "longitude" and row.time == latitude.time)
+    else panic("a draft's fixes are whole")
+  PlainFix {
+    east: (number_in(longitude) - 30.0) * 111_194.926645,
+    north: number_in(latitude) * 111_194.926645,
+  }
+}
+
+fn plain_fault_in(fixes: [PlainFix]) -> Obstacle? {
+  if fixes.any(fix => fix.east.hypot(min(fix.north, 0.0)) > 15.0) { return :off_road }
+  if fixes.any(fix => fix.north < 0.0 or fix.section() != fixes[0].section()) {
+    return :off_section
+  }
+
+  for i in 1..fixes.size {
+    (a, b) = (fixes[i - 1], fixes[i])
+    if (a.position() - b.position()).abs() > (a.east - b.east).hypot(a.north - b.north) + 30.0 {
+      return :position_jump
+    }
+  }
+
+  none
+}
+
 fn plain_state(rows: [Row], step: Span) -> State {
   for sensor in Sensor.all {
     if has_gap(rows_around(rows, sensor.name, step)) { return :blocked(:gap(sensor)) }
@@ -257,6 +304,8 @@ fn plain_state(rows: [Row], step: Span) -> State {
   [before, after] =
     rows_around(rows, "speed", step).map(row => number_in(row)) else panic("one step")
   if min(before, after) < 3.0 { return :blocked(:too_slow) }
+  fixes = rows_around(rows, "latitude", step).map(row => plain_fix(rows, row))
+  if plain_fault_in(fixes) is some(obstacle) { return :blocked(obstacle) }
   positions = rows_around(rows, "position", step)
   if [step.from, step.to].any(time => plain_position(positions, time) < 0.0) {
     return :blocked(:off_section)
@@ -271,11 +320,15 @@ fn plain_state(rows: [Row], step: Span) -> State {
     return :blocked(:stuck_speed)
   }
 
-  :rolling(setup, 0)
+  :rolling(setup, fixes.first()?.section() else 0)
 }
 
 fn plain_segments(draft: Draft) -> List<Segment> {
-  rows = draft.rows.sorted_by(row => row.time)
+  placed = draft.rows.filter(row => row.channel == "latitude").map(row => {
+    Row { ..row, channel: "position", value: "{plain_fix(draft.rows, row).position()}" }
+  })
+
+  rows = (draft.rows + placed).sorted_by(row => row.time)
   times = rows.filter(row => row.channel != "setup").map(row => row.time)
   var cuts = rows.filter(row => row.channel == "speed").map(row => row.time)
   cuts.extend([times[0], times[times.size - 1]])
@@ -337,4 +390,37 @@ test "any spoiled log is cut just as the plain version cuts it" (
   var draft = short_draft()
   for (fault, sensor, at) in faults.first_items(12) { draft.spoil(fault, sensor, at) }
   expect segments_of(draft) == plain_segments(draft)
+}
+
+table Stray  | east: F64 | north: F64 {
+  near       | 14.9      | 141.0
+  far        | -15.1     | 142.0
+  behind     | 0.0       | -1.0
+  far_behind | 12.0      | -12.0
+  leapt      | 0.0       | 1200.0
+  far_leapt  | 20.0      | 1300.0
+  next       | 0.0       | 1700.0
+}
+
+test "of a fault and a stray fix at one time, the first in the list of reasons is given" {
+  var draft = short_draft()
+  draft.spoil(each(Fault.all), :position, 20)
+  draft = draft.with_fixes()
+  stray = each(Stray.all)
+  draft.set_fix(each(2, 2.2), stray.east, stray.north)
+  expect segments_on(leaping_road(), draft) == plain_segments(draft)
+}
+
+test "any spoiled log of fixes is cut just as the plain version cuts it" (
+  faults: List<(Fault, Sensor, Tenth)>,
+  strays: List<(Stray, Tenth)>,
+) {
+  var draft = short_draft()
+  for (fault, sensor, at) in faults.first_items(4) { draft.spoil(fault, sensor, at) }
+  draft = draft.with_fixes()
+  for (stray, at) in strays.first_items(12) {
+    draft.set_fix(Seconds.units(at * 100_000), stray.east, stray.north)
+  }
+
+  expect segments_on(leaping_road(), draft) == plain_segments(draft)
 }
