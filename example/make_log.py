@@ -1,14 +1,19 @@
-"""Prints the log of a made-up test day on the road in road.csv: make_log.py [ROUNDS]
+"""Prints the log of a made-up test day on the road in road.csv: make_log.py [--fixes] [ROUNDS]
 
 The car drives, coasts, brakes and turns in a gusty wind, and its sensors are noisy. Each round
-tests every setup once, and takes about an hour.
+tests every setup once, and takes about an hour. With --fixes, it logs latitude and longitude in
+place of position, for the same road as gps_road.csv gives it.
 """
 import csv
+import math
 import random
 import sys
 from pathlib import Path
 
+LOGS_FIXES = "--fixes" in sys.argv
+ARGUMENTS = [argument for argument in sys.argv[1:] if argument != "--fixes"]
 STEP = 0.02  # s
+DEGREE = 111_195  # m
 # Each setup's true Crr and CdA, and the speeds in m/s at which its pairs of runs begin.
 PLAN = {
     "open wheels": (0.0045, 0.150, [25, 21, 17, 13]),
@@ -31,6 +36,12 @@ def grade(position):
         if start <= position < end:
             return (high - low) / (end - start)
     return 0.0
+
+
+def coordinates(position, left):
+    """The road runs 4 m north for each 3 m east."""
+    north, east = 0.8 * position + 0.6 * left, 0.6 * position - 0.8 * left
+    return -34.9 + north / DEGREE, 138.6 + east / DEGREE / math.cos(math.radians(34.9))
 
 
 class Car:
@@ -64,7 +75,15 @@ class Car:
         if self.tick % 25 == 3:
             self.log("steering", f"{steering + random.gauss(0, 0.7):.1f}")
         if self.tick % 50 == 4 and has_gps:
-            self.log("position", f"{self.position + random.gauss(0, 1.5):.1f}")
+            self.log_place(self.position + random.gauss(0, 1.5))
+
+    def log_place(self, position):
+        if LOGS_FIXES:
+            latitude, longitude = coordinates(position, random.gauss(2 * self.heading, 1.5))
+            self.log("latitude", f"{latitude:.6f}")
+            self.log("longitude", f"{longitude:.6f}")
+        else:
+            self.log("position", f"{position:.1f}")
 
     def run(self, speed, mishap):
         def progress():
@@ -88,7 +107,7 @@ class Car:
 random.seed(1)
 print("time,channel,value")
 car = Car()
-for _ in range(int(sys.argv[1]) if len(sys.argv) > 1 else 1):
+for _ in range(int(ARGUMENTS[0]) if ARGUMENTS else 1):
     for name, (_, _, speeds) in PLAN.items():
         car.fit(name)
         for speed in speeds:

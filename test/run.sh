@@ -54,6 +54,46 @@ timeout 30 "$PROGRAM" held.csv --road long.csv --setups "$example/setups.csv" --
   > report
 grep -q ' 0  *28800  coast 1 ' report
 
+# README.md's example with coordinates.
+python3 "$example/make_log.py" --fixes > gps.csv
+"$PROGRAM" gps.csv --road "$example/gps_road.csv" --setups "$example/setups.csv" > report
+expect_figures 'open wheels' 0.0045 0.150
+expect_figures fairings 0.0045 0.110
+
+# Eight hours of fixes at 10 Hz, on a lap of 2,000 rows with a radius of 3 km. The car goes round
+# 30.6 times. At the lap's centre every row is as near as any other, which is the slowest search.
+circle='function at(metres, radius) {
+  latitude = sprintf("%.7f", radius * sin(metres / 3000) / 111195)
+  longitude = sprintf("%.7f", 30 + radius * cos(metres / 3000) / 111195)
+}'
+awk "$circle"' BEGIN {
+  print "section,latitude,longitude,elevation"
+  for (row = 0; row < 2000; row++) {
+    at(row / 1999 * 6000 * atan2(0, -1), 3000)
+    print "lap," latitude "," longitude ",0"
+  }
+}' > lap.csv
+
+# run_laps RADIUS
+run_laps() {
+  awk -v radius="$1" "$circle"' BEGIN {
+    print "time,channel,value\n0,setup,fairings"
+    for (tick = 0; tick <= 288000; tick++) {
+      time = sprintf("%.1f", tick / 10)
+      at(2 * tick + 1, radius)
+      print time ",latitude," latitude "\n" time ",longitude," longitude
+      print time ",speed," 20 + tick % 2 / 100
+      if (tick % 10 == 0) print time ",power,0\n" time ",brake,0\n" time ",steering,0"
+    }
+  }' > laps.csv
+  timeout 50 "$PROGRAM" laps.csv --road lap.csv --setups "$example/setups.csv" > report
+}
+run_laps 3002
+test "$(grep -c 'sudden jump in position' report)" = 30
+test "$(grep -c 'outbound on lap' report)" = 31
+run_laps 1
+grep -q ' 0  *28800  rejected  too far from the road' report
+
 "$PROGRAM" --help | grep -q -- '--max-gap'
 
 code=0
