@@ -4,7 +4,7 @@ import ./criteria { Criteria }
 import ./logs { TestLog }
 import ./road { Section }
 import ./segments {
-  Obstacle, Segment, has_fixes_on, is_clean, is_fast_enough, is_sound, shows, stays_on,
+  Obstacle, Segment, has_fixes_on, is_clean, is_fast_enough, is_sound, is_steady, shows, stays_on,
 }
 
 // How far the change in position may differ from the distance that the speeds add up to, as a
@@ -150,6 +150,27 @@ pub spec fn Reason.is_true_of(
     :blocked(obstacle) => shows(log, span, obstacle, sections, criteria)
     :too_short => span.to < span.from + criteria.min_duration
     :distance_mismatch => true
+  }
+}
+
+// The harm, said of the fixes that were taken during a coast: none is away from the section that
+// the coast names, or beyond its ends, or a jump from the one before.
+pub proof fn keeps_to_its_section(
+  coast: Coast,
+  log: TestLog,
+  sections: [Section],
+  criteria: Criteria,
+) {
+  require coast.is_true_to(log, sections, criteria)
+  claim every i, placed in log.placements {
+    time = log.position.readings[i].time
+    if coast.span.from <= time <= coast.span.to {
+      sections.get(placed.section)?.name == coast.section
+        and placed.offset <= criteria.max_offset
+        and not placed.is_beyond
+        and (time == coast.span.from
+          or (i > 0 and is_steady(log.placements[i - 1], placed, criteria)))
+    }
   }
 }
 

@@ -216,6 +216,12 @@ fn out_of_order(row: Sheet, channel: Str) -> Mistake {
 
 // A fix is a latitude and a longitude at one time. A receiver with no signal may give 0, 0.
 fn read_fixes(text: Str) -> List<Fix> {
+  claim if succeeds {
+    every j in 0..result.size {
+      every i in 0..j { result[i].time < result[j].time }
+    }
+  }
+
   var rows = Sheet(text, columns), latitudes = Channel.new(), longitudes = Channel.new()
   while rows.next() {
     coordinate = Coordinate.from_name(rows.name("channel").lower_ascii()) else continue
@@ -226,7 +232,12 @@ fn read_fixes(text: Str) -> List<Fix> {
   }
 
   var fixes = List<Fix>()
-  for latitude in latitudes.readings {
+  for done, latitude in latitudes.readings {
+    invariant every fix in fixes { done > 0 and fix.time <= latitudes.readings[done - 1].time }
+    invariant every j in 0..fixes.size {
+      every i in 0..j { fixes[i].time < fixes[j].time }
+    }
+
     at = longitudes.readings.partition_point(longitude => longitude.time < latitude.time)
     longitude = longitudes.readings.get(at) else break
     if longitude.time != latitude.time { continue }

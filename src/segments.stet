@@ -5,6 +5,7 @@ import ./channel { Span, Time, is_around, is_fresh, is_quiet, is_unbroken }
 import ./criteria { Criteria }
 import ./logs { Sensor, TestLog, has_setup }
 import ./road { Section }
+import ./route { Placement }
 
 // m/s². Drag and a steep hill together stay under this, so anything more is a glitch or a knock.
 const max_coasting_acceleration = 1.5
@@ -60,14 +61,20 @@ pub spec fn has_fixes_on(log: TestLog, span: Span, section: Int) -> Bool {
   }
 }
 
-// From one fix to the next, in any of the span, the position changes by no more than the distance
-// between them and twice the greatest offset.
+// The position changes by no more than the distance between the fixes and twice the greatest
+// offset.
+pub spec fn is_steady(before: Placement, after: Placement, criteria: Criteria) -> Bool {
+  opaque
+  (after.position - before.position).abs()
+    <= before.fix.distance_to(after.fix) + 2.0 * criteria.max_offset
+}
+
+// That's so of each two neighbouring fixes that have any of the span between them.
 pub spec fn has_steady_fixes(log: TestLog, span: Span, criteria: Criteria) -> Bool {
   readings = log.position.readings
   every i in 1..log.placements.size {
     if readings[i - 1].time < span.to and span.from < readings[i].time {
-      (readings[i].value - readings[i - 1].value).abs()
-        <= log.placements[i - 1].fix.distance_to(log.placements[i].fix) + 2.0 * criteria.max_offset
+      is_steady(log.placements[i - 1], log.placements[i], criteria)
     }
   }
 }
@@ -168,9 +175,10 @@ fn is_off_road(log: TestLog, step: Span, criteria: Criteria) -> Bool {
 fn has_position_jump(log: TestLog, step: Span, criteria: Criteria) -> Bool {
   claim result == not has_steady_fixes(log, step, criteria)
 
-  placed = log.placements_around(step)
-  for i in 1..placed.size {
-    (before, after) = (placed[i - 1], placed[i])
+  if log.placements.is_empty() { return false }
+  (start, end) = log.position.bounds(step)
+  for i in start + 1..end {
+    (before, after) = (log.placements[i - 1], log.placements[i])
     limit = before.fix.distance_to(after.fix) + 2.0 * criteria.max_offset
     if not ((after.position - before.position).abs() <= limit) { return true }
   }
