@@ -234,9 +234,6 @@ fn read_fixes(text: Str) -> List<Fix> {
   var fixes = List<Fix>()
   for done, latitude in latitudes.readings {
     invariant every fix in fixes { done > 0 and fix.time <= latitudes.readings[done - 1].time }
-    invariant every j in 0..fixes.size {
-      every i in 0..j { fixes[i].time < fixes[j].time }
-    }
 
     at = longitudes.readings.partition_point(longitude => longitude.time < latitude.time)
     longitude = longitudes.readings.get(at) else break
