@@ -12,6 +12,7 @@
 4. Paired coasts run opposite ways, and share the same setup, road section and some speed range.
 5. No coast is used in more than one pair, even by way of a second log that holds it too.
    A copy of a log is refused, even if it was trimmed, lost some rows or had its clock restarted.
+   A log of fixes that was converted to positions by hand isn't a copy in that sense.
 6. A setup's estimate rests on its own pairs alone, and one with too little evidence gets none.
    No setup gets an estimate from fewer than `--min-pairs` runs each way.
 7. A hill or a steady wind doesn't pass for the car's own resistance.
@@ -49,10 +50,10 @@
 - A setup with no estimate gives one reason. Too few pairs comes first, then too few runs, then too
   narrow a span of speeds.
 - A setup gets no estimate if it would take over 30 m/s of wind to explain one of its pairs.
-- An empty or NaN value is a missing reading. So is a latitude with no longitude at the same time, or
-  the reverse, and a fix of exactly 0, 0. Those still have to be in range, and in order of time.
-- Where coordinates are needed, a file is refused if one isn't a number or is beyond ±90 or ±180, or
-  if two neighbouring rows of a section are at the same place.
+- An empty or NaN value is a missing reading. So is a latitude with no longitude at the same time,
+  or the reverse, and a fix of exactly 0, 0. Those still have to be in range, and in order of time.
+- Where coordinates are needed, a file is refused if one isn't a number or is beyond ±90 or ±180,
+  or if two neighbouring rows of a section are at the same place.
 - A log is refused if it lacks a channel, names a setup that isn't listed, or has a channel whose
   times don't rise. An exact repeat of a channel's last row is ignored. Times are rounded to 1 µs.
 - Two logs that hold the same run, or overlapping parts of it, are refused. Two coasts are one run

@@ -33,6 +33,17 @@ Outbound is towards higher positions, and a positive wind blows against an outbo
 code is 0 for a report, even one with no estimate, 2 for a bad file or option, and 3 if the report
 couldn't be written. A closed pipe, as with `| head`, ends it quietly with 141.
 
+The same day can be logged by latitude and longitude, on a road that was surveyed that way:
+
+    python3 example/make_log.py --fixes > out/gps.csv
+    out/coasts out/gps.csv --road example/gps_road.csv --setups example/setups.csv
+
+Among its stretches are these:
+
+        20.1       72  coast 1   open wheels, outbound on runway, 13.6-25.0 m/s; paired with coast 2
+          72       73  rejected  not within one road section
+          73     73.8  rejected  too far from the road
+
 ## Your own files
 All are CSV with a heading row. Give as many logs as you like, and a setup's pairs are pooled from
 all of them. Coasts in different logs aren't paired, so if your logger starts a file for each run,
@@ -48,19 +59,34 @@ channel keeps its own rate. These channels are needed, and others are ignored:
 | Channel | Value |
 |-|-|
 | `speed` | m/s |
-| `position` | metres along the road, as in the road file |
+| `position` | metres along the road, as in the road file. Or else `latitude` and `longitude` |
 | `power` | the motor's, in W. Regenerating counts as power too |
 | `brake` | 0 when released |
 | `steering` | degrees from straight ahead |
 | `setup` | the name of the setup from now on, or empty during a pit change |
 
-A log that has only latitude and longitude needs them converted to `position` first.
-
 **The road** has `section`, `position` and `elevation` (metres), with two or more rows for each
-section that's fit for testing. Sections may touch, but not overlap.
+section that's fit for testing. Sections may touch, but not overlap. It may also have `latitude` and
+`longitude`. Then `position` can be left out: the first row is at 0, and each later row adds its
+distance from the row before, even across sections.
 
 **The setups** have `setup` and `mass` (kg, with the driver). They may also have `rotating_mass`
 (kg, the wheels' inertia over their radius squared; 0 by default) and `air_density` (kg/m³; 1.225).
+
+**Coordinates** are in decimal degrees, north and east positive. A log's are used only if it has no
+position readings, and then the road needs them too. Both kinds of log may be given together. A fix
+is a latitude and a longitude at the same time, other than 0, 0. It takes the position of the
+nearest point on the road, which runs straight between a section's rows, so survey a bend closely.
+The time around a fix is rejected as:
+- `too far from the road`, if it's over 15 m from that point. `--max-offset` sets the distance.
+- `not within one road section`, if it's beyond its section's first or last row, or the next fix is
+  on another section.
+- `sudden jump in position`, if the next fix's position differs by more than the distance between
+  them plus twice `--max-offset`. That happens where a road closes a lap or doubles back.
+
+Coordinates have two limits. **A lane within `--max-offset` passes for the road**, so lower it if
+the pit lane is nearer than that. And a log and its hand-converted twin may not be known as copies,
+so give only one of them.
 
 `--help` lists the thresholds. Their defaults haven't been tried on a real car's logs:
 - A coast lasts at least 10 s, at 3 m/s or more, with steering within 5° and no channel silent for
@@ -98,6 +124,10 @@ Proved:
   longer. The speed never stays the same for longer than `--max-hold`, and the log names one setup
   throughout. It lasts at least `--min-duration`. At each of its speed readings, the car is at
   `--min-speed` or more, and on the section that the coast names. No two sections have one name.
+- **Fixes.** Once a log's fixes are placed, each is a position reading, and it has no others. In an
+  accepted coast, every fix was placed on the coast's section, within `--max-offset` and not beyond
+  its ends, and none is a sudden jump from the one before. That includes the fixes on either side
+  that its positions are interpolated from. The placing itself is only tested.
 - A coast's range of speeds is from its lowest reading to its highest. Its direction and range of
   positions are those of the log's positions at its two ends, interpolated between readings.
 - **Stretches.** Every moment from a log's first sensor reading up to its last is in exactly one
@@ -116,6 +146,9 @@ Proved:
 
 Only tested:
 - Reading the files and options, handing each of them on, and wording the report.
+- The geometry: distances, and a fix's nearest point, its section and whether it's beyond an end.
+  Placing is compared with a plain version on generated roads.
+- That coordinates are ignored where they aren't needed.
 - That all the clean time goes into coasts, that an accepted coast has no jump in speed, and which
   reason is given when several apply. These are compared with a plain version on generated logs.
 - That speed and position agree about a coast's distance.
