@@ -1,11 +1,13 @@
 # Notes
 
 ## Open question
-- Where two sections touch, a fix at the shared row goes to "the earlier section". That's taken to
-  mean earlier along the road, and not in the road file, whose order of sections may be another.
+- Should `--drop-spikes` drop a lone reading of power or braking from a coast? Its ticket's words
+  cover both channels, but such a reading can't be told from a real tap of the pedal, and rule 1
+  outranks the ticket. So it's kept wherever an accepted coast would otherwise have any of the time
+  that it spoils. Elsewhere it's dropped and counted.
 
 ## Rules that must always hold
-1. No accepted coast contains motor power or braking.
+1. No accepted coast contains motor power or braking, even with `--drop-spikes`.
 2. No accepted coast contains a long gap in any channel, or a position that sticks for as long.
    Nor does it contain a speed that stays the same for longer than `--max-hold`.
 3. Every moment of a log is in exactly one stretch, and a rejected stretch says why.
@@ -20,6 +22,8 @@
    beyond its ends.
 9. No accepted coast contains a sudden jump between fixes.
 10. Coordinates that aren't needed never change a report, or get a file refused.
+11. No reading is dropped unless it's a spike.
+12. Without `--drop-spikes`, nothing is dropped, and the report doesn't mention spikes.
 
 ## Other rules that a user would notice
 - Power, braking or steering in one reading spoils the time back to that channel's reading before,
@@ -34,7 +38,8 @@
 - A jump in position is a change between two neighbouring fixes of more than the distance between
   them, plus twice `--max-offset`.
 - The road follows a great circle between rows, on a sphere of radius 6,371 km. Of the points that
-  are nearest to a fix, it takes the lowest position, and then the earlier section.
+  are nearest to a fix, it takes the lowest position, and then the section that's earlier along the
+  road, whatever their order in the file.
 - To allow for rounding, distances within 1 µm are a tie, and a fix within 1 mm of being level with
   a section's first or last row isn't beyond it.
 - A value is held from when it's first read until another is, or its channel ends, even if it's read
@@ -42,6 +47,15 @@
   speed.
 - A jump in speed is a change between two readings of more than `--speed-noise`, plus 1.5 m/s for
   each second between them.
+- A spike is a reading whose two neighbours in its channel are at most `--max-gap` apart. A speed is
+  a jump from each of them, and they're no jump from each other. Steering, power or braking is
+  beyond what a coast allows, on either side of 0, and both neighbours are within that.
+- Spikes are found in order of time. The reading just after one is never a spike, nor is a channel's
+  first or last. Missing readings aren't neighbours. Positions, fixes and setups have no spikes.
+- A dropped spike is a missing reading, so the holds on either side of it may become one. Files are
+  checked before anything is dropped.
+- With `--drop-spikes`, the line under a log's stretches counts all of its dropped readings, in a
+  coast or not, even if there are none.
 - A coast is rejected if its change in position is over 10% off the distance that its speeds give.
 - A coast ends at its section's edge, even if another section begins there.
 - A coast first looks for a partner with at least half the shared speed range of its best one, and
