@@ -1,7 +1,7 @@
 // Cuts a log into segments in which the car rolls freely, and segments in which it doesn't.
 //
 // Each step from one speed reading to the next is judged alone, and like neighbours are joined.
-import ./channel { Span, Time, is_around, is_fresh, is_quiet, is_unbroken }
+import ./channel { Reading, Span, Time, is_around, is_fresh, is_quiet, is_unbroken }
 import ./criteria { Criteria }
 import ./logs { Sensor, TestLog, has_setup }
 import ./road { Section }
@@ -190,12 +190,15 @@ fn is_too_slow(log: TestLog, step: Span, criteria: Criteria) -> Bool {
   log.speed.around(step).any(reading => reading.value < criteria.min_speed)
 }
 
+pub fn is_speed_jump(before: Reading, after: Reading, criteria: Criteria) -> Bool {
+  elapsed = F64(after.time - before.time)
+  (after.value - before.value).abs() > criteria.speed_noise + max_coasting_acceleration * elapsed
+}
+
 fn has_speed_jump(log: TestLog, step: Span, criteria: Criteria) -> Bool {
   readings = log.speed.around(step)
   for i in 1..readings.size {
-    elapsed = F64(readings[i].time - readings[i - 1].time)
-    change = (readings[i].value - readings[i - 1].value).abs()
-    if change > criteria.speed_noise + max_coasting_acceleration * elapsed { return true }
+    if is_speed_jump(readings[i - 1], readings[i], criteria) { return true }
   }
 
   false
