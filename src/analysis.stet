@@ -10,6 +10,7 @@ import ./pairs { Pair, are_allowed, are_disjoint, are_opposite_runs, leave_no_ma
 import ./road { Section }
 import ./runs { are_in_one_run }
 import ./setups { Setup }
+import ./spikes
 
 // One log. Each has its own clock, so coasts are never paired between sessions.
 pub type Session {
@@ -17,6 +18,7 @@ pub type Session {
   pub readonly stretches: List<Stretch>,
   pub readonly coasts: List<Coast>,
   pub readonly pairs: List<Pair>,
+  pub readonly spikes_dropped: Int? = none,  // It's none unless they were looked for.
   frozen: List<Coast>,  // They'd be coasts but for a held speed, and serve only to find copies.
 }
   // The report numbers the coasts as it goes through the stretches.
@@ -60,6 +62,18 @@ pub fn Session.new(name: Str, log: TestLog, sections: [Section], criteria: Crite
   }
 
   Session { name, stretches, coasts: accepted, pairs: chosen, frozen }
+}
+
+pub fn Session.without_spikes(
+  name: Str,
+  log: TestLog,
+  sections: [Section],
+  criteria: Criteria,
+) -> Session {
+  cleaned = spikes.drop(log, criteria)
+  var session = Session(name, cleaned, sections, criteria)
+  session.spikes_dropped = log.reading_count() - cleaned.reading_count()
+  session
 }
 
 // One went up the road and the other down, and some of the road is in both.

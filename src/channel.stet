@@ -54,6 +54,20 @@ pub fn Channel.add(edit self, reading: Reading) -> Bool {
   true
 }
 
+// Returns the channel as if the marked readings had been missing.
+pub fn Channel.without(self, marks: [Bool]) -> Channel {
+  require marks.size == @readings.size
+
+  var rest = Channel.new()
+  for i, reading in @readings {
+    if marks[i] { continue }
+    is_in_order = rest.add(reading)
+    if not is_in_order { panic("the readings' times rise") }
+  }
+
+  rest
+}
+
 pub spec fn Channel.reads_at(self, time: Time) -> Bool {
   any reading in @readings { reading.time == time }
 }

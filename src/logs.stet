@@ -47,6 +47,21 @@ pub fn TestLog.channel(self, sensor: Sensor) -> read Channel {
   }
 }
 
+pub fn TestLog.reading_count(self) -> Int {
+  Sensor.all.sum(sensor => @channel(sensor).readings.size)
+}
+
+// Returns a log with the same positions, fixes and setups, and these for its other channels.
+pub fn TestLog.with_channels(
+  self,
+  take speed: Channel,
+  take power: Channel,
+  take brake: Channel,
+  take steering: Channel,
+) -> TestLog {
+  TestLog { ..self, speed, power, brake, steering }
+}
+
 // Some sensor has a reading at this time.
 pub spec fn TestLog.reads_at(self, time: Time) -> Bool {
   any sensor: Sensor { @channel(sensor).reads_at(time) }

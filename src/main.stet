@@ -15,9 +15,10 @@ type LogFiles = List<cli.File> where it.size > 0
 
 // Finds the clean coasts in a solar car's test logs, and estimates each setup's drag.
 data Options {
-  logs: LogFiles,    // CSV with the columns time, channel and value
-  road: cli.File,    // CSV with the columns section, elevation, and position or coordinates
-  setups: cli.File,  // CSV with the columns setup and mass
+  logs: LogFiles,     // CSV with the columns time, channel and value
+  road: cli.File,     // CSV with the columns section, elevation, and position or coordinates
+  setups: cli.File,   // CSV with the columns setup and mass
+  drop_spikes: Bool,  // treat a lone wild reading as missing
   criteria: Criteria,
 }
 
@@ -56,7 +57,13 @@ fn analyse(options: Options) -> Text {
       log.place_fixes(Route(surveyed) else fail BadInput { message: "{file.text()}: {lack}" })
     }
 
-    logbook.add(Session(file.text(), log, sections, options.criteria)) catch repeat {
+    session = if options.drop_spikes {
+      Session.without_spikes(file.text(), log, sections, options.criteria)
+    } else {
+      Session(file.text(), log, sections, options.criteria)
+    }
+
+    logbook.add(session) catch repeat {
       fail BadInput { message: "{file.text()}: repeats a coast from {repeat.original}" }
     }
   }

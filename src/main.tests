@@ -766,3 +766,41 @@ test "a log of fixes is refused if the road has no coordinates" with scenarios {
       == refusal("log.csv: its fixes need rows with latitude and longitude in road.csv")
   })
 }
+
+test "--drop-spikes takes no value, is in the help, and counts even 0" with scenarios {
+  with_tool(() => {
+    write_file("day.csv", Draft().text())
+    plain = run_command("day.csv {inputs}").stdout
+    expect run_command("--drop-spikes day.csv {inputs}")
+      == CommandResult { stdout: plain.replace("\n\nPairs", "\nSpikes dropped: 0\n\nPairs") }
+    expect run_command("day.csv {inputs} --drop-spikes=2").exit_code == 2
+    expect run_command("--help").stdout.contains("--drop-spikes")
+  })
+}
+
+test "a spike is dropped and counted, in a coast or not, as if by hand" with scenarios {
+  var by_hand = Draft()
+  for second in 0..10 { by_hand.set("power", Seconds(second), "800") }
+  var draft = copy by_hand
+  for (channel, time) in [("speed", Seconds(5)), ("speed", Seconds(30))] {
+    draft.set(channel, time, "0")
+    by_hand.erase(channel, time, time)
+  }
+
+  draft.set("steering", 40.5, "-9")
+  with_tool(() => {
+    write_file("day.csv", by_hand.text())
+    expected = run_command("day.csv {inputs}").stdout
+    write_file("day.csv", draft.text())
+    expect run_command("day.csv {inputs} --drop-spikes")
+      == CommandResult { stdout: expected.replace("\n\nPairs", "\nSpikes dropped: 3\n\nPairs") }
+  })
+}
+
+test "a spike that's out of order still gets its log refused" with scenarios {
+  with_tool(() => {
+    write_file("day.csv", Draft().text().replace("\n0.500000,speed", "\n0,speed,0\n0.5,speed"))
+    expect run_command("day.csv {inputs} --drop-spikes")
+      == refusal("day.csv:8: the time isn't after that of the last speed row")
+  })
+}

@@ -143,7 +143,8 @@ pub fn render(logbook: Logbook, findings: [Finding], criteria: Criteria) -> Text
   sessions = logbook.sessions
   var parts = sessions.map(session => {
     name = printf.replace_control_chars(session.name)
-    "Stretches of {name}\n{stretches_table(session, criteria)}"
+    dropped = if session.spikes_dropped is some(count) { "Spikes dropped: {count}\n" } else { "" }
+    "Stretches of {name}\n{stretches_table(session, criteria)}{dropped}"
   })
 
   parts.push("Pairs\n{pairs_table(sessions, findings)}")

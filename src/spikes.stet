@@ -1,7 +1,7 @@
-// Finds the lone wild readings that would cut a good coast in two.
+// Finds and drops the lone wild readings that would cut a good coast in two.
 import ./channel { Reading }
 import ./criteria { Criteria }
-import ./logs { Sensor }
+import ./logs { Sensor, TestLog }
 import ./segments { is_speed_jump }
 
 fn is_alone_beyond(before: Reading, reading: Reading, after: Reading, limit: F64) -> Bool {
@@ -36,4 +36,11 @@ pub fn find(readings: [Reading], sensor: Sensor, criteria: Criteria) -> List<Boo
   }
 
   marks
+}
+
+// Returns the log as if its spikes in speed and steering had been missing readings.
+pub fn drop(log: TestLog, criteria: Criteria) -> TestLog {
+  speed = log.speed.without(find(log.speed.readings, :speed, criteria))
+  steering = log.steering.without(find(log.steering.readings, :steering, criteria))
+  log.with_channels(speed, log.power, log.brake, steering)
 }
