@@ -70,7 +70,7 @@ pub fn Session.without_spikes(
   sections: [Section],
   criteria: Criteria,
 ) -> Session {
-  cleaned = spikes.drop(log, criteria)
+  cleaned = spikes.drop(log, sections, criteria)
   var session = Session(name, cleaned, sections, criteria)
   session.spikes_dropped = log.reading_count() - cleaned.reading_count()
   session

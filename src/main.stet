@@ -15,10 +15,11 @@ type LogFiles = List<cli.File> where it.size > 0
 
 // Finds the clean coasts in a solar car's test logs, and estimates each setup's drag.
 data Options {
-  logs: LogFiles,     // CSV with the columns time, channel and value
-  road: cli.File,     // CSV with the columns section, elevation, and position or coordinates
-  setups: cli.File,   // CSV with the columns setup and mass
-  drop_spikes: Bool,  // treat a lone wild reading as missing
+  logs: LogFiles,    // CSV with the columns time, channel and value
+  road: cli.File,    // CSV with the columns section, elevation, and position or coordinates
+  setups: cli.File,  // CSV with the columns setup and mass
+  // treat a lone wild reading as missing, unless it's power or braking in a coast
+  drop_spikes: Bool,
   criteria: Criteria,
 }
 

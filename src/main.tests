@@ -1068,3 +1068,22 @@ test "a log is a copy of its twin whose spikes were deleted by hand" with scenar
       == refusal("edited.csv: repeats a coast from raw.csv")
   })
 }
+
+test "a tap of the brake still cuts a coast, and only one outside a coast is counted"
+    with scenarios {
+  var draft = changed(Draft(), [("brake", 5, "1"), ("speed", 20, "0"), ("brake", 30, "1")])
+  for second in 0..10 { draft.set("power", Seconds(second), "800") }
+  with_tool(() => {
+    write_file("day.csv", draft.text())
+    expect run_command("day.csv {inputs} --drop-spikes").stdout.cut_text("\nPairs").0 == """
+      Stretches of day.csv
+      from (s)  to (s)  verdict   detail
+             0      10  rejected  motor power
+            10    29.5  coast 1   bare, outbound on straight, 17.1-19.0 m/s; unpaired: no opposite coast has this setup
+          29.5    30.5  rejected  braking
+          30.5      60  coast 2   bare, outbound on straight, 14.0-16.9 m/s; unpaired: no opposite coast has this setup
+      Spikes dropped: 2
+
+      """
+  })
+}
