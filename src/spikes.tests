@@ -1,5 +1,5 @@
-import ./channel { Seconds }
-import ./fixtures { Draft, flat_road }
+import ./channel { Seconds, Span }
+import ./fixtures { Draft, Row, flat_road }
 
 // Returns the indexes of the spikes among values that are read twice a second.
 fn spikes_in(sensor: Sensor, values: [F64], criteria: Criteria = Criteria {}) -> List<Int> {
@@ -92,4 +92,79 @@ test "a tap stays if it's in a coast that putting back another tap has made" {
   draft.set("power", 35, "800")
   draft.set("brake", 48, "1")
   expect coast_times(cleaned(draft)) == [(0, 34), (36, 47.5), (48.5, 60)]
+}
+
+// A plain version of the rules in NOTES.md, which works on a draft's own rows.
+
+fn number_in(row: Row) -> F64 {
+  row.value.to_float() else panic("a sensor's row has a number")
+}
+
+fn is_plain_jump(a: Row, b: Row) -> Bool {
+  (number_in(a) - number_in(b)).abs() > 0.5 + 1.5 * F64(b.time - a.time)
+}
+
+fn plain_spikes(draft: Draft, channel: Str) -> List<Row> {
+  rows =
+    draft.rows.filter(row => row.channel == channel and row.value != "").sorted_by(row => row.time)
+  limit = if channel == "steering" { 5.0 } else { 0.0 }
+  var found = List<Row>(), at = 1
+  while at + 1 < rows.size {
+    (a, b, c) = (rows[at - 1], rows[at], rows[at + 1])
+    is_wild = if channel == "speed" {
+      is_plain_jump(a, b) and is_plain_jump(b, c) and not is_plain_jump(a, c)
+    } else {
+      [a, b, c].map(row => -limit <= number_in(row) <= limit) == [true, false, true]
+    }
+
+    if is_wild and c.time - a.time <= 2 {
+      found.push(b)
+      at += 1
+    }
+
+    at += 1
+  }
+
+  found
+}
+
+// The log is kept to 14 s, so that it has room for a coast, and glitches often meet.
+type Quarter = Int where 0 <= it <= 56
+
+table Glitch   | channel: Str | value: Str {
+  missed_pulse | "speed"      | "0"
+  extra_pulse  | "speed"      | "20.7"
+  no_speed     | "speed"      | ""
+  knock        | "steering"   | "-5.1"
+  nudge        | "steering"   | "5"
+  no_steering  | "steering"   | ""
+  power        | "power"      | "-0.1"
+  brake        | "brake"      | "1"
+  leap         | "position"   | "400"
+}
+
+test "spikes go as the plain version deletes them, unless a coast would then hide a tap" (
+  glitches: List<(Glitch, Quarter)>,
+) {
+  var draft = Draft().part(0, 14)
+  for (glitch, at) in glitches.first_items(12) {
+    draft.set(glitch.channel, Seconds.units(at * 250_000), glitch.value)
+  }
+
+  wild = ["speed", "power", "brake", "steering"].flat_map(channel => plain_spikes(draft, channel))
+  by_hand = Draft { rows: draft.rows.filter(row => not wild.has(row)) }.log()
+  (log, result) = (draft.log(), cleaned(draft))
+  expect not hides_a_tap(result, log)
+  for sensor in Sensor.all {
+    if sensor is :power | :brake and hides_a_tap(by_hand, log) { continue }
+    expect result.channel(sensor) == by_hand.channel(sensor)
+  }
+}
+
+// Some coast of `rest` has time that the log's own power or braking spoils.
+fn hides_a_tap(rest: TestLog, log: TestLog) -> Bool {
+  coast_times(rest).any(((from, to)) => {
+    span = Span { from, to }
+    not (log.power.stays_within(span, 0.0) and log.brake.stays_within(span, 0.0))
+  })
 }
