@@ -19,12 +19,14 @@ pub type Session {
   pub readonly coasts: List<Coast>,
   pub readonly pairs: List<Pair>,
   pub readonly spikes_dropped: Int? = none,  // It's none unless they were looked for.
-  frozen: List<Coast>,  // They'd be coasts but for a held speed, and serve only to find copies.
+
+  // They'd be coasts but for a held speed or a dropped spike, and serve only to find copies.
+  alternatives: List<Coast>,
 }
   // The report numbers the coasts as it goes through the stretches.
   claim identical(@coasts, @stretches.filter_map(stretch => stretch.coast()))
   claim every coast in @coasts { coast.is_in_order() }
-  claim every coast in @frozen { coast.is_in_order() }
+  claim every coast in @alternatives { coast.is_in_order() }
 
   // No two coasts overlap in time, and no coast is in two pairs.
   claim every j in 0..@coasts.size {
@@ -61,7 +63,7 @@ pub fn Session.new(name: Str, log: TestLog, sections: [Section], criteria: Crite
     []
   }
 
-  Session { name, stretches, coasts: accepted, pairs: chosen, frozen }
+  Session { name, stretches, coasts: accepted, pairs: chosen, alternatives: frozen }
 }
 
 pub fn Session.without_spikes(
@@ -73,6 +75,10 @@ pub fn Session.without_spikes(
   cleaned = spikes.drop(log, sections, criteria)
   var session = Session(name, cleaned, sections, criteria)
   session.spikes_dropped = log.reading_count() - cleaned.reading_count()
+
+  // Dropping a spike can join a coast to a bad stretch, and that mustn't let a copy through.
+  as_read = Session(name, log, sections, criteria)
+  session.alternatives += as_read.coasts + as_read.alternatives
   session
 }
 
@@ -97,7 +103,7 @@ fn Session.has_a_copy_of(self, originals: [Coast]) -> Bool {
 
   originals.any(coast => {
     @coasts.any(twin => copies.are_one_run(coast, twin))
-      or @frozen.any(twin => copies.are_one_run(coast, twin))
+      or @alternatives.any(twin => copies.are_one_run(coast, twin))
   })
 }
 
@@ -106,7 +112,7 @@ fn Session.has_a_copy_of(self, originals: [Coast]) -> Bool {
 fn Session.shares_a_coast(self, other: Session) -> Bool {
   claim result or are_separate(self, other)
 
-  other.has_a_copy_of(@coasts) or other.has_a_copy_of(@frozen)
+  other.has_a_copy_of(@coasts) or other.has_a_copy_of(@alternatives)
 }
 
 // The sessions whose pairs are pooled.

@@ -98,3 +98,21 @@ test "however two runs each way are cut up, they never count as more" (
     if finding.evidence.size < 3 { :too_few_pairs } else { :too_few_runs(finding.runs) }
   )
 }
+
+fn expect_copies_without_spikes(a: Draft, b: Draft) {
+  for (first, second) in [(a, b), (b, a)] {
+    var logbook = Logbook()
+    logbook.add(Session.without_spikes("log", first.log(), flat_road(), Criteria {}))
+    expect logbook.add(
+      Session.without_spikes("log", second.log(), flat_road(), Criteria {})
+    ) fails Repeat { .. }
+  }
+}
+
+test "a copy is still refused if dropping a spike joins its coast to a bad stretch" {
+  var draft = Draft()
+  draft.set("speed", 15, "0")
+  draft.convert("position", position => if position > 400.0 { position * 1.5 } else { position })
+  expect Session.without_spikes("log", draft.log(), flat_road(), Criteria {}).coasts.is_empty()
+  expect_copies_without_spikes(draft, draft.part(0, 14))
+}
