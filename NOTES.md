@@ -78,7 +78,7 @@
   clocks can be set to overlap by 10 s, with the same speed whenever both read it, and the same
   position too at most of the sparser one's readings, including one in the first 10 s.
 - Copies are also looked for among the coasts that the logs would have without `--max-hold`, or
-  without `--drop-spikes`.
+  without `--drop-spikes`. A coast is also compared with its dropped speeds put back.
 - A heading such as `Air density (kg/m3)` is refused, unless the column that it resembles is there
   too. That goes for a road's `Position (m)`, even with coordinates beside it. Any other unknown
   column is ignored.

@@ -20,7 +20,7 @@ pub type Session {
   pub readonly pairs: List<Pair>,
   pub readonly spikes_dropped: Int? = none,  // It's none unless they were looked for.
 
-  // They'd be coasts but for a held speed or a dropped spike, and serve only to find copies.
+  // Coasts with held speeds allowed, or with no spikes dropped. They serve only to find copies.
   alternatives: List<Coast>,
 }
   // The report numbers the coasts as it goes through the stretches.
@@ -79,6 +79,9 @@ pub fn Session.without_spikes(
   // Dropping a spike can join a coast to a bad stretch, and that mustn't let a copy through.
   as_read = Session(name, log, sections, criteria)
   session.alternatives += as_read.coasts + as_read.alternatives
+
+  // Where every other speed stands out, a trimmed copy may keep just those that its original drops.
+  session.alternatives += session.coasts.map(coast => coast.as_read(log, sections))
   session
 }
 

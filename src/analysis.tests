@@ -116,3 +116,13 @@ test "a copy is still refused if dropping a spike joins its coast to a bad stret
   expect Session.without_spikes("log", draft.log(), flat_road(), Criteria {}).coasts.is_empty()
   expect_copies_without_spikes(draft, draft.part(0, 14))
 }
+
+test "a copy is refused though it drops just the speeds that its original keeps" {
+  // Every other speed is 1.5 m/s higher, so the first reading decides which half are spikes.
+  var draft = Draft()
+  for second in 0..60 {
+    draft.set("speed", Seconds(second) + 0.5, "{21.45 - F64(second) / 10.0}")
+  }
+
+  expect_copies_without_spikes(draft, draft.part(0.5, 60).delayed(each<Seconds>(0, 1000)))
+}

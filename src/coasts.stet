@@ -242,6 +242,13 @@ fn trace_coast(log: TestLog, span: Span, setup: Str, section: Section) -> Coast 
   }
 }
 
+// Returns the coast with all of this log's speed readings, including any that were dropped from it.
+pub fn Coast.as_read(self, log: TestLog, sections: [Section]) -> Coast {
+  section = sections.first_where(section => section.name == @section)
+    else panic("a coast is on one of the sections")
+  trace_coast(log, @span, @setup, section)
+}
+
 fn review(log: TestLog, segment: Segment, sections: [Section], criteria: Criteria) -> Stretch {
   proved require is_sound(log, segment, sections, criteria)
   claim result.span() == segment.span
