@@ -78,11 +78,20 @@ pub fn Session.without_spikes(
 
   // Dropping a spike can join a coast to a bad stretch, and that mustn't let a copy through.
   as_read = Session(name, log, sections, criteria)
-  session.alternatives += as_read.coasts + as_read.alternatives
+  session.add_alternatives(as_read.coasts + as_read.alternatives)
 
   // Where every other speed stands out, a trimmed copy may keep just those that its original drops.
-  session.alternatives += session.coasts.map(coast => coast.as_read(log, sections))
+  session.add_alternatives(session.coasts.map(coast => coast.as_read(log, sections)))
   session
+}
+
+// Each is compared with every coast of every other log, so those that add nothing are left out.
+fn Session.add_alternatives(edit self, others: [Coast]) {
+  proved require every coast in others { coast.is_in_order() }
+
+  for other in others {
+    if not @coasts.has(other) { @alternatives.push(other) }
+  }
 }
 
 // One went up the road and the other down, and some of the road is in both.
