@@ -23,6 +23,17 @@ for reason in 'motor power' braking turning 'pit change' 'gap in the position'; 
   grep -q "rejected  *$reason" report
 done
 
+# With 1 in 100 speeds and steering angles wild, the day needs --drop-spikes to get its estimates.
+awk -F, -v OFS=, '
+  $2 == "speed" && ++speeds % 100 == 0 { $3 = 0 }
+  $2 == "steering" && ++angles % 100 == 0 { $3 = -12 }
+  { print }' day.csv > spiky.csv
+coasts spiky.csv > report
+test "$(grep -c 'no estimate' report)" = 3
+coasts spiky.csv --drop-spikes > report
+expect_figures 'open wheels' 0.0045 0.150
+expect_figures fairings 0.0045 0.110
+
 # Part of the day is a copy even with its clock restarted, and the rest of the day isn't.
 part() {
   awk -F, -v OFS=, -v from="$1" -v to="$2" '
