@@ -1,5 +1,5 @@
 // Everything that's worked out from the logs, ready to be reported.
-import ./channel { Span, longest_span }
+import ./channel { Span, is_quiet, longest_span }
 import ./coasts { Coast, Direction, Stretch }
 import ./copies { share_readings }
 import ./criteria { Criteria }
@@ -72,8 +72,36 @@ pub fn Session.without_spikes(
   sections: [Section],
   criteria: Criteria,
 ) -> Session {
+  claim identical(
+    result.stretches,
+    coasts.find(spikes.drop(log, sections, criteria), sections, criteria),
+  )
+  claim are_allowed(result.pairs, result.coasts, criteria)
+  claim leave_no_match(result.pairs, result.coasts, criteria)
+
+  // The harm: whatever was dropped, no reading taken during a coast showed power or braking.
+  claim every coast in result.coasts {
+    (every power in log.power.readings {
+      if coast.span.from <= power.time <= coast.span.to {
+        power.value.abs() <= criteria.power_noise
+      }
+    })
+      and every brake in log.brake.readings {
+        if coast.span.from <= brake.time <= coast.span.to { brake.value == 0.0 }
+      }
+  }
+
   cleaned = spikes.drop(log, sections, criteria)
   var session = Session(name, cleaned, sections, criteria)
+  prove every coast in session.coasts {
+    log.speed.reads_at(coast.span.from) and log.speed.reads_at(coast.span.to)
+  }
+
+  prove every coast in session.coasts {
+    is_quiet(log.power.readings, coast.span, criteria.power_noise)
+      and is_quiet(log.brake.readings, coast.span, 0.0)
+  }
+
   session.spikes_dropped = log.reading_count() - cleaned.reading_count()
 
   // Dropping a spike can join a coast to a bad stretch, and that mustn't let a copy through.

@@ -57,6 +57,8 @@ pub fn Channel.add(edit self, reading: Reading) -> Bool {
 // Returns the channel as if the marked readings had been missing.
 pub fn Channel.without(self, marks: [Bool]) -> Channel {
   require marks.size == @readings.size
+  claim every reading in result.readings { @readings.has(reading) }
+  claim every i, reading in @readings { result.readings.has(reading) == not marks[i] }
 
   var rest = Channel.new()
   for i, reading in @readings {

@@ -187,7 +187,7 @@ fn distance_rolled(points: [Point]) -> F64 {
 fn trace_coast(log: TestLog, span: Span, setup: Str, section: Section) -> Coast {
   proved require log.speed.reads_at(span.from), log.speed.reads_at(span.to)
   proved require every time in [span.from, span.to] {
-    log.position.value_at(time) is some(position) and section.spans(position)
+    log.position.value_at(time) is some(position) and not position.is_nan()
   }
 
   claim result.span == span and result.setup == setup and result.section == section.name
@@ -244,6 +244,13 @@ fn trace_coast(log: TestLog, span: Span, setup: Str, section: Section) -> Coast 
 
 // Returns the coast with all of this log's speed readings, including any that were dropped from it.
 pub fn Coast.as_read(self, log: TestLog, sections: [Section]) -> Coast {
+  proved require log.speed.reads_at(@span.from), log.speed.reads_at(@span.to)
+  proved require every time in [@span.from, @span.to] {
+    log.position.value_at(time) is some(position) and not position.is_nan()
+  }
+
+  claim result.is_in_order()
+
   section = sections.first_where(section => section.name == @section)
     else panic("a coast is on one of the sections")
   trace_coast(log, @span, @setup, section)

@@ -45,6 +45,8 @@ fn load<T: Owned>(file: cli.File, parse: fn(Str) -> T fails Mistake) -> T {
 }
 
 fn analyse(options: Options) -> Text {
+  claim if not options.drop_spikes { Session.without_spikes never called }
+
   road_text = read_text(options.road)
   sections = in_file(options.road, () => road.parse(road_text))
   known_setups = load(options.setups, text => setups.parse(text))
