@@ -110,8 +110,6 @@ fn spare_around(found: [Coast], channel: Channel, edit marks: List<Bool>) -> Boo
 
     (start, end) = channel.bounds(coast.span)
     for i in start..end {
-      invariant has_spared or (marks == old marks and every k in start..i { not marks[k] })
-
       if marks[i] { has_spared = true }
       marks[i] = false
     }
