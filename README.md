@@ -105,6 +105,25 @@ coast before it in its log, paired or not, if both have the same setup and direc
 at most 30 s after that one ends. Runs in different logs are different. So a run that's broken for
 over 30 s still counts as two.
 
+## Dropping spikes
+One wild reading, from a missed pulse or a bump, cuts a coast in two. `--drop-spikes` treats each
+such reading as missing, as if you'd deleted its row. A line such as `Spikes dropped: 2` then comes
+under each log's stretches, and counts all that were dropped, in a coast or not.
+
+A spike is a reading whose two neighbours in its own channel are at most `--max-gap` apart, and:
+- **Speed** jumps from each neighbour, while they're no jump from each other. A jump is a change of
+  more than `--speed-noise`, plus 1.5 m/s for each second.
+- **Steering, power or braking** is beyond what a coast allows, on either side of 0, while both
+  neighbours are within that.
+
+The reading just after a spike is never one, nor is a channel's first or last. Positions, fixes and
+setups are left alone. A channel that's read only once a second has no spikes unless `--max-gap` is
+at least 2.
+
+**Power and braking are never dropped to make a coast.** One such reading may be a real tap of a
+pedal. So it's kept, and not counted, if a coast would otherwise have any of the time between its
+neighbours. If you know that it's false, delete its row.
+
 ## How it estimates
 A pair's shared speeds are cut into bands about 2 m/s wide. In each, a coast's force is its inertia
 times its slowing, less the slope's pull. The two directions are averaged, and their difference
@@ -117,6 +136,7 @@ dragging motor.
 ## What's proved, and what's tested
 The proofs begin once the files and options have been read, and end where the findings are handed
 over to be worded. They hold for any logs, road and thresholds, whenever the program gets that far.
+With `--drop-spikes`, they're about the readings that are left, except where they say otherwise.
 
 Proved:
 - **Coasts.** In an accepted coast, no reading shows braking, or power or steering beyond its
@@ -128,6 +148,9 @@ Proved:
   accepted coast, every fix was placed on the coast's section, within `--max-offset` and not beyond
   its ends, and none is a sudden jump from the one before. That includes the fixes on either side
   that its positions are interpolated from. The placing itself is only tested.
+- **Spikes.** Nothing is dropped without `--drop-spikes`. With it, only spikes are dropped,
+  including all of those in speed and steering, and no reading is added or changed. No accepted
+  coast has braking, or power beyond its threshold, even among the readings that were dropped.
 - A coast's range of speeds is from its lowest reading to its highest. Its direction and range of
   positions are those of the log's positions at its two ends, interpolated between readings.
 - **Stretches.** Every moment from a log's first sensor reading up to its last is in exactly one
@@ -151,12 +174,14 @@ Only tested:
 - That coordinates are ignored where they aren't needed.
 - That all the clean time goes into coasts, that an accepted coast has no jump in speed, and which
   reason is given when several apply. These are compared with a plain version on generated logs.
+- That a spike in power or braking is dropped where no coast is at stake, which is compared with a
+  plain version too, and the count of spikes.
 - That speed and position agree about a coast's distance.
 - Which partner is chosen, and the reason that's given for a coast that has none.
 - That a copy with its ends cut off or some rows lost meets that test, that it's still refused if
-  its clock was restarted or its speed froze, and that separate runs aren't. A copy **may not be
-  noticed** if its values were rounded or resampled, or it lost many of its positions, or it has a
-  new clock and shares under 10 s of any coast. Nor is one within a log.
+  its clock was restarted, its speed froze or spikes were dropped, and that separate runs aren't. A
+  copy **may not be noticed** if its values were rounded or resampled, or it lost many of its
+  positions, or it has a new clock and shares under 10 s of any coast. Nor is one within a log.
 - That enough good evidence does get an estimate.
 - All the physics and the margins, including the slope and the wind, against simulated cars on hilly
   roads and with noisy sensors. No real car's log has been tried.
