@@ -144,15 +144,15 @@ Proved:
   longer. The speed never stays the same for longer than `--max-hold`, and the log names one setup
   throughout. It lasts at least `--min-duration`. At each of its speed readings, the car is at
   `--min-speed` or more, and on the section that the coast names. No two sections have one name.
-- **Fixes.** Once a log's fixes are placed, each is a position reading, and it has no others. In an
-  accepted coast, every fix was placed on the coast's section, within `--max-offset` and not beyond
-  its ends, and none is a sudden jump from the one before. That includes the fixes on either side
-  that its positions are interpolated from. The placing itself is only tested.
+- **A coast's details.** Its range of speeds is from its lowest reading to its highest. Its
+  direction and the road that it covers come from the log's positions at its two ends.
+- **Fixes.** A log of fixes gets one position from each fix, and no others. Every fix that a coast's
+  positions come from is placed on its section, within `--max-offset` and not beyond its ends, and
+  there's no `sudden jump in position` between them. That doesn't make the positions right: **a
+  wild fix or `position` that lands elsewhere on the same section can stay in a coast**.
 - **Spikes.** Nothing is dropped without `--drop-spikes`. With it, only spikes are dropped,
   including all of those in speed and steering, and no reading is added or changed. No accepted
   coast has braking, or power beyond its threshold, even among the readings that were dropped.
-- A coast's range of speeds is from its lowest reading to its highest. Its direction and range of
-  positions are those of the log's positions at its two ends, interpolated between readings.
 - **Stretches.** Every moment from a log's first sensor reading up to its last is in exactly one
   stretch, and no stretch goes beyond them. A rejected stretch's reason is true of at least some of
   it, unless the reason is that speed and position disagree, which is only tested.
@@ -160,12 +160,13 @@ Proved:
   opposite ways over some of the same road. They share at least `--min-overlap` of speed, and are at
   most `--max-wait` apart. No two that could be a pair are left over.
 - **Single use.** A log's coasts don't overlap in time, and none is in two pairs. Two logs are never
-  pooled if a coast of each has the same speed and position at some time, the same speed whenever
-  both read it, and the same position whenever both logs read it during both coasts.
+  pooled if they share a coast by the same clock. That means that a coast in each has the same speed
+  and position at some moment, and the two agree on every speed and position that both read.
+  Refusing any other kind of copy isn't proved, and one that gets through counts as more runs.
 - **Estimates.** A setup's estimate is worked out from its own pairs alone, all of them, and each
-  once. There's none from too few pairs, fewer than `--min-pairs` runs either way or too narrow a
-  span of speeds, nor one with a figure that isn't positive, or whose computed margin is over the
-  limit. When too few runs is the reason, the count that's given is right.
+  once. It has at least `--min-pairs` pairs and runs each way, and speeds that span `--min-span`.
+  Its figures are positive, and its margins are within `--max-margin`. When a setup has too few
+  runs, the count that's given is right. It isn't proved that the truth is within the margins.
 
 Only tested:
 - Reading the files and options, handing each of them on, and wording the report.
@@ -178,10 +179,10 @@ Only tested:
   plain version too, and the count of spikes.
 - That speed and position agree about a coast's distance.
 - Which partner is chosen, and the reason that's given for a coast that has none.
-- That a copy with its ends cut off or some rows lost meets that test, that it's still refused if
-  its clock was restarted, its speed froze or spikes were dropped, and that separate runs aren't. A
-  copy **may not be noticed** if its values were rounded or resampled, or it lost many of its
-  positions, or it has a new clock and shares under 10 s of any coast. Nor is one within a log.
+- That a copy is still refused if its ends were cut off, it lost some rows, its clock was restarted,
+  its speed froze or spikes were dropped, and that separate runs aren't refused. A copy **may not
+  be noticed** if its values were rounded or resampled, or it lost many of its positions, or it has
+  a new clock and shares under 10 s of any coast. A copy within one log isn't noticed.
 - That enough good evidence does get an estimate.
 - All the physics and the margins, including the slope and the wind, against simulated cars on hilly
   roads and with noisy sensors. No real car's log has been tried.
