@@ -77,3 +77,84 @@ These follow README.md or NOTES.md, but could hurt a user.
 
 The other named gaps gave no wrong figure in my tries: short freezes of the speed, a lane 10 m to
 the side, a run that's broken for over 30 s, and separate coarse logs.
+
+## 2027-01-09, second review, at be7ef15
+The code is the same, so the four bugs above stand. I looked where that review didn't: bends, slow
+channels, coarse, noisy and lagging sensors, how often the margins hold the truth, laps, odd columns
+and rows, pipes, links, and large inputs. Nothing panicked. day.csv is as above, and gps.csv is from
+`make_log.py --fixes`.
+
+### Bugs, worst first
+**5. On a gentle bend, a light steady wind passes for the car's resistance.** The one setup is
+`a,260`. This writes bend.csv, a flat 1 km road that turns by 44°. It prints the log of a car with
+Crr 0.0045 and CdA 0.12, with no noise, in a steady 3 m/s wind across the middle of the road:
+
+    from math import *
+    R, wind = 1300, 3
+    def at(x):
+        a = (x - 500) / R
+        return degrees(R * sin(a) / 6371e3), 10 + degrees(R * (1 - cos(a)) / 6371e3)
+    with open("bend.csv", "w") as f:
+        print("section,elevation,latitude,longitude", file=f)
+        for x in range(0, 1001, 10): print("s,0,%.7f,%.7f" % at(x), file=f)
+    print("time,channel,value\n0,setup,a"); k = 0
+    for v0 in (21, 21, 20, 20):
+        for h in (1, -1):
+            x, v = 500 - 499 * h, v0
+            while 0 < x < 1000:
+                (lat, lon), a = at(x), (x - 500) / R
+                row = dict(speed=v, latitude=lat, longitude=lon, power=0, brake=0, steering=0)
+                for c, y in row.items():
+                    if k % 10 == 0: print(f"{k / 100},{c},{y:.7f}")
+                air = v + h * wind * sin(a)
+                drag = 1.225 / 2 * 0.12 * air * hypot(air, wind * cos(a))
+                v -= (0.0045 * 9.80665 + drag / 260) / 100
+                x += h * v / 100; k += 1
+            k += 4000
+
+- Right: the true figures or no estimate, by rule 7. README.md allows bends, and the road file shows
+  this one. It does warn that the margins can't show a crosswind, but on a straight road (`R = 1e7`)
+  the same wind gives Crr 0.00463 and CdA 0.1200. With the bend and no wind, both are exact.
+- Got: Crr `0.00693 ± 0.00022`, CdA `0.0855 ± 0.0004`, and a wind of `0.0`. With `wind = -3` it's
+  `0.00237 ± 0.00022` and `0.1549 ± 0.0005`. So one body's CdA differs by 81% between two days.
+- A turn of 19° (`R = 3000`) gives CdA `0.1049 ± 0.0002`. With gusts and noisy sensors, five days
+  on a 45° bend gave 0.079 to 0.089, and none had the truth within its margin. Runs that began at
+  25, 21, 17 and 13 m/s erred less, and their margins did hold it.
+
+**6. A coast contains braking, if the tap falls between two brake readings.** Read day.csv's brake
+once a second, which the default `--max-gap` allows:
+
+    awk -F, '$2 != "brake" || n++ % 10 == 0' day.csv > slow.csv
+
+- Right: a cut at about 260 s, as day.csv gets, by SPEC.md and rule 1. The car brakes from 260.1 to
+  260.5 s. No brake reading shows that now, but the speed does: it falls from 12.00 to 11.04 m/s in
+  half a second, where coasting takes off about 0.1 m/s in a whole second.
+- Got: `212.3  280.2  coast 3`, accepted and paired. The claim holds, as it's only about readings.
+- That day's figures don't move, since the tap is below the pair's shared speeds. With the taps at
+  400 m (in `make_log.py`, `400 < progress() < 405`), both setups lose their estimates to `the
+  margin of error is over 50%`, and nothing points to the brake. At 10 Hz, both have one.
+
+**7. A road is refused for a column named `surface composition`.** Minor. Give gps.csv this road:
+
+    sed '1s/$/,surface composition/; 2,$s/$/,asphalt/' example/gps_road.csv > road.csv
+
+- Right: the same report as without the column. NOTES.md ignores an unknown column, unless it
+  resembles a missing one as `Position (m)` does. Headed `surface`, it's ignored.
+- Got: exit code 2, and `the column "surface composition" has to be named position`.
+
+### For the owner to decide
+- **Should coarse speeds get a warning?** Read at 10 Hz, they make Crr too low, by more than its
+  margin. Fifteen noise-free pairs on a 300 m road, rounded to 0.5 m/s, gave `0.00422 ± 0.00010` for
+  a true 0.0045. Steps of 1 km/h cost 1 to 5%, and steps of 0.1 m/s nothing.
+- **Should README.md say that positions mustn't lag?** A 1 Hz position that's repeated at 10 Hz is
+  accepted, and is half a second late on average. In a valley 10 m deep and 1 km long, it gave Crr
+  `0.00483 ± 0.00016`. A lag of 1 s gave `0.00511 ± 0.00027`, and CdA `0.1299 ± 0.0042` for 0.12.
+- **Should a joined log with a second, different heading row be refused?** If the later file is
+  `channel,time,value`, all of its rows are silently ignored. README.md tells users to join files.
+
+### What held up
+- In six kinds of gusty day, 150 of each, the 95% margins held the truth in 90 to 99% of estimates.
+- Noise-free runs were right on slopes of up to 7% and on rolling roads. So were noisy fixes on a
+  lap, a figure of eight, and across 0° and 180°.
+- None of 140 pairs of separate logs with coarse sensors was refused as a copy.
+- A 188 MB log at 100 Hz took 5 s and 1.1 GB, 300 short logs took 4 s, and a road of 300,000 rows 2 s.
