@@ -1087,3 +1087,38 @@ test "a tap of the brake still cuts a coast, and only one outside a coast is cou
       """
   })
 }
+
+test "a light wind on a gentle bend doesn't pass for the car's resistance" with scenarios {
+  with_track(tracks.arc(44.0).road_text("strip"), () => {
+    write_file("log.csv", tracks.windy_day(44.0, 90.0).text())
+    expect run_command("log.csv {inputs}") == CommandResult {
+      stdout: """
+        Stretches of log.csv
+        from (s)  to (s)  verdict   detail
+               0      52  coast 1   plain, outbound on strip, 14.1-21.0 m/s; unpaired: the road bends too much
+              52     100  rejected  gap in the speed readings
+             100     152  coast 2   plain, inbound on strip, 14.1-21.0 m/s; unpaired: the road bends too much
+             152     200  rejected  gap in the speed readings
+             200     252  coast 3   plain, outbound on strip, 14.1-21.0 m/s; unpaired: the road bends too much
+             252     300  rejected  gap in the speed readings
+             300     352  coast 4   plain, inbound on strip, 14.1-21.0 m/s; unpaired: the road bends too much
+             352     400  rejected  gap in the speed readings
+             400     452  coast 5   plain, outbound on strip, 13.5-20.0 m/s; unpaired: the road bends too much
+             452     500  rejected  gap in the speed readings
+             500     552  coast 6   plain, inbound on strip, 13.5-20.0 m/s; unpaired: the road bends too much
+             552     600  rejected  gap in the speed readings
+             600     652  coast 7   plain, outbound on strip, 13.5-20.0 m/s; unpaired: the road bends too much
+             652     700  rejected  gap in the speed readings
+             700     752  coast 8   plain, inbound on strip, 13.5-20.0 m/s; unpaired: the road bends too much
+
+        Pairs
+        none
+
+        Estimates, with 95% margins
+        setup  pairs  rolling (Crr)  air (CdA, m²)
+        plain      0  -              -              no estimate: it needs 3 pairs
+
+        """,
+    }
+  })
+}

@@ -18,32 +18,44 @@ pub fn rows_at(time: Seconds, speed: Str, position: Str) -> List<Row> {
   ]
 }
 
-// The logger runs only during the rolls. The car's Crr is 0.005 and its CdA is 0.12. Any wind
-// blows against an outbound car, and any grade climbs that way. With `has_halves`, the speed and
-// the steering are read at each half second too.
-pub fn draft(rolls: [Roll], wind: F64 = 0.0, grade: F64 = 0.0, has_halves: Bool = false) -> Draft {
+// The car during a roll. `sign` is 1 outbound and -1 inbound, and a tick is a hundredth of a
+// second.
+pub data Motion { sign: F64, tick: Int, speed: F64, position: F64 }
+
+// Returns m/s², for a Crr of 0.005 and a CdA of 0.12. Any wind blows against an outbound car, and
+// any grade climbs that way.
+pub fn Motion.slowing(self, wind: F64 = 0.0, grade: F64 = 0.0) -> F64 {
+  airspeed = @speed + @sign * wind
+  drag = 0.5 * 1.2 * 0.12 * airspeed * airspeed.abs() / 260.0
+  (0.005 + @sign * grade) * 9.80665 + drag
+}
+
+// The logger runs only during the rolls. It reads the speed and the steering every `stride` ticks.
+pub fn draft_by(rolls: [Roll], stride: Int, slowing: fn(Motion) -> F64) -> Draft {
   var rows: List<Row> = [Row { time: 0, channel: "setup", value: "plain" }]
   for roll in rolls {
     sign = if roll.direction == :outbound { 1.0 } else { -1.0 }
     var speed = roll.speed, position = roll.position
-    for second in 0..=roll.duration {
-      rows.append(rows_at(roll.start + Seconds(second), speed.to_fixed(3), position.to_fixed(1)))
-      for hundredth in 0..100 {
-        if has_halves and hundredth == 50 and second < roll.duration {
-          time = roll.start + Seconds(second) + 0.5
-          rows.push(Row { time, channel: "speed", value: speed.to_fixed(3) })
-          rows.push(Row { time, channel: "steering", value: "0" })
-        }
-
-        position += sign * speed / 100.0
-        airspeed = speed + sign * wind
-        drag = 0.5 * 1.2 * 0.12 * airspeed * airspeed / 260.0
-        speed -= ((0.005 + sign * grade) * 9.80665 + drag) / 100.0
+    for tick in 0..=roll.duration * 100 {
+      time = roll.start + Seconds.units(tick * 10_000)
+      if tick % 100 == 0 {
+        rows.append(rows_at(time, speed.to_fixed(3), position.to_fixed(1)))
+      } else if tick % stride == 0 {
+        rows.push(Row { time, channel: "speed", value: speed.to_fixed(3) })
+        rows.push(Row { time, channel: "steering", value: "0" })
       }
+
+      position += sign * speed / 100.0
+      speed -= slowing(Motion { sign, tick, speed, position }) / 100.0
     }
   }
 
   Draft { rows }
+}
+
+// With `has_halves`, the speed and the steering are read at each half second too.
+pub fn draft(rolls: [Roll], wind: F64 = 0.0, grade: F64 = 0.0, has_halves: Bool = false) -> Draft {
+  draft_by(rolls, if has_halves { 50 } else { 100 }, car => car.slowing(wind, grade))
 }
 
 pub fn outbound(start: Seconds, duration: Int, speed: F64, position: F64) -> Roll {

@@ -1,6 +1,7 @@
-// Two roads that were surveyed by latitude and longitude, and the fixes that a car logs on them.
+// Roads that were surveyed by latitude and longitude, and the fixes that a car logs on them.
 import ./channel { Seconds }
 import ./fixtures { Draft, Row }
+import ./strip { inbound, outbound }
 
 pub const setups_text = "setup,mass,air_density\nplain,260,1.2\n"
 
@@ -62,6 +63,37 @@ pub const bend = Track { spacing: 100.0, rows: bend_rows }
 
 // A circle of 1,600 m, whose last row is its first.
 pub const lap = Track { spacing: 50.0, rows: lap_rows }
+
+// The degrees by which an arc's heading here is to the left of that at its middle.
+fn heading(turn: F64, position: F64) -> F64 { turn * (position - 500.0) / 1000.0 }
+
+// A kilometre that turns steadily to the left, by this many degrees in all.
+pub fn arc(turn: F64) -> Track {
+  var rows: List<(F64, F64)> = [(-34.9, 138.6)]
+  for i in 0..10 {
+    (latitude, longitude) = rows[i]
+    bearing = (30.0 - heading(turn, 100.0 * F64(i) + 50.0)).to_radians()
+    (north, east) = (bearing.cos(), bearing.sin() / latitude.to_radians().cos())
+    rows.push((latitude + north / 1111.94926645, longitude + east / 1111.94926645))
+  }
+
+  Track { spacing: 100.0, rows }
+}
+
+// Four runs each way on an arc, in a steady 3 m/s wind. It comes from `quarter` degrees to the left
+// of straight ahead, for an outbound car at the middle.
+pub fn windy_day(turn: F64, quarter: F64) -> Draft {
+  var rolls = List<strip.Roll>()
+  for i, speed in [21.0, 21.0, 20.0, 20.0] {
+    start = Seconds(200 * i)
+    rolls.extend([outbound(start, 52, speed, 10.0), inbound(start + 100, 52, speed, 990.0)])
+  }
+
+  arc(turn).follow(strip.draft_by(rolls, 100, car => {
+    angle = (quarter - heading(turn, car.position)).to_radians()
+    car.slowing(3.0 * angle.cos())
+  }))
+}
 
 // The road climbs by `rise` metres from each row to the next.
 pub fn Track.road_text(self, section: Str, rise: F64 = 0.0) -> Text {
