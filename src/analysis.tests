@@ -1,6 +1,8 @@
 import ./channel { Seconds }
 import ./fixtures { Draft, flat_road }
+import ./route { Route }
 import ./strip { inbound, outbound }
+import ./tracks
 
 fn session_of(draft: Draft) -> Session { Session("log", draft.log(), flat_road(), Criteria {}) }
 
@@ -125,4 +127,27 @@ test "a copy is refused though it drops just the speeds that its original keeps"
   }
 
   expect_copies_without_spikes(draft, draft.part(0.5, 60).delayed(each<Seconds>(0, 1000)))
+}
+
+type TenthsOfADegree = Int where -900 <= it <= 900
+type Quarter = Int where 0 <= it < 360
+
+test "on any curve, in a light wind from any quarter, an estimate is near the truth" (
+  tenths: TenthsOfADegree,
+  quarter: Quarter,
+) {
+  turn = F64(tenths) / 10.0
+  sections = road.parse(tracks.arc(turn).road_text("strip"))
+  known = setups.parse(tracks.setups_text)
+  var log = logs.parse(tracks.windy_day(turn, F64(quarter)).text(), known), logbook = Logbook()
+  log.place_fixes(Route(sections) else panic("the road has coordinates"))
+  logbook.add(Session("log", log, sections, Criteria {}))
+
+  // A road that's nearly straight has to get an estimate. What a slight bend costs is in README.md.
+  :estimated(found) = assess(known[0], logbook, Criteria {}).outcome else {
+    expect turn.abs() > 6.0
+    return
+  }
+
+  expect found.crr.value.is_near(0.005, 0.005 * 0.08) and found.cda.value.is_near(0.12, 0.12 * 0.05)
 }
