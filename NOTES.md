@@ -24,6 +24,7 @@
 10. Coordinates that aren't needed never change a report, or get a file refused.
 11. No reading is dropped unless it's a spike.
 12. Without `--drop-spikes`, nothing is dropped, and the report doesn't mention spikes.
+13. No pair in a log of fixes spans a bend of over `--max-bend`.
 
 ## Other rules that a user would notice
 - Power, braking or steering in one reading spoils the time back to that channel's reading before,
@@ -60,6 +61,10 @@
 - A coast ends at its section's edge, even if another section begins there.
 - A coast first looks for a partner with at least half the shared speed range of its best one, and
   then for any. Each time, it takes the nearest in the order of coasts.
+- A coast with no partner gives its nearest miss. From furthest to nearest, they are: no opposite
+  coast, another piece of road, other speeds, too long apart, a bend, and partners that are taken.
+- A pair's bend is over all the road between the ends of both coasts, and is rounded to a millionth
+  of a degree. It's 180° if the middle point is at the same place as either of the others.
 - A run that's cut in two by a gap or a tap of the brake is two coasts, and each may be paired.
 - A setup with no estimate gives one reason. Too few pairs comes first, then too few runs, then too
   narrow a span of speeds.

@@ -6,7 +6,7 @@ import ./criteria { Criteria }
 import ./estimates { Outcome }
 import ./forces { Measurement }
 import ./logs { TestLog, has_setup }
-import ./pairs { Pair, are_allowed, are_disjoint, are_opposite_runs, leave_no_match }
+import ./pairs { Miss, Pair, are_allowed, are_disjoint, are_opposite_runs, leave_no_match }
 import ./road { Section }
 import ./runs { are_in_one_run }
 import ./setups { Setup }
@@ -18,6 +18,7 @@ pub type Session {
   pub readonly stretches: List<Stretch>,
   pub readonly coasts: List<Coast>,
   pub readonly pairs: List<Pair>,
+  pub readonly misses: Map<Size, Miss>,      // for each coast that's in no pair
   pub readonly spikes_dropped: Int? = none,  // It's none unless they were looked for.
 
   // Coasts with held speeds allowed, or with no spikes dropped. They serve only to find copies.
@@ -38,11 +39,16 @@ pub type Session {
       and are_opposite_runs(@coasts[pair.first], @coasts[pair.second])
   }
 
+// Returns the sections whose bends count. A log of positions doesn't go by the road's coordinates.
+fn mapped(log: TestLog, sections: [Section]) -> [Section] {
+  if log.fixes.is_empty() { sections[..0] } else { sections }
+}
+
 pub fn Session.new(name: Str, log: TestLog, sections: [Section], criteria: Criteria) -> Session {
   claim identical(result.stretches, coasts.find(log, sections, criteria))
   claim every coast in result.coasts { coast.is_true_to(log, sections, criteria) }
-  claim are_allowed(result.pairs, result.coasts, criteria)
-  claim leave_no_match(result.pairs, result.coasts, criteria)
+  claim are_allowed(result.pairs, result.coasts, mapped(log, sections), criteria)
+  claim leave_no_match(result.pairs, result.coasts, mapped(log, sections), criteria)
 
   // The harm, said of the log and not of the coasts' fields: a pair's coasts never have different
   // setups, or go the same way, or miss each other on the road.
@@ -55,7 +61,13 @@ pub fn Session.new(name: Str, log: TestLog, sections: [Section], criteria: Crite
 
   stretches = coasts.find(log, sections, criteria)
   accepted = coasts.accepted(stretches)
-  chosen = pairs.choose(accepted, criteria).sorted_by(pair => pair.first)
+  chosen = pairs.choose(accepted, mapped(log, sections), criteria).sorted_by(pair => pair.first)
+  var misses = Map<Size, Miss>()
+  for coast in 0..accepted.size {
+    if chosen.any(pair => pair.has(coast)) { continue }
+    misses[coast] = pairs.nearest_miss(accepted, coast, mapped(log, sections), criteria)
+  }
+
   frozen = if stretches.any(stretch => stretch is :rejected(_, :blocked(:stuck_speed))) {
     coasts.accepted(coasts.find(log, sections, Criteria { ..criteria, max_hold: longest_span }))
       .filter(whole => not accepted.any(coast => coast.span == whole.span))
@@ -63,7 +75,7 @@ pub fn Session.new(name: Str, log: TestLog, sections: [Section], criteria: Crite
     []
   }
 
-  Session { name, stretches, coasts: accepted, pairs: chosen, alternatives: frozen }
+  Session { name, stretches, coasts: accepted, pairs: chosen, misses, alternatives: frozen }
 }
 
 pub fn Session.without_spikes(
@@ -76,8 +88,8 @@ pub fn Session.without_spikes(
     result.stretches,
     coasts.find(spikes.drop(log, sections, criteria), sections, criteria),
   )
-  claim are_allowed(result.pairs, result.coasts, criteria)
-  claim leave_no_match(result.pairs, result.coasts, criteria)
+  claim are_allowed(result.pairs, result.coasts, mapped(log, sections), criteria)
+  claim leave_no_match(result.pairs, result.coasts, mapped(log, sections), criteria)
 
   // The harm: whatever was dropped, no reading taken during a coast showed power or braking.
   claim every coast in result.coasts {

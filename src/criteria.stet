@@ -19,6 +19,7 @@ pub data Criteria {
   min_duration: Wait = 10,        // fewest seconds in a coast
   min_overlap: Positive = 1.0,    // fewest m/s of speed range that a pair shares
   max_wait: Wait = 600,           // most seconds between a pair's coasts
+  max_bend: Tolerance = 3.0,      // most degrees that a pair's road may bend, in a log of fixes
   min_pairs: PairCount = 3,       // fewest pairs, and runs each way, for an estimate
   min_span: Positive = 5.0,       // fewest m/s between the slowest and fastest paired speeds
   max_margin: Percent = 50.0,     // widest margin of error for an estimate, in percent

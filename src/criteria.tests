@@ -11,6 +11,7 @@ test "the defaults are those that README.md gives" {
     min_duration: 10,
     min_overlap: 1.0,
     max_wait: 600,
+    max_bend: 3.0,
     min_pairs: 3,
     min_span: 5.0,
     max_margin: 50.0,

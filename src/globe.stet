@@ -45,6 +45,19 @@ pub fn Arc.new(from: Place, to: Place) -> Arc {
 
 pub fn Arc.length(self) -> F64 { @from.distance_to(@to) }
 
+// Returns the place that's this share of the way along.
+pub fn Arc.place_at(self, share: F64) -> Place {
+  angle = share * @length() / radius
+  Place { up: @from.up.scale(angle.cos()) + @left.cross(@from.up).scale(angle.sin()) }
+}
+
+// Returns the degrees, from 0 to 180, by which the direction changes on going into the next arc.
+// One that ends where it began has no direction, and can only stand for a road that came about.
+pub fn Arc.turn_into(self, next: Arc) -> F64 {
+  if @from == @to or next.from == next.to { return 180.0 }
+  @left.cross(next.left).length().atan2(@left.dot(next.left)).to_degrees()
+}
+
 // Returns the metres by which a place is ahead of one of the arc's ends. It's negative if behind.
 pub fn Arc.lead(self, place: Place, end: Place) -> F64 {
   radius * (place.up - end.up).dot(@left.cross(end.up))

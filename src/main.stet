@@ -48,16 +48,16 @@ fn analyse(options: Options) -> Text {
   claim if not options.drop_spikes { Session.without_spikes never called }
 
   road_text = read_text(options.road)
-  sections = in_file(options.road, () => road.parse(road_text))
+  var sections = in_file(options.road, () => road.parse(road_text))
   known_setups = load(options.setups, text => setups.parse(text))
   var logbook = Logbook()
   for file in options.logs {
     var log = load(file, text => logs.parse(text, known_setups))
     if not log.fixes.is_empty() {
       // A road's coordinates aren't checked until a log needs them.
-      surveyed = in_file(options.road, () => road.parse(road_text, needs_places: true))
+      sections = in_file(options.road, () => road.parse(road_text, needs_places: true))
       lack = "its fixes need rows with latitude and longitude in {options.road.text()}"
-      log.place_fixes(Route(surveyed) else fail BadInput { message: "{file.text()}: {lack}" })
+      log.place_fixes(Route(sections) else fail BadInput { message: "{file.text()}: {lack}" })
     }
 
     session = if options.drop_spikes {

@@ -4,7 +4,7 @@ import ./channel { Seconds }
 import ./fixtures { Draft, Row, keep_times, road_text, setups_text }
 import ./simulator { Car, Run, there_and_back }
 import ./strip { inbound, outbound }
-import ./tracks { bend, lap }
+import ./tracks { bend, kinks, lap }
 
 const inputs = "--road road.csv --setups setups.csv"
 
@@ -530,7 +530,7 @@ fn with_track(road: Str, scene: fn()) {
   })
 }
 
-test "fixes on a road with no positions give an estimate, despite a slope and a wind"
+test "fixes on a road with no positions give an estimate if its bend is allowed, despite a wind"
     with scenarios {
   var rolls = List<strip.Roll>()
   for i, speed in [22.0, 19.0, 16.0] {
@@ -541,6 +541,32 @@ test "fixes on a road with no positions give an estimate, despite a slope and a 
   with_track(bend.road_text("strip", rise: 0.1), () => {
     write_file("log.csv", bend.follow(strip.draft(rolls, wind: 2.0, grade: 0.001)).text())
     expect run_command("log.csv {inputs}") == CommandResult {
+      stdout: """
+        Stretches of log.csv
+        from (s)  to (s)  verdict   detail
+               0      36  coast 1   plain, outbound on strip, 15.6-22.0 m/s; unpaired: the road bends too much
+              36     100  rejected  gap in the speed readings
+             100     136  coast 2   plain, inbound on strip, 17.5-22.0 m/s; unpaired: the road bends too much
+             136     200  rejected  gap in the speed readings
+             200     236  coast 3   plain, outbound on strip, 13.6-19.0 m/s; unpaired: the road bends too much
+             236     300  rejected  gap in the speed readings
+             300     336  coast 4   plain, inbound on strip, 15.3-19.0 m/s; unpaired: the road bends too much
+             336     400  rejected  gap in the speed readings
+             400     436  coast 5   plain, outbound on strip, 11.4-16.0 m/s; unpaired: the road bends too much
+             436     500  rejected  gap in the speed readings
+             500     536  coast 6   plain, inbound on strip, 13.0-16.0 m/s; unpaired: the road bends too much
+
+        Pairs
+        none
+
+        Estimates, with 95% margins
+        setup  pairs  rolling (Crr)  air (CdA, m²)
+        plain      0  -              -              no estimate: it needs 3 pairs
+
+        """,
+    }
+
+    expect run_command("log.csv {inputs} --max-bend 180") == CommandResult {
       stdout: """
         Stretches of log.csv
         from (s)  to (s)  verdict   detail
@@ -716,6 +742,37 @@ test "a log of fixes and a log of positions share a road that has both" with sce
     write_file("gps.csv", gps.text())
     write_file("old.csv", older.text())
     expect run_command("gps.csv old.csv {inputs}") == CommandResult {
+      stdout: """
+        Stretches of gps.csv
+        from (s)  to (s)  verdict   detail
+               0      22  coast 1   plain, outbound on west, 18.4-22.0 m/s; unpaired: no opposite coast shares enough of its speeds
+              22      23  rejected  not within one road section
+              23      40  coast 2   plain, outbound on east, 16.1-18.3 m/s; unpaired: the road bends too much
+              40     100  rejected  gap in the speed readings
+             100     121  coast 3   plain, inbound on east, 16.6-19.5 m/s; unpaired: the road bends too much
+             121     122  rejected  not within one road section
+             122     140  coast 4   plain, inbound on west, 14.4-16.5 m/s; unpaired: no opposite coast shares enough of its speeds
+
+        Stretches of old.csv
+        from (s)  to (s)  verdict   detail
+               0      20  coast 1   plain, outbound on west, 15.5-18.0 m/s; paired with coast 3
+              20     100  rejected  gap in the speed readings
+             100     120  coast 2   plain, inbound on east, 15.5-18.0 m/s; unpaired: no opposite coast covers this piece of road
+             120     200  rejected  gap in the speed readings
+             200     220  coast 3   plain, inbound on west, 15.5-18.0 m/s; paired with coast 1
+
+        Pairs
+        setup  log      coasts   section  shared speeds  wind (m/s)
+        plain  old.csv  1 and 3  west     15.5-18.0 m/s
+
+        Estimates, with 95% margins
+        setup  pairs  rolling (Crr)  air (CdA, m²)
+        plain      1  -              -              no estimate: it needs 3 pairs
+
+        """,
+    }
+
+    expect run_command("gps.csv old.csv {inputs} --max-bend 180") == CommandResult {
       stdout: """
         Stretches of gps.csv
         from (s)  to (s)  verdict   detail
@@ -1120,5 +1177,70 @@ test "a light wind on a gentle bend doesn't pass for the car's resistance" with 
 
         """,
     }
+  })
+}
+
+test "--max-bend sets the greatest bend in a pair, and can't be below 0" with scenarios {
+  draft = strip.draft(
+    [
+      outbound(0, 16, 20.0, 150.0),
+      inbound(100, 16, 20.0, 450.0),
+      outbound(200, 20, 16.0, 550.0),
+      inbound(300, 20, 16.0, 850.0),
+    ],
+    has_halves: true,
+  )
+  with_track(kinks.road_text("strip"), () => {
+    write_file("log.csv", kinks.follow(draft).text())
+    expect run_command("log.csv {inputs}") == CommandResult {
+      stdout: """
+        Stretches of log.csv
+        from (s)  to (s)  verdict   detail
+               0      16  coast 1   plain, outbound on strip, 17.6-20.0 m/s; paired with coast 2
+              16     100  rejected  gap in the speed readings
+             100     116  coast 2   plain, inbound on strip, 17.6-20.0 m/s; paired with coast 1
+             116     200  rejected  gap in the speed readings
+             200     220  coast 3   plain, outbound on strip, 13.8-16.0 m/s; unpaired: the road bends too much
+             220     300  rejected  gap in the speed readings
+             300     320  coast 4   plain, inbound on strip, 13.8-16.0 m/s; unpaired: the road bends too much
+
+        Pairs
+        setup  log      coasts   section  shared speeds  wind (m/s)
+        plain  log.csv  1 and 2  strip    17.6-20.0 m/s
+
+        Estimates, with 95% margins
+        setup  pairs  rolling (Crr)  air (CdA, m²)
+        plain      1  -              -              no estimate: it needs 3 pairs
+
+        """,
+    }
+
+    expect run_command("log.csv {inputs} --max-bend 4") == CommandResult {
+      stdout: """
+        Stretches of log.csv
+        from (s)  to (s)  verdict   detail
+               0      16  coast 1   plain, outbound on strip, 17.6-20.0 m/s; paired with coast 2
+              16     100  rejected  gap in the speed readings
+             100     116  coast 2   plain, inbound on strip, 17.6-20.0 m/s; paired with coast 1
+             116     200  rejected  gap in the speed readings
+             200     220  coast 3   plain, outbound on strip, 13.8-16.0 m/s; paired with coast 4
+             220     300  rejected  gap in the speed readings
+             300     320  coast 4   plain, inbound on strip, 13.8-16.0 m/s; paired with coast 3
+
+        Pairs
+        setup  log      coasts   section  shared speeds  wind (m/s)
+        plain  log.csv  1 and 2  strip    17.6-20.0 m/s
+        plain  log.csv  3 and 4  strip    13.8-16.0 m/s
+
+        Estimates, with 95% margins
+        setup  pairs  rolling (Crr)  air (CdA, m²)
+        plain      2  -              -              no estimate: it needs 3 pairs
+
+        """,
+    }
+
+    expect run_command("log.csv {inputs} --max-bend 0").stdout.contains("Pairs\nnone")
+    refused = run_command("log.csv {inputs} --max-bend -0.1")
+    expect refused.exit_code == 2 and refused.stderr.contains("--max-bend: can't be below 0")
   })
 }

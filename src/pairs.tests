@@ -1,5 +1,6 @@
 import ./channel { Seconds, Span }
 import ./coasts { Direction }
+import ./fixtures { mapped_road }
 
 // A coast that lasts for the given minute.
 fn coast(minute: Int, direction: Direction, high: F64 = 20.0, low: F64 = 14.0) -> Coast {
@@ -16,7 +17,7 @@ fn coast(minute: Int, direction: Direction, high: F64 = 20.0, low: F64 = 14.0) -
 }
 
 fn chosen(coasts: [Coast]) -> List<(Int, Int)> {
-  choose(coasts, Criteria {}).map(pair => (Int(pair.first), Int(pair.second))).sorted()
+  choose(coasts, [], Criteria {}).map(pair => (Int(pair.first), Int(pair.second))).sorted()
 }
 
 expect chosen([]).is_empty()
@@ -39,13 +40,13 @@ test "any one difference keeps two coasts apart, and is given as the reason" {
   )
   runs = [coast(0, :outbound), other]
   expect chosen(runs).is_empty()
-  expect nearest_miss(runs, each(0, 1), Criteria {}) == miss
+  expect nearest_miss(runs, each(0, 1), [], Criteria {}) == miss
 }
 
 test "a coast whose only partner is used says so" {
   runs = [coast(0, :outbound), coast(2, :inbound), coast(4, :outbound), coast(30, :inbound)]
   expect chosen(runs) == [(0, 1)]
-  expect nearest_miss(runs, 2, Criteria {}) == :partners_taken
+  expect nearest_miss(runs, 2, [], Criteria {}) == :partners_taken
 }
 
 test "coasts are paired right at the limits" {
@@ -79,4 +80,37 @@ test "when a run is cut in two, the larger part is paired" {
     coast(3, :inbound, 20.0, 14.0),
   ]
   expect chosen(runs) == [(0, 2)]
+}
+
+// It runs north for a kilometre, and then north-east.
+fn kinked_road() -> List<Section> {
+  mapped_road([
+    ("straight", 0.0, 0.0, 0.0),
+    ("straight", 1000.0, 0.0, 1000.0),
+    ("straight", 2000.0, 707.0, 1707.0),
+  ])
+}
+
+fn Coast.up_to(self, high: F64) -> Coast { Coast { ..self, positions: Range { low: 0.0, high } } }
+
+test "a bend that either coast covers keeps them apart, unless it's allowed" {
+  (out, back) = each((2000.0, 1000.0), (1000.0, 2000.0))
+  runs = [coast(0, :outbound).up_to(out), coast(2, :inbound).up_to(back)]
+  expect choose(runs, kinked_road(), Criteria { max_bend: 44.99 }).is_empty()
+  expect choose(runs, kinked_road(), Criteria { max_bend: 45.01 }).size == 1
+}
+
+test "a bend is a nearer miss than a long wait, and a partner that's taken is nearer still" {
+  (bent, late) = (coast(2, :inbound).up_to(2000.0), coast(30, :inbound).up_to(2000.0))
+  (others, miss) = each<(List<Coast>, Miss)>(
+    ([late], :too_long_apart),
+    ([bent, late], :bend),
+    ([bent, coast(4, :inbound), late], :partners_taken),
+  )
+  expect nearest_miss([coast(0, :outbound)] + others, 0, kinked_road(), Criteria {}) == miss
+}
+
+test "a coast passes over a neighbour that spans a bend, for one that doesn't" {
+  runs = [coast(0, :outbound), coast(2, :inbound).up_to(2000.0), coast(4, :inbound, 15.5)]
+  expect choose(runs, kinked_road(), Criteria { max_bend: 0.0 }) == [Pair { first: 0, second: 2 }]
 }

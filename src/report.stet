@@ -42,25 +42,26 @@ fn miss_text(miss: Miss) -> Str {
     :other_road => "no opposite coast covers this piece of road"
     :other_speeds => "no opposite coast shares enough of its speeds"
     :too_long_apart => "no matching coast is near enough in time"
+    :bend => "the road bends too much"
     :partners_taken => "every matching coast is in another pair"
   }
 }
 
-fn pairing_text(session: Session, coast: Size, criteria: Criteria) -> Text {
+fn pairing_text(session: Session, coast: Size) -> Text {
   pair = session.pairs.first_where(pair => pair.has(coast))
-    else return "unpaired: {miss_text(pairs.nearest_miss(session.coasts, coast, criteria))}"
+    else return "unpaired: {miss_text(session.misses[coast])}"
   partner = if pair.first == coast { pair.second } else { pair.first }
   "paired with coast {partner + 1}"
 }
 
-fn stretches_table(session: Session, criteria: Criteria) -> Text {
+fn stretches_table(session: Session) -> Text {
   var rows: List<List<Text>> = [["from (s)", "to (s)", "verdict", "detail"]], coast_count = 0
   for stretch in session.stretches {
     span = stretch.span()
     times: List<Text> = [seconds_text(span.from), seconds_text(span.to)]
     match stretch {
       :accepted(coast) => {
-        detail = "{coast_text(coast)}; {pairing_text(session, coast_count, criteria)}"
+        detail = "{coast_text(coast)}; {pairing_text(session, coast_count)}"
         coast_count += 1
         rows.push(times + ["coast {coast_count}", detail])
       }
@@ -144,7 +145,7 @@ pub fn render(logbook: Logbook, findings: [Finding], criteria: Criteria) -> Text
   var parts = sessions.map(session => {
     name = printf.replace_control_chars(session.name)
     dropped = if session.spikes_dropped is some(count) { "Spikes dropped: {count}\n" } else { "" }
-    "Stretches of {name}\n{stretches_table(session, criteria)}{dropped}"
+    "Stretches of {name}\n{stretches_table(session)}{dropped}"
   })
 
   parts.push("Pairs\n{pairs_table(sessions, findings)}")

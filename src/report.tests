@@ -20,6 +20,7 @@ test miss_text {
   :other_road     => "no opposite coast covers this piece of road"
   :other_speeds   => "no opposite coast shares enough of its speeds"
   :too_long_apart => "no matching coast is near enough in time"
+  :bend           => "the road bends too much"
   :partners_taken => "every matching coast is in another pair"
 }
 

@@ -1,5 +1,5 @@
 // The surveyed test sections of the road. A position is a distance along the road, in metres.
-import ./globe { Coordinate, Place }
+import ./globe { Arc, Coordinate, Place }
 import ./sheet { Mistake, Sheet }
 
 // `place` is none unless the road's coordinates were needed.
@@ -44,6 +44,21 @@ pub fn Section.grade_between(self, a: F64, b: F64) -> F64 {
   piece = @piece_at(a)
   if piece == @piece_at(b) { return @grade_of(piece) }
   (@elevation_at(b) - @elevation_at(a)) / (b - a)
+}
+
+fn Section.place_at(self, position: F64) -> Place {
+  piece = @piece_at(position)
+  (before, after) = (@marks[piece], @marks[piece + 1])
+  (some(from), some(to)) = (before.place, after.place) else panic("the road has coordinates")
+  if position == after.position { return to }
+  Arc(from, to).place_at((position - before.position) / (after.position - before.position))
+}
+
+// Returns the degrees between the straight lines to and from the point halfway. They're rounded, so
+// that a straight road has no bend at all. The road's coordinates have to have been read.
+pub fn Section.bend_between(self, low: F64, high: F64) -> F64 {
+  middle = @place_at(low / 2.0 + high / 2.0)
+  Arc(@place_at(low), middle).turn_into(Arc(middle, @place_at(high))).round_to(6)
 }
 
 fn read_place(row: Sheet) -> Place {

@@ -1,3 +1,5 @@
+import ./fixtures { mapped_road }
+
 const header = "section,position,elevation\n"
 
 test "sections are put in order, and may touch" {
@@ -97,4 +99,44 @@ test "a road with positions has its coordinates checked when they're needed" {
   )
   text = "section,position,elevation,latitude,longitude\na,0,0,0,2\na,50,0,{cells}\n"
   expect parse(text, needs_places: true) fails Mistake { line: 3, message }
+}
+
+type Metres = Int where -500 <= it <= 500
+type Percent = Int where 0 <= it <= 100
+
+// Rows are 100 apart by position, whatever they are on the ground. Each is metres east and north.
+fn section_through(rows: [(F64, F64)]) -> Section {
+  mapped_road(List.filled_by(rows.size, i => ("a"[..], 100.0 * F64(i), rows[i].0, rows[i].1)))[0]
+}
+
+fn plain_point(rows: [(F64, F64)], position: F64) -> (F64, F64) {
+  at = (position / 100.0).floor().to_int_clamped(0, rows.size - 2)
+  (from, to, share) = (rows[at], rows[at + 1], position / 100.0 - F64(at))
+  (from.0 + share * (to.0 - from.0), from.1 + share * (to.1 - from.1))
+}
+
+test "a bend is the change of bearing on a flat map, between any two positions" (
+  easts: [Metres; 5],
+  from: Percent,
+  length: Percent,
+) {
+  rows = List.filled_by(5, i => (F64(easts[i]), 80.0 * F64(i)))
+  (low, high) = (F64(from), F64(from + 30) + 2.7 * F64(length))
+  [a, b, c] = [low, (low + high) / 2.0, high].map(position => plain_point(rows, position))
+    else panic("there are three")
+  turn = (c.0 - b.0).atan2(c.1 - b.1) - (b.0 - a.0).atan2(b.1 - a.1)
+  expect section_through(rows).bend_between(low, high).is_near(turn.abs().to_degrees(), 0.0001)
+}
+
+test "a straight road has no bend at all, wherever it is" {
+  rows = each("a,-34.9,138.6,0\na,-34.89,138.61,0", "a,64,179.99,0\na,64.01,-179.99,0")
+  section = parse("section,latitude,longitude,elevation\n{rows}")[0]
+  expect section.bend_between(F64(each(0..10)) * 31.7, F64(each(10..20)) * 33.1) == 0.0
+}
+
+test "a road that comes back to where it was bends by 180 degrees, and no more" {
+  lap = [(0.0, 0.0), (0.0, 90.0), (70.0, 50.0), (0.0, 0.0)]
+  (rows, end) =
+    each((lap[..] + [], 300.0), (lap[..] + [(0.0, 90.0), (0.0, 180.0), (0.0, 270.0)], 600.0))
+  expect section_through(rows).bend_between(0.0, end) == 180.0
 }

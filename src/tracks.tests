@@ -58,6 +58,23 @@ const lap_rows: List<(F64, F64)> = [
   (-34.900000, 138.600000),
 ]
 
+const kink_rows: List<(F64, F64)> = [
+  (-34.900000, 138.600000),
+  (-34.900000, 138.601097),
+  (-34.900000, 138.602193),
+  (-34.900000, 138.603290),
+  (-34.899961, 138.604385),
+  (-34.899922, 138.605481),
+  (-34.899882, 138.606576),
+  (-34.899843, 138.607672),
+  (-34.899749, 138.608762),
+  (-34.899655, 138.609853),
+  (-34.899561, 138.610943),
+]
+
+// A kilometre that turns to the left by 2.5° at 300 m, and by 3.5° at 700 m.
+pub const kinks = Track { spacing: 100.0, rows: kink_rows }
+
 // A kilometre that curves gently to the left.
 pub const bend = Track { spacing: 100.0, rows: bend_rows }
 
