@@ -1244,3 +1244,60 @@ test "--max-bend sets the greatest bend in a pair, and can't be below 0" with sc
     expect refused.exit_code == 2 and refused.stderr.contains("--max-bend: can't be below 0")
   })
 }
+
+test "a strong steady wind doesn't pass for drag" with scenarios {
+  var rolls = List<strip.Roll>()
+  for i, speed in [10, 10, 8, 8, 6, 6] {
+    (out, back) = if speed == 6 { (26, 46) } else { (44, 64) }
+    (start, reach) = (Seconds(400 * i), 15.0 * F64(speed))
+    rolls.push(outbound(start, out, F64(speed), 500.0 - reach))
+    rolls.push(inbound(start + 100, back, F64(speed), 500.0 + reach))
+  }
+
+  with_track(strip.road_text, () => {
+    write_file("log.csv", strip.draft(rolls, wind: 9.0).text())
+    expect run_command("log.csv {inputs}") == CommandResult {
+      stdout: """
+        Stretches of log.csv
+        from (s)  to (s)  verdict   detail
+               0      44  coast 1   plain, outbound on strip, 4.6-10.0 m/s; paired with coast 2
+              44     100  rejected  gap in the speed readings
+             100     164  coast 2   plain, inbound on strip, 6.9-10.0 m/s; paired with coast 1
+             164     400  rejected  gap in the speed readings
+             400     444  coast 3   plain, outbound on strip, 4.6-10.0 m/s; paired with coast 4
+             444     500  rejected  gap in the speed readings
+             500     564  coast 4   plain, inbound on strip, 6.9-10.0 m/s; paired with coast 3
+             564     800  rejected  gap in the speed readings
+             800     844  coast 5   plain, outbound on strip, 3.3-8.0 m/s; paired with coast 6
+             844     900  rejected  gap in the speed readings
+             900     964  coast 6   plain, inbound on strip, 5.0-8.0 m/s; paired with coast 5
+             964    1200  rejected  gap in the speed readings
+            1200    1244  coast 7   plain, outbound on strip, 3.3-8.0 m/s; paired with coast 8
+            1244    1300  rejected  gap in the speed readings
+            1300    1364  coast 8   plain, inbound on strip, 5.0-8.0 m/s; paired with coast 7
+            1364    1600  rejected  gap in the speed readings
+            1600    1626  coast 9   plain, outbound on strip, 3.4-6.0 m/s; paired with coast 10
+            1626    1700  rejected  gap in the speed readings
+            1700    1746  coast 10  plain, inbound on strip, 4.0-6.0 m/s; paired with coast 9
+            1746    2000  rejected  gap in the speed readings
+            2000    2026  coast 11  plain, outbound on strip, 3.4-6.0 m/s; paired with coast 12
+            2026    2100  rejected  gap in the speed readings
+            2100    2146  coast 12  plain, inbound on strip, 4.0-6.0 m/s; paired with coast 11
+
+        Pairs
+        setup  log      coasts     section  shared speeds  wind (m/s)
+        plain  log.csv  1 and 2    strip     6.9-10.0 m/s
+        plain  log.csv  3 and 4    strip     6.9-10.0 m/s
+        plain  log.csv  5 and 6    strip      5.0-8.0 m/s
+        plain  log.csv  7 and 8    strip      5.0-8.0 m/s
+        plain  log.csv  9 and 10   strip      4.0-6.0 m/s
+        plain  log.csv  11 and 12  strip      4.0-6.0 m/s
+
+        Estimates, with 95% margins
+        setup  pairs  rolling (Crr)  air (CdA, m²)
+        plain      6  -              -              no estimate: the wind is too strong for its speeds
+
+        """,
+    }
+  })
+}
