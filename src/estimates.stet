@@ -75,6 +75,13 @@ pub fn estimate(
       and found.cda.margin <= found.cda.value * (criteria.max_margin / 100.0)
   }
 
+  // Each pair has a wind, and none is over half of the fastest speed that any pair shares.
+  claim if result is :estimated(found) {
+    found.winds.size == measurements.size and every wind in found.winds {
+      any fast in measurements { wind.abs() <= fast.speeds.high / 2.0 }
+    }
+  }
+
   // The harm: whatever the options, no figure rests on one pair, or is zero, negative or NaN.
   claim if result is :estimated(found) {
     measurements.size > 1 and found.crr.value > 0.0 and found.cda.value > 0.0
