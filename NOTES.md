@@ -25,6 +25,7 @@
 11. No reading is dropped unless it's a spike.
 12. Without `--drop-spikes`, nothing is dropped, and the report doesn't mention spikes.
 13. No pair in a log of fixes spans a bend of over `--max-bend`.
+14. No estimate rests on a pair whose wind is over half of its setup's highest shared speed.
 
 ## Other rules that a user would notice
 - Power, braking or steering in one reading spoils the time back to that channel's reading before,
@@ -67,7 +68,7 @@
   of a degree. It's 180° if the middle point is at the same place as either of the others.
 - A run that's cut in two by a gap or a tap of the brake is two coasts, and each may be paired.
 - A setup with no estimate gives one reason. Too few pairs comes first, then too few runs, then too
-  narrow a span of speeds.
+  narrow a span of speeds. Too strong a wind comes last of all.
 - A setup gets no estimate if it would take over 30 m/s of wind to explain one of its pairs.
 - An empty or NaN value is a missing reading. So is a latitude with no longitude at the same time,
   or the reverse, and a fix of exactly 0, 0. Those still have to be in range, and in order of time.

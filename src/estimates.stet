@@ -1,4 +1,5 @@
 // Decides whether a setup's pairs are evidence enough, and if so gives its coefficients.
+import ./coasts { Range }
 import ./criteria { Criteria }
 import ./fit
 import ./forces { Measurement, gravity }
@@ -22,6 +23,7 @@ pub type Shortfall =
   | narrow_speeds(F64)  // Only a range of speeds can tell rolling from air resistance.
   | implausible
   | too_uncertain
+  | strong_wind  // Such a wind can pass for drag, in a way that all the pairs agree on.
 
 pub type Outcome = estimated(Estimate) | withheld(Shortfall)
 
@@ -43,15 +45,14 @@ fn Figure.is_sure(self, criteria: Criteria) -> Bool {
   @value.is_finite() and @margin <= @value * (criteria.max_margin / 100.0)
 }
 
-fn speed_span(measurements: [Measurement]) -> F64 {
+fn speed_range(measurements: [Measurement]) -> Range {
   require not measurements.is_empty()
-  claim any fast in measurements {
-    any slow in measurements { identical(result, fast.speeds.high - slow.speeds.low) }
-  }
+  claim any fast in measurements { identical(result.high, fast.speeds.high) }
+  claim any slow in measurements { identical(result.low, slow.speeds.low) }
 
   fastest = measurements.max_by(pair => pair.speeds.high) else panic("there is a pair")
   slowest = measurements.min_by(pair => pair.speeds.low) else panic("there is a pair")
-  fastest.speeds.high - slowest.speeds.low
+  Range { low: slowest.speeds.low, high: fastest.speeds.high }
 }
 
 // Takes a measurement for each of the setup's pairs, which come from at least `runs` runs each way.
@@ -89,7 +90,8 @@ pub fn estimate(
 
   if measurements.size < criteria.min_pairs { return :withheld(:too_few_pairs) }
   if runs < criteria.min_pairs { return :withheld(:too_few_runs(runs)) }
-  span = speed_span(measurements)
+  speeds = speed_range(measurements)
+  span = speeds.width()
   if not (span >= criteria.min_span) { return :withheld(:narrow_speeds(span)) }
 
   solved = fit.solve(measurements) else return :withheld(:implausible)
@@ -107,5 +109,9 @@ pub fn estimate(
 
   if not (crr.value > 0.0 and cda.value > 0.0) { return :withheld(:implausible) }
   if not (crr.is_sure(criteria) and cda.is_sure(criteria)) { return :withheld(:too_uncertain) }
+  if not solved.winds.all(wind => wind.abs() <= speeds.high / 2.0) {
+    return :withheld(:strong_wind)
+  }
+
   :estimated(Estimate { crr, cda, winds: solved.winds })
 }

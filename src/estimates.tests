@@ -65,6 +65,21 @@ test "pairs that nothing fits give no estimate" {
   expect outcome_of(pairs) == :withheld(:implausible)
 }
 
+test "any one pair's wind may be up to half of the fastest pair's speed, either way" {
+  var pairs =
+    Car {}.measurements(there_and_back([19.0], wind: each(-6.0, 6.0))) + pairs_from([25.0, 13.0])
+  :estimated(found) = outcome_of(pairs) else panic("expected an estimate")
+  for edit pair in pairs { pair.speeds = Range { low: 3.0, high: 9.0 } }
+  pairs[2].speeds.high = 2.0 * found.winds[0].abs()
+  expect outcome_of(pairs) == :estimated(found)
+
+  pairs[2].speeds.high -= 0.000001
+  expect outcome_of(pairs) == :withheld(:strong_wind)
+
+  // Any other reason comes first.
+  expect outcome_of(pairs, Criteria { max_margin: 0.000001 }) == :withheld(:too_uncertain)
+}
+
 // The jackknife of a mean is its usual standard error. For 1, 2 and 6, that's the root of 7/3.
 expect margin_of([4.0, 3.5, 1.5]).is_near(4.303 * 1.527525, 0.0001)
 expect t_value(11).is_near(2.201, 0.01) and t_value(60).is_near(2.0, 0.01)

@@ -88,6 +88,8 @@ fn line_through(samples: [Sample]) -> Line {
 
 // Returns none if no positive drag and steady winds account for the measurements.
 pub fn solve(measurements: [Measurement]) -> Fit? {
+  claim if result is some(fit) { fit.winds.size == measurements.size }
+
   var line = line_through(samples_of(measurements, List.filled(measurements.size, 0.0)))
   for _ in 0..max_rounds {
     var winds = List<F64>()

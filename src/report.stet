@@ -114,6 +114,7 @@ fn shortfall_text(shortfall: Shortfall, criteria: Criteria) -> Text {
     }
     :implausible => "no positive resistances and steady winds fit its pairs"
     :too_uncertain => "the margin of error is over {criteria.max_margin}%"
+    :strong_wind => "the wind is too strong for its speeds"
   }
 }
 

@@ -32,6 +32,7 @@ test shortfall_text {
   :narrow_speeds(6.0), strict => "its speeds span 6.00 m/s, and it needs 7.5"
   :implausible, strict        => "no positive resistances and steady winds fit its pairs"
   :too_uncertain, strict      => "the margin of error is over 20%"
+  :strong_wind, strict        => "the wind is too strong for its speeds"
 }
 
 test "a span that's too narrow never reads as wide enough" {
