@@ -1301,3 +1301,39 @@ test "a strong steady wind doesn't pass for drag" with scenarios {
     }
   })
 }
+
+// The brake is tapped at 12.2 s, and the motor at 25.2 s. No reading of either shows it. A lighter
+// tap of the brake at 32.2 s can't be told from noise.
+fn tapped_run() -> Draft {
+  strip.draft_by([outbound(0, 40, 22.0, 50.0)], 20, car => match car.tick {
+    1220..1260 => car.slowing() + 2.0
+    2520..2560 => car.slowing() - 2.25
+    3220..3260 => car.slowing() + 1.25
+    else => car.slowing()
+  })
+}
+
+test "braking or power that falls between its own readings is cut out" with scenarios {
+  with_track(strip.road_text, () => {
+    write_file("log.csv", tapped_run().text())
+    expect run_command("log.csv {inputs}") == CommandResult {
+      stdout: """
+        Stretches of log.csv
+        from (s)  to (s)  verdict   detail
+               0      12  coast 1   plain, outbound on strip, 20.0-22.0 m/s; unpaired: no opposite coast has this setup
+              12      13  rejected  speed changes too fast for a coast
+              13      25  coast 2   plain, outbound on strip, 17.2-19.0 m/s; unpaired: no opposite coast has this setup
+              25      26  rejected  speed changes too fast for a coast
+              26      40  coast 3   plain, outbound on strip, 15.7-18.0 m/s; unpaired: no opposite coast has this setup
+
+        Pairs
+        none
+
+        Estimates, with 95% margins
+        setup  pairs  rolling (Crr)  air (CdA, m²)
+        plain      0  -              -              no estimate: it needs 3 pairs
+
+        """,
+    }
+  })
+}
