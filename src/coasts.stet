@@ -6,6 +6,7 @@ import ./road { Section }
 import ./segments {
   Obstacle, Segment, has_fixes_on, is_clean, is_fast_enough, is_sound, is_steady, shows, stays_on,
 }
+import ./taps { hides_no_tap }
 
 // How far the change in position may differ from the distance that the speeds add up to, as a
 // share of that distance. It catches a speed that's logged in km/h, or a position in feet.
@@ -306,6 +307,11 @@ pub fn find(log: TestLog, sections: [Section], criteria: Criteria) -> List<Stret
           if span.from <= brake.time <= span.to { brake.value == 0.0 }
         })
     }
+  }
+
+  // Nor does the speed show any that fell between those readings.
+  claim every stretch in result {
+    if stretch is :accepted(coast) { hides_no_tap(log, coast.span, criteria) }
   }
 
   claim every i in 1..result.size { result[i - 1].span().to == result[i].span().from }
