@@ -1,13 +1,8 @@
 # Notes
 
-## Open question
-- Should `--drop-spikes` drop a lone reading of power or braking from a coast? Its ticket's words
-  cover both channels, but such a reading can't be told from a real tap of the pedal, and rule 1
-  outranks the ticket. So it's kept wherever an accepted coast would otherwise have any of the time
-  that it spoils. Elsewhere it's dropped and counted.
-
 ## Rules that must always hold
-1. No accepted coast contains motor power or braking, even with `--drop-spikes`.
+1. No accepted coast contains motor power or braking, even with `--drop-spikes`. A lone reading of
+   either is never dropped to make a coast.
 2. No accepted coast contains a long gap in any channel, or a position that sticks for as long.
    Nor does it contain a speed that stays the same for longer than `--max-hold`.
 3. Every moment of a log is in exactly one stretch, and a rejected stretch says why.
@@ -26,6 +21,7 @@
 12. Without `--drop-spikes`, nothing is dropped, and the report doesn't mention spikes.
 13. No pair in a log of fixes spans a bend of over `--max-bend`.
 14. No estimate rests on a pair whose wind is over half of its setup's highest shared speed.
+15. No accepted coast contains a change of speed that shows a tap between a pedal's readings.
 
 ## Other rules that a user would notice
 - Power, braking or steering in one reading spoils the time back to that channel's reading before,
@@ -33,7 +29,8 @@
 - The stretches go from a log's first sensor reading to its last, so a log of one instant has none.
 - A rejected stretch gives one reason, the first of: a gap, a pit change, power, braking, turning,
   too slow, too far from the road, off a section, a jump in position, a jump in speed, a stuck
-  position, a stuck speed. A new stretch begins when the reason changes.
+  position, a stuck speed, a tap that only the speed shows. A new stretch begins when the reason
+  changes.
 - A fix that's too far from the road, or beyond its section's first or last row, spoils the time
   back to the fix before and on to the one after. Two neighbouring fixes spoil the time between them
   if they're on different sections, or jump. Each step between speed readings is judged whole.
@@ -49,13 +46,14 @@
   speed.
 - A jump in speed is a change between two readings of more than `--speed-noise`, plus 1.5 m/s for
   each second between them.
+- A change of speed within 1 nm/s of the limit for a tap is a tie, and so no tap.
 - A spike is a reading whose two neighbours in its channel are at most `--max-gap` apart. A speed is
   a jump from each of them, and they're no jump from each other. Steering, power or braking is
   beyond what a coast allows, on either side of 0, and both neighbours are within that.
 - Spikes are found in order of time. The reading just after one is never a spike, nor is a channel's
   first or last. Missing readings aren't neighbours. Positions, fixes and setups have no spikes.
-- A dropped spike is a missing reading, so the holds on either side of it may become one. Files are
-  checked before anything is dropped.
+- A dropped spike is a missing reading, so the holds on either side of it may become one. Taps are
+  looked for among the readings that are left. Files are checked before anything is dropped.
 - With `--drop-spikes`, the line under a log's stretches counts all of its dropped readings, in a
   coast or not, even if there are none.
 - A coast is rejected if its change in position is over 10% off the distance that its speeds give.

@@ -260,6 +260,7 @@ pub fn Coast.as_read(self, log: TestLog, sections: [Section]) -> Coast {
 fn review(log: TestLog, segment: Segment, sections: [Section], criteria: Criteria) -> Stretch {
   proved require is_sound(log, segment, sections, criteria)
   claim result.span() == segment.span
+  claim if result is :accepted(_) { segment.state is :rolling(..) }
   claim if result is :accepted(coast) { coast.is_true_to(log, sections, criteria) }
   claim if result is :rejected(span, reason) { reason.is_true_of(span, log, sections, criteria) }
 

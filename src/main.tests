@@ -1305,12 +1305,18 @@ test "a strong steady wind doesn't pass for drag" with scenarios {
 // The brake is tapped at 12.2 s, and the motor at 25.2 s. No reading of either shows it. A lighter
 // tap of the brake at 32.2 s can't be told from noise.
 fn tapped_run() -> Draft {
-  strip.draft_by([outbound(0, 40, 22.0, 50.0)], 20, car => match car.tick {
-    1220..1260 => car.slowing() + 2.0
-    2520..2560 => car.slowing() - 2.25
-    3220..3260 => car.slowing() + 1.25
-    else => car.slowing()
-  })
+  var draft = strip.draft_by([outbound(0, 40, 22.0, 50.0)], 20, car => car.slowing())
+  for edit row in draft.rows {
+    if row.channel != "speed" { continue }
+    speed = row.value.to_float() else panic("a draft has numbers")
+    change = [(12.2, -0.8), (25.2, 0.9), (32.2, -0.5)].sum(((start, whole)) => {
+      whole * ((F64(row.time) - start) / 0.4).clamp(0.0, 1.0)
+    })
+
+    row.value = (speed + change).to_fixed(3)
+  }
+
+  draft
 }
 
 test "braking or power that falls between its own readings is cut out" with scenarios {

@@ -27,6 +27,7 @@ fn reason_text(reason: Reason) -> Text {
     :blocked(:speed_jump) => "sudden jump in speed"
     :blocked(:stuck_position) => "position isn't changing"
     :blocked(:stuck_speed) => "speed isn't changing"
+    :blocked(:unread_tap) => "speed changes too fast for a coast"
     :too_short => "too short"
     :distance_mismatch => "speed and position disagree about the distance"
   }

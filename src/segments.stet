@@ -6,6 +6,7 @@ import ./criteria { Criteria }
 import ./logs { Sensor, TestLog, has_setup }
 import ./road { Section }
 import ./route { Placement }
+import ./taps { Taps, hides_no_tap }
 
 // m/s². Drag and a steep hill together stay under this, so anything more is a glitch or a knock.
 const max_coasting_acceleration = 1.5
@@ -24,6 +25,7 @@ pub type Obstacle =
   | speed_jump
   | stuck_position
   | stuck_speed
+  | unread_tap
 
 pub type State = rolling(setup: Text, section: Size) | blocked(Obstacle)
 pub data Segment { span: Span, state: State }
@@ -124,6 +126,7 @@ pub spec fn shows(
     }
     :stuck_position => not is_fresh(log.position.readings, span, criteria.max_gap)
     :stuck_speed => not is_fresh(speeds, span, criteria.max_hold)
+    :unread_tap => not hides_no_tap(log, span, criteria)
   }
 }
 
@@ -204,9 +207,10 @@ fn has_speed_jump(log: TestLog, step: Span, criteria: Criteria) -> Bool {
   false
 }
 
-fn judge(log: TestLog, step: Span, sections: [Section], criteria: Criteria) -> State {
-  proved require log.is_step(step.from, step.to)
+fn judge(log: TestLog, taps: Taps, step: Span, sections: [Section], criteria: Criteria) -> State {
+  proved require log.is_step(step.from, step.to), taps.are_of(log, criteria)
   claim is_sound(log, Segment { span: step, state: result }, sections, criteria)
+  claim if result is :rolling(..) { hides_no_tap(log, step, criteria) }
 
   if Sensor.all.first_where(sensor => not log.channel(sensor).covers(step, criteria.max_gap))
       is some(silent) {
@@ -224,6 +228,7 @@ fn judge(log: TestLog, step: Span, sections: [Section], criteria: Criteria) -> S
   if has_speed_jump(log, step, criteria) { return :blocked(:speed_jump) }
   if not log.position.keeps_changing(step, criteria.max_gap) { return :blocked(:stuck_position) }
   if not log.speed.keeps_changing(step, criteria.max_hold) { return :blocked(:stuck_speed) }
+  if taps.spoil(log, step) { return :blocked(:unread_tap) }
   :rolling(setup, section)
 }
 
@@ -248,6 +253,10 @@ proof fn join_sound(
 
 pub fn split(log: TestLog, sections: [Section], criteria: Criteria) -> List<Segment> {
   claim every segment in result { is_sound(log, segment, sections, criteria) }
+  claim every segment in result {
+    if segment.state is :rolling(..) { hides_no_tap(log, segment.span, criteria) }
+  }
+
   claim every i in 1..result.size { result[i - 1].span.to == result[i].span.from }
   claim every segment in result {
     log.reads_at(segment.span.from) and log.reads_at(segment.span.to)
@@ -261,14 +270,14 @@ pub fn split(log: TestLog, sections: [Section], criteria: Criteria) -> List<Segm
     }
   }
 
-  ticks = log.ticks()
+  (ticks, taps) = (log.ticks(), Taps(log, criteria))
   var segments = List<Segment>()
   for i in 1..ticks.size {
     invariant if segments.last() is some(last) { last.span.to == ticks[i - 1] }
     invariant if i > 1 { segments.size > 0 and segments[0].span.from == ticks[0] }
 
     var span = Span { from: ticks[i - 1], to: ticks[i] }
-    state = judge(log, span, sections, criteria)
+    state = judge(log, taps, span, sections, criteria)
     if segments.last() is some(last) and last.state == state {
       proof join_sound(log, last, span, sections, criteria)
       span = Span { from: last.span.from, to: span.to }

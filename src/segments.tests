@@ -134,6 +134,50 @@ test "a hold is measured whole, even where some of it has an earlier reason" {
   ]
 }
 
+// The speed is read ten times a second from 30 to 31 s, and the pedals only at either end.
+fn with_tenths(speeds: [F64]) -> Draft {
+  var draft = Draft()
+  draft.erase("brake", 30.5, 30.5)
+  for i, speed in speeds {
+    draft.set("speed", 30 + Seconds.units(i * 100_000), "{speed}")
+  }
+
+  draft
+}
+
+test "a change between a pedal's readings is a tap only if noise and drift can't explain it" {
+  // From 30.1 to 30.3 s, they allow 0.5 + 0.1 m/s. No two neighbours differ by nearly that much.
+  (first, last, is_tap) =
+    each((17.3, 16.7, false), (17.3, 16.699, true), (16.7, 17.3, false), (16.7, 17.301, true))
+  draft = with_tenths([17.0, first, 17.0, last, 16.96])
+  expect segments_of(draft)
+    == if is_tap { blocked_between(30, 31, :unread_tap) } else { [segment(0, 60, rolling)] }
+  expect segments_of(draft, Criteria { speed_noise: 0.501 }).size == 1
+}
+
+test "a fall is no tap if the brake is read at either speed or between them, nor a rise the power" {
+  (first, last, pedal) = each((17.4, 16.6, "brake"), (16.6, 17.4, "power"))
+  var draft = with_tenths([17.0, first, 17.0, last, 16.96])
+  channel = each("brake", "power")
+  draft.set(channel, each<Seconds>(30.1, 30.2, 30.3), "0")
+  expect (segments_of(draft).size == 1) == (channel == pedal)
+}
+
+test "a tap blocks each step that has any of the time between the pedal's readings" {
+  var draft = with_tenths([17.0, 17.4, 17.0, 16.6, 16.96])
+  draft.erase("brake", 30, 30)
+  draft.set("brake", 29.9, "0")
+  draft.set("brake", 30.35, "0")
+  expect segments_of(draft) == blocked_between(29.5, 30.4, :unread_tap)
+}
+
+test "a stuck speed is given before a tap" {
+  var draft = with_tenths([17.0, 17.0, 17.4, 17.0, 16.6])
+  draft.freeze("speed", 25, 30.2)
+  expect segments_of(draft)[1..3]
+    == [segment(25, 30.2, :blocked(:stuck_speed)), segment(30.2, 31, :blocked(:unread_tap))]
+}
+
 fn segments_on(sections: [Section], draft: Draft, max_offset: F64 = 15.0) -> List<Segment> {
   split(draft.log_on(sections), sections, Criteria { max_offset })
 }
@@ -202,6 +246,10 @@ test "a change in position is a jump only if the fixes' distance and offsets can
 
 fn number_in(row: Row) -> F64 {
   row.value.to_float() else panic("a sensor's row has a number")
+}
+
+fn decimal_in(row: Row) -> Seconds {
+  Seconds.from_float(number_in(row), :half_even) else panic("a draft's numbers are small")
 }
 
 // The channel's rows from the last that's no later than the step to the first that's no earlier.
@@ -279,6 +327,18 @@ fn plain_fault_in(fixes: [PlainFix]) -> Obstacle? {
   none
 }
 
+// Speeds are taken as decimals, so that a change that's just at the limit is exactly so.
+fn has_plain_tap(rows: [Row], pedal: Str, step: Span) -> Bool {
+  own = rows_around(rows, pedal, step)
+  any i in 1..own.size {
+    speeds = rows.filter(row => row.channel == "speed" and own[i - 1].time < row.time < own[i].time)
+    speeds.any(a => speeds.any(b => {
+      rise = decimal_in(b) - decimal_in(a)
+      a.time < b.time and (if pedal == "power" { rise } else { -rise }) * 2 > 1 + (b.time - a.time)
+    }))
+  }
+}
+
 fn plain_state(rows: [Row], step: Span) -> State {
   for sensor in Sensor.all {
     if has_gap(rows_around(rows, sensor.name, step)) { return :blocked(:gap(sensor)) }
@@ -318,6 +378,10 @@ fn plain_state(rows: [Row], step: Span) -> State {
 
   if has_gap(rows_around(new_values(rows, "speed"), "speed", step), 5) {
     return :blocked(:stuck_speed)
+  }
+
+  if has_plain_tap(rows, "brake", step) or has_plain_tap(rows, "power", step) {
+    return :blocked(:unread_tap)
   }
 
   :rolling(setup, fixes.first()?.section() else 0)
@@ -389,6 +453,28 @@ test "any spoiled log is cut just as the plain version cuts it" (
 ) {
   var draft = short_draft()
   for (fault, sensor, at) in faults.first_items(12) { draft.spoil(fault, sensor, at) }
+  expect segments_of(draft) == plain_segments(draft)
+}
+
+type Wobble = Int where -6 <= it <= 6
+
+test "however the speed wanders between the pedals' readings, the plain version agrees" (
+  wobbles: [Wobble; 30],
+  pedals: List<(Bool, Tenth)>,
+  faults: List<(Fault, Sensor, Tenth)>,
+) {
+  var draft = short_draft(), hundredths = 1980
+  draft.rows.retain(row => row.channel != "brake" or F64(row.time).floor() == F64(row.time))
+  for i, wobble in wobbles {
+    hundredths += 5 * wobble
+    draft.set("speed", 2 + Seconds.units(i * 100_000), "{F64(hundredths) / 100.0}")
+  }
+
+  for (is_brake, at) in pedals.first_items(6) {
+    draft.set(if is_brake { "brake" } else { "power" }, Seconds.units(at * 100_000), "0")
+  }
+
+  for (fault, sensor, at) in faults.first_items(2) { draft.spoil(fault, sensor, at) }
   expect segments_of(draft) == plain_segments(draft)
 }
 

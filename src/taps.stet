@@ -1,16 +1,39 @@
 // A pedal can be pressed and let go between two of its own readings. Then only the speed shows it.
-import ./channel { Reading, Span, Time }
+import ./channel { Channel, Reading, Span, Time }
 import ./criteria { Criteria }
 import ./logs { TestLog }
 
+// m/s². Drag and a slope seldom do more than this.
+const max_drift = 0.5
+
+// m/s. Rounding mustn't take a change that's just at the limit over it.
+const tie_margin = 1e-9
+
 // `sign` is the way that it changes the speed.
-pub table Pedal | sign: F64 {
-  power         | 1.0
-  brake         | -1.0
+table Pedal | sign: F64 {
+  power     | 1.0
+  brake     | -1.0
 }
 
-// Of two speeds that are read strictly between these times, the later has gone the pedal's way by
-// more than the noise, plus 0.5 m/s for each second between them. The 1e-9 allows for rounding.
+// How far the speed is the pedal's way, less 0.5 m/s for each second since `from`.
+spec fn level_of(speed: Reading, from: Time, pedal: Pedal) -> F64 {
+  pedal.sign * speed.value - 0.5 * F64(speed.time - from)
+}
+
+// Both speeds are read strictly between these times, and the later has gone the pedal's way by more
+// than the noise, plus 0.5 m/s for each second between them. The 1e-9 allows for rounding.
+spec fn is_tap(
+  a: Reading,
+  b: Reading,
+  from: Time,
+  to: Time,
+  pedal: Pedal,
+  criteria: Criteria,
+) -> Bool {
+  from < a.time < b.time < to
+    and level_of(b, from, pedal) - (criteria.speed_noise + 1e-9) > level_of(a, from, pedal)
+}
+
 spec fn shows_tap(
   speeds: [Reading],
   from: Time,
@@ -19,11 +42,7 @@ spec fn shows_tap(
   criteria: Criteria,
 ) -> Bool {
   any b in speeds {
-    any a in speeds {
-      from < a.time < b.time < to
-        and pedal.sign * b.value - 0.5 * F64(b.time - from) - (criteria.speed_noise + 1e-9)
-          > pedal.sign * a.value - 0.5 * F64(a.time - from)
-    }
+    any a in speeds { is_tap(a, b, from, to, pedal, criteria) }
   }
 }
 
@@ -46,4 +65,93 @@ spec fn is_untapped(
 pub spec fn hides_no_tap(log: TestLog, span: Span, criteria: Criteria) -> Bool {
   is_untapped(log.speed.readings, log.power.readings, :power, span, criteria)
     and is_untapped(log.speed.readings, log.brake.readings, :brake, span, criteria)
+}
+
+// Once the drift is taken off each speed, it only has to be compared with the least before it.
+fn has_tap(speed: Channel, between: Span, pedal: Pedal, criteria: Criteria) -> Bool {
+  claim result == shows_tap(speed.readings, between.from, between.to, pedal, criteria)
+
+  readings = speed.during(between)
+  var least = F64.infinity()
+  for done, reading in readings {
+    invariant least == F64.infinity() or any i in 0..done {
+      between.from < readings[i].time < between.to
+        and least == level_of(readings[i], between.from, pedal)
+    }
+
+    invariant every i in 0..done {
+      if between.from < readings[i].time < between.to {
+        not (level_of(readings[i], between.from, pedal) < least)
+      }
+    }
+
+    invariant every j in 0..done {
+      every i in 0..j {
+        not is_tap(readings[i], readings[j], between.from, between.to, pedal, criteria)
+      }
+    }
+
+    if reading.time == between.from or reading.time == between.to { continue }
+    level = pedal.sign * reading.value - max_drift * F64(reading.time - between.from)
+    if level - (criteria.speed_noise + tie_margin) > least { return true }
+    if level < least { least = level }
+  }
+
+  false
+}
+
+// Each mark says whether there's a tap between that reading and the one before.
+spec fn are_marks_of(
+  marks: [Bool],
+  speeds: [Reading],
+  readings: [Reading],
+  pedal: Pedal,
+  criteria: Criteria,
+) -> Bool {
+  marks.size == readings.size and every i in 1..readings.size {
+    marks[i] == shows_tap(speeds, readings[i - 1].time, readings[i].time, pedal, criteria)
+  }
+}
+
+fn mark(speed: Channel, channel: Channel, pedal: Pedal, criteria: Criteria) -> List<Bool> {
+  claim are_marks_of(result, speed.readings, channel.readings, pedal, criteria)
+
+  readings = channel.readings
+  var marks = List.filled(readings.size, false)
+  for i in 1..readings.size {
+    between = Span { from: readings[i - 1].time, to: readings[i].time }
+    marks[i] = has_tap(speed, between, pedal, criteria)
+  }
+
+  marks
+}
+
+fn is_marked_during(marks: [Bool], channel: Channel, span: Span) -> Bool {
+  (start, end) = channel.bounds(span)
+  any i in start + 1..end { marks[i] }
+}
+
+// A log's taps are found just once, since any number of steps may be between two readings.
+pub type Taps { power: List<Bool>, brake: List<Bool> }
+
+pub spec fn Taps.are_of(self, log: TestLog, criteria: Criteria) -> Bool {
+  are_marks_of(@power, log.speed.readings, log.power.readings, :power, criteria)
+    and are_marks_of(@brake, log.speed.readings, log.brake.readings, :brake, criteria)
+}
+
+pub fn Taps.new(log: TestLog, criteria: Criteria) -> Taps {
+  claim result.are_of(log, criteria)
+
+  Taps {
+    power: mark(log.speed, log.power, :power, criteria),
+    brake: mark(log.speed, log.brake, :brake, criteria),
+  }
+}
+
+pub fn Taps.spoil(self, log: TestLog, span: Span) -> Bool {
+  claim every criteria: Criteria {
+    if @are_of(log, criteria) { result == not hides_no_tap(log, span, criteria) }
+  }
+
+  is_marked_during(@power, log.power, span) or is_marked_during(@brake, log.brake, span)
 }
