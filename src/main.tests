@@ -1343,3 +1343,68 @@ test "braking or power that falls between its own readings is cut out" with scen
     }
   })
 }
+
+test "a position that wraps at the end of a lap doesn't turn its coast round" with scenarios {
+  rolls = [outbound(0, 42, 22.0, 1200.0), outbound(100, 42, 22.0, 400.0)]
+  var draft = strip.draft(rolls, has_halves: true)
+  draft.convert("position", position => position.floor_mod(1600.0))
+  with_track("section,position,elevation\nlap,0,20\nlap,1600,20\n", () => {
+    write_file("log.csv", draft.text())
+    expect run_command("log.csv {inputs}") == CommandResult {
+      stdout: """
+        Stretches of log.csv
+        from (s)  to (s)  verdict   detail
+               0      19  coast 1   plain, outbound on lap, 18.9-22.0 m/s; unpaired: no opposite coast has this setup
+              19      20  rejected  sudden jump in position
+              20      42  coast 2   plain, outbound on lap, 15.8-18.7 m/s; unpaired: no opposite coast has this setup
+              42     100  rejected  gap in the speed readings
+             100     142  coast 3   plain, outbound on lap, 15.8-22.0 m/s; unpaired: no opposite coast has this setup
+
+        Pairs
+        none
+
+        Estimates, with 95% margins
+        setup  pairs  rolling (Crr)  air (CdA, m²)
+        plain      0  -              -              no estimate: it needs 3 pairs
+
+        """,
+    }
+  })
+}
+
+test "a position or a fix that leaps along the road is cut out" with scenarios {
+  // The position at 18 s is 91 m on from the one before, and only 53 m from the one after.
+  var log = changed(brisk_run(32), [("position", 18, "490")])
+  log.convert("position", position => position.round())
+  gps = changed(strip.draft([inbound(0, 28, 18.0, 950.0)], has_halves: true), [
+    ("position", 14, "511"),
+  ])
+  straight = tracks.arc(0.0)
+  with_track(straight.road_text("strip"), () => {
+    write_file("log.csv", log.text())
+    write_file("gps.csv", straight.follow(gps).text())
+    expect run_command("log.csv gps.csv {inputs}") == CommandResult {
+      stdout: """
+        Stretches of log.csv
+        from (s)  to (s)  verdict   detail
+               0      17  coast 1   plain, outbound on strip, 19.2-22.0 m/s; unpaired: no opposite coast has this setup
+              17      18  rejected  sudden jump in position
+              18      32  rejected  speed and position disagree about the distance
+
+        Stretches of gps.csv
+        from (s)  to (s)  verdict   detail
+               0      13  coast 1   plain, inbound on strip, 16.3-18.0 m/s; unpaired: no opposite coast has this setup
+              13      15  rejected  sudden jump in position
+              15      28  coast 2   plain, inbound on strip, 14.6-16.1 m/s; unpaired: no opposite coast has this setup
+
+        Pairs
+        none
+
+        Estimates, with 95% margins
+        setup  pairs  rolling (Crr)  air (CdA, m²)
+        plain      0  -              -              no estimate: it needs 3 pairs
+
+        """,
+    }
+  })
+}
