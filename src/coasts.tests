@@ -100,3 +100,20 @@ test "a speed that's too high for the positions is caught, however high it is" {
   expect find(draft.log(), flat_road(), Criteria { max_hold: 60 })
     == [:rejected(minute, :distance_mismatch)]
 }
+
+type Lap = Int where 120 <= it <= 2000
+type Share = Int where 0 <= it <= 100
+
+test "wherever a lap's positions wrap, each coast goes the way that the car went" (
+  lap: Lap,
+  start: Share,
+  direction: Direction,
+) {
+  (length, sign) = (F64(lap), if direction == :outbound { 1.0 } else { -1.0 })
+  var draft = Draft()
+  draft.convert("position", position => {
+    (length * F64(start) / 100.0 + sign * position).floor_mod(length)
+  })
+
+  expect accepted(stretches_of(draft)).all(coast => coast.direction == direction)
+}

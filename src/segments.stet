@@ -81,6 +81,18 @@ pub spec fn has_steady_fixes(log: TestLog, span: Span, criteria: Criteria) -> Bo
   }
 }
 
+// No two neighbouring positions that have any of the span between them differ by more than 30 m,
+// plus 40 m for each second of the longest gap. The 1e-6 allows for rounding.
+pub spec fn has_no_leap(log: TestLog, span: Span, criteria: Criteria) -> Bool {
+  readings = log.position.readings
+  every i in 1..readings.size {
+    if readings[i - 1].time < span.to and span.from < readings[i].time {
+      (readings[i].value - readings[i - 1].value).abs()
+        <= 30.0 + 40.0 * F64(criteria.max_gap) + 1e-6
+    }
+  }
+}
+
 pub spec fn is_fast_enough(log: TestLog, span: Span, criteria: Criteria) -> Bool {
   every reading in log.speed.readings {
     if span.from <= reading.time <= span.to { reading.value >= criteria.min_speed }
