@@ -15,7 +15,7 @@
 7. A hill or a steady wind doesn't pass for the car's own resistance.
 8. No accepted coast rests on a fix that's more than `--max-offset` from the coast's section, or
    beyond its ends.
-9. No accepted coast contains a sudden jump between fixes.
+9. No accepted coast contains a sudden jump between positions or fixes.
 10. Coordinates that aren't needed never change a report, or get a file refused.
 11. No reading is dropped unless it's a spike.
 12. Without `--drop-spikes`, nothing is dropped, and the report doesn't mention spikes.
@@ -33,9 +33,8 @@
   changes.
 - A fix that's too far from the road, or beyond its section's first or last row, spoils the time
   back to the fix before and on to the one after. Two neighbouring fixes spoil the time between them
-  if they're on different sections, or jump. Each step between speed readings is judged whole.
-- A jump in position is a change between two neighbouring fixes of more than the distance between
-  them, plus twice `--max-offset`.
+  if they're on different sections. So do two fixes or positions that jump. Each step between speed
+  readings is judged whole.
 - The road follows a great circle between rows, on a sphere of radius 6,371 km. Of the points that
   are nearest to a fix, it takes the lowest position, and then the section that's earlier along the
   road, whatever their order in the file.

@@ -114,7 +114,7 @@ fn expect_copies_without_spikes(a: Draft, b: Draft) {
 test "a copy is still refused if dropping a spike joins its coast to a bad stretch" {
   var draft = Draft()
   draft.set("speed", 15, "0")
-  draft.convert("position", position => if position > 400.0 { position * 1.5 } else { position })
+  draft.convert("position", position => position + max(position - 400.0, 0.0) / 2.0)
   expect Session.without_spikes("log", draft.log(), flat_road(), Criteria {}).coasts.is_empty()
   expect_copies_without_spikes(draft, draft.part(0, 14))
 }

@@ -4,10 +4,9 @@ import ./criteria { Criteria }
 import ./logs { TestLog }
 import ./road { Section }
 import ./segments {
-  Obstacle, Segment, has_fixes_on, has_no_leap, is_clean, is_fast_enough, is_sound, is_steady,
-  shows, stays_on,
+  Obstacle, Segment, has_fixes_on, is_clean, is_fast_enough, is_smooth, is_sound, is_steady, shows,
+  stays_on,
 }
-import ./taps { hides_no_tap }
 
 // How far the change in position may differ from the distance that the speeds add up to, as a
 // share of that distance. It catches a speed that's logged in km/h, or a position in feet.
@@ -313,9 +312,7 @@ pub fn find(log: TestLog, sections: [Section], criteria: Criteria) -> List<Stret
 
   // Nor does the speed show any that fell between those readings, nor does the position leap.
   claim every stretch in result {
-    if stretch is :accepted(Coast { span, .. }) {
-      hides_no_tap(log, span, criteria) and has_no_leap(log, span, criteria)
-    }
+    if stretch is :accepted(coast) { is_smooth(log, coast.span, criteria) }
   }
 
   claim every i in 1..result.size { result[i - 1].span().to == result[i].span().from }

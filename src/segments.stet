@@ -11,6 +11,13 @@ import ./taps { Taps, hides_no_tap }
 // m/s². Drag and a steep hill together stay under this, so anything more is a glitch or a knock.
 const max_coasting_acceleration = 1.5
 
+// No car is faster than this many m/s, and no position is out by more than this many metres.
+const top_speed = 40.0
+const position_error = 30.0
+
+// m. Rounding mustn't take a change in position that's just at the limit over it.
+const tie_margin = 1e-6
+
 // If several of these apply to a step, the first is given.
 pub type Obstacle =
   | gap(Sensor)
@@ -83,7 +90,7 @@ pub spec fn has_steady_fixes(log: TestLog, span: Span, criteria: Criteria) -> Bo
 
 // No two neighbouring positions that have any of the span between them differ by more than 30 m,
 // plus 40 m for each second of the longest gap. The 1e-6 allows for rounding.
-pub spec fn has_no_leap(log: TestLog, span: Span, criteria: Criteria) -> Bool {
+spec fn has_no_leap(log: TestLog, span: Span, criteria: Criteria) -> Bool {
   readings = log.position.readings
   every i in 1..readings.size {
     if readings[i - 1].time < span.to and span.from < readings[i].time {
@@ -91,6 +98,11 @@ pub spec fn has_no_leap(log: TestLog, span: Span, criteria: Criteria) -> Bool {
         <= 30.0 + 40.0 * F64(criteria.max_gap) + 1e-6
     }
   }
+}
+
+// Neither the speed nor the position changes faster than a coast's can.
+pub spec fn is_smooth(log: TestLog, span: Span, criteria: Criteria) -> Bool {
+  hides_no_tap(log, span, criteria) and has_no_leap(log, span, criteria)
 }
 
 pub spec fn is_fast_enough(log: TestLog, span: Span, criteria: Criteria) -> Bool {
@@ -128,7 +140,8 @@ pub spec fn shows(
     :off_section => every index, section in sections {
       not (stays_on(log, span, section) and has_fixes_on(log, span, index))
     }
-    :position_jump => not has_steady_fixes(log, span, criteria)
+    :position_jump =>
+      not (has_steady_fixes(log, span, criteria) and has_no_leap(log, span, criteria))
     :speed_jump => any after in speeds {
       any before in speeds {
         span.from <= before.time < after.time <= span.to
@@ -201,6 +214,18 @@ fn has_position_jump(log: TestLog, step: Span, criteria: Criteria) -> Bool {
   false
 }
 
+// A position may also wrap at the end of a lap, or be wild and yet on the road.
+fn has_leap(log: TestLog, step: Span, criteria: Criteria) -> Bool {
+  claim result == not has_no_leap(log, step, criteria)
+
+  limit = position_error + top_speed * F64(criteria.max_gap) + tie_margin
+  readings = log.position.readings
+  (start, end) = log.position.bounds(step)
+  any i in start + 1..end {
+    not ((readings[i].value - readings[i - 1].value).abs() <= limit)
+  }
+}
+
 fn is_too_slow(log: TestLog, step: Span, criteria: Criteria) -> Bool {
   log.speed.around(step).any(reading => reading.value < criteria.min_speed)
 }
@@ -222,7 +247,7 @@ fn has_speed_jump(log: TestLog, step: Span, criteria: Criteria) -> Bool {
 fn judge(log: TestLog, taps: Taps, step: Span, sections: [Section], criteria: Criteria) -> State {
   proved require log.is_step(step.from, step.to), taps.are_of(log, criteria)
   claim is_sound(log, Segment { span: step, state: result }, sections, criteria)
-  claim if result is :rolling(..) { hides_no_tap(log, step, criteria) }
+  claim if result is :rolling(..) { is_smooth(log, step, criteria) }
 
   if Sensor.all.first_where(sensor => not log.channel(sensor).covers(step, criteria.max_gap))
       is some(silent) {
@@ -237,6 +262,7 @@ fn judge(log: TestLog, taps: Taps, step: Span, sections: [Section], criteria: Cr
   if is_off_road(log, step, criteria) { return :blocked(:off_road) }
   section = section_during(log, step, sections) else return :blocked(:off_section)
   if has_position_jump(log, step, criteria) { return :blocked(:position_jump) }
+  if has_leap(log, step, criteria) { return :blocked(:position_jump) }
   if has_speed_jump(log, step, criteria) { return :blocked(:speed_jump) }
   if not log.position.keeps_changing(step, criteria.max_gap) { return :blocked(:stuck_position) }
   if not log.speed.keeps_changing(step, criteria.max_hold) { return :blocked(:stuck_speed) }
@@ -266,7 +292,7 @@ proof fn join_sound(
 pub fn split(log: TestLog, sections: [Section], criteria: Criteria) -> List<Segment> {
   claim every segment in result { is_sound(log, segment, sections, criteria) }
   claim every segment in result {
-    if segment.state is :rolling(..) { hides_no_tap(log, segment.span, criteria) }
+    if segment.state is :rolling(..) { is_smooth(log, segment.span, criteria) }
   }
 
   claim every i in 1..result.size { result[i - 1].span.to == result[i].span.from }

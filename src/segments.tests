@@ -134,6 +134,22 @@ test "a hold is measured whole, even where some of it has an earlier reason" {
   ]
 }
 
+test "positions jump if they differ by over 30 m, plus 40 m for each second of --max-gap" {
+  // The positions at 30 and 31 s are 655 and 671.95, until all that follow the first are moved.
+  (max_gap, limit) = each<(Seconds, F64)>((1.5, 90.0), (1.1, 74.0), (2.345, 123.8))
+  (sign, is_jump) = (each(1.0, -1.0), each(true, false))
+  leap = sign * (limit + if is_jump { 0.001 } else { 0.0 })
+  var draft = Draft()
+  draft.convert("position", position => if position > 655.0 {
+    position - 16.95 + leap
+  } else {
+    position
+  })
+
+  expect segments_of(draft, Criteria { max_gap })
+    == if is_jump { blocked_between(30, 31, :position_jump) } else { [segment(0, 60, rolling)] }
+}
+
 // The speed is read ten times a second from 30 to 31 s, and the pedals only at either end.
 fn with_tenths(speeds: [F64]) -> Draft {
   var draft = Draft()
@@ -371,6 +387,9 @@ fn plain_state(rows: [Row], step: Span) -> State {
     return :blocked(:off_section)
   }
 
+  metres = positions.map(row => decimal_in(row))
+  has_leap = any i in 1..metres.size { (metres[i] - metres[i - 1]).abs() > 90 }
+  if has_leap { return :blocked(:position_jump) }
   if (after - before).abs() > 0.5 + 1.5 * F64(step.duration()) { return :blocked(:speed_jump) }
   if has_gap(rows_around(new_values(rows, "position"), "position", step)) {
     return :blocked(:stuck_position)
@@ -419,6 +438,7 @@ table Fault | channel: Str | value: Str {
   turn      | "steering"   | "5.1"
   crawl     | "speed"      | "2.99"
   off       | "position"   | "-5000"
+  leap      | "position"   | "230.5"
   jump      | "speed"      | "3"
   stick     | "position"   | "150"
   freeze    | "speed"      | ""
@@ -483,6 +503,7 @@ table Stray  | east: F64 | north: F64 {
   far        | -15.1     | 142.0
   behind     | 0.0       | -1.0
   far_behind | 12.0      | -12.0
+  ahead      | 0.0       | 245.0
   leapt      | 0.0       | 1200.0
   far_leapt  | 20.0      | 1300.0
   next       | 0.0       | 1700.0
