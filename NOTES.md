@@ -80,8 +80,9 @@
   and positions for as long as both go on, which has to be at least 10 s. So are two whose
   clocks can be set to overlap by 10 s, with the same speed whenever both read it, and the same
   position too at most of the sparser one's readings, including one in the first 10 s.
-- Copies are also looked for among the coasts that the logs would have without `--max-hold`, or
-  without `--drop-spikes`. A coast is also compared with its dropped speeds put back.
+- Copies are also looked for among the coasts that the logs would have without `--max-hold`,
+  without `--drop-spikes`, or without the limits on taps and on how far neighbouring positions may
+  differ. A coast is also compared with its dropped speeds put back.
 - A heading such as `Air density (kg/m3)` is refused, unless the column that it resembles is there
   too. That goes for a road's `Position (m)`, even with coordinates beside it. Any other unknown
   column is ignored.

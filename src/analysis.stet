@@ -9,6 +9,7 @@ import ./logs { TestLog, has_setup }
 import ./pairs { Miss, Pair, are_allowed, are_disjoint, are_opposite_runs, leave_no_match }
 import ./road { Section }
 import ./runs { are_in_one_run }
+import ./segments { is_smooth }
 import ./setups { Setup }
 import ./spikes
 
@@ -21,7 +22,7 @@ pub type Session {
   pub readonly misses: Map<Size, Miss>,      // for each coast that's in no pair
   pub readonly spikes_dropped: Int? = none,  // It's none unless they were looked for.
 
-  // Coasts with held speeds allowed, or with no spikes dropped. They serve only to find copies.
+  // Coasts with holds, taps or leaps allowed, or no spikes dropped. They serve only to find copies.
   alternatives: List<Coast>,
 }
   // The report numbers the coasts as it goes through the stretches.
@@ -47,6 +48,7 @@ fn mapped(log: TestLog, sections: [Section]) -> [Section] {
 pub fn Session.new(name: Str, log: TestLog, sections: [Section], criteria: Criteria) -> Session {
   claim identical(result.stretches, coasts.find(log, sections, criteria))
   claim every coast in result.coasts { coast.is_true_to(log, sections, criteria) }
+  claim every coast in result.coasts { is_smooth(log, coast.span, criteria) }
   claim are_allowed(result.pairs, result.coasts, mapped(log, sections), criteria)
   claim leave_no_match(result.pairs, result.coasts, mapped(log, sections), criteria)
 
@@ -68,14 +70,56 @@ pub fn Session.new(name: Str, log: TestLog, sections: [Section], criteria: Crite
     misses[coast] = pairs.nearest_miss(accepted, coast, mapped(log, sections), criteria)
   }
 
-  frozen = if stretches.any(stretch => stretch is :rejected(_, :blocked(:stuck_speed))) {
-    coasts.accepted(coasts.find(log, sections, Criteria { ..criteria, max_hold: longest_span }))
-      .filter(whole => not accepted.any(coast => coast.span == whole.span))
-  } else {
-    []
+  alternatives = uncut_coasts(stretches, log, sections, criteria)
+  Session { name, stretches, coasts: accepted, pairs: chosen, misses, alternatives }
+}
+
+// A copy that was trimmed or lost a row may lack the hold, tap or leap that cuts a coast here. So
+// this returns the other coasts that the log has if holds are allowed, or taps and leaps, or both.
+fn uncut_coasts(
+  stretches: [Stretch],
+  log: TestLog,
+  sections: [Section],
+  criteria: Criteria,
+) -> List<Coast> {
+  claim every coast in result { coast.is_in_order() }
+
+  var others = thawed(stretches, log, sections, criteria, is_strict: true)
+  if has_tap_or_jump(stretches) or has_tap_or_jump(others) {
+    lenient = coasts.find(log, sections, criteria, is_strict: false)
+    others.append(thawed(lenient, log, sections, criteria, is_strict: false))
+    others.append(lenient)
   }
 
-  Session { name, stretches, coasts: accepted, pairs: chosen, misses, alternatives: frozen }
+  var found = List<Coast>()
+  for other in take others {
+    :accepted(whole) = take other else continue
+    is_known = stretches.any(stretch => stretch is :accepted(coast) and coast.span == whole.span)
+      or found.any(coast => coast.span == whole.span)
+    if not is_known { found.push(whole) }
+  }
+
+  found
+}
+
+fn has_tap_or_jump(stretches: [Stretch]) -> Bool {
+  stretches.any(stretch => stretch is :rejected(_, :blocked(:unread_tap | :position_jump)))
+}
+
+// Cuts the log again with any hold allowed, if a hold was among these stretches.
+fn thawed(
+  stretches: [Stretch],
+  log: TestLog,
+  sections: [Section],
+  criteria: Criteria,
+  is_strict: Bool,
+) -> List<Stretch> {
+  claim every stretch in result {
+    if stretch is :accepted(coast) { coast.is_in_order() }
+  }
+
+  if not stretches.any(stretch => stretch is :rejected(_, :blocked(:stuck_speed))) { return [] }
+  coasts.find(log, sections, Criteria { ..criteria, max_hold: longest_span }, is_strict)
 }
 
 pub fn Session.without_spikes(

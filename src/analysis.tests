@@ -151,3 +151,25 @@ test "on any curve, in a light wind from any quarter, an estimate is near the tr
 
   expect found.crr.value.is_near(0.005, 0.005 * 0.08) and found.cda.value.is_near(0.12, 0.12 * 0.05)
 }
+
+test "a copy is refused, though a tap or a leap leaves its original only scraps" {
+  // The original is cut at about 8 s and 16 s. A copy that lost those rows is one coast.
+  var original = Draft().part(0, 24)
+  (whole, is_leap) = (Draft().part(0, 24), each(true, false))
+  for time in [Seconds(8), Seconds(16)] {
+    if is_leap {
+      original.set("position", time + 0.5, "1500")
+    } else {
+      original.set("speed", time + 0.1, "{20.3 - F64(time) / 10.0}")
+      original.set("speed", time + 0.3, "{19.6 - F64(time) / 10.0}")
+    }
+  }
+
+  expect session_of(original).coasts.is_empty()
+  other = (if each(true, false) { whole } else { copy original }).delayed(each<Seconds>(0, 1000))
+  for (first, second) in [(original, other), (other, original)] {
+    var logbook = Logbook()
+    logbook.add(session_of(first))
+    expect logbook.add(session_of(second)) fails Repeat { .. }
+  }
+}

@@ -244,10 +244,17 @@ fn has_speed_jump(log: TestLog, step: Span, criteria: Criteria) -> Bool {
   false
 }
 
-fn judge(log: TestLog, taps: Taps, step: Span, sections: [Section], criteria: Criteria) -> State {
+fn judge(
+  log: TestLog,
+  taps: Taps,
+  step: Span,
+  sections: [Section],
+  criteria: Criteria,
+  is_strict: Bool,
+) -> State {
   proved require log.is_step(step.from, step.to), taps.are_of(log, criteria)
   claim is_sound(log, Segment { span: step, state: result }, sections, criteria)
-  claim if result is :rolling(..) { is_smooth(log, step, criteria) }
+  claim if is_strict and result is :rolling(..) { is_smooth(log, step, criteria) }
 
   if Sensor.all.first_where(sensor => not log.channel(sensor).covers(step, criteria.max_gap))
       is some(silent) {
@@ -262,11 +269,11 @@ fn judge(log: TestLog, taps: Taps, step: Span, sections: [Section], criteria: Cr
   if is_off_road(log, step, criteria) { return :blocked(:off_road) }
   section = section_during(log, step, sections) else return :blocked(:off_section)
   if has_position_jump(log, step, criteria) { return :blocked(:position_jump) }
-  if has_leap(log, step, criteria) { return :blocked(:position_jump) }
+  if is_strict and has_leap(log, step, criteria) { return :blocked(:position_jump) }
   if has_speed_jump(log, step, criteria) { return :blocked(:speed_jump) }
   if not log.position.keeps_changing(step, criteria.max_gap) { return :blocked(:stuck_position) }
   if not log.speed.keeps_changing(step, criteria.max_hold) { return :blocked(:stuck_speed) }
-  if taps.spoil(log, step) { return :blocked(:unread_tap) }
+  if is_strict and taps.spoil(log, step) { return :blocked(:unread_tap) }
   :rolling(setup, section)
 }
 
@@ -289,10 +296,16 @@ proof fn join_sound(
   )
 }
 
-pub fn split(log: TestLog, sections: [Section], criteria: Criteria) -> List<Segment> {
+// Taps and leaps are let through unless `is_strict` is set.
+pub fn split(
+  log: TestLog,
+  sections: [Section],
+  criteria: Criteria,
+  is_strict: Bool = true,
+) -> List<Segment> {
   claim every segment in result { is_sound(log, segment, sections, criteria) }
   claim every segment in result {
-    if segment.state is :rolling(..) { is_smooth(log, segment.span, criteria) }
+    if is_strict and segment.state is :rolling(..) { is_smooth(log, segment.span, criteria) }
   }
 
   claim every i in 1..result.size { result[i - 1].span.to == result[i].span.from }
@@ -315,7 +328,7 @@ pub fn split(log: TestLog, sections: [Section], criteria: Criteria) -> List<Segm
     invariant if i > 1 { segments.size > 0 and segments[0].span.from == ticks[0] }
 
     var span = Span { from: ticks[i - 1], to: ticks[i] }
-    state = judge(log, taps, span, sections, criteria)
+    state = judge(log, taps, span, sections, criteria, is_strict)
     if segments.last() is some(last) and last.state == state {
       proof join_sound(log, last, span, sections, criteria)
       span = Span { from: last.span.from, to: span.to }
