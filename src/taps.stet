@@ -116,11 +116,16 @@ spec fn are_marks_of(
 fn mark(speed: Channel, channel: Channel, pedal: Pedal, criteria: Criteria) -> List<Bool> {
   claim are_marks_of(result, speed.readings, channel.readings, pedal, criteria)
 
-  readings = channel.readings
-  var marks = List.filled(readings.size, false)
+  (speeds, readings) = (speed.readings, channel.readings)
+  var marks = List.filled(readings.size, false), first: Size = 0
   for i in 1..readings.size {
+    invariant every k in 0..first { k < speeds.size and speeds[k].time <= readings[i - 1].time }
+
+    // A pedal that's read often seldom has two speeds between its readings, so there's no search.
     between = Span { from: readings[i - 1].time, to: readings[i].time }
-    marks[i] = has_tap(speed, between, pedal, criteria)
+    while first < speeds.size and speeds[first].time <= between.from { first += 1 }
+    has_two = first + 1 < speeds.size and speeds[first + 1].time < between.to
+    marks[i] = has_two and has_tap(speed, between, pedal, criteria)
   }
 
   marks
@@ -132,7 +137,8 @@ fn is_marked_during(marks: [Bool], channel: Channel, span: Span) -> Bool {
 }
 
 // A log's taps are found just once, since any number of steps may be between two readings.
-pub type Taps { power: List<Bool>, brake: List<Bool> }
+pub type Taps { power: List<Bool>, brake: List<Bool>, is_empty: Bool }
+  claim @is_empty == not (@power.has(true) or @brake.has(true))
 
 pub spec fn Taps.are_of(self, log: TestLog, criteria: Criteria) -> Bool {
   are_marks_of(@power, log.speed.readings, log.power.readings, :power, criteria)
@@ -142,10 +148,9 @@ pub spec fn Taps.are_of(self, log: TestLog, criteria: Criteria) -> Bool {
 pub fn Taps.new(log: TestLog, criteria: Criteria) -> Taps {
   claim result.are_of(log, criteria)
 
-  Taps {
-    power: mark(log.speed, log.power, :power, criteria),
-    brake: mark(log.speed, log.brake, :brake, criteria),
-  }
+  power = mark(log.speed, log.power, :power, criteria)
+  brake = mark(log.speed, log.brake, :brake, criteria)
+  Taps { is_empty: not (power.has(true) or brake.has(true)), power, brake }
 }
 
 pub fn Taps.spoil(self, log: TestLog, span: Span) -> Bool {
@@ -153,5 +158,6 @@ pub fn Taps.spoil(self, log: TestLog, span: Span) -> Bool {
     if @are_of(log, criteria) { result == not hides_no_tap(log, span, criteria) }
   }
 
+  if @is_empty { return false }
   is_marked_during(@power, log.power, span) or is_marked_during(@brake, log.brake, span)
 }
