@@ -70,6 +70,21 @@ pub fn Draft.text(self) -> Text {
   "time,channel,value\n" + lines.join("")
 }
 
+pub type FineSeconds = Decimal(9)
+
+// The text from a logger that writes nanoseconds, and is late with each row by up to 1 µs. Then
+// `shift` is added to every time.
+pub fn Draft.fine_text(self, shift: FineSeconds = 0) -> Text {
+  var text = "time,channel,value\n"
+  for row in @rows.sorted_by(row => row.time) {
+    millis = (F64(row.time) * 1000.0).round().to_int() else panic("a draft's times are small")
+    late = ((millis + 1) * (millis + 7 * row.channel.size)).floor_mod(997)
+    text.add("{FineSeconds.units(millis * 1_000_000 + late) + shift},{row.channel},{row.value}\n")
+  }
+
+  text
+}
+
 // Returns a log's text with only the readings whose time passes the test. Its setup rows all stay.
 pub fn keep_times(text: Str, is_kept: fn(F64) -> Bool) -> Text {
   rows = text.lines().filter(row => {

@@ -1408,3 +1408,18 @@ test "a position or a fix that leaps along the road is cut out" with scenarios {
     }
   })
 }
+
+test "a copy with a restarted clock is refused, though its times have nine decimals"
+    with scenarios {
+  var draft = strip.draft_by([outbound(0, 30, 22.0, 50.0)], 20, car => car.slowing())
+  for edit row in draft.rows {
+    if row.channel == "position" { row.time += 0.03 }
+  }
+
+  with_track(strip.road_text, () => {
+    write_file("one.csv", draft.fine_text())
+    write_file("two.csv", draft.fine_text(each<fixtures.FineSeconds>(-5, -5.0000005)))
+    expect run_command("one.csv two.csv {inputs}")
+      == refusal("two.csv: repeats a coast from one.csv")
+  })
+}
