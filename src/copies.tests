@@ -1,20 +1,25 @@
 import ./channel { Seconds }
 import ./criteria { Criteria }
-import ./fixtures { Draft, flat_road }
+import ./fixtures { Draft, FineSeconds, flat_road }
+import ./logs
+import ./setups
 
 // Gaps are allowed, so that a draft is still one coast when it has lost rows.
-fn coast_of(draft: Draft) -> Coast {
-  stretches = coasts.find(draft.log(), flat_road(), Criteria { max_gap: 10 })
+fn coast_of(text: Str) -> Coast {
+  log = logs.parse(text, setups.parse(fixtures.setups_text))
+  stretches = coasts.find(log, flat_road(), Criteria { max_gap: 10 })
   [coast] = stretches.filter_map(stretch => stretch.coast()) else panic("expected one coast")
   coast
 }
 
 // The answer mustn't depend on which log is given first.
-fn are_copies(a: Draft, b: Draft) -> Bool {
+fn hold_one_run(a: Str, b: Str) -> Bool {
   (first, second) = (coast_of(a), coast_of(b))
   expect are_one_run(first, second) == are_one_run(second, first)
   are_one_run(first, second)
 }
+
+fn are_copies(a: Draft, b: Draft) -> Bool { hold_one_run(a.text(), b.text()) }
 
 fn part(from: Seconds, to: Seconds) -> Draft { Draft().part(from, to) }
 
@@ -86,6 +91,31 @@ test "two copies are one run, however each was trimmed, lost rows or had its clo
   expect are_copies(damaged(first), damaged(second, stride))
 }
 
+type Second = Int where 0 <= it <= 60
+type Nanos = Int where 0 <= it < 1000
+
+// A clock may be at Unix time, where a float has little room for the nanoseconds.
+data FineClock { is_unix: Bool, seconds: Second, nanos: Nanos }
+
+fn FineClock.text(self, draft: Draft) -> Text {
+  epoch = if @is_unix { 1_800_000_000 } else { 0 }
+  draft.fine_text(FineSeconds(epoch - @seconds) + FineSeconds.units(@nanos))
+}
+
+test "however finely two clocks are set, copies are one run, and runs a millimetre apart aren't" (
+  damages: [Damage; 2],
+  clocks: [FineClock; 2],
+  stride: Stride,
+) {
+  first = damaged(Damage { ..damages[0], delay: 0 })
+  second = damaged(Damage { ..damages[1], delay: 0 }, stride)
+  expect hold_one_run(clocks[0].text(first), clocks[1].text(second))
+
+  var other = Draft()
+  other.convert("position", position => position + 0.001)
+  expect not hold_one_run(clocks[0].text(Draft()), clocks[1].text(other))
+}
+
 test "by different clocks, equal speeds make a copy only if most positions are equal too" {
   // A moved position changes the point before it too, so this leaves 61 or 59 of the 121 alike.
   (last_kept, is_copy) = each((655.0, true), (650.0, false))
@@ -107,8 +137,6 @@ test "an inbound copy with a new clock and a lost row is a copy too" {
   other.erase("speed", 1020, 1020)
   expect are_copies(back, other)
 }
-
-type Second = Int where 0 <= it <= 60
 
 test "runs with the same speeds and clock aren't copies for meeting at a few positions" (
   meetings: [Second; 3],
