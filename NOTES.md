@@ -8,7 +8,8 @@
 3. Every moment of a log is in exactly one stretch, and a rejected stretch says why.
 4. Paired coasts run opposite ways, and share the same setup, road section and some speed range.
 5. No coast is used in more than one pair, even by way of a second log that holds it too.
-   A copy of a log is refused, even if it was trimmed, lost some rows or had its clock restarted.
+   A copy of a log is refused, even if it was trimmed, lost some rows or had its clock restarted,
+   however many decimals its times have.
    A log of fixes that was converted to positions by hand isn't a copy in that sense.
 6. A setup's estimate rests on its own pairs alone, and one with too little evidence gets none.
    No setup gets an estimate from fewer than `--min-pairs` runs each way.
@@ -80,6 +81,7 @@
   and positions for as long as both go on, which has to be at least 10 s. So are two whose
   clocks can be set to overlap by 10 s, with the same speed whenever both read it, and the same
   position too at most of the sparser one's readings, including one in the first 10 s.
+  In those last two tests, times within 5 µs are the same, and so are positions within 0.5 mm.
 - Copies are also looked for among the coasts that the logs would have without `--max-hold`,
   without `--drop-spikes`, or without the limits on taps and on how far neighbouring positions may
   differ. A coast is also compared with its dropped speeds put back.

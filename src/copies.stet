@@ -5,10 +5,27 @@
 import ./channel { Seconds }
 import ./coasts { Coast, Point }
 
+// Times are rounded to 1 µs, and those of a copy with a new clock may round the other way. So the
+// time between two readings can differ by 2 µs, or a little more for Unix time in a float.
+const time_slack: Seconds = 0.000005
+
+// m. That moves an interpolated position too, though by far less than a sensor could tell.
+const position_slack = 0.0005
+
 // With no clock to go by, two coasts have to be alike for this long before it can't be chance.
 const min_retraced: Seconds = 10
 
-fn are_alike(a: Point, b: Point) -> Bool { a.speed == b.speed and a.position == b.position }
+fn is_long_enough(overlap: Seconds) -> Bool { overlap + time_slack >= min_retraced }
+
+fn are_alike(a: Point, b: Point) -> Bool {
+  a.speed == b.speed and (a.position - b.position).abs() <= position_slack
+}
+
+// Returns the points that may have been read at this time.
+fn points_at(coast: Coast, time: Seconds) -> [Point] {
+  rest = coast.points[coast.points.partition_point(point => point.time < time - time_slack)..]
+  rest[..rest.find_where(point => point.time > time + time_slack) else rest.size]
+}
 
 // Both coasts have some one point, and they agree on the speed and on the position whenever both
 // read it. So either may have been cut short, or have lost rows. The points' positions needn't
@@ -53,7 +70,7 @@ fn agree_by_the_clock(a: Coast, b: Coast) -> Bool {
     twin = b.points.get(at) else continue
     if twin.time != point.time { continue }
     if twin.speed != point.speed { return false }
-    if are_alike(point, twin) { shares_a_point = true }
+    if twin.position == point.position { shares_a_point = true }
   }
 
   shares_a_point and agree_on_fixes(a, b)
@@ -71,7 +88,7 @@ fn retraces(later: Coast, earlier: Coast) -> Bool {
     rest = earlier.points[start..]
     count = min(rest.size, later.points.size)
     is_followed = every i in 0..count { are_alike(rest[i], later.points[i]) }
-    if is_followed and rest[count - 1].time - point.time >= min_retraced { return true }
+    if is_followed and is_long_enough(rest[count - 1].time - point.time) { return true }
   }
 
   false
@@ -81,15 +98,18 @@ fn retraces(later: Coast, earlier: Coast) -> Bool {
 // share most of the sparser one's points, since separate runs may share a few by chance.
 fn agree_with_lead(a: Coast, b: Coast, lead: Seconds) -> Bool {
   (from, to) = (max(a.span.from, b.span.from - lead), min(a.span.to, b.span.to - lead))
-  if to - from < min_retraced { return false }
+  if not is_long_enough(to - from) { return false }
 
   var shared = 0
   for point in a.points {
-    at = b.points.partition_point(other => other.time - lead < point.time)
-    twin = b.points.get(at) else break
-    if twin.time - lead != point.time { continue }
-    if twin.speed != point.speed { return false }
-    if are_alike(point, twin) { shared += 1 }
+    twins = points_at(b, point.time + lead)
+    if twins.any(twin => are_alike(point, twin)) {
+      shared += 1
+    } else if not twins.is_empty() {
+      // A logger may stamp a burst of speeds with almost one time, and a copy may lack some.
+      ours = points_at(a, point.time)
+      if not twins.any(twin => ours.any(own => own.speed == twin.speed)) { return false }
+    }
   }
 
   2 * shared > min(
@@ -109,14 +129,15 @@ fn agree_by_the_road(a: Coast, b: Coast) -> Bool {
     if min(p.time - a.span.from, q.time - b.span.from) > min_retraced { break }
 
     lead = q.time - p.time
-    if are_alike(p, q) and last_tried != lead {
+    is_tried = last_tried is some(tried) and (lead - tried).abs() <= time_slack
+    if are_alike(p, q) and not is_tried {
       if agree_with_lead(a, b, lead) { return true }
       last_tried = lead
     }
 
     ahead = if a.direction == :outbound { p.position - q.position } else { q.position - p.position }
-    if ahead <= 0.0 { i += 1 }
-    if ahead >= 0.0 { j += 1 }
+    if ahead <= position_slack { i += 1 }
+    if ahead >= -position_slack { j += 1 }
   }
 
   false

@@ -116,6 +116,21 @@ test "however finely two clocks are set, copies are one run, and runs a millimet
   expect not hold_one_run(clocks[0].text(Draft()), clocks[1].text(other))
 }
 
+test "ten shared seconds make a copy, whichever way their ends are rounded" {
+  other = part(20, 60).fine_text(FineSeconds.units(each(0..10) * 100) + 7)
+  expect hold_one_run(part(3, 30).fine_text(), other)
+}
+
+test "a copy is still one if it lost some of the speeds that were stamped in a burst" {
+  var original = Draft()
+  original.set("speed", 30.000001, "17.01")
+  original.set("speed", 30.000002, "17.02")
+  var other = copy original
+  lost = each<Seconds>(30, 30.000001, 30.000002)
+  other.erase("speed", lost, lost)
+  expect are_copies(original, other.delayed(1000))
+}
+
 test "by different clocks, equal speeds make a copy only if most positions are equal too" {
   // A moved position changes the point before it too, so this leaves 61 or 59 of the 121 alike.
   (last_kept, is_copy) = each((655.0, true), (650.0, false))
