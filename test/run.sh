@@ -65,6 +65,18 @@ timeout 30 "$PROGRAM" held.csv --road long.csv --setups "$example/setups.csv" --
   > report
 grep -q ' 0  *28800  coast 1 ' report
 
+# The same with the pedals read only at either end, where trying every two speeds would take hours.
+awk -F, '$2 !~ /power|brake/ || $1 == 0 || $1 == 28800' held.csv > unread.csv
+run_unread() {
+  timeout 30 "$PROGRAM" "$1" --road long.csv --setups "$example/setups.csv" \
+    --max-hold 28800 --max-gap 28800 > report
+}
+run_unread unread.csv
+grep -q ' 0  *28800  coast 1 ' report
+sed 's/^28799.00,speed,20$/28799.00,speed,20.55/' unread.csv > tapped.csv
+run_unread tapped.csv
+grep -q ' 0  *28800  rejected  speed changes too fast for a coast' report
+
 # README.md's example with coordinates.
 python3 "$example/make_log.py" --fixes > gps.csv
 "$PROGRAM" gps.csv --road "$example/gps_road.csv" --setups "$example/setups.csv" > report
