@@ -82,7 +82,8 @@ The time around a fix is rejected as:
 - `not within one road section`, if it's beyond its section's first or last row, or the next fix is
   on another section.
 - `sudden jump in position`, if the next fix's position differs by more than the distance between
-  them plus twice `--max-offset`. That happens where a road closes a lap or doubles back.
+  them plus twice `--max-offset`. That happens where a road closes a lap or doubles back. Any leap
+  of over 90 m is one too, as is said below.
 
 Coordinates have two limits. **A lane within `--max-offset` passes for the road**, so lower it if
 the pit lane is nearer than that. And a log and its hand-converted twin may not be known as copies,
@@ -104,6 +105,34 @@ A twitch or a gap can cut one run into several coasts. So a coast belongs to the
 coast before it in its log, paired or not, if both have the same setup and direction, and it begins
 at most 30 s after that one ends. Runs in different logs are different. So a run that's broken for
 over 30 s still counts as two.
+
+## Bends, wind, taps and leaps
+Four more rules keep bad evidence out of an estimate. None of them catches everything.
+
+**`the road bends too much`.** On a bend, a steady wind doesn't cancel. Take the road's points at
+the lowest and highest positions that either coast covers, and at the position halfway. The bend is
+the change of direction from the line first-to-middle to the line middle-to-last. In a log of fixes,
+two coasts aren't paired if it's over `--max-bend` degrees, which is 3 by default.
+- *Its limit:* logs of positions aren't tested, and three points can miss an S-bend. A steady curve
+  that turns by 6° passes, and with 3 m/s of wind across it, Crr is about 6% out and CdA 4%.
+
+**`the wind is too strong for its speeds`.** A setup gets no estimate, and no winds, if any pair's
+wind, either way, is over half of the highest shared speed among its pairs.
+- *Its limit:* it goes by the fitted wind along the road, which may be less than the real one, and
+  it can't see a crosswind or gusts. One fast pair raises the limit for all the slow ones.
+
+**`speed changes too fast for a coast`.** A pedal can be tapped between two of its own readings. So
+the time between two neighbouring brake readings is rejected if, of any two speeds that are read
+strictly between them, the later is lower by more than `--speed-noise`, plus 0.5 m/s for each second
+between those speeds. The same goes for a rise between two power readings.
+- *Its limit:* a lighter tap stays in its coast. So may one that doesn't have two speeds around it
+  between the pedal's readings, as when the speed is read no more often than the pedal.
+
+**`sudden jump in position`.** In either kind of log, the time between two neighbouring positions is
+rejected if they differ by more than 30 m, plus 40 m for each second of `--max-gap`. That's 90 m by
+default. It catches a `position` that wraps at the end of a lap, and a fix that's far ahead.
+- *Its limit:* a smaller leap stays in its coast, as does a position that drifts away. The longer
+  `--max-gap` is, the greater the leap that passes.
 
 ## Dropping spikes
 One wild reading, from a missed pulse or a bump, cuts a coast in two. `--drop-spikes` treats each
@@ -144,12 +173,14 @@ Proved:
   longer. The speed never stays the same for longer than `--max-hold`, and the log names one setup
   throughout. It lasts at least `--min-duration`. At each of its speed readings, the car is at
   `--min-speed` or more, and on the section that the coast names. No two sections have one name.
+  It has none of the time that the rules above reject for a tap, or for a leap in position. Those
+  two limits allow 1 nm/s and 1 µm for rounding.
 - **A coast's details.** Its range of speeds is from its lowest reading to its highest. Its
   direction and the road that it covers come from the log's positions at its two ends.
 - **Fixes.** A log of fixes gets one position from each fix, and no others. Every fix that a coast's
   positions come from is placed on its section, within `--max-offset` and not beyond its ends, and
   there's no `sudden jump in position` between them. That doesn't make the positions right: **a
-  wild fix or `position` that lands elsewhere on the same section can stay in a coast**.
+  wild fix or `position` on the same section can stay in a coast if it leaps by 90 m or less**.
 - **Spikes.** Nothing is dropped without `--drop-spikes`. With it, only spikes are dropped,
   including all of those in speed and steering, and no reading is added or changed. No accepted
   coast has braking, or power beyond its threshold, even among the readings that were dropped.
@@ -158,20 +189,22 @@ Proved:
   it, unless the reason is that speed and position disagree, which is only tested.
 - **Pairs.** Paired coasts have the same setup and section, and by the log's own positions they go
   opposite ways over some of the same road. They share at least `--min-overlap` of speed, and are at
-  most `--max-wait` apart. No two that could be a pair are left over.
+  most `--max-wait` apart. In a log of fixes, the bend in their road is at most `--max-bend`,
+  though measuring it is only tested. No two that could be a pair are left over.
 - **Single use.** A log's coasts don't overlap in time, and none is in two pairs. Two logs are never
   pooled if they share a coast by the same clock. That means that a coast in each has the same speed
   and position at some moment, and the two agree on every speed and position that both read.
   Refusing any other kind of copy isn't proved, and one that gets through counts as more runs.
 - **Estimates.** A setup's estimate is worked out from its own pairs alone, all of them, and each
   once. It has at least `--min-pairs` pairs and runs each way, and speeds that span `--min-span`.
-  Its figures are positive, and its margins are within `--max-margin`. When a setup has too few
-  runs, the count that's given is right. It isn't proved that the truth is within the margins.
+  Its figures are positive, and its margins are within `--max-margin`. No pair's fitted wind is over
+  half of the highest shared speed. When a setup has too few runs, the count that's given is right.
+  It isn't proved that the truth is within the margins.
 
 Only tested:
 - Reading the files and options, handing each of them on, and wording the report.
-- The geometry: distances, and a fix's nearest point, its section and whether it's beyond an end.
-  Placing is compared with a plain version on generated roads.
+- The geometry: distances, bends, and a fix's nearest point, its section and whether it's beyond an
+  end. Placing and bends are compared with plain versions on generated roads.
 - That coordinates are ignored where they aren't needed.
 - That all the clean time goes into coasts, that an accepted coast has no jump in speed, and which
   reason is given when several apply. These are compared with a plain version on generated logs.
@@ -179,10 +212,11 @@ Only tested:
   plain version too, and the count of spikes.
 - That speed and position agree about a coast's distance.
 - Which partner is chosen, and the reason that's given for a coast that has none.
-- That a copy is still refused if its ends were cut off, it lost some rows, its clock was restarted,
-  its speed froze or spikes were dropped, and that separate runs aren't refused. A copy **may not
-  be noticed** if its values were rounded or resampled, or it lost many of its positions, or it has
-  a new clock and shares under 10 s of any coast. A copy within one log isn't noticed.
+- That a copy is still refused if its ends were cut off, it lost some rows, its clock was restarted
+  (even by a fraction of a microsecond), its speed froze, a tap or a leap cut it, or spikes were
+  dropped, and that separate runs aren't refused. A copy **may not be noticed** if its values were
+  rounded or resampled, or it lost many of its positions, or it has a new clock and shares under
+  10 s of any coast. A copy within one log isn't noticed.
 - That enough good evidence does get an estimate.
 - All the physics and the margins, including the slope and the wind, against simulated cars on hilly
   roads and with noisy sensors. No real car's log has been tried.
