@@ -351,6 +351,7 @@ pub fn find(
       any stretch in stretches { stretch.span().has(moment) }
     }
   } by {
+    // By induction, since each stretch begins where the one before ends.
     none_left_out(stretches, moment)
   }
 
