@@ -6,7 +6,9 @@ import ./criteria { Criteria }
 import ./estimates { Outcome }
 import ./forces { Measurement }
 import ./logs { TestLog, has_setup }
-import ./pairs { Miss, Pair, are_allowed, are_disjoint, are_opposite_runs, leave_no_match }
+import ./pairs {
+  Miss, Pair, are_allowed, are_disjoint, are_opposite_runs, leave_no_match, span_no_bend,
+}
 import ./road { Section }
 import ./runs { are_in_one_run }
 import ./segments { is_smooth }
@@ -51,6 +53,11 @@ pub fn Session.new(name: Str, log: TestLog, sections: [Section], criteria: Crite
   claim every coast in result.coasts { is_smooth(log, coast.span, criteria) }
   claim are_allowed(result.pairs, result.coasts, mapped(log, sections), criteria)
   claim leave_no_match(result.pairs, result.coasts, mapped(log, sections), criteria)
+
+  // No pair in a log of fixes spans a bend, whatever `mapped` does.
+  claim log.fixes.is_empty() or every pair in result.pairs {
+    span_no_bend(result.coasts[pair.first], result.coasts[pair.second], sections, criteria)
+  }
 
   // The harm, said of the log and not of the coasts' fields: a pair's coasts never have different
   // setups, or go the same way, or miss each other on the road.
@@ -134,6 +141,9 @@ pub fn Session.without_spikes(
   )
   claim are_allowed(result.pairs, result.coasts, mapped(log, sections), criteria)
   claim leave_no_match(result.pairs, result.coasts, mapped(log, sections), criteria)
+  claim log.fixes.is_empty() or every pair in result.pairs {
+    span_no_bend(result.coasts[pair.first], result.coasts[pair.second], sections, criteria)
+  }
 
   // The harm: whatever was dropped, no reading taken during a coast showed power or braking.
   claim every coast in result.coasts {

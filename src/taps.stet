@@ -17,7 +17,8 @@ table Pedal | sign: F64 {
 
 // How far the speed is the pedal's way, less 0.5 m/s for each second since `from`.
 spec fn level_of(speed: Reading, from: Time, pedal: Pedal) -> F64 {
-  pedal.sign * speed.value - 0.5 * F64(speed.time - from)
+  sign = if pedal == :power { 1.0 } else { -1.0 }
+  sign * speed.value - 0.5 * F64(speed.time - from)
 }
 
 // Both speeds are read strictly between these times, and the later has gone the pedal's way by more
