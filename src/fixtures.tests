@@ -1,6 +1,7 @@
 // A small log that tests can spoil in one place, to see what the program makes of it.
 import ./channel { Seconds }
 import ./logs { Sensor, TestLog }
+import ./maps { equator }
 import ./road { Section }
 import ./route { Route }
 import ./setups
@@ -96,24 +97,9 @@ pub fn keep_times(text: Str, is_kept: fn(F64) -> Bool) -> Text {
 
 pub fn Draft.log(self) -> TestLog { logs.parse(@text(), setups.parse(setups_text)) }
 
-// Fixes are drafted in metres east and north of a place on the equator.
-fn degrees(east: F64, north: F64) -> (F64, F64) {
-  (north / 111_194.926645, 30.0 + east / 111_194.926645)
-}
-
-// Each row has a section, a position, and metres east and north.
-pub fn mapped_road(rows: [(Str, F64, F64, F64)]) -> List<Section> {
-  var text = "section,position,latitude,longitude,elevation\n"
-  for (section, position, east, north) in rows {
-    (latitude, longitude) = degrees(east, north)
-    text.add("{section},{position},{latitude},{longitude},0\n")
-  }
-
-  road.parse(text, needs_places: true)
-}
-
+// The fix is in metres from the origin on the equator.
 pub fn Draft.set_fix(edit self, time: Seconds, east: F64, north: F64) {
-  (latitude, longitude) = degrees(east, north)
+  (latitude, longitude) = equator.degrees(east, north)
   @set("latitude", time, "{latitude}")
   @set("longitude", time, "{longitude}")
 }

@@ -1,5 +1,4 @@
-// A degree of any great circle, in metres.
-const degree = 111_194.926645
+import ./maps { degree }
 
 test "distances are over a sphere of radius 6,371 km" {
   (from, to, metres) = each(

@@ -1,6 +1,6 @@
 import ./channel { Seconds, Span }
 import ./coasts { Direction }
-import ./fixtures { mapped_road }
+import ./maps { mapped_road }
 
 // A coast that lasts for the given minute.
 fn coast(minute: Int, direction: Direction, high: F64 = 20.0, low: F64 = 14.0) -> Coast {

@@ -1,4 +1,4 @@
-import ./fixtures { mapped_road }
+import ./maps { mapped_road }
 
 const header = "section,position,elevation\n"
 

@@ -1,13 +1,5 @@
 import random
-
-// A degree of any great circle, in metres.
-const degree = 111_194.926645
-
-// A row of a road: its section, its position, and its metres east and north of the origin.
-type Row = (Str, F64, F64, F64)
-
-// The latitude and longitude that a flat map is drawn around.
-data Origin { latitude: F64, longitude: F64 }
+import ./maps { Origin, RoadRow, degree, mapped_road }
 
 const origins = [
   Origin { latitude: 0.0, longitude: 0.0 },
@@ -15,35 +7,19 @@ const origins = [
   Origin { latitude: 64.0, longitude: 179.9995 },
 ]
 
-fn Origin.degrees(self, east: F64, north: F64) -> (F64, F64) {
-  longitude = @longitude + east / degree / @latitude.to_radians().cos()
-  (@latitude + north / degree, if longitude > 180.0 { longitude - 360.0 } else { longitude })
-}
-
-fn Origin.place(self, east: F64, north: F64) -> Place {
-  (latitude, longitude) = @degrees(east, north)
-  Place(latitude, longitude)
-}
-
-fn Origin.route(self, rows: [Row]) -> Route {
-  var text = "section,position,latitude,longitude,elevation\n"
-  for (section, position, east, north) in rows {
-    (latitude, longitude) = @degrees(east, north)
-    text.add("{section},{position},{latitude},{longitude},0\n")
-  }
-
-  Route(road.parse(text, needs_places: true)) else panic("the road has coordinates")
+fn route_along(sections: [Section]) -> Route {
+  Route(sections) else panic("the road has coordinates")
 }
 
 // Returns the section, the position, the offset and whether it's beyond, to the nearest 10 cm.
-fn Origin.describe(self, rows: [Row], east: F64, north: F64) -> Text {
-  found = @route(rows).place(@place(east, north))
+fn Origin.describe(self, rows: [RoadRow], east: F64, north: F64) -> Text {
+  found = route_along(mapped_road(rows, self)).place(@place(east, north))
   beyond = if found.is_beyond { ", beyond" } else { "" }
   "{found.section} at {found.position.to_fixed(1)}, off by {found.offset.to_fixed(1)}{beyond}"
 }
 
 test "a fix takes the position of its nearest point, in proportion between the rows" {
-  bend: List<Row> = [
+  bend: List<RoadRow> = [
     ("a", 1000.0, 0.0, 0.0),
     ("a", 1200.0, 0.0, 100.0),
     ("a", 1300.0, 100.0, 100.0),
@@ -62,13 +38,13 @@ test "a fix takes the position of its nearest point, in proportion between the r
 }
 
 test "where the road doubles back over itself, the lower position wins" {
-  rows: List<Row> = [("a", 0.0, 0.0, 0.0), ("a", 100.0, 0.0, 100.0), ("a", 190.0, 0.0, 10.0)]
+  rows: List<RoadRow> = [("a", 0.0, 0.0, 0.0), ("a", 100.0, 0.0, 100.0), ("a", 190.0, 0.0, 10.0)]
   north = F64(each(1..20)) * 5.0
   expect each(origins).describe(rows, 4.0, north) == "0 at {north.to_fixed(1)}, off by 4.0"
 }
 
 test "the row that two sections share is on the one that's earlier along the road" {
-  rows: List<Row> = [
+  rows: List<RoadRow> = [
     ("far", 100.0, 0.0, 100.0),
     ("far", 200.0, 0.0, 200.0),
     ("near", 0.0, 0.0, 0.0),
@@ -81,7 +57,7 @@ test "the row that two sections share is on the one that's earlier along the roa
 }
 
 test "no road runs from one section to the next" {
-  rows: List<Row> = [
+  rows: List<RoadRow> = [
     ("a", 0.0, 0.0, 0.0),
     ("a", 100.0, 0.0, 100.0),
     ("b", 200.0, 0.0, 200.0),
@@ -93,7 +69,7 @@ test "no road runs from one section to the next" {
 }
 
 fn route_of(rows: Str) -> Route {
-  Route(road.parse("section,latitude,longitude,elevation\n" + rows)) else panic("it has rows")
+  route_along(road.parse("section,latitude,longitude,elevation\n" + rows))
 }
 
 test "a long piece of road follows a great circle, even over a pole" {
@@ -121,7 +97,7 @@ test "a road with no coordinates, or no rows, has no route" {
 
 // A plain version of the ticket's rule, which tries every piece on a flat map. Returns the offset,
 // the position, the section and whether the fix is beyond it.
-fn plain_placement(rows: [Row], east: F64, north: F64) -> (F64, F64, Text, Bool) {
+fn plain_placement(rows: [RoadRow], east: F64, north: F64) -> (F64, F64, Text, Bool) {
   var found = List<(F64, F64, Text, Bool)>()
   for i in 1..rows.size {
     ((name, low, x, y), (next_name, high, next_x, next_y)) = (rows[i - 1], rows[i])
@@ -142,7 +118,7 @@ test "on a long, tangled road, a fix is placed just as the plain version places 
   // At the equator, a flat map is true to well under a millimetre over this much ground.
   origin = origins[0]
   names = ["0", "1", "2", "3"]
-  var rng = random.new(each(0..20)), rows = List<Row>(), east = 0.0, north = 0.0, heading = 0.0
+  var rng = random.new(each(0..20)), rows = List<RoadRow>(), east = 0.0, north = 0.0, heading = 0.0
   for i in 0..200 {
     rows.push((names[i / 50], F64(i) * 10.0, east, north))
     heading += rng.normal()
@@ -151,7 +127,7 @@ test "on a long, tangled road, a fix is placed just as the plain version places 
     north += length * heading.cos()
   }
 
-  route = origin.route(rows)
+  route = route_along(mapped_road(rows, origin))
   for row in rows {
     spread = if rng.below(4) == 0 { 200.0 } else { 10.0 }
     (x, y) = (row.2 + spread * rng.normal(), row.3 + spread * rng.normal())

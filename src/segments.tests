@@ -1,5 +1,6 @@
 import ./channel { Seconds }
-import ./fixtures { Draft, Row, flat_road, mapped_road }
+import ./fixtures { Draft, Row, flat_road }
+import ./maps { degree, equator, mapped_road }
 
 const rolling = State.rolling("bare", 0)
 
@@ -322,8 +323,8 @@ fn plain_fix(rows: [Row], latitude: Row) -> PlainFix {
   longitude = rows.first_where(row => row.channel == "longitude" and row.time == latitude.time)
     else panic("a draft's fixes are whole")
   PlainFix {
-    east: (number_in(longitude) - 30.0) * 111_194.926645,
-    north: number_in(latitude) * 111_194.926645,
+    east: (number_in(longitude) - equator.longitude) * degree,
+    north: number_in(latitude) * degree,
   }
 }
 

@@ -1,6 +1,7 @@
 // Roads that were surveyed by latitude and longitude, and the fixes that a car logs on them.
 import ./channel { Seconds }
 import ./fixtures { Draft, Row }
+import ./maps { Origin }
 import ./strip { inbound, outbound }
 
 pub const setups_text = "setup,mass,air_density\nplain,260,1.2\n"
@@ -90,8 +91,7 @@ pub fn arc(turn: F64) -> Track {
   for i in 0..10 {
     (latitude, longitude) = rows[i]
     bearing = (30.0 - heading(turn, 100.0 * F64(i) + 50.0)).to_radians()
-    (north, east) = (bearing.cos(), bearing.sin() / latitude.to_radians().cos())
-    rows.push((latitude + north / 1111.94926645, longitude + east / 1111.94926645))
+    rows.push(Origin { latitude, longitude }.degrees(100.0 * bearing.sin(), 100.0 * bearing.cos()))
   }
 
   Track { spacing: 100.0, rows }
