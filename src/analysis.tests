@@ -6,6 +6,19 @@ import ./tracks
 
 fn session_of(draft: Draft) -> Session { Session("log", draft.log(), flat_road(), Criteria {}) }
 
+fn without_spikes(draft: Draft) -> Session {
+  Session.without_spikes("log", draft.log(), flat_road(), Criteria {})
+}
+
+// Whichever is added second is refused.
+fn expect_copies(a: Session, b: Session) {
+  for (first, second) in [(a, b), (b, a)] {
+    var logbook = Logbook()
+    logbook.add(first)
+    expect logbook.add(second) fails Repeat { .. }
+  }
+}
+
 type Second = Int where 0 <= it <= 12
 
 // A longer freeze would end in a jump in speed, which cuts a log and its copy alike.
@@ -25,11 +38,7 @@ test "wherever the speed froze, a copy is refused, though it's trimmed and lost 
   other.erase("speed", Seconds(head + lost), Seconds(head + lost))
   if has_new_clock { other = other.delayed(-Seconds(head)) }
 
-  for (first, second) in [(original, other), (other, original)] {
-    var logbook = Logbook()
-    logbook.add(session_of(first))
-    expect logbook.add(session_of(second)) fails Repeat { .. }
-  }
+  expect_copies(session_of(original), session_of(other))
 }
 
 fn finding_of(drafts: [Draft]) -> Finding {
@@ -77,12 +86,7 @@ type Middle = Int where 12 <= it <= 24
 test "however two runs each way are cut up, they never count as more" (
   mishaps: [(Mishap, Middle); 4],
 ) {
-  rolls = [
-    outbound(0, 40, 22.0, 50.0),
-    inbound(100, 40, 22.0, 820.0),
-    outbound(200, 40, 18.5, 50.0),
-    inbound(300, 40, 18.5, 820.0),
-  ]
+  rolls = strip.four_runs()
   var draft = strip.draft(rolls)
   for i, (mishap, middle) in mishaps {
     time = rolls[i].start + Seconds(middle)
@@ -101,22 +105,12 @@ test "however two runs each way are cut up, they never count as more" (
   )
 }
 
-fn expect_copies_without_spikes(a: Draft, b: Draft) {
-  for (first, second) in [(a, b), (b, a)] {
-    var logbook = Logbook()
-    logbook.add(Session.without_spikes("log", first.log(), flat_road(), Criteria {}))
-    expect logbook.add(
-      Session.without_spikes("log", second.log(), flat_road(), Criteria {})
-    ) fails Repeat { .. }
-  }
-}
-
 test "a copy is still refused if dropping a spike joins its coast to a bad stretch" {
   var draft = Draft()
   draft.set("speed", 15, "0")
   draft.convert("position", position => position + max(position - 400.0, 0.0) / 2.0)
-  expect Session.without_spikes("log", draft.log(), flat_road(), Criteria {}).coasts.is_empty()
-  expect_copies_without_spikes(draft, draft.part(0, 14))
+  expect without_spikes(draft).coasts.is_empty()
+  expect_copies(without_spikes(draft), without_spikes(draft.part(0, 14)))
 }
 
 test "a copy is refused though it drops just the speeds that its original keeps" {
@@ -126,7 +120,8 @@ test "a copy is refused though it drops just the speeds that its original keeps"
     draft.set("speed", Seconds(second) + 0.5, "{21.45 - F64(second) / 10.0}")
   }
 
-  expect_copies_without_spikes(draft, draft.part(0.5, 60).delayed(each<Seconds>(0, 1000)))
+  other = draft.part(0.5, 60).delayed(each<Seconds>(0, 1000))
+  expect_copies(without_spikes(draft), without_spikes(other))
 }
 
 type TenthsOfADegree = Int where -900 <= it <= 900
@@ -167,9 +162,5 @@ test "a copy is refused, though a tap or a leap leaves its original only scraps"
 
   expect session_of(original).coasts.is_empty()
   other = (if each(true, false) { whole } else { copy original }).delayed(each<Seconds>(0, 1000))
-  for (first, second) in [(original, other), (other, original)] {
-    var logbook = Logbook()
-    logbook.add(session_of(first))
-    expect logbook.add(session_of(second)) fails Repeat { .. }
-  }
+  expect_copies(session_of(original), session_of(other))
 }

@@ -12,6 +12,9 @@ pub const road_text = "section,position,elevation\nstraight,0,0\nstraight,2000,0
 pub fn flat_road() -> List<Section> { road.parse(road_text) }
 
 pub data Row { time: Seconds, channel: Text, value: Text }
+
+pub fn Row.number(self) -> F64 { @value.to_float() else panic("a sensor's row has a number") }
+
 pub data Draft { rows: List<Row> }
 
 // A minute of slowing from 20 to 14 m/s, between 100 and 1,120 m. Speed and the brake are read
@@ -44,8 +47,7 @@ pub fn Draft.erase(edit self, channel: Str, from: Seconds, to: Seconds) {
 
 pub fn Draft.convert(edit self, channel: Str, convert: fn(F64) -> F64) {
   for edit row in @rows {
-    if row.channel != channel { continue }
-    row.value = "{convert(row.value.to_float() else panic("a draft has numbers"))}"
+    if row.channel == channel { row.value = "{convert(row.number())}" }
   }
 }
 
@@ -108,8 +110,7 @@ pub fn Draft.set_fix(edit self, time: Seconds, east: F64, north: F64) {
 pub fn Draft.with_fixes(self) -> Draft {
   var draft = Draft { rows: @rows.filter(row => row.channel != "position") }
   for row in @rows {
-    if row.channel != "position" { continue }
-    draft.set_fix(row.time, 0.0, row.value.to_float() else panic("a draft has numbers"))
+    if row.channel == "position" { draft.set_fix(row.time, 0.0, row.number()) }
   }
 
   draft

@@ -315,12 +315,7 @@ test "a copy that begins within a freeze, by a new clock, is refused" with scena
 }
 
 test "two runs each way get no estimate, though a twitch cuts each in two" with scenarios {
-  rolls = [
-    outbound(0, 40, 22.0, 50.0),
-    inbound(100, 40, 22.0, 820.0),
-    outbound(200, 40, 18.5, 50.0),
-    inbound(300, 40, 18.5, 820.0),
-  ]
+  rolls = strip.four_runs()
   var draft = strip.draft(rolls)
   for roll in rolls { draft.set("steering", roll.start + 20, "8") }
   with_strip(() => {
@@ -532,14 +527,8 @@ fn with_track(road: Str, scene: fn()) {
 
 test "fixes on a road with no positions give an estimate if its bend is allowed, despite a wind"
     with scenarios {
-  var rolls = List<strip.Roll>()
-  for i, speed in [22.0, 19.0, 16.0] {
-    start = Seconds(200 * i)
-    rolls.extend([outbound(start, 36, speed, 50.0), inbound(start + 100, 36, speed, 880.0)])
-  }
-
   with_track(bend.road_text("strip", rise: 0.1), () => {
-    write_file("log.csv", bend.follow(strip.draft(rolls, wind: 2.0, grade: 0.001)).text())
+    write_file("log.csv", bend.follow(strip.six_run_day()).text())
     expect run_command("log.csv {inputs}") == CommandResult {
       stdout: """
         Stretches of log.csv
@@ -1024,13 +1013,7 @@ test "a frozen speed is one hold once the spike within it is dropped" with scena
 }
 
 test "a day with a spike in every run gets its estimate" with scenarios {
-  var rolls = List<strip.Roll>()
-  for i, speed in [22.0, 19.0, 16.0] {
-    start = Seconds(200 * i)
-    rolls.extend([outbound(start, 36, speed, 50.0), inbound(start + 100, 36, speed, 880.0)])
-  }
-
-  draft = changed(strip.draft(rolls, wind: 2.0, grade: 0.001, has_halves: true), [
+  draft = changed(strip.six_run_day(has_halves: true), [
     ("speed", 9, "0"),
     ("steering", 18, "12"),
     ("speed", 27, "31.984"),
@@ -1308,12 +1291,11 @@ fn tapped_run() -> Draft {
   var draft = strip.draft_by([outbound(0, 40, 22.0, 50.0)], 20, car => car.slowing())
   for edit row in draft.rows {
     if row.channel != "speed" { continue }
-    speed = row.value.to_float() else panic("a draft has numbers")
     change = [(12.2, -0.8), (25.2, 0.9), (32.2, -0.5)].sum(((start, whole)) => {
       whole * ((F64(row.time) - start) / 0.4).clamp(0.0, 1.0)
     })
 
-    row.value = (speed + change).to_fixed(3)
+    row.value = (row.number() + change).to_fixed(3)
   }
 
   draft

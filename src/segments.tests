@@ -261,12 +261,8 @@ test "a change in position is a jump only if the fixes' distance and offsets can
 
 // A plain version of the rules in README.md and NOTES.md, which works on a draft's own rows.
 
-fn number_in(row: Row) -> F64 {
-  row.value.to_float() else panic("a sensor's row has a number")
-}
-
 fn decimal_in(row: Row) -> Seconds {
-  Seconds.from_float(number_in(row), :half_even) else panic("a draft's numbers are small")
+  Seconds.from_float(row.number(), :half_even) else panic("a draft's numbers are small")
 }
 
 // The channel's rows from the last that's no later than the step to the first that's no earlier.
@@ -280,9 +276,9 @@ fn rows_around(rows: [Row], channel: Str, step: Span) -> List<Row> {
 fn plain_position(rows: [Row], time: Time) -> F64 {
   before = rows.last_where(row => row.time <= time) else panic("there's no gap")
   after = rows.first_where(row => row.time >= time) else panic("there's no gap")
-  if before.time == after.time { return number_in(before) }
+  if before.time == after.time { return before.number() }
   (since, until) = (F64(time - before.time), F64(after.time - time))
-  (number_in(before) * until + number_in(after) * since) / (since + until)
+  (before.number() * until + after.number() * since) / (since + until)
 }
 
 fn has_gap(rows: [Row], limit: Seconds = 1.5) -> Bool {
@@ -323,8 +319,8 @@ fn plain_fix(rows: [Row], latitude: Row) -> PlainFix {
   longitude = rows.first_where(row => row.channel == "longitude" and row.time == latitude.time)
     else panic("a draft's fixes are whole")
   PlainFix {
-    east: (number_in(longitude) - equator.longitude) * degree,
-    north: number_in(latitude) * degree,
+    east: (longitude.number() - equator.longitude) * degree,
+    north: latitude.number() * degree,
   }
 }
 
@@ -373,13 +369,12 @@ fn plain_state(rows: [Row], step: Span) -> State {
     ("steering", 5.0, :turning),
   ]
   for (channel, limit, obstacle) in limits {
-    if rows_around(rows, channel, step).any(row => number_in(row).abs() > limit) {
+    if rows_around(rows, channel, step).any(row => row.number().abs() > limit) {
       return :blocked(obstacle)
     }
   }
 
-  [before, after] =
-    rows_around(rows, "speed", step).map(row => number_in(row)) else panic("one step")
+  [before, after] = rows_around(rows, "speed", step).map(row => row.number()) else panic("one step")
   if min(before, after) < 3.0 { return :blocked(:too_slow) }
   fixes = rows_around(rows, "latitude", step).map(row => plain_fix(rows, row))
   if plain_fault_in(fixes) is some(obstacle) { return :blocked(obstacle) }

@@ -96,12 +96,8 @@ test "a tap stays if it's in a coast that putting back another tap has made" {
 
 // A plain version of the rules in NOTES.md, which works on a draft's own rows.
 
-fn number_in(row: Row) -> F64 {
-  row.value.to_float() else panic("a sensor's row has a number")
-}
-
 fn is_plain_jump(a: Row, b: Row) -> Bool {
-  (number_in(a) - number_in(b)).abs() > 0.5 + 1.5 * F64(b.time - a.time)
+  (a.number() - b.number()).abs() > 0.5 + 1.5 * F64(b.time - a.time)
 }
 
 fn plain_spikes(draft: Draft, channel: Str) -> List<Row> {
@@ -114,7 +110,7 @@ fn plain_spikes(draft: Draft, channel: Str) -> List<Row> {
     is_wild = if channel == "speed" {
       is_plain_jump(a, b) and is_plain_jump(b, c) and not is_plain_jump(a, c)
     } else {
-      [a, b, c].map(row => -limit <= number_in(row) <= limit) == [true, false, true]
+      [a, b, c].map(row => -limit <= row.number() <= limit) == [true, false, true]
     }
 
     if is_wild and c.time - a.time <= 2 {

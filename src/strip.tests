@@ -65,3 +65,23 @@ pub fn outbound(start: Seconds, duration: Int, speed: F64, position: F64) -> Rol
 pub fn inbound(start: Seconds, duration: Int, speed: F64, position: F64) -> Roll {
   Roll { start, duration, direction: :inbound, speed, position }
 }
+
+// A roll out from `low` and one back from `high` at each speed. One starts every 100 s.
+pub fn out_and_back(speeds: [F64], duration: Int, low: F64, high: F64) -> List<Roll> {
+  var rolls = List<Roll>()
+  for i, speed in speeds {
+    start = Seconds(200 * i)
+    rolls.push(outbound(start, duration, speed, low))
+    rolls.push(inbound(start + 100, duration, speed, high))
+  }
+
+  rolls
+}
+
+// Two runs each way, which are one too few for an estimate.
+pub fn four_runs() -> List<Roll> { out_and_back([22.0, 18.5], 40, 50.0, 820.0) }
+
+// Enough runs for an estimate, in a wind of 2 m/s, on a road that climbs by 1 m in a kilometre.
+pub fn six_run_day(has_halves: Bool = false) -> Draft {
+  draft(out_and_back([22.0, 19.0, 16.0], 36, 50.0, 880.0), 2.0, 0.001, has_halves)
+}

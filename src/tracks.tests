@@ -2,7 +2,7 @@
 import ./channel { Seconds }
 import ./fixtures { Draft, Row }
 import ./maps { Origin }
-import ./strip { inbound, outbound }
+import ./strip
 
 pub const setups_text = "setup,mass,air_density\nplain,260,1.2\n"
 
@@ -100,12 +100,7 @@ pub fn arc(turn: F64) -> Track {
 // Four runs each way on an arc, in a steady 3 m/s wind. It comes from `quarter` degrees to the left
 // of straight ahead, for an outbound car at the middle.
 pub fn windy_day(turn: F64, quarter: F64) -> Draft {
-  var rolls = List<strip.Roll>()
-  for i, speed in [21.0, 21.0, 20.0, 20.0] {
-    start = Seconds(200 * i)
-    rolls.extend([outbound(start, 52, speed, 10.0), inbound(start + 100, 52, speed, 990.0)])
-  }
-
+  rolls = strip.out_and_back([21.0, 21.0, 20.0, 20.0], 52, 10.0, 990.0)
   arc(turn).follow(strip.draft_by(rolls, 100, car => {
     angle = (quarter - heading(turn, car.position)).to_radians()
     car.slowing(3.0 * angle.cos())
@@ -141,8 +136,7 @@ pub fn Track.fix(self, time: Seconds, position: F64, left: F64) -> List<Row> {
 // Each position becomes a fix that's a little to the left of the track.
 pub fn Track.follow(self, draft: Draft) -> Draft {
   rows = draft.rows.flat_map(row => {
-    if row.channel != "position" { return [row] }
-    @fix(row.time, row.value.to_float() else panic("a draft has numbers"), 1.5)
+    if row.channel == "position" { @fix(row.time, row.number(), 1.5) } else { [row] }
   })
 
   Draft { rows }
