@@ -1,7 +1,6 @@
 import ./channel { Seconds }
-import ./fixtures { Draft, flat_road }
-import ./route { Route }
-import ./strip { inbound, outbound }
+import ./fixtures { Draft, Site, flat_road }
+import ./strip { flat_strip, inbound, outbound }
 import ./tracks
 
 fn session_of(draft: Draft) -> Session { Session("log", draft.log(), flat_road(), Criteria {}) }
@@ -41,14 +40,13 @@ test "wherever the speed froze, a copy is refused, though it's trimmed and lost 
   expect_copies(session_of(original), session_of(other))
 }
 
-fn finding_of(drafts: [Draft]) -> Finding {
+fn finding_of(drafts: [Draft], site: Site = flat_strip) -> Finding {
   var logbook = Logbook()
   for draft in drafts {
-    log = logs.parse(draft.text(), setups.parse(strip.setups_text))
-    logbook.add(Session("log", log, road.parse(strip.road_text), Criteria {}))
+    logbook.add(Session("log", site.log(draft.text()), site.sections(), Criteria {}))
   }
 
-  assess(setups.parse(strip.setups_text)[0], logbook, Criteria {})
+  assess(site.setups()[0], logbook, Criteria {})
 }
 
 test "a coast with no partner joins the coasts on either side into one run" {
@@ -132,14 +130,10 @@ test "on any curve, in a light wind from any quarter, an estimate is near the tr
   quarter: Quarter,
 ) {
   turn = F64(tenths) / 10.0
-  sections = road.parse(tracks.arc(turn).road_text("strip"))
-  known = setups.parse(tracks.setups_text)
-  var log = logs.parse(tracks.windy_day(turn, F64(quarter)).text(), known), logbook = Logbook()
-  log.place_fixes(Route(sections) else panic("the road has coordinates"))
-  logbook.add(Session("log", log, sections, Criteria {}))
+  finding = finding_of([tracks.windy_day(turn, F64(quarter))], tracks.arc(turn).site())
 
   // A road that's nearly straight has to get an estimate. What a slight bend costs is in README.md.
-  :estimated(found) = assess(known[0], logbook, Criteria {}).outcome else {
+  :estimated(found) = finding.outcome else {
     expect turn.abs() > 6.0
     return
   }

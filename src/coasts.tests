@@ -8,7 +8,7 @@ fn stretches_of(draft: Draft) -> List<Stretch> { find(draft.log(), flat_road(), 
 test "a clean minute is one coast" {
   [:accepted(coast)] = stretches_of(Draft()) else panic("expected one coast")
   expect coast.span == Span { from: 0, to: 60 }
-  expect coast.setup == "bare" and coast.section == "straight" and coast.direction == :outbound
+  expect coast.setup == "plain" and coast.section == "straight" and coast.direction == :outbound
   expect coast.speeds == Range { low: 14.0, high: 20.0 }
   expect coast.positions == Range { low: 100.0, high: 1120.0 }
   expect coast.points.size == 121

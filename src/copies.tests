@@ -1,13 +1,10 @@
 import ./channel { Seconds }
 import ./criteria { Criteria }
-import ./fixtures { Draft, FineSeconds, flat_road }
-import ./logs
-import ./setups
+import ./fixtures { Draft, FineSeconds, flat_road, straight }
 
 // Gaps are allowed, so that a draft is still one coast when it has lost rows.
 fn coast_of(text: Str) -> Coast {
-  log = logs.parse(text, setups.parse(fixtures.setups_text))
-  stretches = coasts.find(log, flat_road(), Criteria { max_gap: 10 })
+  stretches = coasts.find(straight.log(text), flat_road(), Criteria { max_gap: 10 })
   [coast] = stretches.filter_map(stretch => stretch.coast()) else panic("expected one coast")
   coast
 }

@@ -4,12 +4,34 @@ import ./logs { Sensor, TestLog }
 import ./maps { equator }
 import ./road { Section }
 import ./route { Route }
-import ./setups
+import ./setups { Setup }
 
-pub const setups_text = "setup,mass\nbare,250\nfaired,255\n"
-pub const road_text = "section,position,elevation\nstraight,0,0\nstraight,2000,0\n"
+// Both are the car that strip.tests rolls.
+const two_setups = "setup,mass,air_density\nplain,260,1.2\nfaired,260,1.2\n"
 
-pub fn flat_road() -> List<Section> { road.parse(road_text) }
+// The two files that a log is read with.
+pub data Site { road_text: Text, setups_text: Text = two_setups }
+
+pub fn Site.sections(self) -> List<Section> { road.parse(@road_text) }
+
+pub fn Site.setups(self) -> List<Setup> { setups.parse(@setups_text) }
+
+// Any fixes are placed on the road.
+pub fn Site.log(self, text: Str) -> TestLog {
+  var log = logs.parse(text, @setups())
+  if not log.fixes.is_empty() {
+    sections = road.parse(@road_text, needs_places: true)
+    log.place_fixes(Route(sections) else panic("the road has coordinates"))
+  }
+
+  log
+}
+
+pub const straight = Site {
+  road_text: "section,position,elevation\nstraight,0,0\nstraight,2000,0\n",
+}
+
+pub fn flat_road() -> List<Section> { straight.sections() }
 
 pub data Row { time: Seconds, channel: Text, value: Text }
 
@@ -20,7 +42,7 @@ pub data Draft { rows: List<Row> }
 // A minute of slowing from 20 to 14 m/s, between 100 and 1,120 m. Speed and the brake are read
 // twice a second, and the others once.
 pub fn Draft.new() -> Draft {
-  var rows: List<Row> = [Row { time: 0, channel: "setup", value: "bare" }]
+  var rows: List<Row> = [Row { time: 0, channel: "setup", value: "plain" }]
   for half in 0..=120 {
     time = Seconds.units(half * 500_000)
     t = F64(time)
@@ -97,7 +119,7 @@ pub fn keep_times(text: Str, is_kept: fn(F64) -> Bool) -> Text {
   rows.join("\n")
 }
 
-pub fn Draft.log(self) -> TestLog { logs.parse(@text(), setups.parse(setups_text)) }
+pub fn Draft.log(self) -> TestLog { straight.log(@text()) }
 
 // The fix is in metres from the origin on the equator.
 pub fn Draft.set_fix(edit self, time: Seconds, east: F64, north: F64) {
@@ -117,7 +139,7 @@ pub fn Draft.with_fixes(self) -> Draft {
 }
 
 pub fn Draft.log_on(self, sections: [Section]) -> TestLog {
-  var log = @log()
+  var log = logs.parse(@text(), straight.setups())
   log.place_fixes(Route(sections) else panic("the road has coordinates"))
   log
 }

@@ -1,10 +1,10 @@
-import ./setups
+import ./fixtures { straight }
 import ./road
 
 // Seven lines, with one row of each kind.
 const opening = """
   time,channel,value
-  0,setup,bare
+  0,setup,plain
   1,speed,20
   1,position,0
   1,power,0
@@ -13,9 +13,7 @@ const opening = """
 
   """
 
-fn read_log(text: Str) -> TestLog {
-  parse(text, setups.parse("setup,mass\nbare,250\nfaired,255"))
-}
+fn read_log(text: Str) -> TestLog { parse(text, straight.setups()) }
 
 test "each channel keeps its own times, and other channels are passed over" {
   log = read_log(opening + "2.5,Speed,19.5\n1.25,brake,1\n2,battery,full\n")
@@ -39,21 +37,21 @@ test "the ticks reach from the first reading of any sensor to the last" {
 }
 
 test "a setup holds until the next different one" {
-  log = read_log(opening + "5,setup,bare\n10,setup,faired\n20,setup,\n30,setup,bare\n")
+  log = read_log(opening + "5,setup,plain\n10,setup,faired\n20,setup,\n30,setup,plain\n")
   expect log.setup_during(Span { from: -1, to: 1 }) is none
-  expect log.setup_during(Span { from: 0, to: 10 }) == "bare"
+  expect log.setup_during(Span { from: 0, to: 10 }) == "plain"
   expect log.setup_during(Span { from: 9, to: 11 }) is none
   expect log.setup_during(Span { from: 10, to: 11 }) == "faired"
   expect log.setup_during(Span { from: 21, to: 22 }) is none
   expect log.setup_during(Span { from: 9, to: 31 }) is none
-  expect log.setup_during(Span { from: 30, to: 99 }) == "bare"
+  expect log.setup_during(Span { from: 30, to: 99 }) == "plain"
 }
 
 test "a mistake is reported with its line" {
   (row, message) = each(
     ("0.5,speed,20", "the time isn't after that of the last speed row"),
     ("1,power,40", "the time isn't after that of the last power row"),
-    ("-1,setup,bare", "the time isn't after that of the last setup row"),
+    ("-1,setup,plain", "the time isn't after that of the last setup row"),
     ("0,setup,faired", "the time isn't after that of the last setup row"),
     ("2,setup,bear", "the setup \"bear\" isn't in the list of setups"),
     ("2,brake,on", "the value should be a number, but is \"on\""),

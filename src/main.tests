@@ -1,16 +1,16 @@
 // These tests run the real main on a simulated machine.
 import server/scenarios { CommandResult, run_command, write_file }
 import ./channel { Seconds }
-import ./fixtures { Draft, Row, keep_times, road_text, setups_text }
-import ./simulator { Car, Run, there_and_back }
-import ./strip { inbound, outbound }
+import ./fixtures { Draft, Row, Site, keep_times, straight }
+import ./simulator { Car, Run, hill, there_and_back }
+import ./strip { flat_strip, inbound, outbound }
 import ./tracks { bend, kinks, lap }
 
 const inputs = "--road road.csv --setups setups.csv"
 
-fn with_tool(scene: fn()) {
-  files = [("road.csv", road_text), ("setups.csv", setups_text)]
-  scenarios.run(main, autostart: false, files: files.map(x => (x.0, x.1.bytes)), scene)
+fn with_site(site: Site, scene: fn()) {
+  files = [("road.csv", site.road_text.bytes), ("setups.csv", site.setups_text.bytes)]
+  scenarios.run(main, autostart: false, files: files, scene)
 }
 
 fn refusal(message: Str) -> CommandResult {
@@ -22,7 +22,7 @@ test "the report lists every stretch" with scenarios {
   draft.set("power", 5, "800")
   draft.set("brake", 30, "1")
   draft.erase("steering", 58, 60)
-  with_tool(() => {
+  with_site(straight, () => {
     write_file("day.csv", draft.text())
     expect run_command("day.csv {inputs}") == CommandResult {
       stdout: """
@@ -30,9 +30,9 @@ test "the report lists every stretch" with scenarios {
         from (s)  to (s)  verdict   detail
                0       4  rejected  too short
                4       6  rejected  motor power
-               6    29.5  coast 1   bare, outbound on straight, 17.1-19.4 m/s; unpaired: no opposite coast has this setup
+               6    29.5  coast 1   plain, outbound on straight, 17.1-19.4 m/s; unpaired: no opposite coast has this setup
             29.5    30.5  rejected  braking
-            30.5      57  coast 2   bare, outbound on straight, 14.3-16.9 m/s; unpaired: no opposite coast has this setup
+            30.5      57  coast 2   plain, outbound on straight, 14.3-16.9 m/s; unpaired: no opposite coast has this setup
               57      60  rejected  gap in the steering readings
 
         Pairs
@@ -40,7 +40,7 @@ test "the report lists every stretch" with scenarios {
 
         Estimates, with 95% margins
         setup   pairs  rolling (Crr)  air (CdA, m²)
-        bare        0  -              -              no estimate: it needs 3 pairs
+        plain       0  -              -              no estimate: it needs 3 pairs
         faired      0  -              -              no estimate: it needs 3 pairs
 
         """,
@@ -49,7 +49,7 @@ test "the report lists every stretch" with scenarios {
 }
 
 test "options change the criteria, and are checked" with scenarios {
-  with_tool(() => {
+  with_site(straight, () => {
     write_file("day.csv", Draft().text())
     expect run_command("day.csv {inputs} --min-speed 25").stdout.contains("too slow")
     expect run_command("day.csv {inputs} --max-gap 0.75").stdout.contains("gap in the position")
@@ -61,7 +61,7 @@ test "options change the criteria, and are checked" with scenarios {
 }
 
 test "a bad file is named, and nothing is reported" with scenarios {
-  with_tool(() => {
+  with_site(straight, () => {
     write_file("day.csv", Draft().text())
     write_file("bad.csv", "time,channel,value\n0,speed,fast\n")
     expect run_command("day.csv bad.csv {inputs}")
@@ -72,15 +72,6 @@ test "a bad file is named, and nothing is reported" with scenarios {
   })
 }
 
-// The setup "faired" is like "bare", but is listed as tested in air that's half as dense.
-fn with_hill(scene: fn()) {
-  with_tool(() => {
-    write_file("road.csv", simulator.road_text)
-    write_file("setups.csv", simulator.setups_text + "faired,250,10,0.575\n")
-    scene()
-  })
-}
-
 fn summary_of(arguments: Str) -> Text {
   (_, some(summary)) =
     run_command("{arguments} {inputs}").stdout.cut_text("Pairs\n") else panic("expected a report")
@@ -88,23 +79,23 @@ fn summary_of(arguments: Str) -> Text {
 }
 
 test "each setup is estimated from its own pairs, in all the logs" with scenarios {
-  with_hill(() => {
+  with_site(hill, () => {
     write_file("sat.csv", Car {}.log_text(there_and_back([25.0, 19.0], wind: 2.0)))
     write_file("sun.csv", Car {}.log_text(there_and_back([13.0], wind: -1.0)))
     faired = Car { crr: 0.006, cda: 0.05 }.log_text(there_and_back([25.0, 19.0, 13.0], wind: 3.0))
-    write_file("mon.csv", faired.replace("bare", "faired"))
+    write_file("mon.csv", faired.replace("plain", "faired"))
     expect summary_of("sat.csv sun.csv mon.csv") == """
       setup   log      coasts   section  shared speeds  wind (m/s)
-      bare    sat.csv  1 and 2  hill     18.2-24.8 m/s         2.0
-      bare    sat.csv  3 and 4  hill     13.4-18.9 m/s         2.0
-      bare    sun.csv  1 and 2  hill      6.3-12.9 m/s        -1.0
+      plain   sat.csv  1 and 2  hill     18.2-24.8 m/s         2.0
+      plain   sat.csv  3 and 4  hill     13.4-18.9 m/s         2.0
+      plain   sun.csv  1 and 2  hill      6.3-12.9 m/s        -1.0
       faired  mon.csv  1 and 2  hill     21.0-24.9 m/s         3.0
       faired  mon.csv  3 and 4  hill     15.2-18.9 m/s         3.0
       faired  mon.csv  5 and 6  hill      8.6-12.9 m/s         3.0
 
       Estimates, with 95% margins
       setup   pairs  rolling (Crr)      air (CdA, m²)
-      bare        3  0.00500 ± 0.00001  0.1200 ± 0.0001
+      plain       3  0.00500 ± 0.00001  0.1200 ± 0.0001
       faired      3  0.00600 ± 0.00001  0.1000 ± 0.0001
 
       """
@@ -112,7 +103,7 @@ test "each setup is estimated from its own pairs, in all the logs" with scenario
 }
 
 test "each coast names its partner, or says why it has none" with scenarios {
-  with_hill(() => {
+  with_site(hill, () => {
     write_file("day.csv", Car {}.log_text(there_and_back([20.0, 20.0])[..3]))
     lines = run_command("day.csv {inputs}").stdout.lines().filter_map(line => line.cut_text("; ").1)
     expect lines == [
@@ -125,7 +116,7 @@ test "each coast names its partner, or says why it has none" with scenarios {
 
 test "pairs are listed in order of their first coasts" with scenarios {
   (fast, slow) = (there_and_back([25.0]), there_and_back([13.0]))
-  with_hill(() => {
+  with_site(hill, () => {
     write_file("day.csv", Car {}.log_text([fast[0], slow[0], slow[1], fast[1]]))
     lines = summary_of("day.csv --max-wait 900").lines()
     expect lines[1].contains("1 and 4") and lines[2].contains("2 and 3")
@@ -141,7 +132,7 @@ test "each option about coasts, pairs or estimates can withhold an estimate" wit
     ("--min-span 30", "m/s, and it needs 30"),
     ("--max-margin 0.001", "no estimate: the margin of error is over 0.001%"),
   )
-  with_hill(() => {
+  with_site(hill, () => {
     write_file("day.csv", Car {}.log_text(there_and_back([25.0, 19.0, 13.0])))
     expect summary_of("day.csv").contains("±")
     output = run_command("day.csv {inputs} {option}").stdout
@@ -150,7 +141,7 @@ test "each option about coasts, pairs or estimates can withhold an estimate" wit
 }
 
 test "coasts in different logs aren't paired" with scenarios {
-  with_hill(() => {
+  with_site(hill, () => {
     write_file("out.csv", Car {}.log_text([Run { direction: :outbound, speed: 20.0 }]))
     write_file("back.csv", Car {}.log_text([Run { direction: :inbound, speed: 20.0 }]))
     expect summary_of("out.csv back.csv").starts_with("none\n")
@@ -158,7 +149,7 @@ test "coasts in different logs aren't paired" with scenarios {
 }
 
 test "a log can't be counted twice, even in part" with scenarios {
-  with_hill(() => {
+  with_site(hill, () => {
     write_file("day.csv", Car {}.log_text(there_and_back([25.0, 19.0])))
     write_file("noon.csv", Car {}.log_text(there_and_back([25.0])))
     expect run_command("day.csv day.csv {inputs}")
@@ -171,7 +162,7 @@ test "a log can't be counted twice, even in part" with scenarios {
 test "one pair of runs can't count as three, by way of copies with their ends cut off"
     with scenarios {
   day = Car {}.log_text(there_and_back([25.0]))
-  with_hill(() => {
+  with_site(hill, () => {
     write_file("day.csv", day)
     write_file("a.csv", keep_times(day, time => 2.0 <= time <= 350.0))
     write_file("b.csv", keep_times(day, time => 4.0 <= time <= 347.0))
@@ -203,7 +194,7 @@ test "a position that sticks on a crest doesn't make the hill pass for resistanc
     [Run { direction: :outbound, speed }, Run { direction: :inbound, speed: speed - 4.0 }]
   })
 
-  with_hill(() => {
+  with_site(hill, () => {
     write_file("day.csv", with_held_fix(Car {}.log_text(runs), 350.0, 450.0))
     output = run_command("day.csv {inputs}").stdout
     expect output.contains("0.00500 ±") and output.contains("0.1200 ±")
@@ -214,7 +205,7 @@ test "a position that sticks on a crest doesn't make the hill pass for resistanc
 test "one pair of runs can't count as three, by way of copies with a new clock and a lost row"
     with scenarios {
   day = Car {}.log_text(there_and_back([25.0]))
-  with_hill(() => {
+  with_site(hill, () => {
     write_file("day.csv", day)
     for (name, delay, lost) in [("a.csv", 1000.0, 20.0), ("b.csv", 2000.0, 40.0)] {
       rows = keep_times(day, time => time != lost and time != lost + 300.0).lines().map(row => {
@@ -232,17 +223,9 @@ test "one pair of runs can't count as three, by way of copies with a new clock a
 
 test "a calm has no sign" with scenarios {
   runs = there_and_back([25.0, 19.0, 13.0], wind: each(-0.02, 0.02))
-  with_hill(() => {
+  with_site(hill, () => {
     write_file("day.csv", Car {}.log_text(runs))
     expect summary_of("day.csv").lines()[1..4].all(line => line.ends_with(" 0.0"))
-  })
-}
-
-fn with_strip(scene: fn()) {
-  with_tool(() => {
-    write_file("road.csv", strip.road_text)
-    write_file("setups.csv", strip.setups_text)
-    scene()
   })
 }
 
@@ -255,7 +238,7 @@ fn frozen_run() -> Draft {
 }
 
 test "a speed that's frozen for over 5 s is cut out" with scenarios {
-  with_strip(() => {
+  with_site(flat_strip, () => {
     write_file("log.csv", frozen_run().text())
     expect run_command("log.csv {inputs}") == CommandResult {
       stdout: """
@@ -279,7 +262,7 @@ test "a speed that's frozen for over 5 s is cut out" with scenarios {
 }
 
 test "--max-hold sets the longest hold, and has to be above 0" with scenarios {
-  with_strip(() => {
+  with_site(flat_strip, () => {
     write_file("log.csv", frozen_run().text())
     expect run_command("log.csv {inputs} --max-hold 6") == CommandResult {
       stdout: """
@@ -306,7 +289,7 @@ test "--max-hold sets the longest hold, and has to be above 0" with scenarios {
 
 test "a copy that begins within a freeze, by a new clock, is refused" with scenarios {
   // Only 4 s of the freeze are left, so the copy has a coast that mostly isn't one in the log.
-  with_strip(() => {
+  with_site(flat_strip, () => {
     write_file("log.csv", frozen_run().text())
     write_file("cut.csv", frozen_run().part(22, 33).delayed(-22).text())
     expect run_command("log.csv cut.csv {inputs}")
@@ -318,7 +301,7 @@ test "two runs each way get no estimate, though a twitch cuts each in two" with 
   rolls = strip.four_runs()
   var draft = strip.draft(rolls)
   for roll in rolls { draft.set("steering", roll.start + 20, "8") }
-  with_strip(() => {
+  with_site(flat_strip, () => {
     write_file("log.csv", draft.text())
     expect run_command("log.csv {inputs}") == CommandResult {
       stdout: """
@@ -371,7 +354,7 @@ fn six_rolls(second_start: Seconds) -> Draft {
 
 test "coasts that are 30 s apart are one run, and the direction with fewer runs decides"
     with scenarios {
-  with_strip(() => {
+  with_site(flat_strip, () => {
     write_file("log.csv", six_rolls(50).text())
     expect run_command("log.csv {inputs}") == CommandResult {
       stdout: """
@@ -406,7 +389,7 @@ test "coasts that are 30 s apart are one run, and the direction with fewer runs 
 }
 
 test "coasts that are 31 s apart are two runs" with scenarios {
-  with_strip(() => {
+  with_site(flat_strip, () => {
     write_file("log.csv", six_rolls(51).text())
     expect run_command("log.csv {inputs}") == CommandResult {
       stdout: """
@@ -454,7 +437,7 @@ const steady_positions = [50, 69, 88, 107, 126, 145, 164, 183, 202, 221, 240, 25
 
 test "coarse logs with the same speeds aren't copies for sharing one position" with scenarios {
   others = [53, 71, 91, 108, 128, 146, 164, 182, 201, 219, 239, 256, 276]
-  with_strip(() => {
+  with_site(flat_strip, () => {
     write_file("one.csv", coarse_run("plain", steady_positions).text())
     write_file("two.csv", coarse_run("faired", others).text())
     expect run_command("one.csv two.csv {inputs}") == CommandResult {
@@ -483,7 +466,7 @@ test "coarse logs with the same speeds aren't copies for sharing one position" w
 test "a coarse copy that lost every other position is refused" with scenarios {
   var thinned = coarse_run("faired", steady_positions)
   for second in 1..12 by 2 { thinned.erase("position", Seconds(second), Seconds(second)) }
-  with_strip(() => {
+  with_site(flat_strip, () => {
     write_file("one.csv", coarse_run("plain", steady_positions).text())
     write_file("two.csv", thinned.text())
     expect run_command("one.csv two.csv {inputs} --max-gap 2")
@@ -492,7 +475,7 @@ test "a coarse copy that lost every other position is refused" with scenarios {
 }
 
 test "a road with positions has its coordinates checked only for a log of fixes" with scenarios {
-  with_tool(() => {
+  with_site(straight, () => {
     write_file("day.csv", Draft().text())
     write_file("gps.csv", Draft().with_fixes().text())
     before = run_command("day.csv {inputs}")
@@ -511,23 +494,15 @@ test "a road with positions has its coordinates checked only for a log of fixes"
 }
 
 test "--max-offset has to be above 0" with scenarios {
-  with_tool(() => {
+  with_site(straight, () => {
     refused = run_command("day.csv {inputs} --max-offset {each("0", "-1")}")
     expect refused.exit_code == 2 and refused.stderr.contains("--max-offset: has to be above 0")
   })
 }
 
-fn with_track(road: Str, scene: fn()) {
-  with_tool(() => {
-    write_file("road.csv", road)
-    write_file("setups.csv", tracks.setups_text)
-    scene()
-  })
-}
-
 test "fixes on a road with no positions give an estimate if its bend is allowed, despite a wind"
     with scenarios {
-  with_track(bend.road_text("strip", rise: 0.1), () => {
+  with_site(bend.site(rise: 0.1), () => {
     write_file("log.csv", bend.follow(strip.six_run_day()).text())
     expect run_command("log.csv {inputs}") == CommandResult {
       stdout: """
@@ -549,8 +524,9 @@ test "fixes on a road with no positions give an estimate if its bend is allowed,
         none
 
         Estimates, with 95% margins
-        setup  pairs  rolling (Crr)  air (CdA, m²)
-        plain      0  -              -              no estimate: it needs 3 pairs
+        setup   pairs  rolling (Crr)  air (CdA, m²)
+        plain       0  -              -              no estimate: it needs 3 pairs
+        faired      0  -              -              no estimate: it needs 3 pairs
 
         """,
     }
@@ -578,8 +554,9 @@ test "fixes on a road with no positions give an estimate if its bend is allowed,
         plain  log.csv  5 and 6  strip    13.0-16.0 m/s         2.0
 
         Estimates, with 95% margins
-        setup  pairs  rolling (Crr)      air (CdA, m²)
-        plain      3  0.00500 ± 0.00001  0.1200 ± 0.0001
+        setup   pairs  rolling (Crr)      air (CdA, m²)
+        plain       3  0.00500 ± 0.00001  0.1200 ± 0.0001
+        faired      0  -                  -                no estimate: it needs 3 pairs
 
         """,
     }
@@ -594,7 +571,7 @@ fn stray_run() -> Draft {
 }
 
 test "fixes that are too far from the road, or beyond its ends, are cut out" with scenarios {
-  with_track(bend.road_text("strip"), () => {
+  with_site(bend.site(), () => {
     write_file("log.csv", stray_run().text())
     expect run_command("log.csv {inputs}") == CommandResult {
       stdout: """
@@ -611,8 +588,9 @@ test "fixes that are too far from the road, or beyond its ends, are cut out" wit
         none
 
         Estimates, with 95% margins
-        setup  pairs  rolling (Crr)  air (CdA, m²)
-        plain      0  -              -              no estimate: it needs 3 pairs
+        setup   pairs  rolling (Crr)  air (CdA, m²)
+        plain       0  -              -              no estimate: it needs 3 pairs
+        faired      0  -              -              no estimate: it needs 3 pairs
 
         """,
     }
@@ -620,7 +598,7 @@ test "fixes that are too far from the road, or beyond its ends, are cut out" wit
 }
 
 test "--max-offset lets a fix be further from the road, but not beyond its ends" with scenarios {
-  with_track(bend.road_text("strip"), () => {
+  with_site(bend.site(), () => {
     write_file("log.csv", stray_run().text())
     expect run_command("log.csv {inputs} --max-offset 25") == CommandResult {
       stdout: """
@@ -634,8 +612,9 @@ test "--max-offset lets a fix be further from the road, but not beyond its ends"
         none
 
         Estimates, with 95% margins
-        setup  pairs  rolling (Crr)  air (CdA, m²)
-        plain      0  -              -              no estimate: it needs 3 pairs
+        setup   pairs  rolling (Crr)  air (CdA, m²)
+        plain       0  -              -              no estimate: it needs 3 pairs
+        faired      0  -              -              no estimate: it needs 3 pairs
 
         """,
     }
@@ -649,7 +628,7 @@ test "half a fix or a fix of 0, 0 is a gap, and a repeated fix is stuck" with sc
   draft.erase("longitude", 14, 14)
   draft.set("latitude", 28, "0")
   draft.set("longitude", 28, "0")
-  with_track(bend.road_text("strip"), () => {
+  with_site(bend.site(), () => {
     write_file("log.csv", draft.text())
     expect run_command("log.csv {inputs}") == CommandResult {
       stdout: """
@@ -667,8 +646,9 @@ test "half a fix or a fix of 0, 0 is a gap, and a repeated fix is stuck" with sc
         none
 
         Estimates, with 95% margins
-        setup  pairs  rolling (Crr)  air (CdA, m²)
-        plain      0  -              -              no estimate: it needs 3 pairs
+        setup   pairs  rolling (Crr)  air (CdA, m²)
+        plain       0  -              -              no estimate: it needs 3 pairs
+        faired      0  -              -              no estimate: it needs 3 pairs
 
         """,
     }
@@ -678,7 +658,7 @@ test "half a fix or a fix of 0, 0 is a gap, and a repeated fix is stuck" with sc
 test "a coast is cut where the road closes its lap" with scenarios {
   var draft = strip.draft([outbound(0, 42, 22.0, 400.0), outbound(100, 42, 22.0, 1200.0)])
   draft.convert("position", position => position.floor_mod(1600.0))
-  with_track(lap.road_text("lap"), () => {
+  with_site(lap.site("lap"), () => {
     write_file("log.csv", lap.follow(draft).text())
     expect run_command("log.csv {inputs}") == CommandResult {
       stdout: """
@@ -694,8 +674,9 @@ test "a coast is cut where the road closes its lap" with scenarios {
         none
 
         Estimates, with 95% margins
-        setup  pairs  rolling (Crr)  air (CdA, m²)
-        plain      0  -              -              no estimate: it needs 3 pairs
+        setup   pairs  rolling (Crr)  air (CdA, m²)
+        plain       0  -              -              no estimate: it needs 3 pairs
+        faired      0  -              -              no estimate: it needs 3 pairs
 
         """,
     }
@@ -727,7 +708,7 @@ test "a log of fixes and a log of positions share a road that has both" with sce
   ])
   older.set("latitude", 0, "3454.0")
   older.set("longitude", 0, "13836.0")
-  with_track(road, () => {
+  with_site(Site { road_text: road }, () => {
     write_file("gps.csv", gps.text())
     write_file("old.csv", older.text())
     expect run_command("gps.csv old.csv {inputs}") == CommandResult {
@@ -755,8 +736,9 @@ test "a log of fixes and a log of positions share a road that has both" with sce
         plain  old.csv  1 and 3  west     15.5-18.0 m/s
 
         Estimates, with 95% margins
-        setup  pairs  rolling (Crr)  air (CdA, m²)
-        plain      1  -              -              no estimate: it needs 3 pairs
+        setup   pairs  rolling (Crr)  air (CdA, m²)
+        plain       1  -              -              no estimate: it needs 3 pairs
+        faired      0  -              -              no estimate: it needs 3 pairs
 
         """,
     }
@@ -787,8 +769,9 @@ test "a log of fixes and a log of positions share a road that has both" with sce
         plain  old.csv  1 and 3  west     15.5-18.0 m/s
 
         Estimates, with 95% margins
-        setup  pairs  rolling (Crr)  air (CdA, m²)
-        plain      2  -              -              no estimate: it needs 3 pairs
+        setup   pairs  rolling (Crr)  air (CdA, m²)
+        plain       2  -              -              no estimate: it needs 3 pairs
+        faired      0  -              -              no estimate: it needs 3 pairs
 
         """,
     }
@@ -797,7 +780,7 @@ test "a log of fixes and a log of positions share a road that has both" with sce
 
 test "a trimmed copy of a log of fixes is refused, though it has a new clock" with scenarios {
   draft = bend.follow(strip.draft([outbound(0, 40, 22.0, 50.0)]))
-  with_track(bend.road_text("strip"), () => {
+  with_site(bend.site(), () => {
     write_file("one.csv", draft.text())
     write_file("two.csv", draft.part(10, 40).delayed(-10).text())
     expect run_command("one.csv two.csv {inputs}")
@@ -806,7 +789,7 @@ test "a trimmed copy of a log of fixes is refused, though it has a new clock" wi
 }
 
 test "a log of fixes is refused if the road has no coordinates" with scenarios {
-  with_track(strip.road_text, () => {
+  with_site(flat_strip, () => {
     write_file("log.csv", bend.follow(strip.draft([outbound(0, 40, 22.0, 50.0)])).text())
     expect run_command("log.csv {inputs}")
       == refusal("log.csv: its fixes need rows with latitude and longitude in road.csv")
@@ -814,7 +797,7 @@ test "a log of fixes is refused if the road has no coordinates" with scenarios {
 }
 
 test "--drop-spikes takes no value, is in the help, and counts even 0" with scenarios {
-  with_tool(() => {
+  with_site(straight, () => {
     write_file("day.csv", Draft().text())
     plain = run_command("day.csv {inputs}").stdout
     expect run_command("--drop-spikes day.csv {inputs}")
@@ -834,7 +817,7 @@ test "a spike is dropped and counted, in a coast or not, as if by hand" with sce
   }
 
   draft.set("steering", 40.5, "-9")
-  with_tool(() => {
+  with_site(straight, () => {
     write_file("day.csv", by_hand.text())
     expected = run_command("day.csv {inputs}").stdout
     write_file("day.csv", draft.text())
@@ -844,7 +827,7 @@ test "a spike is dropped and counted, in a coast or not, as if by hand" with sce
 }
 
 test "a spike that's out of order still gets its log refused" with scenarios {
-  with_tool(() => {
+  with_site(straight, () => {
     write_file("day.csv", Draft().text().replace("\n0.500000,speed", "\n0,speed,0\n0.5,speed"))
     expect run_command("day.csv {inputs} --drop-spikes")
       == refusal("day.csv:8: the time isn't after that of the last speed row")
@@ -866,7 +849,7 @@ fn bumpy_run() -> Draft {
 }
 
 test "two wild readings leave no coast, unless they're dropped" with scenarios {
-  with_track(strip.road_text, () => {
+  with_site(flat_strip, () => {
     write_file("log.csv", bumpy_run().text())
     expect run_command("log.csv {inputs}") == CommandResult {
       stdout: """
@@ -882,8 +865,9 @@ test "two wild readings leave no coast, unless they're dropped" with scenarios {
         none
 
         Estimates, with 95% margins
-        setup  pairs  rolling (Crr)  air (CdA, m²)
-        plain      0  -              -              no estimate: it needs 3 pairs
+        setup   pairs  rolling (Crr)  air (CdA, m²)
+        plain       0  -              -              no estimate: it needs 3 pairs
+        faired      0  -              -              no estimate: it needs 3 pairs
 
         """,
     }
@@ -899,8 +883,9 @@ test "two wild readings leave no coast, unless they're dropped" with scenarios {
         none
 
         Estimates, with 95% margins
-        setup  pairs  rolling (Crr)  air (CdA, m²)
-        plain      0  -              -              no estimate: it needs 3 pairs
+        setup   pairs  rolling (Crr)  air (CdA, m²)
+        plain       0  -              -              no estimate: it needs 3 pairs
+        faired      0  -              -              no estimate: it needs 3 pairs
 
         """,
     }
@@ -917,7 +902,7 @@ test "a good speed between two spikes stays, and a missing reading isn't a neigh
     ("steering", 13, ""),
     ("steering", 13.5, "-5"),
   ])
-  with_track(strip.road_text, () => {
+  with_site(flat_strip, () => {
     write_file("log.csv", draft.text())
     expect run_command("log.csv {inputs} --drop-spikes") == CommandResult {
       stdout: """
@@ -930,8 +915,9 @@ test "a good speed between two spikes stays, and a missing reading isn't a neigh
         none
 
         Estimates, with 95% margins
-        setup  pairs  rolling (Crr)  air (CdA, m²)
-        plain      0  -              -              no estimate: it needs 3 pairs
+        setup   pairs  rolling (Crr)  air (CdA, m²)
+        plain       0  -              -              no estimate: it needs 3 pairs
+        faired      0  -              -              no estimate: it needs 3 pairs
 
         """,
     }
@@ -952,7 +938,7 @@ test "wild readings stay if they're at an end, in twos, near a neighbour or in a
     ("steering", 20.5, ""),
     ("speed", 30, "22.340"),
   ])
-  with_track(strip.road_text, () => {
+  with_site(flat_strip, () => {
     write_file("log.csv", draft.text())
     expect run_command("log.csv {inputs} --drop-spikes") == CommandResult {
       stdout: """
@@ -977,8 +963,9 @@ test "wild readings stay if they're at an end, in twos, near a neighbour or in a
         none
 
         Estimates, with 95% margins
-        setup  pairs  rolling (Crr)  air (CdA, m²)
-        plain      0  -              -              no estimate: it needs 3 pairs
+        setup   pairs  rolling (Crr)  air (CdA, m²)
+        plain       0  -              -              no estimate: it needs 3 pairs
+        faired      0  -              -              no estimate: it needs 3 pairs
 
         """,
     }
@@ -989,7 +976,7 @@ test "a frozen speed is one hold once the spike within it is dropped" with scena
   var draft = brisk_run(32)
   draft.freeze("speed", 12, 18.5)
   draft.set("speed", 15, "0")
-  with_track(strip.road_text, () => {
+  with_site(flat_strip, () => {
     write_file("log.csv", draft.text())
     expect run_command("log.csv {inputs} --drop-spikes") == CommandResult {
       stdout: """
@@ -1004,8 +991,9 @@ test "a frozen speed is one hold once the spike within it is dropped" with scena
         none
 
         Estimates, with 95% margins
-        setup  pairs  rolling (Crr)  air (CdA, m²)
-        plain      0  -              -              no estimate: it needs 3 pairs
+        setup   pairs  rolling (Crr)  air (CdA, m²)
+        plain       0  -              -              no estimate: it needs 3 pairs
+        faired      0  -              -              no estimate: it needs 3 pairs
 
         """,
     }
@@ -1024,7 +1012,7 @@ test "a day with a spike in every run gets its estimate" with scenarios {
     ("steering", 427, "7"),
     ("speed", 518, "8.425"),
   ])
-  with_track("section,position,elevation\nstrip,0,20\nstrip,1000,21\n", () => {
+  with_site(Site { road_text: "section,position,elevation\nstrip,0,20\nstrip,1000,21\n" }, () => {
     write_file("log.csv", draft.text())
     expect run_command("log.csv {inputs} --drop-spikes") == CommandResult {
       stdout: """
@@ -1050,8 +1038,9 @@ test "a day with a spike in every run gets its estimate" with scenarios {
         plain  log.csv  5 and 6  strip    13.0-16.0 m/s         2.0
 
         Estimates, with 95% margins
-        setup  pairs  rolling (Crr)      air (CdA, m²)
-        plain      3  0.00500 ± 0.00001  0.1200 ± 0.0001
+        setup   pairs  rolling (Crr)      air (CdA, m²)
+        plain       3  0.00500 ± 0.00001  0.1200 ± 0.0001
+        faired      0  -                  -                no estimate: it needs 3 pairs
 
         """,
     }
@@ -1068,7 +1057,7 @@ test "each log counts its own spikes, by the limits given, and a stray fix stays
     ("steering", 5, "7"),
     ("steering", 15, "9"),
   ])
-  with_track(bend.road_text("strip"), () => {
+  with_site(bend.site(), () => {
     write_file("gps.csv", gps.text())
     write_file("old.csv", older.text())
     expect run_command("gps.csv old.csv {inputs} --drop-spikes --max-steering 8") == CommandResult {
@@ -1089,8 +1078,9 @@ test "each log counts its own spikes, by the limits given, and a stray fix stays
         none
 
         Estimates, with 95% margins
-        setup  pairs  rolling (Crr)  air (CdA, m²)
-        plain      0  -              -              no estimate: it needs 3 pairs
+        setup   pairs  rolling (Crr)  air (CdA, m²)
+        plain       0  -              -              no estimate: it needs 3 pairs
+        faired      0  -              -              no estimate: it needs 3 pairs
 
         """,
     }
@@ -1101,7 +1091,7 @@ test "a log is a copy of its twin whose spikes were deleted by hand" with scenar
   var edited = bumpy_run()
   edited.erase("speed", 8, 8)
   edited.erase("steering", 17, 17)
-  with_track(strip.road_text, () => {
+  with_site(flat_strip, () => {
     write_file("raw.csv", bumpy_run().text())
     write_file("edited.csv", edited.text())
     expect run_command("raw.csv edited.csv {inputs} --drop-spikes")
@@ -1113,15 +1103,15 @@ test "a tap of the brake still cuts a coast, and only one outside a coast is cou
     with scenarios {
   var draft = changed(Draft(), [("brake", 5, "1"), ("speed", 20, "0"), ("brake", 30, "1")])
   for second in 0..10 { draft.set("power", Seconds(second), "800") }
-  with_tool(() => {
+  with_site(straight, () => {
     write_file("day.csv", draft.text())
     expect run_command("day.csv {inputs} --drop-spikes").stdout.cut_text("\nPairs").0 == """
       Stretches of day.csv
       from (s)  to (s)  verdict   detail
              0      10  rejected  motor power
-            10    29.5  coast 1   bare, outbound on straight, 17.1-19.0 m/s; unpaired: no opposite coast has this setup
+            10    29.5  coast 1   plain, outbound on straight, 17.1-19.0 m/s; unpaired: no opposite coast has this setup
           29.5    30.5  rejected  braking
-          30.5      60  coast 2   bare, outbound on straight, 14.0-16.9 m/s; unpaired: no opposite coast has this setup
+          30.5      60  coast 2   plain, outbound on straight, 14.0-16.9 m/s; unpaired: no opposite coast has this setup
       Spikes dropped: 2
 
       """
@@ -1129,7 +1119,7 @@ test "a tap of the brake still cuts a coast, and only one outside a coast is cou
 }
 
 test "a light wind on a gentle bend doesn't pass for the car's resistance" with scenarios {
-  with_track(tracks.arc(44.0).road_text("strip"), () => {
+  with_site(tracks.arc(44.0).site(), () => {
     write_file("log.csv", tracks.windy_day(44.0, 90.0).text())
     expect run_command("log.csv {inputs}") == CommandResult {
       stdout: """
@@ -1155,8 +1145,9 @@ test "a light wind on a gentle bend doesn't pass for the car's resistance" with 
         none
 
         Estimates, with 95% margins
-        setup  pairs  rolling (Crr)  air (CdA, m²)
-        plain      0  -              -              no estimate: it needs 3 pairs
+        setup   pairs  rolling (Crr)  air (CdA, m²)
+        plain       0  -              -              no estimate: it needs 3 pairs
+        faired      0  -              -              no estimate: it needs 3 pairs
 
         """,
     }
@@ -1173,7 +1164,7 @@ test "--max-bend sets the greatest bend in a pair, and can't be below 0" with sc
     ],
     has_halves: true,
   )
-  with_track(kinks.road_text("strip"), () => {
+  with_site(kinks.site(), () => {
     write_file("log.csv", kinks.follow(draft).text())
     expect run_command("log.csv {inputs}") == CommandResult {
       stdout: """
@@ -1192,8 +1183,9 @@ test "--max-bend sets the greatest bend in a pair, and can't be below 0" with sc
         plain  log.csv  1 and 2  strip    17.6-20.0 m/s
 
         Estimates, with 95% margins
-        setup  pairs  rolling (Crr)  air (CdA, m²)
-        plain      1  -              -              no estimate: it needs 3 pairs
+        setup   pairs  rolling (Crr)  air (CdA, m²)
+        plain       1  -              -              no estimate: it needs 3 pairs
+        faired      0  -              -              no estimate: it needs 3 pairs
 
         """,
     }
@@ -1216,8 +1208,9 @@ test "--max-bend sets the greatest bend in a pair, and can't be below 0" with sc
         plain  log.csv  3 and 4  strip    13.8-16.0 m/s
 
         Estimates, with 95% margins
-        setup  pairs  rolling (Crr)  air (CdA, m²)
-        plain      2  -              -              no estimate: it needs 3 pairs
+        setup   pairs  rolling (Crr)  air (CdA, m²)
+        plain       2  -              -              no estimate: it needs 3 pairs
+        faired      0  -              -              no estimate: it needs 3 pairs
 
         """,
     }
@@ -1237,7 +1230,7 @@ test "a strong steady wind doesn't pass for drag" with scenarios {
     rolls.push(inbound(start + 100, back, F64(speed), 500.0 + reach))
   }
 
-  with_track(strip.road_text, () => {
+  with_site(flat_strip, () => {
     write_file("log.csv", strip.draft(rolls, wind: 9.0).text())
     expect run_command("log.csv {inputs}") == CommandResult {
       stdout: """
@@ -1277,8 +1270,9 @@ test "a strong steady wind doesn't pass for drag" with scenarios {
         plain  log.csv  11 and 12  strip      4.0-6.0 m/s
 
         Estimates, with 95% margins
-        setup  pairs  rolling (Crr)  air (CdA, m²)
-        plain      6  -              -              no estimate: the wind is too strong for its speeds
+        setup   pairs  rolling (Crr)  air (CdA, m²)
+        plain       6  -              -              no estimate: the wind is too strong for its speeds
+        faired      0  -              -              no estimate: it needs 3 pairs
 
         """,
     }
@@ -1302,7 +1296,7 @@ fn tapped_run() -> Draft {
 }
 
 test "braking or power that falls between its own readings is cut out" with scenarios {
-  with_track(strip.road_text, () => {
+  with_site(flat_strip, () => {
     write_file("log.csv", tapped_run().text())
     expect run_command("log.csv {inputs}") == CommandResult {
       stdout: """
@@ -1318,8 +1312,9 @@ test "braking or power that falls between its own readings is cut out" with scen
         none
 
         Estimates, with 95% margins
-        setup  pairs  rolling (Crr)  air (CdA, m²)
-        plain      0  -              -              no estimate: it needs 3 pairs
+        setup   pairs  rolling (Crr)  air (CdA, m²)
+        plain       0  -              -              no estimate: it needs 3 pairs
+        faired      0  -              -              no estimate: it needs 3 pairs
 
         """,
     }
@@ -1330,7 +1325,7 @@ test "a position that wraps at the end of a lap doesn't turn its coast round" wi
   rolls = [outbound(0, 42, 22.0, 1200.0), outbound(100, 42, 22.0, 400.0)]
   var draft = strip.draft(rolls, has_halves: true)
   draft.convert("position", position => position.floor_mod(1600.0))
-  with_track("section,position,elevation\nlap,0,20\nlap,1600,20\n", () => {
+  with_site(Site { road_text: "section,position,elevation\nlap,0,20\nlap,1600,20\n" }, () => {
     write_file("log.csv", draft.text())
     expect run_command("log.csv {inputs}") == CommandResult {
       stdout: """
@@ -1346,8 +1341,9 @@ test "a position that wraps at the end of a lap doesn't turn its coast round" wi
         none
 
         Estimates, with 95% margins
-        setup  pairs  rolling (Crr)  air (CdA, m²)
-        plain      0  -              -              no estimate: it needs 3 pairs
+        setup   pairs  rolling (Crr)  air (CdA, m²)
+        plain       0  -              -              no estimate: it needs 3 pairs
+        faired      0  -              -              no estimate: it needs 3 pairs
 
         """,
     }
@@ -1361,10 +1357,10 @@ test "a position or a fix that leaps along the road is cut out" with scenarios {
   gps = changed(strip.draft([inbound(0, 28, 18.0, 950.0)], has_halves: true), [
     ("position", 14, "511"),
   ])
-  straight = tracks.arc(0.0)
-  with_track(straight.road_text("strip"), () => {
+  runway = tracks.arc(0.0)
+  with_site(runway.site(), () => {
     write_file("log.csv", log.text())
-    write_file("gps.csv", straight.follow(gps).text())
+    write_file("gps.csv", runway.follow(gps).text())
     expect run_command("log.csv gps.csv {inputs}") == CommandResult {
       stdout: """
         Stretches of log.csv
@@ -1383,8 +1379,9 @@ test "a position or a fix that leaps along the road is cut out" with scenarios {
         none
 
         Estimates, with 95% margins
-        setup  pairs  rolling (Crr)  air (CdA, m²)
-        plain      0  -              -              no estimate: it needs 3 pairs
+        setup   pairs  rolling (Crr)  air (CdA, m²)
+        plain       0  -              -              no estimate: it needs 3 pairs
+        faired      0  -              -              no estimate: it needs 3 pairs
 
         """,
     }
@@ -1398,7 +1395,7 @@ test "a copy with a restarted clock is refused, though its times have nine decim
     if row.channel == "position" { row.time += 0.03 }
   }
 
-  with_track(strip.road_text, () => {
+  with_site(flat_strip, () => {
     write_file("one.csv", draft.fine_text())
     write_file("two.csv", draft.fine_text(each<fixtures.FineSeconds>(-5, -5.0000005)))
     expect run_command("one.csv two.csv {inputs}")

@@ -6,7 +6,7 @@ import ./maps { mapped_road }
 fn coast(minute: Int, direction: Direction, high: F64 = 20.0, low: F64 = 14.0) -> Coast {
   Coast {
     span: Span { from: Seconds(minute * 60), to: Seconds(minute * 60 + 60) },
-    setup: "bare",
+    setup: "plain",
     section: "straight",
     direction,
     speeds: Range { low, high },

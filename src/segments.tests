@@ -2,7 +2,7 @@ import ./channel { Seconds }
 import ./fixtures { Draft, Row, flat_road }
 import ./maps { degree, equator, mapped_road }
 
-const rolling = State.rolling("bare", 0)
+const rolling = State.rolling("plain", 0)
 
 fn segment(from: Time, to: Time, take state: State) -> Segment {
   Segment { span: Span { from, to }, state }
@@ -83,7 +83,7 @@ test "no segment rolls from one section into another, or off the survey" {
   expect split(Draft().log(), sections, Criteria {}) == [
     segment(0, 10, rolling),
     segment(10, 10.5, :blocked(:off_section)),
-    segment(10.5, 40, :rolling("bare", 1)),
+    segment(10.5, 40, :rolling("plain", 1)),
     segment(40, 60, :blocked(:off_section)),
   ]
 }
@@ -229,7 +229,7 @@ test "fixes on different sections block all the time between them" {
   expect segments_on(sections, Draft().with_fixes()) == [
     segment(0, 10, rolling),
     segment(10, 11, :blocked(:off_section)),
-    segment(11, 59, :rolling("bare", 1)),
+    segment(11, 59, :rolling("plain", 1)),
     segment(59, 60, :blocked(:off_section)),
   ]
 }
@@ -243,7 +243,7 @@ test "a coast is on its fixes' section, though another ends at the same position
   ])
   var draft = Draft().with_fixes()
   draft.set_fix(0.5, 0.0, 100.0)
-  expect segments_on(sections, draft) == [segment(0, 60, :rolling("bare", 1))]
+  expect segments_on(sections, draft) == [segment(0, 60, :rolling("plain", 1))]
 }
 
 test "a change in position is a jump only if the fixes' distance and offsets can't explain it" {

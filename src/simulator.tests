@@ -3,13 +3,15 @@
 import random
 import ./coasts { Coast, Direction }
 import ./criteria { Criteria }
+import ./fixtures { Site }
 import ./forces { Measurement }
-import ./logs
-import ./road
 import ./setups { Setup }
 
-pub const setups_text = "setup,mass,rotating_mass,air_density\nbare,250,10,1.15\n"
-pub const road_text = "section,position,elevation\nhill,0,0\nhill,400,2\nhill,700,1\nhill,1200,3\n"
+// The setup "faired" is like "plain", but is listed as tested in air that's half as dense.
+pub const hill = Site {
+  road_text: "section,position,elevation\nhill,0,0\nhill,400,2\nhill,700,1\nhill,1200,3\n",
+  setups_text: "setup,mass,rotating_mass,air_density\nplain,250,10,1.15\nfaired,250,10,0.575\n",
+}
 
 fn grade(position: F64) -> F64 {
   if position < 400.0 { 2.0 / 400.0 } else if position < 700.0 { -1.0 / 300.0 } else { 2.0 / 500.0 }
@@ -31,7 +33,7 @@ pub fn there_and_back(speeds: [F64], wind: F64 = 0.0) -> List<Run> {
 // The logger runs only during the runs, which start five minutes apart. `noise` is the standard
 // deviation of the speed in m/s, and that of the position is 20 times as many metres.
 pub fn Car.log_text(self, runs: [Run], noise: F64 = 0.0, seed: Int = 0) -> Text {
-  var text = "time,channel,value\n0,setup,bare\n", rng = random.new(seed)
+  var text = "time,channel,value\n0,setup,plain\n", rng = random.new(seed)
   for i, run in runs {
     sign = if run.direction == :outbound { 1.0 } else { -1.0 }
     var position = 600.0 - sign * 590.0, speed = run.speed, tick = 0
@@ -57,8 +59,8 @@ pub fn Car.log_text(self, runs: [Run], noise: F64 = 0.0, seed: Int = 0) -> Text 
 }
 
 pub fn Car.coasts(self, runs: [Run], noise: F64 = 0.0, seed: Int = 0) -> List<Coast> {
-  log = logs.parse(@log_text(runs, noise, seed), setups.parse(setups_text))
-  coasts.find(log, road.parse(road_text), Criteria {})
+  log = hill.log(@log_text(runs, noise, seed))
+  coasts.find(log, hill.sections(), Criteria {})
     .filter_map(stretch => if stretch is :accepted(coast) { coast } else { none })
 }
 
@@ -70,4 +72,4 @@ pub fn Car.measurements(self, runs: [Run], noise: F64 = 0.0, seed: Int = 0) -> L
   List.filled_by(found.size / 2, i => forces.measure(found[2 * i], found[2 * i + 1], setup()))
 }
 
-pub fn setup() -> Setup { setups.parse(setups_text)[0] }
+pub fn setup() -> Setup { hill.setups()[0] }

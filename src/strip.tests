@@ -1,10 +1,9 @@
 // Drafts the logs of a car on a flat strip, with every channel read once a second.
 import ./channel { Seconds }
 import ./coasts { Direction }
-import ./fixtures { Draft, Row }
+import ./fixtures { Draft, Row, Site }
 
-pub const setups_text = "setup,mass,air_density\nplain,260,1.2\nfaired,260,1.2\n"
-pub const road_text = "section,position,elevation\nstrip,0,0\nstrip,1000,0\n"
+pub const flat_strip = Site { road_text: "section,position,elevation\nstrip,0,0\nstrip,1000,0\n" }
 
 pub data Roll { start: Seconds, duration: Int, direction: Direction, speed: F64, position: F64 }
 

@@ -1,10 +1,8 @@
 // Roads that were surveyed by latitude and longitude, and the fixes that a car logs on them.
 import ./channel { Seconds }
-import ./fixtures { Draft, Row }
+import ./fixtures { Draft, Row, Site }
 import ./maps { Origin }
 import ./strip
-
-pub const setups_text = "setup,mass,air_density\nplain,260,1.2\n"
 
 // Each row is a latitude and a longitude, and they're `spacing` metres apart.
 pub data Track { spacing: F64, rows: List<(F64, F64)> }
@@ -108,13 +106,13 @@ pub fn windy_day(turn: F64, quarter: F64) -> Draft {
 }
 
 // The road climbs by `rise` metres from each row to the next.
-pub fn Track.road_text(self, section: Str, rise: F64 = 0.0) -> Text {
+pub fn Track.site(self, section: Str = "strip", rise: F64 = 0.0) -> Site {
   var text = "section,latitude,longitude,elevation\n"
   for i, (latitude, longitude) in @rows {
     text.add("{section},{latitude},{longitude},{(20.0 + rise * F64(i)).to_fixed(1)}\n")
   }
 
-  text
+  Site { road_text: text }
 }
 
 // Returns the rows of a fix that's `left` metres to the side of this position. Past either end, the
