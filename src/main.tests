@@ -6,11 +6,31 @@ import ./simulator { Car, Run, hill, there_and_back }
 import ./strip { flat_strip, inbound, outbound }
 import ./tracks { bend, kinks, lap }
 
-const inputs = "--road road.csv --setups setups.csv"
-
 fn with_site(site: Site, scene: fn()) {
   files = [("road.csv", site.road_text.bytes), ("setups.csv", site.setups_text.bytes)]
   scenarios.run(main, autostart: false, files: files, scene)
+}
+
+// Runs the command with the site's road and setups.
+fn run_coasts(arguments: Str) -> CommandResult {
+  run_command("{arguments} --road road.csv --setups setups.csv")
+}
+
+fn full_report(lines: Str) -> CommandResult { CommandResult { stdout: "{lines}\n" } }
+
+// The whole report, for logs that have these stretches and no pairs.
+fn report_without_pairs(stretches: Str) -> CommandResult {
+  full_report("""
+    {stretches}
+
+    Pairs
+    none
+
+    Estimates, with 95% margins
+    setup   pairs  rolling (Crr)  air (CdA, m²)
+    plain       0  -              -              no estimate: it needs 3 pairs
+    faired      0  -              -              no estimate: it needs 3 pairs
+    """)
 }
 
 fn refusal(message: Str) -> CommandResult {
@@ -24,39 +44,28 @@ test "the report lists every stretch" with scenarios {
   draft.erase("steering", 58, 60)
   with_site(straight, () => {
     write_file("day.csv", draft.text())
-    expect run_command("day.csv {inputs}") == CommandResult {
-      stdout: """
-        Stretches of day.csv
-        from (s)  to (s)  verdict   detail
-               0       4  rejected  too short
-               4       6  rejected  motor power
-               6    29.5  coast 1   plain, outbound on straight, 17.1-19.4 m/s; unpaired: no opposite coast has this setup
-            29.5    30.5  rejected  braking
-            30.5      57  coast 2   plain, outbound on straight, 14.3-16.9 m/s; unpaired: no opposite coast has this setup
-              57      60  rejected  gap in the steering readings
-
-        Pairs
-        none
-
-        Estimates, with 95% margins
-        setup   pairs  rolling (Crr)  air (CdA, m²)
-        plain       0  -              -              no estimate: it needs 3 pairs
-        faired      0  -              -              no estimate: it needs 3 pairs
-
-        """,
-    }
+    expect run_coasts("day.csv") == report_without_pairs("""
+      Stretches of day.csv
+      from (s)  to (s)  verdict   detail
+             0       4  rejected  too short
+             4       6  rejected  motor power
+             6    29.5  coast 1   plain, outbound on straight, 17.1-19.4 m/s; unpaired: no opposite coast has this setup
+          29.5    30.5  rejected  braking
+          30.5      57  coast 2   plain, outbound on straight, 14.3-16.9 m/s; unpaired: no opposite coast has this setup
+            57      60  rejected  gap in the steering readings
+      """)
   })
 }
 
 test "options change the criteria, and are checked" with scenarios {
   with_site(straight, () => {
     write_file("day.csv", Draft().text())
-    expect run_command("day.csv {inputs} --min-speed 25").stdout.contains("too slow")
-    expect run_command("day.csv {inputs} --max-gap 0.75").stdout.contains("gap in the position")
+    expect run_coasts("day.csv --min-speed 25").stdout.contains("too slow")
+    expect run_coasts("day.csv --max-gap 0.75").stdout.contains("gap in the position")
 
-    refused = run_command("day.csv {inputs} --max-gap 0")
+    refused = run_coasts("day.csv --max-gap 0")
     expect refused.exit_code == 2 and refused.stderr.contains("--max-gap: has to be above 0")
-    expect run_command(inputs).exit_code == 2
+    expect run_coasts("").exit_code == 2
   })
 }
 
@@ -64,17 +73,16 @@ test "a bad file is named, and nothing is reported" with scenarios {
   with_site(straight, () => {
     write_file("day.csv", Draft().text())
     write_file("bad.csv", "time,channel,value\n0,speed,fast\n")
-    expect run_command("day.csv bad.csv {inputs}")
+    expect run_coasts("day.csv bad.csv")
       == refusal("bad.csv:2: the value should be a number, but is \"fast\"")
-    expect run_command("lost.csv {inputs}") == refusal("lost.csv: no such file or folder")
-    expect run_command("road.csv {inputs}")
-      == refusal("road.csv: the first row has no column named time")
+    expect run_coasts("lost.csv") == refusal("lost.csv: no such file or folder")
+    expect run_coasts("road.csv") == refusal("road.csv: the first row has no column named time")
   })
 }
 
 fn summary_of(arguments: Str) -> Text {
   (_, some(summary)) =
-    run_command("{arguments} {inputs}").stdout.cut_text("Pairs\n") else panic("expected a report")
+    run_coasts(arguments).stdout.cut_text("Pairs\n") else panic("expected a report")
   summary
 }
 
@@ -105,7 +113,7 @@ test "each setup is estimated from its own pairs, in all the logs" with scenario
 test "each coast names its partner, or says why it has none" with scenarios {
   with_site(hill, () => {
     write_file("day.csv", Car {}.log_text(there_and_back([20.0, 20.0])[..3]))
-    lines = run_command("day.csv {inputs}").stdout.lines().filter_map(line => line.cut_text("; ").1)
+    lines = run_coasts("day.csv").stdout.lines().filter_map(line => line.cut_text("; ").1)
     expect lines == [
       "paired with coast 2",
       "paired with coast 1",
@@ -135,7 +143,7 @@ test "each option about coasts, pairs or estimates can withhold an estimate" wit
   with_site(hill, () => {
     write_file("day.csv", Car {}.log_text(there_and_back([25.0, 19.0, 13.0])))
     expect summary_of("day.csv").contains("±")
-    output = run_command("day.csv {inputs} {option}").stdout
+    output = run_coasts("day.csv {option}").stdout
     expect output.contains(reason) and not output.contains("±")
   })
 }
@@ -152,10 +160,8 @@ test "a log can't be counted twice, even in part" with scenarios {
   with_site(hill, () => {
     write_file("day.csv", Car {}.log_text(there_and_back([25.0, 19.0])))
     write_file("noon.csv", Car {}.log_text(there_and_back([25.0])))
-    expect run_command("day.csv day.csv {inputs}")
-      == refusal("day.csv: repeats a coast from day.csv")
-    expect run_command("day.csv noon.csv {inputs}")
-      == refusal("noon.csv: repeats a coast from day.csv")
+    expect run_coasts("day.csv day.csv") == refusal("day.csv: repeats a coast from day.csv")
+    expect run_coasts("day.csv noon.csv") == refusal("noon.csv: repeats a coast from day.csv")
   })
 }
 
@@ -166,9 +172,8 @@ test "one pair of runs can't count as three, by way of copies with their ends cu
     write_file("day.csv", day)
     write_file("a.csv", keep_times(day, time => 2.0 <= time <= 350.0))
     write_file("b.csv", keep_times(day, time => 4.0 <= time <= 347.0))
-    expect run_command("day.csv a.csv b.csv {inputs}")
-      == refusal("a.csv: repeats a coast from day.csv")
-    expect run_command("b.csv a.csv {inputs}") == refusal("a.csv: repeats a coast from b.csv")
+    expect run_coasts("day.csv a.csv b.csv") == refusal("a.csv: repeats a coast from day.csv")
+    expect run_coasts("b.csv a.csv") == refusal("a.csv: repeats a coast from b.csv")
   })
 }
 
@@ -196,7 +201,7 @@ test "a position that sticks on a crest doesn't make the hill pass for resistanc
 
   with_site(hill, () => {
     write_file("day.csv", with_held_fix(Car {}.log_text(runs), 350.0, 450.0))
-    output = run_command("day.csv {inputs}").stdout
+    output = run_coasts("day.csv").stdout
     expect output.contains("0.00500 ±") and output.contains("0.1200 ±")
     expect output.contains("rejected  position isn't changing")
   })
@@ -216,8 +221,7 @@ test "one pair of runs can't count as three, by way of copies with a new clock a
       write_file(name, rows.join("\n"))
     }
 
-    expect run_command("day.csv a.csv b.csv {inputs}")
-      == refusal("a.csv: repeats a coast from day.csv")
+    expect run_coasts("day.csv a.csv b.csv") == refusal("a.csv: repeats a coast from day.csv")
   })
 }
 
@@ -240,48 +244,26 @@ fn frozen_run() -> Draft {
 test "a speed that's frozen for over 5 s is cut out" with scenarios {
   with_site(flat_strip, () => {
     write_file("log.csv", frozen_run().text())
-    expect run_command("log.csv {inputs}") == CommandResult {
-      stdout: """
-        Stretches of log.csv
-        from (s)  to (s)  verdict   detail
-               0      20  coast 1   plain, outbound on strip, 18.7-22.0 m/s; unpaired: no opposite coast has this setup
-              20      26  rejected  speed isn't changing
-              26      42  coast 2   plain, outbound on strip, 15.8-17.9 m/s; unpaired: no opposite coast has this setup
-
-        Pairs
-        none
-
-        Estimates, with 95% margins
-        setup   pairs  rolling (Crr)  air (CdA, m²)
-        plain       0  -              -              no estimate: it needs 3 pairs
-        faired      0  -              -              no estimate: it needs 3 pairs
-
-        """,
-    }
+    expect run_coasts("log.csv") == report_without_pairs("""
+      Stretches of log.csv
+      from (s)  to (s)  verdict   detail
+             0      20  coast 1   plain, outbound on strip, 18.7-22.0 m/s; unpaired: no opposite coast has this setup
+            20      26  rejected  speed isn't changing
+            26      42  coast 2   plain, outbound on strip, 15.8-17.9 m/s; unpaired: no opposite coast has this setup
+      """)
   })
 }
 
 test "--max-hold sets the longest hold, and has to be above 0" with scenarios {
   with_site(flat_strip, () => {
     write_file("log.csv", frozen_run().text())
-    expect run_command("log.csv {inputs} --max-hold 6") == CommandResult {
-      stdout: """
-        Stretches of log.csv
-        from (s)  to (s)  verdict  detail
-               0      42  coast 1  plain, outbound on strip, 15.8-22.0 m/s; unpaired: no opposite coast has this setup
+    expect run_coasts("log.csv --max-hold 6") == report_without_pairs("""
+      Stretches of log.csv
+      from (s)  to (s)  verdict  detail
+             0      42  coast 1  plain, outbound on strip, 15.8-22.0 m/s; unpaired: no opposite coast has this setup
+      """)
 
-        Pairs
-        none
-
-        Estimates, with 95% margins
-        setup   pairs  rolling (Crr)  air (CdA, m²)
-        plain       0  -              -              no estimate: it needs 3 pairs
-        faired      0  -              -              no estimate: it needs 3 pairs
-
-        """,
-    }
-
-    refused = run_command("log.csv {inputs} --max-hold 0")
+    refused = run_coasts("log.csv --max-hold 0")
     expect refused.exit_code == 2 and refused.stdout.is_empty()
     expect refused.stderr.contains("--max-hold: has to be above 0")
   })
@@ -292,8 +274,7 @@ test "a copy that begins within a freeze, by a new clock, is refused" with scena
   with_site(flat_strip, () => {
     write_file("log.csv", frozen_run().text())
     write_file("cut.csv", frozen_run().part(22, 33).delayed(-22).text())
-    expect run_command("log.csv cut.csv {inputs}")
-      == refusal("cut.csv: repeats a coast from log.csv")
+    expect run_coasts("log.csv cut.csv") == refusal("cut.csv: repeats a coast from log.csv")
   })
 }
 
@@ -303,40 +284,37 @@ test "two runs each way get no estimate, though a twitch cuts each in two" with 
   for roll in rolls { draft.set("steering", roll.start + 20, "8") }
   with_site(flat_strip, () => {
     write_file("log.csv", draft.text())
-    expect run_command("log.csv {inputs}") == CommandResult {
-      stdout: """
-        Stretches of log.csv
-        from (s)  to (s)  verdict   detail
-               0      19  coast 1   plain, outbound on strip, 18.9-22.0 m/s; paired with coast 3
-              19      21  rejected  turning
-              21      40  coast 2   plain, outbound on strip, 16.1-18.6 m/s; paired with coast 7
-              40     100  rejected  gap in the speed readings
-             100     119  coast 3   plain, inbound on strip, 18.9-22.0 m/s; paired with coast 1
-             119     121  rejected  turning
-             121     140  coast 4   plain, inbound on strip, 16.1-18.6 m/s; paired with coast 5
-             140     200  rejected  gap in the speed readings
-             200     219  coast 5   plain, outbound on strip, 16.0-18.5 m/s; paired with coast 4
-             219     221  rejected  turning
-             221     240  coast 6   plain, outbound on strip, 13.7-15.8 m/s; paired with coast 8
-             240     300  rejected  gap in the speed readings
-             300     319  coast 7   plain, inbound on strip, 16.0-18.5 m/s; paired with coast 2
-             319     321  rejected  turning
-             321     340  coast 8   plain, inbound on strip, 13.7-15.8 m/s; paired with coast 6
+    expect run_coasts("log.csv") == full_report("""
+      Stretches of log.csv
+      from (s)  to (s)  verdict   detail
+             0      19  coast 1   plain, outbound on strip, 18.9-22.0 m/s; paired with coast 3
+            19      21  rejected  turning
+            21      40  coast 2   plain, outbound on strip, 16.1-18.6 m/s; paired with coast 7
+            40     100  rejected  gap in the speed readings
+           100     119  coast 3   plain, inbound on strip, 18.9-22.0 m/s; paired with coast 1
+           119     121  rejected  turning
+           121     140  coast 4   plain, inbound on strip, 16.1-18.6 m/s; paired with coast 5
+           140     200  rejected  gap in the speed readings
+           200     219  coast 5   plain, outbound on strip, 16.0-18.5 m/s; paired with coast 4
+           219     221  rejected  turning
+           221     240  coast 6   plain, outbound on strip, 13.7-15.8 m/s; paired with coast 8
+           240     300  rejected  gap in the speed readings
+           300     319  coast 7   plain, inbound on strip, 16.0-18.5 m/s; paired with coast 2
+           319     321  rejected  turning
+           321     340  coast 8   plain, inbound on strip, 13.7-15.8 m/s; paired with coast 6
 
-        Pairs
-        setup  log      coasts   section  shared speeds  wind (m/s)
-        plain  log.csv  1 and 3  strip    18.9-22.0 m/s
-        plain  log.csv  2 and 7  strip    16.1-18.5 m/s
-        plain  log.csv  4 and 5  strip    16.1-18.5 m/s
-        plain  log.csv  6 and 8  strip    13.7-15.8 m/s
+      Pairs
+      setup  log      coasts   section  shared speeds  wind (m/s)
+      plain  log.csv  1 and 3  strip    18.9-22.0 m/s
+      plain  log.csv  2 and 7  strip    16.1-18.5 m/s
+      plain  log.csv  4 and 5  strip    16.1-18.5 m/s
+      plain  log.csv  6 and 8  strip    13.7-15.8 m/s
 
-        Estimates, with 95% margins
-        setup   pairs  rolling (Crr)  air (CdA, m²)
-        plain       4  -              -              no estimate: it needs 3 runs each way, and has 2
-        faired      0  -              -              no estimate: it needs 3 pairs
-
-        """,
-    }
+      Estimates, with 95% margins
+      setup   pairs  rolling (Crr)  air (CdA, m²)
+      plain       4  -              -              no estimate: it needs 3 runs each way, and has 2
+      faired      0  -              -              no estimate: it needs 3 pairs
+      """)
   })
 }
 
@@ -356,70 +334,64 @@ test "coasts that are 30 s apart are one run, and the direction with fewer runs 
     with scenarios {
   with_site(flat_strip, () => {
     write_file("log.csv", six_rolls(50).text())
-    expect run_command("log.csv {inputs}") == CommandResult {
-      stdout: """
-        Stretches of log.csv
-        from (s)  to (s)  verdict   detail
-               0      20  coast 1   plain, outbound on strip, 20.3-24.0 m/s; paired with coast 3
-              20      50  rejected  gap in the speed readings
-              50      70  coast 2   plain, outbound on strip, 15.5-18.0 m/s; paired with coast 4
-              70     120  rejected  gap in the speed readings
-             120     140  coast 3   plain, inbound on strip, 20.3-24.0 m/s; paired with coast 1
-             140     171  rejected  gap in the speed readings
-             171     191  coast 4   plain, inbound on strip, 15.5-18.0 m/s; paired with coast 2
-             191     240  rejected  gap in the speed readings
-             240     260  coast 5   plain, outbound on strip, 11.2-13.0 m/s; paired with coast 6
-             260     320  rejected  gap in the speed readings
-             320     340  coast 6   plain, inbound on strip, 11.2-13.0 m/s; paired with coast 5
+    expect run_coasts("log.csv") == full_report("""
+      Stretches of log.csv
+      from (s)  to (s)  verdict   detail
+             0      20  coast 1   plain, outbound on strip, 20.3-24.0 m/s; paired with coast 3
+            20      50  rejected  gap in the speed readings
+            50      70  coast 2   plain, outbound on strip, 15.5-18.0 m/s; paired with coast 4
+            70     120  rejected  gap in the speed readings
+           120     140  coast 3   plain, inbound on strip, 20.3-24.0 m/s; paired with coast 1
+           140     171  rejected  gap in the speed readings
+           171     191  coast 4   plain, inbound on strip, 15.5-18.0 m/s; paired with coast 2
+           191     240  rejected  gap in the speed readings
+           240     260  coast 5   plain, outbound on strip, 11.2-13.0 m/s; paired with coast 6
+           260     320  rejected  gap in the speed readings
+           320     340  coast 6   plain, inbound on strip, 11.2-13.0 m/s; paired with coast 5
 
-        Pairs
-        setup  log      coasts   section  shared speeds  wind (m/s)
-        plain  log.csv  1 and 3  strip    20.3-24.0 m/s
-        plain  log.csv  2 and 4  strip    15.5-18.0 m/s
-        plain  log.csv  5 and 6  strip    11.2-13.0 m/s
+      Pairs
+      setup  log      coasts   section  shared speeds  wind (m/s)
+      plain  log.csv  1 and 3  strip    20.3-24.0 m/s
+      plain  log.csv  2 and 4  strip    15.5-18.0 m/s
+      plain  log.csv  5 and 6  strip    11.2-13.0 m/s
 
-        Estimates, with 95% margins
-        setup   pairs  rolling (Crr)  air (CdA, m²)
-        plain       3  -              -              no estimate: it needs 3 runs each way, and has 2
-        faired      0  -              -              no estimate: it needs 3 pairs
-
-        """,
-    }
+      Estimates, with 95% margins
+      setup   pairs  rolling (Crr)  air (CdA, m²)
+      plain       3  -              -              no estimate: it needs 3 runs each way, and has 2
+      faired      0  -              -              no estimate: it needs 3 pairs
+      """)
   })
 }
 
 test "coasts that are 31 s apart are two runs" with scenarios {
   with_site(flat_strip, () => {
     write_file("log.csv", six_rolls(51).text())
-    expect run_command("log.csv {inputs}") == CommandResult {
-      stdout: """
-        Stretches of log.csv
-        from (s)  to (s)  verdict   detail
-               0      20  coast 1   plain, outbound on strip, 20.3-24.0 m/s; paired with coast 3
-              20      51  rejected  gap in the speed readings
-              51      71  coast 2   plain, outbound on strip, 15.5-18.0 m/s; paired with coast 4
-              71     120  rejected  gap in the speed readings
-             120     140  coast 3   plain, inbound on strip, 20.3-24.0 m/s; paired with coast 1
-             140     171  rejected  gap in the speed readings
-             171     191  coast 4   plain, inbound on strip, 15.5-18.0 m/s; paired with coast 2
-             191     240  rejected  gap in the speed readings
-             240     260  coast 5   plain, outbound on strip, 11.2-13.0 m/s; paired with coast 6
-             260     320  rejected  gap in the speed readings
-             320     340  coast 6   plain, inbound on strip, 11.2-13.0 m/s; paired with coast 5
+    expect run_coasts("log.csv") == full_report("""
+      Stretches of log.csv
+      from (s)  to (s)  verdict   detail
+             0      20  coast 1   plain, outbound on strip, 20.3-24.0 m/s; paired with coast 3
+            20      51  rejected  gap in the speed readings
+            51      71  coast 2   plain, outbound on strip, 15.5-18.0 m/s; paired with coast 4
+            71     120  rejected  gap in the speed readings
+           120     140  coast 3   plain, inbound on strip, 20.3-24.0 m/s; paired with coast 1
+           140     171  rejected  gap in the speed readings
+           171     191  coast 4   plain, inbound on strip, 15.5-18.0 m/s; paired with coast 2
+           191     240  rejected  gap in the speed readings
+           240     260  coast 5   plain, outbound on strip, 11.2-13.0 m/s; paired with coast 6
+           260     320  rejected  gap in the speed readings
+           320     340  coast 6   plain, inbound on strip, 11.2-13.0 m/s; paired with coast 5
 
-        Pairs
-        setup  log      coasts   section  shared speeds  wind (m/s)
-        plain  log.csv  1 and 3  strip    20.3-24.0 m/s         0.0
-        plain  log.csv  2 and 4  strip    15.5-18.0 m/s         0.0
-        plain  log.csv  5 and 6  strip    11.2-13.0 m/s         0.0
+      Pairs
+      setup  log      coasts   section  shared speeds  wind (m/s)
+      plain  log.csv  1 and 3  strip    20.3-24.0 m/s         0.0
+      plain  log.csv  2 and 4  strip    15.5-18.0 m/s         0.0
+      plain  log.csv  5 and 6  strip    11.2-13.0 m/s         0.0
 
-        Estimates, with 95% margins
-        setup   pairs  rolling (Crr)      air (CdA, m²)
-        plain       3  0.00500 ± 0.00001  0.1200 ± 0.0002
-        faired      0  -                  -                no estimate: it needs 3 pairs
-
-        """,
-    }
+      Estimates, with 95% margins
+      setup   pairs  rolling (Crr)      air (CdA, m²)
+      plain       3  0.00500 ± 0.00001  0.1200 ± 0.0002
+      faired      0  -                  -                no estimate: it needs 3 pairs
+      """)
   })
 }
 
@@ -440,26 +412,15 @@ test "coarse logs with the same speeds aren't copies for sharing one position" w
   with_site(flat_strip, () => {
     write_file("one.csv", coarse_run("plain", steady_positions).text())
     write_file("two.csv", coarse_run("faired", others).text())
-    expect run_command("one.csv two.csv {inputs}") == CommandResult {
-      stdout: """
-        Stretches of one.csv
-        from (s)  to (s)  verdict  detail
-               0      12  coast 1  plain, outbound on strip, 19.0-20.0 m/s; unpaired: no opposite coast has this setup
+    expect run_coasts("one.csv two.csv") == report_without_pairs("""
+      Stretches of one.csv
+      from (s)  to (s)  verdict  detail
+             0      12  coast 1  plain, outbound on strip, 19.0-20.0 m/s; unpaired: no opposite coast has this setup
 
-        Stretches of two.csv
-        from (s)  to (s)  verdict  detail
-               0      12  coast 1  faired, outbound on strip, 19.0-20.0 m/s; unpaired: no opposite coast has this setup
-
-        Pairs
-        none
-
-        Estimates, with 95% margins
-        setup   pairs  rolling (Crr)  air (CdA, m²)
-        plain       0  -              -              no estimate: it needs 3 pairs
-        faired      0  -              -              no estimate: it needs 3 pairs
-
-        """,
-    }
+      Stretches of two.csv
+      from (s)  to (s)  verdict  detail
+             0      12  coast 1  faired, outbound on strip, 19.0-20.0 m/s; unpaired: no opposite coast has this setup
+      """)
   })
 }
 
@@ -469,7 +430,7 @@ test "a coarse copy that lost every other position is refused" with scenarios {
   with_site(flat_strip, () => {
     write_file("one.csv", coarse_run("plain", steady_positions).text())
     write_file("two.csv", thinned.text())
-    expect run_command("one.csv two.csv {inputs} --max-gap 2")
+    expect run_coasts("one.csv two.csv --max-gap 2")
       == refusal("two.csv: repeats a coast from one.csv")
   })
 }
@@ -478,7 +439,7 @@ test "a road with positions has its coordinates checked only for a log of fixes"
   with_site(straight, () => {
     write_file("day.csv", Draft().text())
     write_file("gps.csv", Draft().with_fixes().text())
-    before = run_command("day.csv {inputs}")
+    before = run_coasts("day.csv")
     write_file(
       "road.csv",
       """
@@ -487,15 +448,15 @@ test "a road with positions has its coordinates checked only for a log of fixes"
         straight,2000,0,north,30
         """,
     )
-    expect before.exit_code == 0 and run_command("day.csv {inputs}") == before
-    expect run_command("day.csv gps.csv {inputs}")
+    expect before.exit_code == 0 and run_coasts("day.csv") == before
+    expect run_coasts("day.csv gps.csv")
       == refusal("road.csv:3: the latitude should be a number, but is \"north\"")
   })
 }
 
 test "--max-offset has to be above 0" with scenarios {
   with_site(straight, () => {
-    refused = run_command("day.csv {inputs} --max-offset {each("0", "-1")}")
+    refused = run_coasts("day.csv --max-offset {each("0", "-1")}")
     expect refused.exit_code == 2 and refused.stderr.contains("--max-offset: has to be above 0")
   })
 }
@@ -504,62 +465,48 @@ test "fixes on a road with no positions give an estimate if its bend is allowed,
     with scenarios {
   with_site(bend.site(rise: 0.1), () => {
     write_file("log.csv", bend.follow(strip.six_run_day()).text())
-    expect run_command("log.csv {inputs}") == CommandResult {
-      stdout: """
-        Stretches of log.csv
-        from (s)  to (s)  verdict   detail
-               0      36  coast 1   plain, outbound on strip, 15.6-22.0 m/s; unpaired: the road bends too much
-              36     100  rejected  gap in the speed readings
-             100     136  coast 2   plain, inbound on strip, 17.5-22.0 m/s; unpaired: the road bends too much
-             136     200  rejected  gap in the speed readings
-             200     236  coast 3   plain, outbound on strip, 13.6-19.0 m/s; unpaired: the road bends too much
-             236     300  rejected  gap in the speed readings
-             300     336  coast 4   plain, inbound on strip, 15.3-19.0 m/s; unpaired: the road bends too much
-             336     400  rejected  gap in the speed readings
-             400     436  coast 5   plain, outbound on strip, 11.4-16.0 m/s; unpaired: the road bends too much
-             436     500  rejected  gap in the speed readings
-             500     536  coast 6   plain, inbound on strip, 13.0-16.0 m/s; unpaired: the road bends too much
+    expect run_coasts("log.csv") == report_without_pairs("""
+      Stretches of log.csv
+      from (s)  to (s)  verdict   detail
+             0      36  coast 1   plain, outbound on strip, 15.6-22.0 m/s; unpaired: the road bends too much
+            36     100  rejected  gap in the speed readings
+           100     136  coast 2   plain, inbound on strip, 17.5-22.0 m/s; unpaired: the road bends too much
+           136     200  rejected  gap in the speed readings
+           200     236  coast 3   plain, outbound on strip, 13.6-19.0 m/s; unpaired: the road bends too much
+           236     300  rejected  gap in the speed readings
+           300     336  coast 4   plain, inbound on strip, 15.3-19.0 m/s; unpaired: the road bends too much
+           336     400  rejected  gap in the speed readings
+           400     436  coast 5   plain, outbound on strip, 11.4-16.0 m/s; unpaired: the road bends too much
+           436     500  rejected  gap in the speed readings
+           500     536  coast 6   plain, inbound on strip, 13.0-16.0 m/s; unpaired: the road bends too much
+      """)
 
-        Pairs
-        none
+    expect run_coasts("log.csv --max-bend 180") == full_report("""
+      Stretches of log.csv
+      from (s)  to (s)  verdict   detail
+             0      36  coast 1   plain, outbound on strip, 15.6-22.0 m/s; paired with coast 2
+            36     100  rejected  gap in the speed readings
+           100     136  coast 2   plain, inbound on strip, 17.5-22.0 m/s; paired with coast 1
+           136     200  rejected  gap in the speed readings
+           200     236  coast 3   plain, outbound on strip, 13.6-19.0 m/s; paired with coast 4
+           236     300  rejected  gap in the speed readings
+           300     336  coast 4   plain, inbound on strip, 15.3-19.0 m/s; paired with coast 3
+           336     400  rejected  gap in the speed readings
+           400     436  coast 5   plain, outbound on strip, 11.4-16.0 m/s; paired with coast 6
+           436     500  rejected  gap in the speed readings
+           500     536  coast 6   plain, inbound on strip, 13.0-16.0 m/s; paired with coast 5
 
-        Estimates, with 95% margins
-        setup   pairs  rolling (Crr)  air (CdA, m²)
-        plain       0  -              -              no estimate: it needs 3 pairs
-        faired      0  -              -              no estimate: it needs 3 pairs
+      Pairs
+      setup  log      coasts   section  shared speeds  wind (m/s)
+      plain  log.csv  1 and 2  strip    17.5-22.0 m/s         2.0
+      plain  log.csv  3 and 4  strip    15.3-19.0 m/s         2.0
+      plain  log.csv  5 and 6  strip    13.0-16.0 m/s         2.0
 
-        """,
-    }
-
-    expect run_command("log.csv {inputs} --max-bend 180") == CommandResult {
-      stdout: """
-        Stretches of log.csv
-        from (s)  to (s)  verdict   detail
-               0      36  coast 1   plain, outbound on strip, 15.6-22.0 m/s; paired with coast 2
-              36     100  rejected  gap in the speed readings
-             100     136  coast 2   plain, inbound on strip, 17.5-22.0 m/s; paired with coast 1
-             136     200  rejected  gap in the speed readings
-             200     236  coast 3   plain, outbound on strip, 13.6-19.0 m/s; paired with coast 4
-             236     300  rejected  gap in the speed readings
-             300     336  coast 4   plain, inbound on strip, 15.3-19.0 m/s; paired with coast 3
-             336     400  rejected  gap in the speed readings
-             400     436  coast 5   plain, outbound on strip, 11.4-16.0 m/s; paired with coast 6
-             436     500  rejected  gap in the speed readings
-             500     536  coast 6   plain, inbound on strip, 13.0-16.0 m/s; paired with coast 5
-
-        Pairs
-        setup  log      coasts   section  shared speeds  wind (m/s)
-        plain  log.csv  1 and 2  strip    17.5-22.0 m/s         2.0
-        plain  log.csv  3 and 4  strip    15.3-19.0 m/s         2.0
-        plain  log.csv  5 and 6  strip    13.0-16.0 m/s         2.0
-
-        Estimates, with 95% margins
-        setup   pairs  rolling (Crr)      air (CdA, m²)
-        plain       3  0.00500 ± 0.00001  0.1200 ± 0.0001
-        faired      0  -                  -                no estimate: it needs 3 pairs
-
-        """,
-    }
+      Estimates, with 95% margins
+      setup   pairs  rolling (Crr)      air (CdA, m²)
+      plain       3  0.00500 ± 0.00001  0.1200 ± 0.0001
+      faired      0  -                  -                no estimate: it needs 3 pairs
+      """)
   })
 }
 
@@ -573,51 +520,29 @@ fn stray_run() -> Draft {
 test "fixes that are too far from the road, or beyond its ends, are cut out" with scenarios {
   with_site(bend.site(), () => {
     write_file("log.csv", stray_run().text())
-    expect run_command("log.csv {inputs}") == CommandResult {
-      stdout: """
-        Stretches of log.csv
-        from (s)  to (s)  verdict   detail
-               0       1  rejected  not within one road section
-               1      19  coast 1   plain, outbound on strip, 18.9-21.8 m/s; unpaired: no opposite coast has this setup
-              19      21  rejected  too far from the road
-              21      56  coast 2   plain, outbound on strip, 14.3-18.6 m/s; unpaired: no opposite coast has this setup
-              56      57  rejected  not within one road section
-              57      58  rejected  too far from the road
-
-        Pairs
-        none
-
-        Estimates, with 95% margins
-        setup   pairs  rolling (Crr)  air (CdA, m²)
-        plain       0  -              -              no estimate: it needs 3 pairs
-        faired      0  -              -              no estimate: it needs 3 pairs
-
-        """,
-    }
+    expect run_coasts("log.csv") == report_without_pairs("""
+      Stretches of log.csv
+      from (s)  to (s)  verdict   detail
+             0       1  rejected  not within one road section
+             1      19  coast 1   plain, outbound on strip, 18.9-21.8 m/s; unpaired: no opposite coast has this setup
+            19      21  rejected  too far from the road
+            21      56  coast 2   plain, outbound on strip, 14.3-18.6 m/s; unpaired: no opposite coast has this setup
+            56      57  rejected  not within one road section
+            57      58  rejected  too far from the road
+      """)
   })
 }
 
 test "--max-offset lets a fix be further from the road, but not beyond its ends" with scenarios {
   with_site(bend.site(), () => {
     write_file("log.csv", stray_run().text())
-    expect run_command("log.csv {inputs} --max-offset 25") == CommandResult {
-      stdout: """
-        Stretches of log.csv
-        from (s)  to (s)  verdict   detail
-               0       1  rejected  not within one road section
-               1      56  coast 1   plain, outbound on strip, 14.3-21.8 m/s; unpaired: no opposite coast has this setup
-              56      58  rejected  not within one road section
-
-        Pairs
-        none
-
-        Estimates, with 95% margins
-        setup   pairs  rolling (Crr)  air (CdA, m²)
-        plain       0  -              -              no estimate: it needs 3 pairs
-        faired      0  -              -              no estimate: it needs 3 pairs
-
-        """,
-    }
+    expect run_coasts("log.csv --max-offset 25") == report_without_pairs("""
+      Stretches of log.csv
+      from (s)  to (s)  verdict   detail
+             0       1  rejected  not within one road section
+             1      56  coast 1   plain, outbound on strip, 14.3-21.8 m/s; unpaired: no opposite coast has this setup
+            56      58  rejected  not within one road section
+      """)
   })
 }
 
@@ -630,28 +555,17 @@ test "half a fix or a fix of 0, 0 is a gap, and a repeated fix is stuck" with sc
   draft.set("longitude", 28, "0")
   with_site(bend.site(), () => {
     write_file("log.csv", draft.text())
-    expect run_command("log.csv {inputs}") == CommandResult {
-      stdout: """
-        Stretches of log.csv
-        from (s)  to (s)  verdict   detail
-               0      13  coast 1   plain, outbound on strip, 18.1-20.0 m/s; unpaired: no opposite coast has this setup
-              13      15  rejected  gap in the position readings
-              15      27  coast 2   plain, outbound on strip, 16.2-17.8 m/s; unpaired: no opposite coast has this setup
-              27      29  rejected  gap in the position readings
-              29      42  coast 3   plain, outbound on strip, 14.5-16.0 m/s; unpaired: no opposite coast has this setup
-              42      44  rejected  position isn't changing
-              44      56  coast 4   plain, outbound on strip, 13.1-14.3 m/s; unpaired: no opposite coast has this setup
-
-        Pairs
-        none
-
-        Estimates, with 95% margins
-        setup   pairs  rolling (Crr)  air (CdA, m²)
-        plain       0  -              -              no estimate: it needs 3 pairs
-        faired      0  -              -              no estimate: it needs 3 pairs
-
-        """,
-    }
+    expect run_coasts("log.csv") == report_without_pairs("""
+      Stretches of log.csv
+      from (s)  to (s)  verdict   detail
+             0      13  coast 1   plain, outbound on strip, 18.1-20.0 m/s; unpaired: no opposite coast has this setup
+            13      15  rejected  gap in the position readings
+            15      27  coast 2   plain, outbound on strip, 16.2-17.8 m/s; unpaired: no opposite coast has this setup
+            27      29  rejected  gap in the position readings
+            29      42  coast 3   plain, outbound on strip, 14.5-16.0 m/s; unpaired: no opposite coast has this setup
+            42      44  rejected  position isn't changing
+            44      56  coast 4   plain, outbound on strip, 13.1-14.3 m/s; unpaired: no opposite coast has this setup
+      """)
   })
 }
 
@@ -660,26 +574,15 @@ test "a coast is cut where the road closes its lap" with scenarios {
   draft.convert("position", position => position.floor_mod(1600.0))
   with_site(lap.site("lap"), () => {
     write_file("log.csv", lap.follow(draft).text())
-    expect run_command("log.csv {inputs}") == CommandResult {
-      stdout: """
-        Stretches of log.csv
-        from (s)  to (s)  verdict   detail
-               0      42  coast 1   plain, outbound on lap, 15.8-22.0 m/s; unpaired: no opposite coast has this setup
-              42     100  rejected  gap in the speed readings
-             100     119  coast 2   plain, outbound on lap, 18.9-22.0 m/s; unpaired: no opposite coast has this setup
-             119     120  rejected  sudden jump in position
-             120     142  coast 3   plain, outbound on lap, 15.8-18.7 m/s; unpaired: no opposite coast has this setup
-
-        Pairs
-        none
-
-        Estimates, with 95% margins
-        setup   pairs  rolling (Crr)  air (CdA, m²)
-        plain       0  -              -              no estimate: it needs 3 pairs
-        faired      0  -              -              no estimate: it needs 3 pairs
-
-        """,
-    }
+    expect run_coasts("log.csv") == report_without_pairs("""
+      Stretches of log.csv
+      from (s)  to (s)  verdict   detail
+             0      42  coast 1   plain, outbound on lap, 15.8-22.0 m/s; unpaired: no opposite coast has this setup
+            42     100  rejected  gap in the speed readings
+           100     119  coast 2   plain, outbound on lap, 18.9-22.0 m/s; unpaired: no opposite coast has this setup
+           119     120  rejected  sudden jump in position
+           120     142  coast 3   plain, outbound on lap, 15.8-18.7 m/s; unpaired: no opposite coast has this setup
+      """)
   })
 }
 
@@ -711,70 +614,64 @@ test "a log of fixes and a log of positions share a road that has both" with sce
   with_site(Site { road_text: road }, () => {
     write_file("gps.csv", gps.text())
     write_file("old.csv", older.text())
-    expect run_command("gps.csv old.csv {inputs}") == CommandResult {
-      stdout: """
-        Stretches of gps.csv
-        from (s)  to (s)  verdict   detail
-               0      22  coast 1   plain, outbound on west, 18.4-22.0 m/s; unpaired: no opposite coast shares enough of its speeds
-              22      23  rejected  not within one road section
-              23      40  coast 2   plain, outbound on east, 16.1-18.3 m/s; unpaired: the road bends too much
-              40     100  rejected  gap in the speed readings
-             100     121  coast 3   plain, inbound on east, 16.6-19.5 m/s; unpaired: the road bends too much
-             121     122  rejected  not within one road section
-             122     140  coast 4   plain, inbound on west, 14.4-16.5 m/s; unpaired: no opposite coast shares enough of its speeds
+    expect run_coasts("gps.csv old.csv") == full_report("""
+      Stretches of gps.csv
+      from (s)  to (s)  verdict   detail
+             0      22  coast 1   plain, outbound on west, 18.4-22.0 m/s; unpaired: no opposite coast shares enough of its speeds
+            22      23  rejected  not within one road section
+            23      40  coast 2   plain, outbound on east, 16.1-18.3 m/s; unpaired: the road bends too much
+            40     100  rejected  gap in the speed readings
+           100     121  coast 3   plain, inbound on east, 16.6-19.5 m/s; unpaired: the road bends too much
+           121     122  rejected  not within one road section
+           122     140  coast 4   plain, inbound on west, 14.4-16.5 m/s; unpaired: no opposite coast shares enough of its speeds
 
-        Stretches of old.csv
-        from (s)  to (s)  verdict   detail
-               0      20  coast 1   plain, outbound on west, 15.5-18.0 m/s; paired with coast 3
-              20     100  rejected  gap in the speed readings
-             100     120  coast 2   plain, inbound on east, 15.5-18.0 m/s; unpaired: no opposite coast covers this piece of road
-             120     200  rejected  gap in the speed readings
-             200     220  coast 3   plain, inbound on west, 15.5-18.0 m/s; paired with coast 1
+      Stretches of old.csv
+      from (s)  to (s)  verdict   detail
+             0      20  coast 1   plain, outbound on west, 15.5-18.0 m/s; paired with coast 3
+            20     100  rejected  gap in the speed readings
+           100     120  coast 2   plain, inbound on east, 15.5-18.0 m/s; unpaired: no opposite coast covers this piece of road
+           120     200  rejected  gap in the speed readings
+           200     220  coast 3   plain, inbound on west, 15.5-18.0 m/s; paired with coast 1
 
-        Pairs
-        setup  log      coasts   section  shared speeds  wind (m/s)
-        plain  old.csv  1 and 3  west     15.5-18.0 m/s
+      Pairs
+      setup  log      coasts   section  shared speeds  wind (m/s)
+      plain  old.csv  1 and 3  west     15.5-18.0 m/s
 
-        Estimates, with 95% margins
-        setup   pairs  rolling (Crr)  air (CdA, m²)
-        plain       1  -              -              no estimate: it needs 3 pairs
-        faired      0  -              -              no estimate: it needs 3 pairs
+      Estimates, with 95% margins
+      setup   pairs  rolling (Crr)  air (CdA, m²)
+      plain       1  -              -              no estimate: it needs 3 pairs
+      faired      0  -              -              no estimate: it needs 3 pairs
+      """)
 
-        """,
-    }
+    expect run_coasts("gps.csv old.csv --max-bend 180") == full_report("""
+      Stretches of gps.csv
+      from (s)  to (s)  verdict   detail
+             0      22  coast 1   plain, outbound on west, 18.4-22.0 m/s; unpaired: no opposite coast shares enough of its speeds
+            22      23  rejected  not within one road section
+            23      40  coast 2   plain, outbound on east, 16.1-18.3 m/s; paired with coast 3
+            40     100  rejected  gap in the speed readings
+           100     121  coast 3   plain, inbound on east, 16.6-19.5 m/s; paired with coast 2
+           121     122  rejected  not within one road section
+           122     140  coast 4   plain, inbound on west, 14.4-16.5 m/s; unpaired: no opposite coast shares enough of its speeds
 
-    expect run_command("gps.csv old.csv {inputs} --max-bend 180") == CommandResult {
-      stdout: """
-        Stretches of gps.csv
-        from (s)  to (s)  verdict   detail
-               0      22  coast 1   plain, outbound on west, 18.4-22.0 m/s; unpaired: no opposite coast shares enough of its speeds
-              22      23  rejected  not within one road section
-              23      40  coast 2   plain, outbound on east, 16.1-18.3 m/s; paired with coast 3
-              40     100  rejected  gap in the speed readings
-             100     121  coast 3   plain, inbound on east, 16.6-19.5 m/s; paired with coast 2
-             121     122  rejected  not within one road section
-             122     140  coast 4   plain, inbound on west, 14.4-16.5 m/s; unpaired: no opposite coast shares enough of its speeds
+      Stretches of old.csv
+      from (s)  to (s)  verdict   detail
+             0      20  coast 1   plain, outbound on west, 15.5-18.0 m/s; paired with coast 3
+            20     100  rejected  gap in the speed readings
+           100     120  coast 2   plain, inbound on east, 15.5-18.0 m/s; unpaired: no opposite coast covers this piece of road
+           120     200  rejected  gap in the speed readings
+           200     220  coast 3   plain, inbound on west, 15.5-18.0 m/s; paired with coast 1
 
-        Stretches of old.csv
-        from (s)  to (s)  verdict   detail
-               0      20  coast 1   plain, outbound on west, 15.5-18.0 m/s; paired with coast 3
-              20     100  rejected  gap in the speed readings
-             100     120  coast 2   plain, inbound on east, 15.5-18.0 m/s; unpaired: no opposite coast covers this piece of road
-             120     200  rejected  gap in the speed readings
-             200     220  coast 3   plain, inbound on west, 15.5-18.0 m/s; paired with coast 1
+      Pairs
+      setup  log      coasts   section  shared speeds  wind (m/s)
+      plain  gps.csv  2 and 3  east     16.6-18.3 m/s
+      plain  old.csv  1 and 3  west     15.5-18.0 m/s
 
-        Pairs
-        setup  log      coasts   section  shared speeds  wind (m/s)
-        plain  gps.csv  2 and 3  east     16.6-18.3 m/s
-        plain  old.csv  1 and 3  west     15.5-18.0 m/s
-
-        Estimates, with 95% margins
-        setup   pairs  rolling (Crr)  air (CdA, m²)
-        plain       2  -              -              no estimate: it needs 3 pairs
-        faired      0  -              -              no estimate: it needs 3 pairs
-
-        """,
-    }
+      Estimates, with 95% margins
+      setup   pairs  rolling (Crr)  air (CdA, m²)
+      plain       2  -              -              no estimate: it needs 3 pairs
+      faired      0  -              -              no estimate: it needs 3 pairs
+      """)
   })
 }
 
@@ -783,15 +680,14 @@ test "a trimmed copy of a log of fixes is refused, though it has a new clock" wi
   with_site(bend.site(), () => {
     write_file("one.csv", draft.text())
     write_file("two.csv", draft.part(10, 40).delayed(-10).text())
-    expect run_command("one.csv two.csv {inputs}")
-      == refusal("two.csv: repeats a coast from one.csv")
+    expect run_coasts("one.csv two.csv") == refusal("two.csv: repeats a coast from one.csv")
   })
 }
 
 test "a log of fixes is refused if the road has no coordinates" with scenarios {
   with_site(flat_strip, () => {
     write_file("log.csv", bend.follow(strip.draft([outbound(0, 40, 22.0, 50.0)])).text())
-    expect run_command("log.csv {inputs}")
+    expect run_coasts("log.csv")
       == refusal("log.csv: its fixes need rows with latitude and longitude in road.csv")
   })
 }
@@ -799,10 +695,10 @@ test "a log of fixes is refused if the road has no coordinates" with scenarios {
 test "--drop-spikes takes no value, is in the help, and counts even 0" with scenarios {
   with_site(straight, () => {
     write_file("day.csv", Draft().text())
-    plain = run_command("day.csv {inputs}").stdout
-    expect run_command("--drop-spikes day.csv {inputs}")
+    plain = run_coasts("day.csv").stdout
+    expect run_coasts("--drop-spikes day.csv")
       == CommandResult { stdout: plain.replace("\n\nPairs", "\nSpikes dropped: 0\n\nPairs") }
-    expect run_command("day.csv {inputs} --drop-spikes=2").exit_code == 2
+    expect run_coasts("day.csv --drop-spikes=2").exit_code == 2
     expect run_command("--help").stdout.contains("--drop-spikes")
   })
 }
@@ -819,9 +715,9 @@ test "a spike is dropped and counted, in a coast or not, as if by hand" with sce
   draft.set("steering", 40.5, "-9")
   with_site(straight, () => {
     write_file("day.csv", by_hand.text())
-    expected = run_command("day.csv {inputs}").stdout
+    expected = run_coasts("day.csv").stdout
     write_file("day.csv", draft.text())
-    expect run_command("day.csv {inputs} --drop-spikes")
+    expect run_coasts("day.csv --drop-spikes")
       == CommandResult { stdout: expected.replace("\n\nPairs", "\nSpikes dropped: 3\n\nPairs") }
   })
 }
@@ -829,7 +725,7 @@ test "a spike is dropped and counted, in a coast or not, as if by hand" with sce
 test "a spike that's out of order still gets its log refused" with scenarios {
   with_site(straight, () => {
     write_file("day.csv", Draft().text().replace("\n0.500000,speed", "\n0,speed,0\n0.5,speed"))
-    expect run_command("day.csv {inputs} --drop-spikes")
+    expect run_coasts("day.csv --drop-spikes")
       == refusal("day.csv:8: the time isn't after that of the last speed row")
   })
 }
@@ -851,44 +747,22 @@ fn bumpy_run() -> Draft {
 test "two wild readings leave no coast, unless they're dropped" with scenarios {
   with_site(flat_strip, () => {
     write_file("log.csv", bumpy_run().text())
-    expect run_command("log.csv {inputs}") == CommandResult {
-      stdout: """
-        Stretches of log.csv
-        from (s)  to (s)  verdict   detail
-               0     7.5  rejected  too short
-             7.5     8.5  rejected  too slow
-             8.5    16.5  rejected  too short
-            16.5    17.5  rejected  turning
-            17.5      26  rejected  too short
+    expect run_coasts("log.csv") == report_without_pairs("""
+      Stretches of log.csv
+      from (s)  to (s)  verdict   detail
+             0     7.5  rejected  too short
+           7.5     8.5  rejected  too slow
+           8.5    16.5  rejected  too short
+          16.5    17.5  rejected  turning
+          17.5      26  rejected  too short
+      """)
 
-        Pairs
-        none
-
-        Estimates, with 95% margins
-        setup   pairs  rolling (Crr)  air (CdA, m²)
-        plain       0  -              -              no estimate: it needs 3 pairs
-        faired      0  -              -              no estimate: it needs 3 pairs
-
-        """,
-    }
-
-    expect run_command("log.csv {inputs} --drop-spikes") == CommandResult {
-      stdout: """
-        Stretches of log.csv
-        from (s)  to (s)  verdict  detail
-               0      26  coast 1  plain, outbound on strip, 17.9-22.0 m/s; unpaired: no opposite coast has this setup
-        Spikes dropped: 2
-
-        Pairs
-        none
-
-        Estimates, with 95% margins
-        setup   pairs  rolling (Crr)  air (CdA, m²)
-        plain       0  -              -              no estimate: it needs 3 pairs
-        faired      0  -              -              no estimate: it needs 3 pairs
-
-        """,
-    }
+    expect run_coasts("log.csv --drop-spikes") == report_without_pairs("""
+      Stretches of log.csv
+      from (s)  to (s)  verdict  detail
+             0      26  coast 1  plain, outbound on strip, 17.9-22.0 m/s; unpaired: no opposite coast has this setup
+      Spikes dropped: 2
+      """)
   })
 }
 
@@ -904,23 +778,12 @@ test "a good speed between two spikes stays, and a missing reading isn't a neigh
   ])
   with_site(flat_strip, () => {
     write_file("log.csv", draft.text())
-    expect run_command("log.csv {inputs} --drop-spikes") == CommandResult {
-      stdout: """
-        Stretches of log.csv
-        from (s)  to (s)  verdict  detail
-               0      20  coast 1  plain, outbound on strip, 18.7-22.0 m/s; unpaired: no opposite coast has this setup
-        Spikes dropped: 3
-
-        Pairs
-        none
-
-        Estimates, with 95% margins
-        setup   pairs  rolling (Crr)  air (CdA, m²)
-        plain       0  -              -              no estimate: it needs 3 pairs
-        faired      0  -              -              no estimate: it needs 3 pairs
-
-        """,
-    }
+    expect run_coasts("log.csv --drop-spikes") == report_without_pairs("""
+      Stretches of log.csv
+      from (s)  to (s)  verdict  detail
+             0      20  coast 1  plain, outbound on strip, 18.7-22.0 m/s; unpaired: no opposite coast has this setup
+      Spikes dropped: 3
+      """)
   })
 }
 
@@ -940,35 +803,24 @@ test "wild readings stay if they're at an end, in twos, near a neighbour or in a
   ])
   with_site(flat_strip, () => {
     write_file("log.csv", draft.text())
-    expect run_command("log.csv {inputs} --drop-spikes") == CommandResult {
-      stdout: """
-        Stretches of log.csv
-        from (s)  to (s)  verdict   detail
-               0     0.5  rejected  turning
-             0.5     3.5  rejected  too short
-             3.5       5  rejected  turning
-               5     7.5  rejected  too short
-             7.5       8  rejected  sudden jump in speed
-               8     8.5  rejected  too short
-             8.5       9  rejected  sudden jump in speed
-               9      14  rejected  too short
-              14    14.5  rejected  sudden jump in speed
-            14.5      19  rejected  too short
-              19      21  rejected  turning
-              21    29.5  rejected  too short
-            29.5      30  rejected  sudden jump in speed
-        Spikes dropped: 0
-
-        Pairs
-        none
-
-        Estimates, with 95% margins
-        setup   pairs  rolling (Crr)  air (CdA, m²)
-        plain       0  -              -              no estimate: it needs 3 pairs
-        faired      0  -              -              no estimate: it needs 3 pairs
-
-        """,
-    }
+    expect run_coasts("log.csv --drop-spikes") == report_without_pairs("""
+      Stretches of log.csv
+      from (s)  to (s)  verdict   detail
+             0     0.5  rejected  turning
+           0.5     3.5  rejected  too short
+           3.5       5  rejected  turning
+             5     7.5  rejected  too short
+           7.5       8  rejected  sudden jump in speed
+             8     8.5  rejected  too short
+           8.5       9  rejected  sudden jump in speed
+             9      14  rejected  too short
+            14    14.5  rejected  sudden jump in speed
+          14.5      19  rejected  too short
+            19      21  rejected  turning
+            21    29.5  rejected  too short
+          29.5      30  rejected  sudden jump in speed
+      Spikes dropped: 0
+      """)
   })
 }
 
@@ -978,25 +830,14 @@ test "a frozen speed is one hold once the spike within it is dropped" with scena
   draft.set("speed", 15, "0")
   with_site(flat_strip, () => {
     write_file("log.csv", draft.text())
-    expect run_command("log.csv {inputs} --drop-spikes") == CommandResult {
-      stdout: """
-        Stretches of log.csv
-        from (s)  to (s)  verdict   detail
-               0      12  coast 1   plain, outbound on strip, 20.0-22.0 m/s; unpaired: no opposite coast has this setup
-              12    18.5  rejected  speed isn't changing
-            18.5      32  coast 2   plain, outbound on strip, 17.1-19.0 m/s; unpaired: no opposite coast has this setup
-        Spikes dropped: 1
-
-        Pairs
-        none
-
-        Estimates, with 95% margins
-        setup   pairs  rolling (Crr)  air (CdA, m²)
-        plain       0  -              -              no estimate: it needs 3 pairs
-        faired      0  -              -              no estimate: it needs 3 pairs
-
-        """,
-    }
+    expect run_coasts("log.csv --drop-spikes") == report_without_pairs("""
+      Stretches of log.csv
+      from (s)  to (s)  verdict   detail
+             0      12  coast 1   plain, outbound on strip, 20.0-22.0 m/s; unpaired: no opposite coast has this setup
+            12    18.5  rejected  speed isn't changing
+          18.5      32  coast 2   plain, outbound on strip, 17.1-19.0 m/s; unpaired: no opposite coast has this setup
+      Spikes dropped: 1
+      """)
   })
 }
 
@@ -1014,36 +855,33 @@ test "a day with a spike in every run gets its estimate" with scenarios {
   ])
   with_site(Site { road_text: "section,position,elevation\nstrip,0,20\nstrip,1000,21\n" }, () => {
     write_file("log.csv", draft.text())
-    expect run_command("log.csv {inputs} --drop-spikes") == CommandResult {
-      stdout: """
-        Stretches of log.csv
-        from (s)  to (s)  verdict   detail
-               0      36  coast 1   plain, outbound on strip, 15.6-22.0 m/s; paired with coast 2
-              36     100  rejected  gap in the speed readings
-             100     136  coast 2   plain, inbound on strip, 17.5-22.0 m/s; paired with coast 1
-             136     200  rejected  gap in the speed readings
-             200     236  coast 3   plain, outbound on strip, 13.6-19.0 m/s; paired with coast 4
-             236     300  rejected  gap in the speed readings
-             300     336  coast 4   plain, inbound on strip, 15.3-19.0 m/s; paired with coast 3
-             336     400  rejected  gap in the speed readings
-             400     436  coast 5   plain, outbound on strip, 11.4-16.0 m/s; paired with coast 6
-             436     500  rejected  gap in the speed readings
-             500     536  coast 6   plain, inbound on strip, 13.0-16.0 m/s; paired with coast 5
-        Spikes dropped: 9
+    expect run_coasts("log.csv --drop-spikes") == full_report("""
+      Stretches of log.csv
+      from (s)  to (s)  verdict   detail
+             0      36  coast 1   plain, outbound on strip, 15.6-22.0 m/s; paired with coast 2
+            36     100  rejected  gap in the speed readings
+           100     136  coast 2   plain, inbound on strip, 17.5-22.0 m/s; paired with coast 1
+           136     200  rejected  gap in the speed readings
+           200     236  coast 3   plain, outbound on strip, 13.6-19.0 m/s; paired with coast 4
+           236     300  rejected  gap in the speed readings
+           300     336  coast 4   plain, inbound on strip, 15.3-19.0 m/s; paired with coast 3
+           336     400  rejected  gap in the speed readings
+           400     436  coast 5   plain, outbound on strip, 11.4-16.0 m/s; paired with coast 6
+           436     500  rejected  gap in the speed readings
+           500     536  coast 6   plain, inbound on strip, 13.0-16.0 m/s; paired with coast 5
+      Spikes dropped: 9
 
-        Pairs
-        setup  log      coasts   section  shared speeds  wind (m/s)
-        plain  log.csv  1 and 2  strip    17.5-22.0 m/s         2.0
-        plain  log.csv  3 and 4  strip    15.3-19.0 m/s         2.0
-        plain  log.csv  5 and 6  strip    13.0-16.0 m/s         2.0
+      Pairs
+      setup  log      coasts   section  shared speeds  wind (m/s)
+      plain  log.csv  1 and 2  strip    17.5-22.0 m/s         2.0
+      plain  log.csv  3 and 4  strip    15.3-19.0 m/s         2.0
+      plain  log.csv  5 and 6  strip    13.0-16.0 m/s         2.0
 
-        Estimates, with 95% margins
-        setup   pairs  rolling (Crr)      air (CdA, m²)
-        plain       3  0.00500 ± 0.00001  0.1200 ± 0.0001
-        faired      0  -                  -                no estimate: it needs 3 pairs
-
-        """,
-    }
+      Estimates, with 95% margins
+      setup   pairs  rolling (Crr)      air (CdA, m²)
+      plain       3  0.00500 ± 0.00001  0.1200 ± 0.0001
+      faired      0  -                  -                no estimate: it needs 3 pairs
+      """)
   })
 }
 
@@ -1060,30 +898,19 @@ test "each log counts its own spikes, by the limits given, and a stray fix stays
   with_site(bend.site(), () => {
     write_file("gps.csv", gps.text())
     write_file("old.csv", older.text())
-    expect run_command("gps.csv old.csv {inputs} --drop-spikes --max-steering 8") == CommandResult {
-      stdout: """
-        Stretches of gps.csv
-        from (s)  to (s)  verdict   detail
-               0      14  coast 1   plain, outbound on strip, 19.6-22.0 m/s; unpaired: no opposite coast has this setup
-              14      16  rejected  too far from the road
-              16      30  coast 2   plain, outbound on strip, 17.3-19.3 m/s; unpaired: no opposite coast has this setup
-        Spikes dropped: 1
+    expect run_coasts("gps.csv old.csv --drop-spikes --max-steering 8") == report_without_pairs("""
+      Stretches of gps.csv
+      from (s)  to (s)  verdict   detail
+             0      14  coast 1   plain, outbound on strip, 19.6-22.0 m/s; unpaired: no opposite coast has this setup
+            14      16  rejected  too far from the road
+            16      30  coast 2   plain, outbound on strip, 17.3-19.3 m/s; unpaired: no opposite coast has this setup
+      Spikes dropped: 1
 
-        Stretches of old.csv
-        from (s)  to (s)  verdict  detail
-               0      20  coast 1  plain, inbound on strip, 15.5-18.0 m/s; unpaired: no opposite coast has this setup
-        Spikes dropped: 1
-
-        Pairs
-        none
-
-        Estimates, with 95% margins
-        setup   pairs  rolling (Crr)  air (CdA, m²)
-        plain       0  -              -              no estimate: it needs 3 pairs
-        faired      0  -              -              no estimate: it needs 3 pairs
-
-        """,
-    }
+      Stretches of old.csv
+      from (s)  to (s)  verdict  detail
+             0      20  coast 1  plain, inbound on strip, 15.5-18.0 m/s; unpaired: no opposite coast has this setup
+      Spikes dropped: 1
+      """)
   })
 }
 
@@ -1094,7 +921,7 @@ test "a log is a copy of its twin whose spikes were deleted by hand" with scenar
   with_site(flat_strip, () => {
     write_file("raw.csv", bumpy_run().text())
     write_file("edited.csv", edited.text())
-    expect run_command("raw.csv edited.csv {inputs} --drop-spikes")
+    expect run_coasts("raw.csv edited.csv --drop-spikes")
       == refusal("edited.csv: repeats a coast from raw.csv")
   })
 }
@@ -1105,7 +932,7 @@ test "a tap of the brake still cuts a coast, and only one outside a coast is cou
   for second in 0..10 { draft.set("power", Seconds(second), "800") }
   with_site(straight, () => {
     write_file("day.csv", draft.text())
-    expect run_command("day.csv {inputs} --drop-spikes").stdout.cut_text("\nPairs").0 == """
+    expect run_coasts("day.csv --drop-spikes") == report_without_pairs("""
       Stretches of day.csv
       from (s)  to (s)  verdict   detail
              0      10  rejected  motor power
@@ -1113,44 +940,32 @@ test "a tap of the brake still cuts a coast, and only one outside a coast is cou
           29.5    30.5  rejected  braking
           30.5      60  coast 2   plain, outbound on straight, 14.0-16.9 m/s; unpaired: no opposite coast has this setup
       Spikes dropped: 2
-
-      """
+      """)
   })
 }
 
 test "a light wind on a gentle bend doesn't pass for the car's resistance" with scenarios {
   with_site(tracks.arc(44.0).site(), () => {
     write_file("log.csv", tracks.windy_day(44.0, 90.0).text())
-    expect run_command("log.csv {inputs}") == CommandResult {
-      stdout: """
-        Stretches of log.csv
-        from (s)  to (s)  verdict   detail
-               0      52  coast 1   plain, outbound on strip, 14.1-21.0 m/s; unpaired: the road bends too much
-              52     100  rejected  gap in the speed readings
-             100     152  coast 2   plain, inbound on strip, 14.1-21.0 m/s; unpaired: the road bends too much
-             152     200  rejected  gap in the speed readings
-             200     252  coast 3   plain, outbound on strip, 14.1-21.0 m/s; unpaired: the road bends too much
-             252     300  rejected  gap in the speed readings
-             300     352  coast 4   plain, inbound on strip, 14.1-21.0 m/s; unpaired: the road bends too much
-             352     400  rejected  gap in the speed readings
-             400     452  coast 5   plain, outbound on strip, 13.5-20.0 m/s; unpaired: the road bends too much
-             452     500  rejected  gap in the speed readings
-             500     552  coast 6   plain, inbound on strip, 13.5-20.0 m/s; unpaired: the road bends too much
-             552     600  rejected  gap in the speed readings
-             600     652  coast 7   plain, outbound on strip, 13.5-20.0 m/s; unpaired: the road bends too much
-             652     700  rejected  gap in the speed readings
-             700     752  coast 8   plain, inbound on strip, 13.5-20.0 m/s; unpaired: the road bends too much
-
-        Pairs
-        none
-
-        Estimates, with 95% margins
-        setup   pairs  rolling (Crr)  air (CdA, m²)
-        plain       0  -              -              no estimate: it needs 3 pairs
-        faired      0  -              -              no estimate: it needs 3 pairs
-
-        """,
-    }
+    expect run_coasts("log.csv") == report_without_pairs("""
+      Stretches of log.csv
+      from (s)  to (s)  verdict   detail
+             0      52  coast 1   plain, outbound on strip, 14.1-21.0 m/s; unpaired: the road bends too much
+            52     100  rejected  gap in the speed readings
+           100     152  coast 2   plain, inbound on strip, 14.1-21.0 m/s; unpaired: the road bends too much
+           152     200  rejected  gap in the speed readings
+           200     252  coast 3   plain, outbound on strip, 14.1-21.0 m/s; unpaired: the road bends too much
+           252     300  rejected  gap in the speed readings
+           300     352  coast 4   plain, inbound on strip, 14.1-21.0 m/s; unpaired: the road bends too much
+           352     400  rejected  gap in the speed readings
+           400     452  coast 5   plain, outbound on strip, 13.5-20.0 m/s; unpaired: the road bends too much
+           452     500  rejected  gap in the speed readings
+           500     552  coast 6   plain, inbound on strip, 13.5-20.0 m/s; unpaired: the road bends too much
+           552     600  rejected  gap in the speed readings
+           600     652  coast 7   plain, outbound on strip, 13.5-20.0 m/s; unpaired: the road bends too much
+           652     700  rejected  gap in the speed readings
+           700     752  coast 8   plain, inbound on strip, 13.5-20.0 m/s; unpaired: the road bends too much
+      """)
   })
 }
 
@@ -1166,57 +981,51 @@ test "--max-bend sets the greatest bend in a pair, and can't be below 0" with sc
   )
   with_site(kinks.site(), () => {
     write_file("log.csv", kinks.follow(draft).text())
-    expect run_command("log.csv {inputs}") == CommandResult {
-      stdout: """
-        Stretches of log.csv
-        from (s)  to (s)  verdict   detail
-               0      16  coast 1   plain, outbound on strip, 17.6-20.0 m/s; paired with coast 2
-              16     100  rejected  gap in the speed readings
-             100     116  coast 2   plain, inbound on strip, 17.6-20.0 m/s; paired with coast 1
-             116     200  rejected  gap in the speed readings
-             200     220  coast 3   plain, outbound on strip, 13.8-16.0 m/s; unpaired: the road bends too much
-             220     300  rejected  gap in the speed readings
-             300     320  coast 4   plain, inbound on strip, 13.8-16.0 m/s; unpaired: the road bends too much
+    expect run_coasts("log.csv") == full_report("""
+      Stretches of log.csv
+      from (s)  to (s)  verdict   detail
+             0      16  coast 1   plain, outbound on strip, 17.6-20.0 m/s; paired with coast 2
+            16     100  rejected  gap in the speed readings
+           100     116  coast 2   plain, inbound on strip, 17.6-20.0 m/s; paired with coast 1
+           116     200  rejected  gap in the speed readings
+           200     220  coast 3   plain, outbound on strip, 13.8-16.0 m/s; unpaired: the road bends too much
+           220     300  rejected  gap in the speed readings
+           300     320  coast 4   plain, inbound on strip, 13.8-16.0 m/s; unpaired: the road bends too much
 
-        Pairs
-        setup  log      coasts   section  shared speeds  wind (m/s)
-        plain  log.csv  1 and 2  strip    17.6-20.0 m/s
+      Pairs
+      setup  log      coasts   section  shared speeds  wind (m/s)
+      plain  log.csv  1 and 2  strip    17.6-20.0 m/s
 
-        Estimates, with 95% margins
-        setup   pairs  rolling (Crr)  air (CdA, m²)
-        plain       1  -              -              no estimate: it needs 3 pairs
-        faired      0  -              -              no estimate: it needs 3 pairs
+      Estimates, with 95% margins
+      setup   pairs  rolling (Crr)  air (CdA, m²)
+      plain       1  -              -              no estimate: it needs 3 pairs
+      faired      0  -              -              no estimate: it needs 3 pairs
+      """)
 
-        """,
-    }
+    expect run_coasts("log.csv --max-bend 4") == full_report("""
+      Stretches of log.csv
+      from (s)  to (s)  verdict   detail
+             0      16  coast 1   plain, outbound on strip, 17.6-20.0 m/s; paired with coast 2
+            16     100  rejected  gap in the speed readings
+           100     116  coast 2   plain, inbound on strip, 17.6-20.0 m/s; paired with coast 1
+           116     200  rejected  gap in the speed readings
+           200     220  coast 3   plain, outbound on strip, 13.8-16.0 m/s; paired with coast 4
+           220     300  rejected  gap in the speed readings
+           300     320  coast 4   plain, inbound on strip, 13.8-16.0 m/s; paired with coast 3
 
-    expect run_command("log.csv {inputs} --max-bend 4") == CommandResult {
-      stdout: """
-        Stretches of log.csv
-        from (s)  to (s)  verdict   detail
-               0      16  coast 1   plain, outbound on strip, 17.6-20.0 m/s; paired with coast 2
-              16     100  rejected  gap in the speed readings
-             100     116  coast 2   plain, inbound on strip, 17.6-20.0 m/s; paired with coast 1
-             116     200  rejected  gap in the speed readings
-             200     220  coast 3   plain, outbound on strip, 13.8-16.0 m/s; paired with coast 4
-             220     300  rejected  gap in the speed readings
-             300     320  coast 4   plain, inbound on strip, 13.8-16.0 m/s; paired with coast 3
+      Pairs
+      setup  log      coasts   section  shared speeds  wind (m/s)
+      plain  log.csv  1 and 2  strip    17.6-20.0 m/s
+      plain  log.csv  3 and 4  strip    13.8-16.0 m/s
 
-        Pairs
-        setup  log      coasts   section  shared speeds  wind (m/s)
-        plain  log.csv  1 and 2  strip    17.6-20.0 m/s
-        plain  log.csv  3 and 4  strip    13.8-16.0 m/s
+      Estimates, with 95% margins
+      setup   pairs  rolling (Crr)  air (CdA, m²)
+      plain       2  -              -              no estimate: it needs 3 pairs
+      faired      0  -              -              no estimate: it needs 3 pairs
+      """)
 
-        Estimates, with 95% margins
-        setup   pairs  rolling (Crr)  air (CdA, m²)
-        plain       2  -              -              no estimate: it needs 3 pairs
-        faired      0  -              -              no estimate: it needs 3 pairs
-
-        """,
-    }
-
-    expect run_command("log.csv {inputs} --max-bend 0").stdout.contains("Pairs\nnone")
-    refused = run_command("log.csv {inputs} --max-bend -0.1")
+    expect run_coasts("log.csv --max-bend 0").stdout.contains("Pairs\nnone")
+    refused = run_coasts("log.csv --max-bend -0.1")
     expect refused.exit_code == 2 and refused.stderr.contains("--max-bend: can't be below 0")
   })
 }
@@ -1232,50 +1041,47 @@ test "a strong steady wind doesn't pass for drag" with scenarios {
 
   with_site(flat_strip, () => {
     write_file("log.csv", strip.draft(rolls, wind: 9.0).text())
-    expect run_command("log.csv {inputs}") == CommandResult {
-      stdout: """
-        Stretches of log.csv
-        from (s)  to (s)  verdict   detail
-               0      44  coast 1   plain, outbound on strip, 4.6-10.0 m/s; paired with coast 2
-              44     100  rejected  gap in the speed readings
-             100     164  coast 2   plain, inbound on strip, 6.9-10.0 m/s; paired with coast 1
-             164     400  rejected  gap in the speed readings
-             400     444  coast 3   plain, outbound on strip, 4.6-10.0 m/s; paired with coast 4
-             444     500  rejected  gap in the speed readings
-             500     564  coast 4   plain, inbound on strip, 6.9-10.0 m/s; paired with coast 3
-             564     800  rejected  gap in the speed readings
-             800     844  coast 5   plain, outbound on strip, 3.3-8.0 m/s; paired with coast 6
-             844     900  rejected  gap in the speed readings
-             900     964  coast 6   plain, inbound on strip, 5.0-8.0 m/s; paired with coast 5
-             964    1200  rejected  gap in the speed readings
-            1200    1244  coast 7   plain, outbound on strip, 3.3-8.0 m/s; paired with coast 8
-            1244    1300  rejected  gap in the speed readings
-            1300    1364  coast 8   plain, inbound on strip, 5.0-8.0 m/s; paired with coast 7
-            1364    1600  rejected  gap in the speed readings
-            1600    1626  coast 9   plain, outbound on strip, 3.4-6.0 m/s; paired with coast 10
-            1626    1700  rejected  gap in the speed readings
-            1700    1746  coast 10  plain, inbound on strip, 4.0-6.0 m/s; paired with coast 9
-            1746    2000  rejected  gap in the speed readings
-            2000    2026  coast 11  plain, outbound on strip, 3.4-6.0 m/s; paired with coast 12
-            2026    2100  rejected  gap in the speed readings
-            2100    2146  coast 12  plain, inbound on strip, 4.0-6.0 m/s; paired with coast 11
+    expect run_coasts("log.csv") == full_report("""
+      Stretches of log.csv
+      from (s)  to (s)  verdict   detail
+             0      44  coast 1   plain, outbound on strip, 4.6-10.0 m/s; paired with coast 2
+            44     100  rejected  gap in the speed readings
+           100     164  coast 2   plain, inbound on strip, 6.9-10.0 m/s; paired with coast 1
+           164     400  rejected  gap in the speed readings
+           400     444  coast 3   plain, outbound on strip, 4.6-10.0 m/s; paired with coast 4
+           444     500  rejected  gap in the speed readings
+           500     564  coast 4   plain, inbound on strip, 6.9-10.0 m/s; paired with coast 3
+           564     800  rejected  gap in the speed readings
+           800     844  coast 5   plain, outbound on strip, 3.3-8.0 m/s; paired with coast 6
+           844     900  rejected  gap in the speed readings
+           900     964  coast 6   plain, inbound on strip, 5.0-8.0 m/s; paired with coast 5
+           964    1200  rejected  gap in the speed readings
+          1200    1244  coast 7   plain, outbound on strip, 3.3-8.0 m/s; paired with coast 8
+          1244    1300  rejected  gap in the speed readings
+          1300    1364  coast 8   plain, inbound on strip, 5.0-8.0 m/s; paired with coast 7
+          1364    1600  rejected  gap in the speed readings
+          1600    1626  coast 9   plain, outbound on strip, 3.4-6.0 m/s; paired with coast 10
+          1626    1700  rejected  gap in the speed readings
+          1700    1746  coast 10  plain, inbound on strip, 4.0-6.0 m/s; paired with coast 9
+          1746    2000  rejected  gap in the speed readings
+          2000    2026  coast 11  plain, outbound on strip, 3.4-6.0 m/s; paired with coast 12
+          2026    2100  rejected  gap in the speed readings
+          2100    2146  coast 12  plain, inbound on strip, 4.0-6.0 m/s; paired with coast 11
 
-        Pairs
-        setup  log      coasts     section  shared speeds  wind (m/s)
-        plain  log.csv  1 and 2    strip     6.9-10.0 m/s
-        plain  log.csv  3 and 4    strip     6.9-10.0 m/s
-        plain  log.csv  5 and 6    strip      5.0-8.0 m/s
-        plain  log.csv  7 and 8    strip      5.0-8.0 m/s
-        plain  log.csv  9 and 10   strip      4.0-6.0 m/s
-        plain  log.csv  11 and 12  strip      4.0-6.0 m/s
+      Pairs
+      setup  log      coasts     section  shared speeds  wind (m/s)
+      plain  log.csv  1 and 2    strip     6.9-10.0 m/s
+      plain  log.csv  3 and 4    strip     6.9-10.0 m/s
+      plain  log.csv  5 and 6    strip      5.0-8.0 m/s
+      plain  log.csv  7 and 8    strip      5.0-8.0 m/s
+      plain  log.csv  9 and 10   strip      4.0-6.0 m/s
+      plain  log.csv  11 and 12  strip      4.0-6.0 m/s
 
-        Estimates, with 95% margins
-        setup   pairs  rolling (Crr)  air (CdA, m²)
-        plain       6  -              -              no estimate: the wind is too strong for its speeds
-        faired      0  -              -              no estimate: it needs 3 pairs
-
-        """,
-    }
+      Estimates, with 95% margins
+      setup   pairs  rolling (Crr)  air (CdA, m²)
+      plain       6  -              -              no estimate: the wind is too strong for its speeds
+      faired      0  -              -              no estimate: it needs 3 pairs
+      """)
   })
 }
 
@@ -1298,26 +1104,15 @@ fn tapped_run() -> Draft {
 test "braking or power that falls between its own readings is cut out" with scenarios {
   with_site(flat_strip, () => {
     write_file("log.csv", tapped_run().text())
-    expect run_command("log.csv {inputs}") == CommandResult {
-      stdout: """
-        Stretches of log.csv
-        from (s)  to (s)  verdict   detail
-               0      12  coast 1   plain, outbound on strip, 20.0-22.0 m/s; unpaired: no opposite coast has this setup
-              12      13  rejected  speed changes too fast for a coast
-              13      25  coast 2   plain, outbound on strip, 17.2-19.0 m/s; unpaired: no opposite coast has this setup
-              25      26  rejected  speed changes too fast for a coast
-              26      40  coast 3   plain, outbound on strip, 15.7-18.0 m/s; unpaired: no opposite coast has this setup
-
-        Pairs
-        none
-
-        Estimates, with 95% margins
-        setup   pairs  rolling (Crr)  air (CdA, m²)
-        plain       0  -              -              no estimate: it needs 3 pairs
-        faired      0  -              -              no estimate: it needs 3 pairs
-
-        """,
-    }
+    expect run_coasts("log.csv") == report_without_pairs("""
+      Stretches of log.csv
+      from (s)  to (s)  verdict   detail
+             0      12  coast 1   plain, outbound on strip, 20.0-22.0 m/s; unpaired: no opposite coast has this setup
+            12      13  rejected  speed changes too fast for a coast
+            13      25  coast 2   plain, outbound on strip, 17.2-19.0 m/s; unpaired: no opposite coast has this setup
+            25      26  rejected  speed changes too fast for a coast
+            26      40  coast 3   plain, outbound on strip, 15.7-18.0 m/s; unpaired: no opposite coast has this setup
+      """)
   })
 }
 
@@ -1327,26 +1122,15 @@ test "a position that wraps at the end of a lap doesn't turn its coast round" wi
   draft.convert("position", position => position.floor_mod(1600.0))
   with_site(Site { road_text: "section,position,elevation\nlap,0,20\nlap,1600,20\n" }, () => {
     write_file("log.csv", draft.text())
-    expect run_command("log.csv {inputs}") == CommandResult {
-      stdout: """
-        Stretches of log.csv
-        from (s)  to (s)  verdict   detail
-               0      19  coast 1   plain, outbound on lap, 18.9-22.0 m/s; unpaired: no opposite coast has this setup
-              19      20  rejected  sudden jump in position
-              20      42  coast 2   plain, outbound on lap, 15.8-18.7 m/s; unpaired: no opposite coast has this setup
-              42     100  rejected  gap in the speed readings
-             100     142  coast 3   plain, outbound on lap, 15.8-22.0 m/s; unpaired: no opposite coast has this setup
-
-        Pairs
-        none
-
-        Estimates, with 95% margins
-        setup   pairs  rolling (Crr)  air (CdA, m²)
-        plain       0  -              -              no estimate: it needs 3 pairs
-        faired      0  -              -              no estimate: it needs 3 pairs
-
-        """,
-    }
+    expect run_coasts("log.csv") == report_without_pairs("""
+      Stretches of log.csv
+      from (s)  to (s)  verdict   detail
+             0      19  coast 1   plain, outbound on lap, 18.9-22.0 m/s; unpaired: no opposite coast has this setup
+            19      20  rejected  sudden jump in position
+            20      42  coast 2   plain, outbound on lap, 15.8-18.7 m/s; unpaired: no opposite coast has this setup
+            42     100  rejected  gap in the speed readings
+           100     142  coast 3   plain, outbound on lap, 15.8-22.0 m/s; unpaired: no opposite coast has this setup
+      """)
   })
 }
 
@@ -1361,30 +1145,19 @@ test "a position or a fix that leaps along the road is cut out" with scenarios {
   with_site(runway.site(), () => {
     write_file("log.csv", log.text())
     write_file("gps.csv", runway.follow(gps).text())
-    expect run_command("log.csv gps.csv {inputs}") == CommandResult {
-      stdout: """
-        Stretches of log.csv
-        from (s)  to (s)  verdict   detail
-               0      17  coast 1   plain, outbound on strip, 19.2-22.0 m/s; unpaired: no opposite coast has this setup
-              17      18  rejected  sudden jump in position
-              18      32  rejected  speed and position disagree about the distance
+    expect run_coasts("log.csv gps.csv") == report_without_pairs("""
+      Stretches of log.csv
+      from (s)  to (s)  verdict   detail
+             0      17  coast 1   plain, outbound on strip, 19.2-22.0 m/s; unpaired: no opposite coast has this setup
+            17      18  rejected  sudden jump in position
+            18      32  rejected  speed and position disagree about the distance
 
-        Stretches of gps.csv
-        from (s)  to (s)  verdict   detail
-               0      13  coast 1   plain, inbound on strip, 16.3-18.0 m/s; unpaired: no opposite coast has this setup
-              13      15  rejected  sudden jump in position
-              15      28  coast 2   plain, inbound on strip, 14.6-16.1 m/s; unpaired: no opposite coast has this setup
-
-        Pairs
-        none
-
-        Estimates, with 95% margins
-        setup   pairs  rolling (Crr)  air (CdA, m²)
-        plain       0  -              -              no estimate: it needs 3 pairs
-        faired      0  -              -              no estimate: it needs 3 pairs
-
-        """,
-    }
+      Stretches of gps.csv
+      from (s)  to (s)  verdict   detail
+             0      13  coast 1   plain, inbound on strip, 16.3-18.0 m/s; unpaired: no opposite coast has this setup
+            13      15  rejected  sudden jump in position
+            15      28  coast 2   plain, inbound on strip, 14.6-16.1 m/s; unpaired: no opposite coast has this setup
+      """)
   })
 }
 
@@ -1398,7 +1171,6 @@ test "a copy with a restarted clock is refused, though its times have nine decim
   with_site(flat_strip, () => {
     write_file("one.csv", draft.fine_text())
     write_file("two.csv", draft.fine_text(each<fixtures.FineSeconds>(-5, -5.0000005)))
-    expect run_command("one.csv two.csv {inputs}")
-      == refusal("two.csv: repeats a coast from one.csv")
+    expect run_coasts("one.csv two.csv") == refusal("two.csv: repeats a coast from one.csv")
   })
 }
