@@ -63,6 +63,12 @@ pub fn Draft.set(edit self, channel: Str, time: Seconds, value: Str) {
   @rows.push(Row { time, channel, value })
 }
 
+// Each change is a channel, a time and the value that it reads then.
+pub fn changed(take draft: Draft, changes: [(Str, Seconds, Str)]) -> Draft {
+  for (channel, time, value) in changes { draft.set(channel, time, value) }
+  draft
+}
+
 pub fn Draft.erase(edit self, channel: Str, from: Seconds, to: Seconds) {
   @rows.retain(row => not (row.channel == channel and from <= row.time <= to))
 }

@@ -1,7 +1,7 @@
 // Drafts the logs of a car on a flat strip, with every channel read once a second.
 import ./channel { Seconds }
 import ./coasts { Direction }
-import ./fixtures { Draft, Row, Site }
+import ./fixtures { Draft, Row, Site, changed }
 
 pub const flat_strip = Site { road_text: "section,position,elevation\nstrip,0,0\nstrip,1000,0\n" }
 
@@ -83,4 +83,22 @@ pub fn four_runs() -> List<Roll> { out_and_back([22.0, 18.5], 40, 50.0, 820.0) }
 // Enough runs for an estimate, in a wind of 2 m/s, on a road that climbs by 1 m in a kilometre.
 pub fn six_run_day(has_halves: Bool = false) -> Draft {
   draft(out_and_back([22.0, 19.0, 16.0], 36, 50.0, 880.0), 2.0, 0.001, has_halves)
+}
+
+// The speed is held for 5 s, and later for 6 s.
+pub fn frozen_run() -> Draft {
+  var run = draft([outbound(0, 42, 22.0, 50.0)])
+  run.freeze("speed", 4, 9)
+  run.freeze("speed", 20, 26)
+  run
+}
+
+// One run from 22 m/s, whose speed and steering are read often enough to have spikes.
+pub fn brisk_run(duration: Int) -> Draft {
+  draft([outbound(0, duration, 22.0, 50.0)], has_halves: true)
+}
+
+// Two spikes cut it into pieces that are too short for a coast.
+pub fn bumpy_run() -> Draft {
+  changed(brisk_run(26), [("speed", 8, "0"), ("steering", 17, "-9")])
 }
