@@ -2,8 +2,8 @@
 // and the rest are in command/, by subject.
 import server/scenarios { CommandResult, run_command, write_file }
 import ./fixtures { Draft, Site, straight }
-import ./strip { flat_strip, outbound }
-import ./tracks { bend }
+import ./strip { brisk_run, flat_strip, inbound, outbound }
+import ./tracks { bend, kinks }
 
 pub fn with_site(site: Site, scene: fn()) {
   files = [("road.csv", site.road_text.bytes), ("setups.csv", site.setups_text.bytes)]
@@ -107,6 +107,27 @@ test "a road with positions has its coordinates checked only for a log of fixes"
     expect before.exit_code == 0 and run_coasts("day.csv") == before
     expect run_coasts("day.csv gps.csv")
       == refusal("road.csv:3: the latitude should be a number, but is \"north\"")
+  })
+}
+
+test "a road's bad coordinates are reported in the turn of the first log of fixes" with scenarios {
+  road_text = """
+    section,position,elevation,latitude,longitude
+    strip,0,20,-34.9,138.6
+    strip,1000,20,south,138.61
+    """
+  gps = kinks.follow(strip.draft([inbound(0, 12, 18.0, 950.0)], has_halves: true))
+  bad_road = refusal("road.csv:3: the latitude should be a number, but is \"south\"")
+  with_site(Site { road_text }, () => {
+    write_file("log.csv", brisk_run(24).text())
+    write_file("gps.csv", gps.text())
+    expect run_coasts("log.csv gps.csv") == bad_road
+    expect run_coasts("gps.csv lost.csv") == bad_road
+    expect run_coasts("lost.csv gps.csv") == refusal("lost.csv: no such file or folder")
+    expect run_coasts("log.csv log.csv gps.csv") == refusal("log.csv: repeats a coast from log.csv")
+
+    write_file("setups.csv", "setup\n")
+    expect run_coasts("gps.csv") == refusal("setups.csv: the first row has no column named mass")
   })
 }
 

@@ -1,10 +1,10 @@
 // Which logs the command refuses as copies.
 import server/scenarios { write_file }
 import ../channel { Seconds }
-import ../fixtures { Draft, Row, keep_times }
+import ../fixtures { Draft, Row, changed, keep_times }
 import ../main { refusal, report_without_pairs, run_coasts, with_site }
 import ../simulator { Car, hill, there_and_back }
-import ../strip { bumpy_run, flat_strip, frozen_run, outbound }
+import ../strip { brisk_run, bumpy_run, flat_strip, frozen_run, outbound }
 import ../tracks { bend }
 
 test "a log can't be counted twice, even in part" with scenarios {
@@ -75,6 +75,29 @@ test "a copy that begins within a freeze, by a new clock, is refused" with scena
     write_file("log.csv", frozen_run().text())
     write_file("cut.csv", frozen_run().part(22, 33).delayed(-22).text())
     expect run_coasts("log.csv cut.csv") == refusal("cut.csv: repeats a coast from log.csv")
+  })
+}
+
+test "a copy with a new clock is refused, though two leaps leave its original no coast"
+    with scenarios {
+  original = changed(brisk_run(24), [("position", 8, "420.3"), ("position", 16, "580")])
+  with_site(flat_strip, () => {
+    write_file("one.csv", original.text())
+    write_file("two.csv", brisk_run(24).delayed(1000).text())
+    expect run_coasts("one.csv two.csv") == refusal("two.csv: repeats a coast from one.csv")
+  })
+}
+
+test "a copy is refused, though dropping a spike leaves its original no coast" with scenarios {
+  // After the spike, the positions run too fast for the speeds.
+  var original = strip.draft([outbound(0, 36, 20.0, 50.0)], has_halves: true)
+  original.set("speed", 15, "0")
+  original.convert("position", position => position + max(position - 333.0, 0.0) / 2.0)
+  with_site(flat_strip, () => {
+    write_file("one.csv", original.text())
+    write_file("two.csv", original.part(0, 14).text())
+    expect run_coasts("one.csv two.csv --drop-spikes")
+      == refusal("two.csv: repeats a coast from one.csv")
   })
 }
 

@@ -1,7 +1,7 @@
 // When the command gives an estimate, and that the figures are the car's own.
 import server/scenarios { write_file }
 import ../channel { Seconds }
-import ../fixtures { Draft }
+import ../fixtures { Draft, Site }
 import ../main { full_report, run_coasts, summary_of, with_site }
 import ../simulator { Car, Run, hill, there_and_back }
 import ../strip { flat_strip, inbound, outbound }
@@ -30,6 +30,43 @@ test "each setup is estimated from its own pairs, in all the logs" with scenario
   })
 }
 
+test "two days with different winds make one estimate, on a road that climbs" with scenarios {
+  sat = strip.draft(strip.out_and_back([23.0, 19.0], 30, 200.0, 800.0), wind: 2.0, grade: 0.002)
+  sun = strip.draft(strip.out_and_back([15.0], 30, 200.0, 800.0), wind: -1.0, grade: 0.002)
+  with_site(Site { road_text: "section,position,elevation\nstrip,0,20\nstrip,1000,22\n" }, () => {
+    write_file("sat.csv", sat.text())
+    write_file("sun.csv", sun.text())
+    expect run_coasts("sat.csv sun.csv") == full_report("""
+      Stretches of sat.csv
+      from (s)  to (s)  verdict   detail
+             0      30  coast 1   plain, outbound on strip, 17.0-23.0 m/s; paired with coast 2
+            30     100  rejected  gap in the speed readings
+           100     130  coast 2   plain, inbound on strip, 19.1-23.0 m/s; paired with coast 1
+           130     200  rejected  gap in the speed readings
+           200     230  coast 3   plain, outbound on strip, 14.1-19.0 m/s; paired with coast 4
+           230     300  rejected  gap in the speed readings
+           300     330  coast 4   plain, inbound on strip, 16.1-19.0 m/s; paired with coast 3
+
+      Stretches of sun.csv
+      from (s)  to (s)  verdict   detail
+             0      30  coast 1   plain, outbound on strip, 11.7-15.0 m/s; paired with coast 2
+            30     100  rejected  gap in the speed readings
+           100     130  coast 2   plain, inbound on strip, 12.3-15.0 m/s; paired with coast 1
+
+      Pairs
+      setup  log      coasts   section  shared speeds  wind (m/s)
+      plain  sat.csv  1 and 2  strip    19.1-23.0 m/s         2.0
+      plain  sat.csv  3 and 4  strip    16.1-19.0 m/s         2.0
+      plain  sun.csv  1 and 2  strip    12.3-15.0 m/s        -1.0
+
+      Estimates, with 95% margins
+      setup   pairs  rolling (Crr)      air (CdA, m²)
+      plain       3  0.00500 ± 0.00001  0.1200 ± 0.0001
+      faired      0  -                  -                no estimate: it needs 3 pairs
+      """)
+  })
+}
+
 test "a calm has no sign" with scenarios {
   runs = there_and_back([25.0, 19.0, 13.0], wind: each(-0.02, 0.02))
   with_site(hill, () => {
@@ -52,6 +89,44 @@ test "each option about coasts, pairs or estimates can withhold an estimate" wit
     expect summary_of("day.csv").contains("±")
     output = run_coasts("day.csv {option}").stdout
     expect output.contains(reason) and not output.contains("±")
+  })
+}
+
+test "three pairs of like speeds get no estimate, and a late coast gets no partner" with scenarios {
+  rolls = strip.out_and_back([20.0, 19.5, 18.8], 14, 370.0, 630.0)
+    + [outbound(600, 14, 19.0, 370.0), inbound(1215, 14, 19.0, 630.0)]
+  with_site(flat_strip, () => {
+    write_file("log.csv", strip.draft(rolls).text())
+    expect run_coasts("log.csv") == full_report("""
+      Stretches of log.csv
+      from (s)  to (s)  verdict   detail
+             0      14  coast 1   plain, outbound on strip, 17.9-20.0 m/s; paired with coast 2
+            14     100  rejected  gap in the speed readings
+           100     114  coast 2   plain, inbound on strip, 17.9-20.0 m/s; paired with coast 1
+           114     200  rejected  gap in the speed readings
+           200     214  coast 3   plain, outbound on strip, 17.5-19.5 m/s; paired with coast 4
+           214     300  rejected  gap in the speed readings
+           300     314  coast 4   plain, inbound on strip, 17.5-19.5 m/s; paired with coast 3
+           314     400  rejected  gap in the speed readings
+           400     414  coast 5   plain, outbound on strip, 16.9-18.8 m/s; paired with coast 6
+           414     500  rejected  gap in the speed readings
+           500     514  coast 6   plain, inbound on strip, 16.9-18.8 m/s; paired with coast 5
+           514     600  rejected  gap in the speed readings
+           600     614  coast 7   plain, outbound on strip, 17.1-19.0 m/s; unpaired: every matching coast is in another pair
+           614    1215  rejected  gap in the speed readings
+          1215    1229  coast 8   plain, inbound on strip, 17.1-19.0 m/s; unpaired: no matching coast is near enough in time
+
+      Pairs
+      setup  log      coasts   section  shared speeds  wind (m/s)
+      plain  log.csv  1 and 2  strip    17.9-20.0 m/s
+      plain  log.csv  3 and 4  strip    17.5-19.5 m/s
+      plain  log.csv  5 and 6  strip    16.9-18.8 m/s
+
+      Estimates, with 95% margins
+      setup   pairs  rolling (Crr)  air (CdA, m²)
+      plain       3  -              -              no estimate: its speeds span 3.12 m/s, and it needs 5
+      faired      0  -              -              no estimate: it needs 3 pairs
+      """)
   })
 }
 

@@ -3,7 +3,7 @@ import server/scenarios { CommandResult, write_file }
 import ../channel { Seconds }
 import ../fixtures { Draft, Site, changed, straight }
 import ../main { full_report, report_without_pairs, run_coasts, with_site }
-import ../strip { brisk_run, bumpy_run, flat_strip, inbound }
+import ../strip { brisk_run, bumpy_run, flat_strip, inbound, outbound }
 import ../tracks { bend }
 
 test "a spike is dropped and counted, in a coast or not, as if by hand" with scenarios {
@@ -165,6 +165,37 @@ test "each log counts its own spikes, by the limits given, and a stray fix stays
       from (s)  to (s)  verdict  detail
              0      20  coast 1  plain, inbound on strip, 15.5-18.0 m/s; unpaired: no opposite coast has this setup
       Spikes dropped: 1
+      """)
+  })
+}
+
+test "a lone reading of power is dropped in a turn, but neither pedal's is in a coast"
+    with scenarios {
+  var draft = strip.draft([outbound(0, 48, 20.0, 50.0)], has_halves: true)
+  for half in 0..=96 {
+    time = Seconds.units(half * 500_000)
+    for pedal in ["power", "brake"] { draft.set(pedal, time, "0") }
+    if time <= 7 { draft.set("steering", time, "9") }
+  }
+
+  draft = changed(draft, [
+    ("power", 4, "700"),
+    ("speed", 15, "0"),
+    ("brake", 22, "1"),
+    ("power", 35, "700"),
+  ])
+  with_site(flat_strip, () => {
+    write_file("log.csv", draft.text())
+    expect run_coasts("log.csv --drop-spikes") == report_without_pairs("""
+      Stretches of log.csv
+      from (s)  to (s)  verdict   detail
+             0     7.5  rejected  turning
+           7.5    21.5  coast 1   plain, outbound on strip, 16.9-18.8 m/s; unpaired: no opposite coast has this setup
+          21.5    22.5  rejected  braking
+          22.5    34.5  coast 2   plain, outbound on strip, 15.3-16.8 m/s; unpaired: no opposite coast has this setup
+          34.5    35.5  rejected  motor power
+          35.5      48  coast 3   plain, outbound on strip, 13.9-15.2 m/s; unpaired: no opposite coast has this setup
+      Spikes dropped: 2
       """)
   })
 }

@@ -25,6 +25,42 @@ test "the report lists every stretch" with scenarios {
   })
 }
 
+test "power beyond its noise, braking, a pit change and missing readings each cut a coast"
+    with scenarios {
+  draft = changed(strip.draft([outbound(0, 60, 19.0, 50.0)], has_halves: true), [
+    ("power", 5, "4"),
+    ("power", 13, "-4.1"),
+    ("brake", 27, "1"),
+    ("setup", 40, ""),
+    ("setup", 42, "plain"),
+    ("brake", 44, ""),
+    ("steering", 50, ""),
+    ("steering", 50.5, ""),
+    ("steering", 51, ""),
+    ("power", 56, "NaN"),
+  ])
+  with_site(flat_strip, () => {
+    write_file("log.csv", draft.text())
+    expect run_coasts("log.csv --power-noise 4") == report_without_pairs("""
+      Stretches of log.csv
+      from (s)  to (s)  verdict   detail
+             0      12  coast 1   plain, outbound on strip, 17.3-19.0 m/s; unpaired: no opposite coast has this setup
+            12      14  rejected  motor power
+            14      26  coast 2   plain, outbound on strip, 15.6-17.1 m/s; unpaired: no opposite coast has this setup
+            26      28  rejected  braking
+            28      40  coast 3   plain, outbound on strip, 14.0-15.4 m/s; unpaired: no opposite coast has this setup
+            40      42  rejected  pit change, or no setup named
+            42      43  rejected  too short
+            43      45  rejected  gap in the brake readings
+            45    49.5  rejected  too short
+          49.5    51.5  rejected  gap in the steering readings
+          51.5      55  rejected  too short
+            55      57  rejected  gap in the power readings
+            57      60  rejected  too short
+      """)
+  })
+}
+
 test "a speed that's frozen for over 5 s is cut out" with scenarios {
   with_site(flat_strip, () => {
     write_file("log.csv", frozen_run().text())
