@@ -208,14 +208,14 @@ fn Session.has_a_copy_of(self, originals: [Coast]) -> Bool {
   proved require every coast in originals { coast.is_in_order() }
 
   originals.any(coast => {
-    @coasts.any(twin => copies.are_one_run(coast, twin))
-      or @alternatives.any(twin => copies.are_one_run(coast, twin))
+    @coasts.any(twin => copies.are_copies(coast, twin))
+      or @alternatives.any(twin => copies.are_copies(coast, twin))
   })
 }
 
 // True of a log and a copy of it, or of a part of it, whose coasts would otherwise count twice.
 // Trimming or a lost row can shorten a hold, so what's frozen in one may be a coast in the other.
-fn Session.shares_a_coast(self, other: Session) -> Bool {
+fn Session.is_copied_in(self, other: Session) -> Bool {
   claim result or are_separate(self, other)
 
   other.has_a_copy_of(@coasts) or other.has_a_copy_of(@alternatives)
@@ -233,10 +233,10 @@ pub data Repeat { original: Text }
 pub fn Logbook.new() -> Logbook { Logbook {} }
 
 pub fn Logbook.add(edit self, take session: Session) {
-  claim fails == any other in old @sessions { other.shares_a_coast(old session) }
+  claim fails == any other in old @sessions { other.is_copied_in(old session) }
   claim identical(@sessions, if fails { old @sessions } else { old @sessions + [old session] })
 
-  if @sessions.first_where(other => other.shares_a_coast(session)) is some(original) {
+  if @sessions.first_where(other => other.is_copied_in(session)) is some(original) {
     fail Repeat { original: original.name }
   }
 

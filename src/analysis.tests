@@ -78,7 +78,7 @@ test "turning round begins a new run, however soon, and so does another log" {
   expect finding.runs == 3 and finding.outcome is :estimated(_)
 }
 
-type Mishap = twitch | tap | dropout | freeze
+type Mishap = twitch | braking | dropout | freeze
 type Middle = Int where 12 <= it <= 24
 
 test "however two runs each way are cut up, they never count as more" (
@@ -90,7 +90,7 @@ test "however two runs each way are cut up, they never count as more" (
     time = rolls[i].start + Seconds(middle)
     match mishap {
       :twitch => draft.set("steering", time, "8")
-      :tap => draft.set("brake", time, "1")
+      :braking => draft.set("brake", time, "1")
       :dropout => draft.erase("position", time, time + 2)
       :freeze => draft.freeze("speed", time, time + 6)
     }

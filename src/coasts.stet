@@ -44,7 +44,7 @@ pub data Coast {
   speeds: Range,
   positions: Range,
   points: List<Point>,
-  fixes: List<Reading>,  // the positions that were read during the span, and not interpolated
+  position_readings: List<Reading>,  // those taken during the span. A point's is interpolated.
 }
 
 pub type Reason = blocked(Obstacle) | too_short | distance_mismatch
@@ -61,7 +61,7 @@ pub fn Stretch.coast(self) -> Coast? {
   if self is :accepted(coast) { coast } else { none }
 }
 
-// The points rise in time, from the start of the coast to its end, and the fixes rise too.
+// The points rise in time, from the start of the coast to its end, as do the position readings.
 pub spec fn Coast.is_in_order(self) -> Bool {
   @points.size >= 2
     and @points[0].time == @span.from
@@ -69,8 +69,8 @@ pub spec fn Coast.is_in_order(self) -> Bool {
     and (every j in 0..@points.size {
       every i in 0..j { @points[i].time < @points[j].time }
     })
-    and every j in 0..@fixes.size {
-      every i in 0..j { @fixes[i].time < @fixes[j].time }
+    and every j in 0..@position_readings.size {
+      every i in 0..j { @position_readings[i].time < @position_readings[j].time }
     }
 }
 
@@ -90,13 +90,13 @@ spec fn Coast.has_points_of(self, log: TestLog) -> Bool {
     }
 }
 
-// The fixes are the log's position readings during the coast, all of them and no others.
-spec fn Coast.has_fixes_of(self, log: TestLog) -> Bool {
-  (every fix in @fixes {
-    @span.from <= fix.time <= @span.to and log.position.readings.has(fix)
+// The position readings are the log's during the coast, all of them and no others.
+spec fn Coast.has_position_readings_of(self, log: TestLog) -> Bool {
+  (every own in @position_readings {
+    @span.from <= own.time <= @span.to and log.position.readings.has(own)
   })
     and every reading in log.position.readings {
-      if @span.from <= reading.time <= @span.to { @fixes.has(reading) }
+      if @span.from <= reading.time <= @span.to { @position_readings.has(reading) }
     }
 }
 
@@ -135,7 +135,7 @@ pub spec fn Coast.is_true_to(self, log: TestLog, sections: [Section], criteria: 
     and has_speeds(log, @span, @speeds)
     and travels(log, @span, @direction, @positions)
     and @has_points_of(log)
-    and @has_fixes_of(log)
+    and @has_position_readings_of(log)
     and @is_in_order()
 }
 
@@ -192,7 +192,7 @@ fn trace_coast(log: TestLog, span: Span, setup: Str, section: Section) -> Coast 
   }
 
   claim result.span == span and result.setup == setup and result.section == section.name
-  claim result.is_in_order() and result.has_points_of(log) and result.has_fixes_of(log)
+  claim result.is_in_order() and result.has_points_of(log) and result.has_position_readings_of(log)
   claim has_speeds(log, span, result.speeds)
   claim travels(log, span, result.direction, result.positions)
 
@@ -239,7 +239,7 @@ fn trace_coast(log: TestLog, span: Span, setup: Str, section: Section) -> Coast 
     speeds,
     positions: Range { low: min(start, end), high: max(start, end) },
     points,
-    fixes: log.position.during(span),
+    position_readings: log.position.during(span),
   }
 }
 

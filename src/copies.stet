@@ -1,4 +1,4 @@
-// Tells whether coasts in two logs are records of one run, which would otherwise count twice.
+// Tells whether coasts in two logs are copies of one recording, which would otherwise count twice.
 //
 // Being at the same time isn't enough, since many loggers start each file's clock at 0. Nor is one
 // equal reading, which coarse sensors give by chance.
@@ -41,18 +41,18 @@ pub spec fn share_readings(a: Coast, b: Coast) -> Bool {
         if p.time == q.time { p.speed == q.speed }
       }
     })
-    and every p in a.fixes {
-      every q in b.fixes {
+    and every p in a.position_readings {
+      every q in b.position_readings {
         if p.time == q.time { p.value == q.value }
       }
     }
 }
 
-fn agree_on_fixes(a: Coast, b: Coast) -> Bool {
-  for fix in a.fixes {
-    at = b.fixes.partition_point(other => other.time < fix.time)
-    twin = b.fixes.get(at) else continue
-    if twin.time == fix.time and twin.value != fix.value { return false }
+fn agree_on_positions(a: Coast, b: Coast) -> Bool {
+  for reading in a.position_readings {
+    at = b.position_readings.partition_point(other => other.time < reading.time)
+    twin = b.position_readings.get(at) else continue
+    if twin.time == reading.time and twin.value != reading.value { return false }
   }
 
   true
@@ -73,7 +73,7 @@ fn agree_by_the_clock(a: Coast, b: Coast) -> Bool {
     if twin.position == point.position { shares_a_point = true }
   }
 
-  shares_a_point and agree_on_fixes(a, b)
+  shares_a_point and agree_on_positions(a, b)
 }
 
 // The later coast begins at some point of the earlier, and follows it until one of them ends. Times
@@ -143,7 +143,7 @@ fn agree_by_the_road(a: Coast, b: Coast) -> Bool {
   false
 }
 
-pub fn are_one_run(a: Coast, b: Coast) -> Bool {
+pub fn are_copies(a: Coast, b: Coast) -> Bool {
   proved require a.is_in_order(), b.is_in_order()
   claim if share_readings(a, b) { result }
 

@@ -10,20 +10,20 @@ fn coast_of(text: Str) -> Coast {
 }
 
 // The answer mustn't depend on which log is given first.
-fn hold_one_run(a: Str, b: Str) -> Bool {
+fn texts_are_copies(a: Str, b: Str) -> Bool {
   (first, second) = (coast_of(a), coast_of(b))
-  expect are_one_run(first, second) == are_one_run(second, first)
-  are_one_run(first, second)
+  expect are_copies(first, second) == are_copies(second, first)
+  are_copies(first, second)
 }
 
-fn are_copies(a: Draft, b: Draft) -> Bool { hold_one_run(a.text(), b.text()) }
+fn drafts_are_copies(a: Draft, b: Draft) -> Bool { texts_are_copies(a.text(), b.text()) }
 
 fn part(from: Seconds, to: Seconds) -> Draft { Draft().part(from, to) }
 
 test "two parts of a run are copies if they share even one reading" {
   starts: [Seconds] = [0, 5, 20, 29, 30, 31, 45]
   (from, to) = (each(starts), each<Seconds>(57, 60))
-  expect are_copies(part(3, 30), part(from, to)) == (from <= 30)
+  expect drafts_are_copies(part(3, 30), part(from, to)) == (from <= 30)
 }
 
 test "a copy that lost some rows, or names another setup, is still a copy" {
@@ -32,14 +32,14 @@ test "a copy that lost some rows, or names another setup, is still a copy" {
   other.erase("speed", 40, 40)
   other.set("position", 20.25, "484.5")
   other.set("setup", 0, "faired")
-  expect are_copies(Draft(), other)
+  expect drafts_are_copies(Draft(), other)
 }
 
 test "parts of a run with different clocks are copies if they share ten seconds" {
   starts: [Seconds] = [0, 3, 5, 20, 21, 45]
   from = each(starts)
   other = part(from, 60).delayed(each<Seconds>(-7, 0.25, 1000))
-  expect are_copies(part(3, 30), other) == (from <= 20)
+  expect drafts_are_copies(part(3, 30), other) == (from <= 20)
 }
 
 test "another run by any clock isn't a copy, even if many of its readings are the same" {
@@ -49,7 +49,7 @@ test "another run by any clock isn't a copy, even if many of its readings are th
     else => other.convert("position", position => position + 1.0)
   }
 
-  expect not are_copies(Draft(), other)
+  expect not drafts_are_copies(Draft(), other)
 }
 
 type Trim = Int where 0 <= it <= 10
@@ -80,12 +80,12 @@ fn damaged(damage: Damage, stride: Stride = 1) -> Draft {
   Draft { rows }.delayed(damage.delay)
 }
 
-test "two copies are one run, however each was trimmed, lost rows or had its clock restarted" (
+test "two copies are found, however each was trimmed, lost rows or had its clock restarted" (
   first: Damage,
   second: Damage,
   stride: Stride,
 ) {
-  expect are_copies(damaged(first), damaged(second, stride))
+  expect drafts_are_copies(damaged(first), damaged(second, stride))
 }
 
 type Second = Int where 0 <= it <= 60
@@ -99,23 +99,23 @@ fn FineClock.text(self, draft: Draft) -> Text {
   draft.fine_text(FineSeconds(epoch - @seconds) + FineSeconds.units(@nanos))
 }
 
-test "however finely two clocks are set, copies are one run, and runs a millimetre apart aren't" (
+test "however finely two clocks are set, copies are found, and runs a millimetre apart are kept" (
   damages: [Damage; 2],
   clocks: [FineClock; 2],
   stride: Stride,
 ) {
   first = damaged(Damage { ..damages[0], delay: 0 })
   second = damaged(Damage { ..damages[1], delay: 0 }, stride)
-  expect hold_one_run(clocks[0].text(first), clocks[1].text(second))
+  expect texts_are_copies(clocks[0].text(first), clocks[1].text(second))
 
   var other = Draft()
   other.convert("position", position => position + 0.001)
-  expect not hold_one_run(clocks[0].text(Draft()), clocks[1].text(other))
+  expect not texts_are_copies(clocks[0].text(Draft()), clocks[1].text(other))
 }
 
 test "ten shared seconds make a copy, whichever way their ends are rounded" {
   other = part(20, 60).fine_text(FineSeconds.units(each(0..10) * 100) + 7)
-  expect hold_one_run(part(3, 30).fine_text(), other)
+  expect texts_are_copies(part(3, 30).fine_text(), other)
 }
 
 test "a copy is still one if it lost some of the speeds that were stamped in a burst" {
@@ -125,7 +125,7 @@ test "a copy is still one if it lost some of the speeds that were stamped in a b
   var other = copy original
   lost = each<Seconds>(30, 30.000001, 30.000002)
   other.erase("speed", lost, lost)
-  expect are_copies(original, other.delayed(1000))
+  expect drafts_are_copies(original, other.delayed(1000))
 }
 
 test "by different clocks, equal speeds make a copy only if most positions are equal too" {
@@ -138,7 +138,7 @@ test "by different clocks, equal speeds make a copy only if most positions are e
     position
   })
 
-  expect are_copies(Draft(), other) == is_copy
+  expect drafts_are_copies(Draft(), other) == is_copy
 }
 
 test "an inbound copy with a new clock and a lost row is a copy too" {
@@ -147,7 +147,7 @@ test "an inbound copy with a new clock and a lost row is a copy too" {
   var other = back.delayed(1000)
   other.erase("speed", 1000, 1002)
   other.erase("speed", 1020, 1020)
-  expect are_copies(back, other)
+  expect drafts_are_copies(back, other)
 }
 
 test "runs with the same speeds and clock aren't copies for meeting at a few positions" (
@@ -161,7 +161,7 @@ test "runs with the same speeds and clock aren't copies for meeting at a few pos
     }
   }
 
-  expect not are_copies(Draft(), other)
+  expect not drafts_are_copies(Draft(), other)
 }
 
 test "one position that differs tells two coasts apart, if both logs read it during both" {
@@ -171,5 +171,5 @@ test "one position that differs tells two coasts apart, if both logs read it dur
   second.set("brake", 24.5, "1")
   time = Seconds(each(24, 25, 27, 30, 31))
   second.set("position", time, "600")
-  expect are_copies(first, second) == (time < 25 or time > 30)
+  expect drafts_are_copies(first, second) == (time < 25 or time > 30)
 }

@@ -12,7 +12,7 @@ fn coast(minute: Int, direction: Direction, high: F64 = 20.0, low: F64 = 14.0) -
     speeds: Range { low, high },
     positions: Range { low: 0.0, high: 1000.0 },
     points: [],
-    fixes: [],
+    position_readings: [],
   }
 }
 

@@ -199,8 +199,9 @@ fn is_off_road(log: TestLog, step: Span, criteria: Criteria) -> Bool {
   not log.placements_around(step).all(placed => placed.offset <= criteria.max_offset)
 }
 
-// Where a road closes a lap or doubles back, a fix's nearest point can leap along it.
-fn has_position_jump(log: TestLog, step: Span, criteria: Criteria) -> Bool {
+// One kind of jump in position. Where a road closes a lap or doubles back, a fix's nearest point
+// can move much further along it than the fix does over the ground.
+fn outruns_its_fixes(log: TestLog, step: Span, criteria: Criteria) -> Bool {
   claim result == not has_steady_fixes(log, step, criteria)
 
   if log.placements.is_empty() { return false }
@@ -214,8 +215,9 @@ fn has_position_jump(log: TestLog, step: Span, criteria: Criteria) -> Bool {
   false
 }
 
-// A position may also wrap at the end of a lap, or be wild and yet on the road.
-fn has_leap(log: TestLog, step: Span, criteria: Criteria) -> Bool {
+// The other kind, called a leap, needs no fixes. A position may wrap at the end of a lap, or be
+// wild and yet on the road.
+fn outruns_any_car(log: TestLog, step: Span, criteria: Criteria) -> Bool {
   claim result == not has_no_leap(log, step, criteria)
 
   limit = position_error + top_speed * F64(criteria.max_gap) + tie_margin
@@ -268,8 +270,8 @@ fn judge(
   if is_too_slow(log, step, criteria) { return :blocked(:too_slow) }
   if is_off_road(log, step, criteria) { return :blocked(:off_road) }
   section = section_during(log, step, sections) else return :blocked(:off_section)
-  if has_position_jump(log, step, criteria) { return :blocked(:position_jump) }
-  if is_strict and has_leap(log, step, criteria) { return :blocked(:position_jump) }
+  if outruns_its_fixes(log, step, criteria) { return :blocked(:position_jump) }
+  if is_strict and outruns_any_car(log, step, criteria) { return :blocked(:position_jump) }
   if has_speed_jump(log, step, criteria) { return :blocked(:speed_jump) }
   if not log.position.keeps_changing(step, criteria.max_gap) { return :blocked(:stuck_position) }
   if not log.speed.keeps_changing(step, criteria.max_hold) { return :blocked(:stuck_speed) }

@@ -30,7 +30,7 @@ test "one bad reading blocks the time up to the good ones on either side" {
   expect segments_of(draft) == blocked_between(29, 31, obstacle)
 }
 
-test "a tap of the brake between two speed readings is seen" {
+test "a reading of the brake between two speed readings is seen" {
   var draft = Draft()
   draft.set("brake", 30.2, "1")
   draft.set("brake", 30.3, "0")
@@ -293,8 +293,8 @@ fn new_values(rows: [Row], channel: Str) -> List<Row> {
   own + [last]
 }
 
-// This road runs north. Its positions leap by 99 m after the first kilometre.
-fn leaping_road() -> List<Section> {
+// This road runs north. Its positions gain 99 m on the ground after the first kilometre.
+fn stretched_road() -> List<Section> {
   mapped_road([
     ("a", 0.0, 0.0, 0.0),
     ("a", 1000.0, 0.0, 1000.0),
@@ -500,8 +500,8 @@ table Stray  | east: F64 | north: F64 {
   behind     | 0.0       | -1.0
   far_behind | 12.0      | -12.0
   ahead      | 0.0       | 245.0
-  leapt      | 0.0       | 1200.0
-  far_leapt  | 20.0      | 1300.0
+  gained     | 0.0       | 1200.0
+  far_gained | 20.0      | 1300.0
   next       | 0.0       | 1700.0
 }
 
@@ -511,7 +511,7 @@ test "of a fault and a stray fix at one time, the first in the list of reasons i
   draft = draft.with_fixes()
   stray = each(Stray.all)
   draft.set_fix(each(2, 2.2), stray.east, stray.north)
-  expect segments_on(leaping_road(), draft) == plain_segments(draft)
+  expect segments_on(stretched_road(), draft) == plain_segments(draft)
 }
 
 test "any spoiled log of fixes is cut just as the plain version cuts it" (
@@ -525,5 +525,5 @@ test "any spoiled log of fixes is cut just as the plain version cuts it" (
     draft.set_fix(Seconds.units(at * 100_000), stray.east, stray.north)
   }
 
-  expect segments_on(leaping_road(), draft) == plain_segments(draft)
+  expect segments_on(stretched_road(), draft) == plain_segments(draft)
 }

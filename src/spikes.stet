@@ -129,7 +129,7 @@ proof fn was_quiet(whole: Channel, marks: [Bool], rest: Channel, span: Span, lim
 
 // Returns the log as if its spikes had been missing readings.
 //
-// A lone reading of power or braking may be a real tap of a pedal, which no coast may contain. So
+// A lone reading of power or braking may be a real press of a pedal, which no coast may contain. So
 // it's put back if a coast would take its place. That cuts the log anew, and can trim a rejected
 // stretch into a coast, so it's repeated until there's nothing to put back.
 pub fn drop(log: TestLog, sections: [Section], criteria: Criteria) -> TestLog {

@@ -61,20 +61,20 @@ fn coast_times(log: TestLog) -> List<(Seconds, Seconds)> {
   found.map(coast => (coast.span.from, coast.span.to))
 }
 
-test "a tap of a pedal stays if a coast would take its place, though that leaves no coast" {
+test "a pedal's spike stays if a coast would take its place, though that leaves no coast" {
   var draft = Draft().part(0, 16)
   draft.set(each("power", "brake"), 8, "1")
   expect cleaned(draft).reading_count() == draft.log().reading_count()
   expect coast_times(cleaned(draft)).is_empty()
 }
 
-test "a tap of a pedal is dropped if there'd be no coast there anyway" {
+test "a pedal's spike is dropped if there'd be no coast there anyway" {
   var draft = Draft().part(0, 9)
   draft.set(each("power", "brake"), 4, "1")
   expect cleaned(draft).reading_count() == draft.log().reading_count() - 1
 }
 
-test "a tap just after a coast stays only if it may have begun during the coast" {
+test "a pedal's spike just after a coast stays only if the press may have begun during the coast" {
   (time, count, end) = each<(Seconds, Int, Seconds)>((21, 0, 20), (22, 1, 20.5))
   var draft = Draft().part(0, 25)
   draft.set("setup", 20.5, "")
@@ -83,9 +83,9 @@ test "a tap just after a coast stays only if it may have begun during the coast"
   expect coast_times(cleaned(draft)) == [(0, end)]
 }
 
-test "a tap stays if it's in a coast that putting back another tap has made" {
+test "a pedal's spike stays if it's in a coast that putting back another has made" {
   // The position at 35 s is 50 m out. That's within a tenth of the distance before it, but not of
-  // the distance after, which is no coast until the tap at 35 s cuts that position off.
+  // the distance after, which is no coast until the power at 35 s cuts that position off.
   var draft = Draft()
   draft.set("setup", 35, "faired")
   draft.set("position", 35, "788.75")
@@ -139,7 +139,7 @@ table Glitch   | channel: Str | value: Str {
   leap         | "position"   | "400"
 }
 
-test "spikes go as the plain version deletes them, unless a coast would then hide a tap" (
+test "spikes go as the plain version deletes them, unless a coast would then hide a press" (
   glitches: List<(Glitch, Quarter)>,
 ) {
   var draft = Draft().part(0, 14)
@@ -150,15 +150,15 @@ test "spikes go as the plain version deletes them, unless a coast would then hid
   wild = ["speed", "power", "brake", "steering"].flat_map(channel => plain_spikes(draft, channel))
   by_hand = Draft { rows: draft.rows.filter(row => not wild.has(row)) }.log()
   (log, result) = (draft.log(), cleaned(draft))
-  expect not hides_a_tap(result, log)
+  expect not hides_a_press(result, log)
   for sensor in Sensor.all {
-    if sensor is :power | :brake and hides_a_tap(by_hand, log) { continue }
+    if sensor is :power | :brake and hides_a_press(by_hand, log) { continue }
     expect result.channel(sensor) == by_hand.channel(sensor)
   }
 }
 
 // Some coast of `rest` has time that the log's own power or braking spoils.
-fn hides_a_tap(rest: TestLog, log: TestLog) -> Bool {
+fn hides_a_press(rest: TestLog, log: TestLog) -> Bool {
   coast_times(rest).any(((from, to)) => {
     span = Span { from, to }
     not (log.power.stays_within(span, 0.0) and log.brake.stays_within(span, 0.0))

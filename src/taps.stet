@@ -1,4 +1,5 @@
-// A pedal can be pressed and let go between two of its own readings. Then only the speed shows it.
+// A tap is a pedal that's pressed and let go between two of its own readings, so that only the
+// speed shows it.
 import ./channel { Channel, Reading, Span, Time }
 import ./criteria { Criteria }
 import ./logs { TestLog }

@@ -122,7 +122,7 @@ test "a frozen speed is one hold once the spike within it is dropped" with scena
   })
 }
 
-test "a tap of the brake still cuts a coast, and only one outside a coast is counted"
+test "a lone reading of the brake still cuts a coast, and only one outside a coast is counted"
     with scenarios {
   var draft = changed(Draft(), [("brake", 5, "1"), ("speed", 20, "0"), ("brake", 30, "1")])
   for second in 0..10 { draft.set("power", Seconds(second), "800") }
