@@ -86,14 +86,14 @@ pub spec fn is_unbroken(readings: [Reading], span: Span, max_gap: Seconds) -> Bo
     }
 }
 
-// No value that stands during the span is left unchanged for more than `max_gap`.
-pub spec fn is_fresh(readings: [Reading], span: Span, max_gap: Seconds) -> Bool {
+// No value that stands during the span is left unchanged for more than `limit`.
+pub spec fn is_fresh(readings: [Reading], span: Span, limit: Seconds) -> Bool {
   every next in 0..readings.size {
     every first in 0..next {
       if readings[first].time < span.to
           and span.from < readings[next].time
           and repeats(readings, first, next) {
-        readings[next].time - readings[first].time <= max_gap
+        readings[next].time - readings[first].time <= limit
       }
     }
   }
@@ -198,36 +198,36 @@ pub fn Channel.covers(self, span: Span, max_gap: Seconds) -> Bool {
 }
 
 // A sensor that has lost its signal may repeat its last value, which is a gap in disguise.
-pub fn Channel.keeps_changing(self, span: Span, max_gap: Seconds) -> Bool {
-  claim result == is_fresh(@readings, span, max_gap)
+pub fn Channel.keeps_changing(self, span: Span, limit: Seconds) -> Bool {
+  claim result == is_fresh(@readings, span, limit)
 
   (start, end) = @bounds(span)
   for i in start + 1..end {
     invariant every next in start + 1..@readings.size {
       every first in 0..next {
         if max(first, start) < i - 1 and repeats(@readings, first, next) {
-          @readings[next].time - @readings[first].time <= max_gap
+          @readings[next].time - @readings[first].time <= limit
         }
       }
     }
 
-    if @is_stuck_at(i - 1, max_gap) { return false }
+    if @is_stuck_at(i - 1, limit) { return false }
   }
 
   true
 }
 
 // Measures from when the reading's value was first read to when another was, or the channel ended.
-fn Channel.is_stuck_at(self, at: Size, max_gap: Seconds) -> Bool {
+fn Channel.is_stuck_at(self, at: Size, limit: Seconds) -> Bool {
   require at + 1 < @readings.size
   claim result == any next in at + 1..@readings.size {
     any first in 0..=at {
-      repeats(@readings, first, next) and @readings[next].time - @readings[first].time > max_gap
+      repeats(@readings, first, next) and @readings[next].time - @readings[first].time > limit
     }
   }
 
   hold = @holds[@holds.partition_point(hold => hold.next <= at)]
-  @readings[min(hold.next, @readings.size - 1)].time - @readings[hold.first].time > max_gap
+  @readings[min(hold.next, @readings.size - 1)].time - @readings[hold.first].time > limit
 }
 
 // A motor may have run at any moment between a reading that shows power and the next that doesn't,

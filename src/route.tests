@@ -95,8 +95,8 @@ test "a road with no coordinates, or no rows, has no route" {
   expect Route(road.parse(text, needs_places: true)) is none
 }
 
-// A plain version of the ticket's rule, which tries every piece on a flat map. Returns the offset,
-// the position, the section and whether the fix is beyond it.
+// A plain version of placing a fix, which tries every piece on a flat map. Returns the offset, the
+// position, the section and whether the fix is beyond it.
 fn plain_placement(rows: [RoadRow], east: F64, north: F64) -> (F64, F64, Text, Bool) {
   var found = List<(F64, F64, Text, Bool)>()
   for i in 1..rows.size {
