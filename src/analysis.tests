@@ -158,3 +158,19 @@ test "a copy is refused, though a tap or a leap leaves its original only scraps"
   other = (if each(true, false) { whole } else { copy original }).delayed(each<Seconds>(0, 1000))
   expect_copies(session_of(original), session_of(other))
 }
+
+test "a copy is refused, though a hold hides a tap, or a leap hides a hold" {
+  // There's a coast only if both are allowed, but the report gives just the first as its reason.
+  var draft = Draft().part(0, 18)
+  if each(true, false) {
+    draft.set("speed", 9.1, "19.1")
+    draft.set("speed", 9.3, "19")
+    draft.convert("speed", speed => if speed > 19.09 { 19.6 } else { 18.9 })
+  } else {
+    draft.freeze("speed", 6, 12)
+    for second in [7, 9, 11] { draft.set("position", Seconds(second), "1500") }
+  }
+
+  expect session_of(draft).coasts.is_empty()
+  expect_copies(session_of(draft), session_of(draft.delayed(1000)))
+}

@@ -76,8 +76,7 @@ fn agree_by_the_clock(a: Coast, b: Coast) -> Bool {
   shares_a_point and agree_on_positions(a, b)
 }
 
-// The later coast begins at some point of the earlier, and follows it until one of them ends. Times
-// aren't compared, since a tool that cuts a log may also restart its clock, and round it.
+// The later coast begins at some point of the earlier, and follows it until one of them ends.
 fn retraces(later: Coast, earlier: Coast) -> Bool {
   first = later.points.first() else return false
   if later.direction != earlier.direction { return false }
@@ -143,6 +142,11 @@ fn agree_by_the_road(a: Coast, b: Coast) -> Bool {
   false
 }
 
+// Each test finds copies that the others miss:
+// - By one clock, a single shared point will do, however little the coasts overlap.
+// - By different clocks, `agree_by_the_road` allows for lost rows. But it matches readings by the
+//   times between them, so it misses a copy whose times were rounded, as to a tenth of a second.
+// - `retraces` finds that copy, since it matches readings by their order. So one lost row foils it.
 pub fn are_copies(a: Coast, b: Coast) -> Bool {
   proved require a.is_in_order(), b.is_in_order()
   claim if share_readings(a, b) { result }

@@ -1,6 +1,7 @@
 import ./channel { Seconds }
 import ./criteria { Criteria }
 import ./fixtures { Draft, FineSeconds, flat_road, straight }
+import ./strip
 
 // Gaps are allowed, so that a draft is still one coast when it has lost rows.
 fn coast_of(text: Str) -> Coast {
@@ -40,6 +41,13 @@ test "parts of a run with different clocks are copies if they share ten seconds"
   from = each(starts)
   other = part(from, 60).delayed(each<Seconds>(-7, 0.25, 1000))
   expect drafts_are_copies(part(3, 30), other) == (from <= 20)
+}
+
+test "a copy with a new clock is found, though its times were rounded to the second" {
+  rounded = strip.draft([strip.outbound(0, 30, 22.0, 50.0)])
+  var original = copy rounded
+  for edit row in original.rows { row.time += Seconds.units(row.time.units % 7 * 10_000) }
+  expect drafts_are_copies(original, rounded.part(each<Seconds>(0, 15), 30).delayed(1000))
 }
 
 test "another run by any clock isn't a copy, even if many of its readings are the same" {
