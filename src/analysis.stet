@@ -2,7 +2,7 @@
 import ./channel { Span, is_quiet, longest_span }
 import ./coasts { Coast, Direction, Stretch }
 import ./copies { share_readings }
-import ./criteria { Criteria }
+import ./criteria { Criteria, StrictCriteria }
 import ./estimates { Outcome }
 import ./forces { Measurement }
 import ./logs { TestLog, has_setup }
@@ -11,7 +11,6 @@ import ./pairs {
 }
 import ./road { Section }
 import ./runs { are_in_one_run }
-import ./segments { is_smooth }
 import ./setups { Setup }
 import ./spikes
 
@@ -47,10 +46,14 @@ fn mapped(log: TestLog, sections: [Section]) -> [Section] {
   if log.fixes.is_empty() { sections[..0] } else { sections }
 }
 
-pub fn Session.new(name: Str, log: TestLog, sections: [Section], criteria: Criteria) -> Session {
+pub fn Session.new(
+  name: Str,
+  log: TestLog,
+  sections: [Section],
+  criteria: StrictCriteria,
+) -> Session {
   claim identical(result.stretches, coasts.find(log, sections, criteria))
   claim every coast in result.coasts { coast.is_true_to(log, sections, criteria) }
-  claim every coast in result.coasts { is_smooth(log, coast.span, criteria) }
   claim are_allowed(result.pairs, result.coasts, mapped(log, sections), criteria)
   claim leave_no_match(result.pairs, result.coasts, mapped(log, sections), criteria)
 
@@ -91,10 +94,11 @@ fn uncut_coasts(
 ) -> List<Coast> {
   claim every coast in result { coast.is_in_order() }
 
-  var others = thawed(stretches, log, sections, criteria, is_strict: true)
+  var others = thawed(stretches, log, sections, criteria)
   if has_tap_or_jump(stretches) or has_tap_or_jump(others) {
-    lenient = coasts.find(log, sections, criteria, is_strict: false)
-    others.append(thawed(lenient, log, sections, criteria, is_strict: false))
+    lifted = Criteria { ..criteria, top_speed: F64.infinity(), max_drift: F64.infinity() }
+    lenient = coasts.find(log, sections, lifted)
+    others.append(thawed(lenient, log, sections, lifted))
     others.append(lenient)
   }
 
@@ -119,21 +123,20 @@ fn thawed(
   log: TestLog,
   sections: [Section],
   criteria: Criteria,
-  is_strict: Bool,
 ) -> List<Stretch> {
   claim every stretch in result {
     if stretch is :accepted(coast) { coast.is_in_order() }
   }
 
   if not stretches.any(stretch => stretch is :rejected(_, :blocked(:stuck_speed))) { return [] }
-  coasts.find(log, sections, Criteria { ..criteria, max_hold: longest_span }, is_strict)
+  coasts.find(log, sections, Criteria { ..criteria, max_hold: longest_span })
 }
 
 pub fn Session.without_spikes(
   name: Str,
   log: TestLog,
   sections: [Section],
-  criteria: Criteria,
+  criteria: StrictCriteria,
 ) -> Session {
   claim identical(
     result.stretches,

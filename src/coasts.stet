@@ -4,8 +4,7 @@ import ./criteria { Criteria }
 import ./logs { TestLog }
 import ./road { Section }
 import ./segments {
-  Obstacle, Segment, has_fixes_on, is_clean, is_fast_enough, is_smooth, is_sound, is_steady, shows,
-  stays_on,
+  Obstacle, Segment, has_fixes_on, is_clean, is_fast_enough, is_sound, is_steady, shows, stays_on,
 }
 
 // How far the change in position may differ from the distance that the speeds add up to, as a
@@ -288,14 +287,8 @@ proof fn none_left_out(stretches: [Stretch], moment: Time) {
   if stretches.size > 1 { none_left_out(stretches[..stretches.size - 1], moment) }
 }
 
-// Returns the whole log as stretches, in order of time. Taps and leaps are let through unless
-// `is_strict` is set, which serves only to find copies.
-pub fn find(
-  log: TestLog,
-  sections: [Section],
-  criteria: Criteria,
-  is_strict: Bool = true,
-) -> List<Stretch> {
+// Returns the whole log as stretches, in order of time.
+pub fn find(log: TestLog, sections: [Section], criteria: Criteria) -> List<Stretch> {
   claim every stretch in result {
     if stretch is :accepted(coast) { coast.is_true_to(log, sections, criteria) }
   }
@@ -314,11 +307,6 @@ pub fn find(
           if span.from <= brake.time <= span.to { brake.value == 0.0 }
         })
     }
-  }
-
-  // Nor does the speed show any that fell between those readings, nor does the position leap.
-  claim every stretch in result {
-    if is_strict and stretch is :accepted(coast) { is_smooth(log, coast.span, criteria) }
   }
 
   claim every i in 1..result.size { result[i - 1].span().to == result[i].span().from }
@@ -343,8 +331,8 @@ pub fn find(
     log.reads_at(stretch.span().from) and log.reads_at(stretch.span().to)
   }
 
-  stretches = segments.split(log, sections, criteria, is_strict)
-    .map(segment => review(log, segment, sections, criteria))
+  stretches =
+    segments.split(log, sections, criteria).map(segment => review(log, segment, sections, criteria))
   prove every moment: Time {
     if stretches.size > 0
         and stretches[0].span().from <= moment < stretches[stretches.size - 1].span().to {

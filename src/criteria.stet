@@ -23,6 +23,14 @@ pub data Criteria {
   min_pairs: PairCount = 3,       // fewest pairs, and runs each way, for an estimate
   min_span: Positive = 5.0,       // fewest m/s between the slowest and fastest paired speeds
   max_margin: Percent = 50.0,     // widest margin of error for an estimate, in percent
+
+  // These two aren't options. They're here so that they can be lifted to find copies.
+  top_speed: Positive = 40.0,  // most m/s that any car goes, which sets the limit on leaps
+  max_drift: Positive = 0.5,   // most m/s² that drag and a slope give, which sets that on taps
 }
 
-pub Criteria is cli.Cli
+pub Criteria is cli.Cli { skip top_speed, max_drift }
+
+// What a report may go by. The limits are written out, so that a slip in a default can't change
+// the claims too.
+pub type StrictCriteria = Criteria where it.top_speed == 40.0 and it.max_drift == 0.5

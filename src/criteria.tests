@@ -15,5 +15,7 @@ test "the defaults are those that README.md gives" {
     min_pairs: 3,
     min_span: 5.0,
     max_margin: 50.0,
+    top_speed: 40.0,
+    max_drift: 0.5,
   }
 }

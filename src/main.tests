@@ -51,6 +51,10 @@ test "options change the criteria, and are checked" with scenarios {
     refused = run_coasts("day.csv --max-gap 0")
     expect refused.exit_code == 2 and refused.stderr.contains("--max-gap: has to be above 0")
     expect run_coasts("").exit_code == 2
+
+    for fixed in ["--top-speed", "--max-drift"] {
+      expect run_coasts("day.csv {fixed} 1").stderr.contains("unknown option {fixed}")
+    }
   })
 }
 

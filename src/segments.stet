@@ -11,8 +11,7 @@ import ./taps { Taps, hides_no_tap }
 // m/s². Drag and a steep hill together stay under this, so anything more is a glitch or a knock.
 const max_coasting_acceleration = 1.5
 
-// No car is faster than this many m/s, and no position is out by more than this many metres.
-const top_speed = 40.0
+// No position is out by more than this many metres.
 const position_error = 30.0
 
 // m. Rounding mustn't take a change in position that's just at the limit over it.
@@ -37,7 +36,8 @@ pub type Obstacle =
 pub type State = rolling(setup: Text, section: Size) | blocked(Obstacle)
 pub data Segment { span: Span, state: State }
 
-// What has to be true of the log's own readings for the span to be part of a coast.
+// The readings have none of the faults that cut a coast, though a jump in speed is left to the
+// tests. `is_sound` adds that the car is fast enough, and on one section.
 pub spec fn is_clean(log: TestLog, span: Span, setup: Str, criteria: Criteria) -> Bool {
   is_quiet(log.power.readings, span, criteria.power_noise)
     and is_quiet(log.brake.readings, span, 0.0)
@@ -52,6 +52,8 @@ pub spec fn is_clean(log: TestLog, span: Span, setup: Str, criteria: Criteria) -
     and has_setup(log.fittings, span, setup)
     and is_near_road(log, span, criteria)
     and has_steady_fixes(log, span, criteria)
+    and has_no_leap(log, span, criteria)
+    and hides_no_tap(log, span, criteria)
 }
 
 // No fix around the span is further than the limit from its nearest point on the road.
@@ -89,20 +91,15 @@ pub spec fn has_steady_fixes(log: TestLog, span: Span, criteria: Criteria) -> Bo
 }
 
 // No two neighbouring positions that have any of the span between them differ by more than 30 m,
-// plus 40 m for each second of the longest gap. The 1e-6 allows for rounding.
+// plus what the top speed covers in the longest gap. The 1e-6 allows for rounding.
 spec fn has_no_leap(log: TestLog, span: Span, criteria: Criteria) -> Bool {
   readings = log.position.readings
   every i in 1..readings.size {
     if readings[i - 1].time < span.to and span.from < readings[i].time {
       (readings[i].value - readings[i - 1].value).abs()
-        <= 30.0 + 40.0 * F64(criteria.max_gap) + 1e-6
+        <= 30.0 + criteria.top_speed * F64(criteria.max_gap) + 1e-6
     }
   }
-}
-
-// Neither the speed nor the position changes faster than a coast's can.
-pub spec fn is_smooth(log: TestLog, span: Span, criteria: Criteria) -> Bool {
-  hides_no_tap(log, span, criteria) and has_no_leap(log, span, criteria)
 }
 
 pub spec fn is_fast_enough(log: TestLog, span: Span, criteria: Criteria) -> Bool {
@@ -220,7 +217,7 @@ fn outruns_its_fixes(log: TestLog, step: Span, criteria: Criteria) -> Bool {
 fn outruns_any_car(log: TestLog, step: Span, criteria: Criteria) -> Bool {
   claim result == not has_no_leap(log, step, criteria)
 
-  limit = position_error + top_speed * F64(criteria.max_gap) + tie_margin
+  limit = position_error + criteria.top_speed * F64(criteria.max_gap) + tie_margin
   readings = log.position.readings
   (start, end) = log.position.bounds(step)
   any i in start + 1..end {
@@ -246,17 +243,9 @@ fn has_speed_jump(log: TestLog, step: Span, criteria: Criteria) -> Bool {
   false
 }
 
-fn judge(
-  log: TestLog,
-  taps: Taps,
-  step: Span,
-  sections: [Section],
-  criteria: Criteria,
-  is_strict: Bool,
-) -> State {
+fn judge(log: TestLog, taps: Taps, step: Span, sections: [Section], criteria: Criteria) -> State {
   proved require log.is_step(step.from, step.to), taps.are_of(log, criteria)
   claim is_sound(log, Segment { span: step, state: result }, sections, criteria)
-  claim if is_strict and result is :rolling(..) { is_smooth(log, step, criteria) }
 
   if Sensor.all.first_where(sensor => not log.channel(sensor).covers(step, criteria.max_gap))
       is some(silent) {
@@ -271,11 +260,11 @@ fn judge(
   if is_off_road(log, step, criteria) { return :blocked(:off_road) }
   section = section_during(log, step, sections) else return :blocked(:off_section)
   if outruns_its_fixes(log, step, criteria) { return :blocked(:position_jump) }
-  if is_strict and outruns_any_car(log, step, criteria) { return :blocked(:position_jump) }
+  if outruns_any_car(log, step, criteria) { return :blocked(:position_jump) }
   if has_speed_jump(log, step, criteria) { return :blocked(:speed_jump) }
   if not log.position.keeps_changing(step, criteria.max_gap) { return :blocked(:stuck_position) }
   if not log.speed.keeps_changing(step, criteria.max_hold) { return :blocked(:stuck_speed) }
-  if is_strict and taps.spoil(log, step) { return :blocked(:unread_tap) }
+  if taps.spoil(log, step) { return :blocked(:unread_tap) }
   :rolling(setup, section)
 }
 
@@ -298,18 +287,9 @@ proof fn join_sound(
   )
 }
 
-// Taps and leaps are let through unless `is_strict` is set.
-pub fn split(
-  log: TestLog,
-  sections: [Section],
-  criteria: Criteria,
-  is_strict: Bool = true,
-) -> List<Segment> {
+// Returns the whole log as segments, in order of time.
+pub fn split(log: TestLog, sections: [Section], criteria: Criteria) -> List<Segment> {
   claim every segment in result { is_sound(log, segment, sections, criteria) }
-  claim every segment in result {
-    if is_strict and segment.state is :rolling(..) { is_smooth(log, segment.span, criteria) }
-  }
-
   claim every i in 1..result.size { result[i - 1].span.to == result[i].span.from }
   claim every segment in result {
     log.reads_at(segment.span.from) and log.reads_at(segment.span.to)
@@ -330,7 +310,7 @@ pub fn split(
     invariant if i > 1 { segments.size > 0 and segments[0].span.from == ticks[0] }
 
     var span = Span { from: ticks[i - 1], to: ticks[i] }
-    state = judge(log, taps, span, sections, criteria, is_strict)
+    state = judge(log, taps, span, sections, criteria)
     if segments.last() is some(last) and last.state == state {
       proof join_sound(log, last, span, sections, criteria)
       span = Span { from: last.span.from, to: span.to }

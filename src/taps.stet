@@ -4,9 +4,6 @@ import ./channel { Channel, Reading, Span, Time }
 import ./criteria { Criteria }
 import ./logs { TestLog }
 
-// m/s². Drag and a slope seldom do more than this.
-const max_drift = 0.5
-
 // m/s. Rounding mustn't take a change that's just at the limit over it.
 const tie_margin = 1e-9
 
@@ -16,14 +13,14 @@ table Pedal | sign: F64 {
   brake     | -1.0
 }
 
-// How far the speed is the pedal's way, less 0.5 m/s for each second since `from`.
-spec fn level_of(speed: Reading, from: Time, pedal: Pedal) -> F64 {
+// How far the speed is the pedal's way, less the drift for each second since `from`.
+spec fn level_of(speed: Reading, from: Time, pedal: Pedal, criteria: Criteria) -> F64 {
   sign = if pedal == :power { 1.0 } else { -1.0 }
-  sign * speed.value - 0.5 * F64(speed.time - from)
+  sign * speed.value - criteria.max_drift * F64(speed.time - from)
 }
 
 // Both speeds are read strictly between these times, and the later has gone the pedal's way by more
-// than the noise, plus 0.5 m/s for each second between them. The 1e-9 allows for rounding.
+// than the noise, plus the drift for each second between them. The 1e-9 allows for rounding.
 spec fn is_tap(
   a: Reading,
   b: Reading,
@@ -33,7 +30,8 @@ spec fn is_tap(
   criteria: Criteria,
 ) -> Bool {
   from < a.time < b.time < to
-    and level_of(b, from, pedal) - (criteria.speed_noise + 1e-9) > level_of(a, from, pedal)
+    and level_of(b, from, pedal, criteria) - (criteria.speed_noise + 1e-9)
+      > level_of(a, from, pedal, criteria)
 }
 
 spec fn shows_tap(
@@ -78,12 +76,12 @@ fn has_tap(speed: Channel, between: Span, pedal: Pedal, criteria: Criteria) -> B
   for done, reading in readings {
     invariant least == F64.infinity() or any i in 0..done {
       between.from < readings[i].time < between.to
-        and least == level_of(readings[i], between.from, pedal)
+        and least == level_of(readings[i], between.from, pedal, criteria)
     }
 
     invariant every i in 0..done {
       if between.from < readings[i].time < between.to {
-        not (level_of(readings[i], between.from, pedal) < least)
+        not (level_of(readings[i], between.from, pedal, criteria) < least)
       }
     }
 
@@ -94,7 +92,7 @@ fn has_tap(speed: Channel, between: Span, pedal: Pedal, criteria: Criteria) -> B
     }
 
     if reading.time == between.from or reading.time == between.to { continue }
-    level = pedal.sign * reading.value - max_drift * F64(reading.time - between.from)
+    level = pedal.sign * reading.value - criteria.max_drift * F64(reading.time - between.from)
     if level - (criteria.speed_noise + tie_margin) > least { return true }
     if level < least { least = level }
   }
