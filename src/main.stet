@@ -2,12 +2,14 @@
 import cli
 import io
 import system
-import ./analysis { Logbook, Session }
 import ./criteria { Criteria }
+import ./findings { assess }
+import ./logbook { Logbook }
 import ./logs
 import ./report
 import ./road
 import ./route { Route }
+import ./sessions { Session }
 import ./setups
 import ./sheet { Mistake }
 
@@ -71,7 +73,7 @@ fn analyse(options: Options) -> Text {
     }
   }
 
-  findings = known_setups.map(setup => analysis.assess(setup, logbook, options.criteria))
+  findings = known_setups.map(setup => assess(setup, logbook, options.criteria))
   report.render(logbook, findings, options.criteria)
 }
 

@@ -1,12 +1,14 @@
 // Words the results for a terminal.
 import printf
 import unicode
-import ./analysis { Finding, Logbook, Session }
 import ./channel { Seconds }
 import ./coasts { Coast, Range, Reason }
 import ./criteria { Criteria }
 import ./estimates { Figure, Shortfall }
+import ./findings { Finding }
+import ./logbook { Logbook }
 import ./pairs { Miss }
+import ./sessions { Session }
 
 // Times are given exactly, so that they can be looked up in the log.
 fn seconds_text(seconds: Seconds) -> Text { seconds.text().without_trailing_zeros() }
