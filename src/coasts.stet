@@ -242,13 +242,18 @@ fn trace_coast(log: TestLog, span: Span, setup: Str, section: Section) -> Coast 
   }
 }
 
+// The log has a speed and a position for each end of the coast.
+pub spec fn Coast.has_ends_in(self, log: TestLog) -> Bool {
+  every time in [@span.from, @span.to] {
+    log.speed.reads_at(time)
+      and log.position.value_at(time) is some(position)
+      and not position.is_nan()
+  }
+}
+
 // Returns the coast with all of this log's speed readings, including any that were dropped from it.
 pub fn Coast.as_read(self, log: TestLog, sections: [Section]) -> Coast {
-  proved require log.speed.reads_at(@span.from), log.speed.reads_at(@span.to)
-  proved require every time in [@span.from, @span.to] {
-    log.position.value_at(time) is some(position) and not position.is_nan()
-  }
-
+  proved require @has_ends_in(log)
   claim result.is_in_order()
 
   section = sections.first_where(section => section.name == @section)

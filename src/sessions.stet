@@ -1,7 +1,8 @@
 // What's worked out from one log: its stretches, its coasts and their pairs.
-import ./channel { Span, is_quiet, longest_span }
+import ./alternatives
+import ./channel { Span, is_quiet }
 import ./coasts { Coast, Stretch }
-import ./criteria { Criteria, StrictCriteria }
+import ./criteria { StrictCriteria }
 import ./logs { TestLog, has_setup }
 import ./pairs {
   Miss, Pair, are_allowed, are_disjoint, are_opposite_runs, leave_no_match, span_no_bend,
@@ -15,11 +16,9 @@ pub type Session {
   pub readonly stretches: List<Stretch>,
   pub readonly coasts: List<Coast>,
   pub readonly pairs: List<Pair>,
-  pub readonly misses: Map<Size, Miss>,      // for each coast that's in no pair
-  pub readonly spikes_dropped: Int? = none,  // It's none unless they were looked for.
-
-  // Coasts with holds, taps or leaps allowed, or no spikes dropped. They serve only to find copies.
-  pub readonly alternatives: List<Coast>,
+  pub readonly misses: Map<Size, Miss>,    // for each coast that's in no pair
+  pub readonly spikes_dropped: Int?,       // It's none unless they were looked for.
+  pub readonly alternatives: List<Coast>,  // which serve only to find copies
 }
   // The report numbers the coasts as it goes through the stretches.
   claim identical(@coasts, @stretches.filter_map(stretch => stretch.coast()))
@@ -41,12 +40,19 @@ fn mapped(log: TestLog, sections: [Section]) -> [Section] {
   if log.fixes.is_empty() { sections[..0] } else { sections }
 }
 
+// If spikes were looked for, `log` is what's left, and `as_read` is the whole.
 pub fn Session.new(
   name: Str,
   log: TestLog,
   sections: [Section],
   criteria: StrictCriteria,
+  as_read: read TestLog? = none,
 ) -> Session {
+  proved require if as_read is some(whole) {
+    identical(log.position, whole.position)
+      and every reading in log.speed.readings { whole.speed.readings.has(reading) }
+  }
+
   claim identical(result.stretches, coasts.find(log, sections, criteria))
   claim every coast in result.coasts { coast.is_true_to(log, sections, criteria) }
   claim are_allowed(result.pairs, result.coasts, mapped(log, sections), criteria)
@@ -75,56 +81,15 @@ pub fn Session.new(
     misses[coast] = pairs.nearest_miss(accepted, coast, mapped(log, sections), criteria)
   }
 
-  alternatives = uncut_coasts(stretches, log, sections, criteria)
-  Session { name, stretches, coasts: accepted, pairs: chosen, misses, alternatives }
-}
-
-// A copy that was trimmed or lost a row may lack the hold, tap or leap that cuts a coast here. So
-// this returns the other coasts that the log has if holds are allowed, or taps and leaps, or both.
-fn uncut_coasts(
-  stretches: [Stretch],
-  log: TestLog,
-  sections: [Section],
-  criteria: Criteria,
-) -> List<Coast> {
-  claim every coast in result { coast.is_in_order() }
-
-  var others = thawed(stretches, log, sections, criteria)
-  if has_tap_or_jump(stretches) or has_tap_or_jump(others) {
-    lifted = Criteria { ..criteria, top_speed: F64.infinity(), max_drift: F64.infinity() }
-    lenient = coasts.find(log, sections, lifted)
-    others.append(thawed(lenient, log, sections, lifted))
-    others.append(lenient)
+  Session {
+    name,
+    spikes_dropped: as_read.map(whole => whole.reading_count() - log.reading_count()),
+    alternatives: alternatives.find(stretches, log, as_read, sections, criteria),
+    stretches,
+    coasts: accepted,
+    pairs: chosen,
+    misses,
   }
-
-  var found = List<Coast>()
-  for other in take others {
-    :accepted(whole) = take other else continue
-    is_known = stretches.any(stretch => stretch is :accepted(coast) and coast.span == whole.span)
-      or found.any(coast => coast.span == whole.span)
-    if not is_known { found.push(whole) }
-  }
-
-  found
-}
-
-fn has_tap_or_jump(stretches: [Stretch]) -> Bool {
-  stretches.any(stretch => stretch is :rejected(_, :blocked(:unread_tap | :position_jump)))
-}
-
-// Cuts the log again with any hold allowed, if a hold was among these stretches.
-fn thawed(
-  stretches: [Stretch],
-  log: TestLog,
-  sections: [Section],
-  criteria: Criteria,
-) -> List<Stretch> {
-  claim every stretch in result {
-    if stretch is :accepted(coast) { coast.is_in_order() }
-  }
-
-  if not stretches.any(stretch => stretch is :rejected(_, :blocked(:stuck_speed))) { return [] }
-  coasts.find(log, sections, Criteria { ..criteria, max_hold: longest_span })
 }
 
 pub fn Session.without_spikes(
@@ -156,34 +121,13 @@ pub fn Session.without_spikes(
   }
 
   cleaned = spikes.drop(log, sections, criteria)
-  var session = Session(name, cleaned, sections, criteria)
-  prove every coast in session.coasts {
-    log.speed.reads_at(coast.span.from) and log.speed.reads_at(coast.span.to)
-  }
-
+  session = Session(name, cleaned, sections, criteria, as_read: log)
   prove every coast in session.coasts {
     is_quiet(log.power.readings, coast.span, criteria.power_noise)
       and is_quiet(log.brake.readings, coast.span, 0.0)
   }
 
-  session.spikes_dropped = log.reading_count() - cleaned.reading_count()
-
-  // Dropping a spike can join a coast to a bad stretch, and that mustn't let a copy through.
-  as_read = Session(name, log, sections, criteria)
-  session.add_alternatives(as_read.coasts + as_read.alternatives)
-
-  // Where every other speed stands out, a trimmed copy may keep just those that its original drops.
-  session.add_alternatives(session.coasts.map(coast => coast.as_read(log, sections)))
   session
-}
-
-// Each is compared with every coast of every other log, so those that add nothing are left out.
-fn Session.add_alternatives(edit self, others: [Coast]) {
-  proved require every coast in others { coast.is_in_order() }
-
-  for other in others {
-    if not @coasts.has(other) { @alternatives.push(other) }
-  }
 }
 
 // One went up the road and the other down, and some of the road is in both.
