@@ -160,7 +160,15 @@ pub fn assess(setup: Setup, logbook: Logbook, criteria: Criteria) -> Finding {
   for at, session in logbook.sessions {
     invariant every item in evidence { item.session < at }
 
-    for pair in session.pairs {
+    for done, pair in session.pairs {
+      invariant every item in evidence {
+        item.session < at or (item.session == at and session.pairs[..done].has(item.pair))
+      }
+
+      invariant every j in 0..evidence.size {
+        every i in 0..j { not evidence[i].shares_a_coast(evidence[j]) }
+      }
+
       first = session.coasts[pair.first]
       if first.setup != setup.name { continue }
       measurement = forces.measure(first, session.coasts[pair.second], setup)
