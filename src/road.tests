@@ -67,6 +67,9 @@ test "a bad row of coordinates is refused with its line" {
     ("a,10,180.001,0", "the longitude has to be from -180 to 180, but is 180.001"),
     ("a,10,180,0", "the row is at the same place as its section's row before"),
     ("a,10,-180,0", "the row is at the same place as its section's row before"),
+    ("a,south,180,high", "the latitude should be a number, but is \"south\""),
+    (",10,180,high", "the elevation should be a number, but is \"high\""),
+    (",10,180,0", "the section has no name"),
     ("a,10.001,180,112", "the elevation changes by as much as the position, or more"),
   )
   expect parse(by_place + "a,10,180,0\n" + row) fails Mistake { line: 3, message }
