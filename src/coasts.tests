@@ -15,7 +15,7 @@ test "a clean minute is one coast" {
 }
 
 test "a hill that an outbound coast climbs is one that an inbound coast descends" {
-  hill = road.parse("section,position,elevation\nhill,0,0\nhill,2000,20")
+  hill = road.parse("section,position,elevation\nhill,0,0\nhill,2000,20").sections
   var draft = Draft()
   [:accepted(up)] = find(draft.log(), hill, Criteria {}) else panic("expected one coast")
   expect up.points.all(point => point.climb == 0.01)
@@ -44,7 +44,7 @@ test "speed in km/h or mph, or a position in feet, is caught" {
     else => draft.convert("position", position => position * 3.281)
   }
 
-  long_road = road.parse("section,position,elevation\nlong,0,0\nlong,4000,0")
+  long_road = road.parse("section,position,elevation\nlong,0,0\nlong,4000,0").sections
   expect find(draft.log(), long_road, Criteria {})
     == [:rejected(Span { from: 0, to: 60 }, :distance_mismatch)]
 }

@@ -1,9 +1,8 @@
 // A small log that tests can spoil in one place, to see what the program makes of it.
 import ./channel { Seconds }
 import ./logs { Sensor, TestLog }
-import ./maps { equator }
-import ./road { Section }
-import ./route { Route }
+import ./maps { equator, route_along }
+import ./road { Road, Section }
 import ./setups { Setup }
 
 // Both are the car that strip.tests rolls.
@@ -12,18 +11,14 @@ const two_setups = "setup,mass,air_density\nplain,260,1.2\nfaired,260,1.2\n"
 // The two files that a log is read with.
 pub data Site { road_text: Text, setups_text: Text = two_setups }
 
-pub fn Site.sections(self) -> List<Section> { road.parse(@road_text) }
+pub fn Site.sections(self) -> List<Section> { road.parse(@road_text).sections }
 
 pub fn Site.setups(self) -> List<Setup> { setups.parse(@setups_text) }
 
 // Any fixes are placed on the road.
 pub fn Site.log(self, text: Str) -> TestLog {
   var log = logs.parse(text, @setups())
-  if not log.fixes.is_empty() {
-    sections = road.parse(@road_text, needs_places: true)
-    log.place_fixes(Route(sections) else panic("the road has coordinates"))
-  }
-
+  if not log.fixes.is_empty() { log.place_fixes(route_along(road.parse(@road_text))) }
   log
 }
 
@@ -144,8 +139,8 @@ pub fn Draft.with_fixes(self) -> Draft {
   draft
 }
 
-pub fn Draft.log_on(self, sections: [Section]) -> TestLog {
+pub fn Draft.log_on(self, mapped: Road) -> TestLog {
   var log = logs.parse(@text(), straight.setups())
-  log.place_fixes(Route(sections) else panic("the road has coordinates"))
+  log.place_fixes(route_along(mapped))
   log
 }

@@ -22,8 +22,10 @@ pub type TestLog {
   pub readonly steering: Channel = Channel.new(),  // degrees from straight ahead
   pub readonly fittings: List<Fitting> = [],
 
-  // Only a log with no positions of its own has fixes. It gets its positions by placing them.
+  // Only a log with no positions of its own has fixes. It gets its positions by placing them on
+  // a route.
   pub readonly fixes: List<Fix> = [],
+  pub readonly route: Frozen<Route>? = none,
   pub readonly placements: List<Placement> = [],
 }
   claim every j in 0..@fittings.size {
@@ -35,6 +37,7 @@ pub type TestLog {
 
   // A log of fixes has no position that doesn't come from a fix, with its placement beside it.
   claim @placements.size == (if @fixes.is_empty() { 0 } else { @position.readings.size })
+  claim (@route is none) == @placements.is_empty()
   claim every i, placement in @placements { placement.position == @position.readings[i].value }
 
 pub fn TestLog.channel(self, sensor: Sensor) -> read Channel {
@@ -154,8 +157,9 @@ pub fn TestLog.setup_during(self, span: Span) -> Str? {
 }
 
 // Turns each fix into a position reading, however far from the road it is.
-pub fn TestLog.place_fixes(edit self, route: Route) {
+pub fn TestLog.place_fixes(edit self, route: Frozen<Route>) {
   require not @fixes.is_empty()
+  claim @route is some(kept) and identical(kept, route)
   claim @placements.size == @fixes.size and every i, fix in @fixes {
     @position.readings[i].time == fix.time and identical(@placements[i], route.place(fix.place))
   }
@@ -168,6 +172,7 @@ pub fn TestLog.place_fixes(edit self, route: Route) {
   }
 
   @position = position
+  @route = route
   @placements = placements
 }
 

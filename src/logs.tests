@@ -1,4 +1,5 @@
 import ./fixtures { straight }
+import ./maps { route_along }
 import ./road
 
 // Seven lines, with one row of each kind.
@@ -132,10 +133,9 @@ test "coordinates that make no fix don't stand in for a position" {
 }
 
 test "placed fixes are the log's positions, and a lone coordinate doesn't lengthen it" {
-  sections =
-    road.parse("section,position,latitude,longitude,elevation\na,5,10,20,0\na,9,11,20,0", true)
+  mapped = road.parse("section,position,latitude,longitude,elevation\na,5,10,20,0\na,9,11,20,0")
   var log = read_log(with_fix + "2,latitude,12\n2,longitude,20\n3,latitude,10\n")
-  log.place_fixes(Route(sections) else panic("the road has coordinates"))
+  log.place_fixes(route_along(mapped))
   expect log.position.readings == [Reading { time: 1, value: 5.0 }, Reading { time: 2, value: 9.0 }]
   expect log.ticks() == [1, 2]
 }

@@ -7,7 +7,7 @@ import ./findings { assess }
 import ./logbook { Logbook }
 import ./logs
 import ./report
-import ./road
+import ./road { Road }
 import ./route { Route }
 import ./sessions { Session }
 import ./setups
@@ -29,10 +29,6 @@ Options is cli.Cli { logs as "LOG" }
 
 type BadInput { message: Text }
 
-fn read_text(file: cli.File) -> Text {
-  io.read_text(file.path()) catch e { fail BadInput { message: "{e.unquoted()}" } }
-}
-
 // Puts the file's name in any failure to parse it.
 fn in_file<T: Owned>(file: cli.File, parse: fn() -> T fails Mistake) -> T {
   parse() catch mistake {
@@ -42,30 +38,38 @@ fn in_file<T: Owned>(file: cli.File, parse: fn() -> T fails Mistake) -> T {
 }
 
 fn load<T: Owned>(file: cli.File, parse: fn(Str) -> T fails Mistake) -> T {
-  text = read_text(file)
+  text = io.read_text(file.path()) catch e { fail BadInput { message: "{e.unquoted()}" } }
   in_file(file, () => parse(text))
+}
+
+// A road's coordinates aren't checked until a log of fixes needs them.
+fn route_for(log_file: cli.File, road_file: cli.File, surveyed: Road) -> Frozen<Route> {
+  route = in_file(road_file, () => Route(surveyed)) else {
+    lack = "its fixes need rows with latitude and longitude in {road_file.text()}"
+    fail BadInput { message: "{log_file.text()}: {lack}" }
+  }
+
+  Frozen.of(route)
 }
 
 fn analyse(options: Options) -> Text {
   claim if not options.drop_spikes { Session.without_spikes never called }
 
-  road_text = read_text(options.road)
-  var sections = in_file(options.road, () => road.parse(road_text))
+  surveyed = load(options.road, text => road.parse(text))
   known_setups = load(options.setups, text => setups.parse(text))
-  var logbook = Logbook()
+  var logbook = Logbook(), known_route: Frozen<Route>? = none
   for file in options.logs {
     var log = load(file, text => logs.parse(text, known_setups))
     if not log.fixes.is_empty() {
-      // A road's coordinates aren't checked until a log needs them.
-      sections = in_file(options.road, () => road.parse(road_text, needs_places: true))
-      lack = "its fixes need rows with latitude and longitude in {options.road.text()}"
-      log.place_fixes(Route(sections) else fail BadInput { message: "{file.text()}: {lack}" })
+      route = known_route else route_for(file, options.road, surveyed)
+      log.place_fixes(route)
+      known_route = route
     }
 
     session = if options.drop_spikes {
-      Session.without_spikes(file.text(), log, sections, options.criteria)
+      Session.without_spikes(file.text(), log, surveyed.sections, options.criteria)
     } else {
-      Session(file.text(), log, sections, options.criteria)
+      Session(file.text(), log, surveyed.sections, options.criteria)
     }
 
     logbook.add(session) catch repeat {

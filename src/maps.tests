@@ -1,6 +1,7 @@
 // Flat maps of small parts of the globe, so that tests can draw roads and fixes in metres.
 import ./globe { Place }
-import ./road { Section }
+import ./road { Road }
+import ./route { Route }
 
 // A degree of any great circle, in metres.
 pub const degree = 111_194.926645
@@ -25,12 +26,16 @@ pub fn Origin.place(self, east: F64, north: F64) -> Place {
 // A row of a road: its section, its position, and its metres east and north of the origin.
 pub type RoadRow = (Str, F64, F64, F64)
 
-pub fn mapped_road(rows: [RoadRow], origin: Origin = equator) -> List<Section> {
+pub fn mapped_road(rows: [RoadRow], origin: Origin = equator) -> Road {
   var text = "section,position,latitude,longitude,elevation\n"
   for (section, position, east, north) in rows {
     (latitude, longitude) = origin.degrees(east, north)
     text.add("{section},{position},{latitude},{longitude},0\n")
   }
 
-  road.parse(text, needs_places: true)
+  road.parse(text)
+}
+
+pub fn route_along(mapped: Road) -> Frozen<Route> {
+  Frozen.of(Route(mapped) else panic("the road has coordinates"))
 }

@@ -1,6 +1,6 @@
 import ./channel { Seconds, Span }
 import ./coasts { Direction }
-import ./maps { mapped_road }
+import ./maps { mapped_road, route_along }
 
 // A coast that lasts for the given minute.
 fn coast(minute: Int, direction: Direction, high: F64 = 20.0, low: F64 = 14.0) -> Coast {
@@ -16,8 +16,10 @@ fn coast(minute: Int, direction: Direction, high: F64 = 20.0, low: F64 = 14.0) -
   }
 }
 
+const unmapped = Terms { criteria: Criteria {} }
+
 fn chosen(coasts: [Coast]) -> List<(Int, Int)> {
-  choose(coasts, [], Criteria {}).map(pair => (Int(pair.first), Int(pair.second))).sorted()
+  choose(coasts, unmapped).map(pair => (Int(pair.first), Int(pair.second))).sorted()
 }
 
 expect chosen([]).is_empty()
@@ -40,13 +42,13 @@ test "any one difference keeps two coasts apart, and is given as the reason" {
   )
   runs = [coast(0, :outbound), other]
   expect chosen(runs).is_empty()
-  expect nearest_miss(runs, each(0, 1), [], Criteria {}) == miss
+  expect nearest_miss(runs, each(0, 1), unmapped) == miss
 }
 
 test "a coast whose only partner is used says so" {
   runs = [coast(0, :outbound), coast(2, :inbound), coast(4, :outbound), coast(30, :inbound)]
   expect chosen(runs) == [(0, 1)]
-  expect nearest_miss(runs, 2, [], Criteria {}) == :partners_taken
+  expect nearest_miss(runs, 2, unmapped) == :partners_taken
 }
 
 test "coasts are paired right at the limits" {
@@ -82,13 +84,14 @@ test "when a run is cut in two, the larger part is paired" {
   expect chosen(runs) == [(0, 2)]
 }
 
-// It runs north for a kilometre, and then north-east.
-fn kinked_road() -> List<Section> {
-  mapped_road([
+// The road runs north for a kilometre, and then north-east.
+fn kinked(criteria: Criteria) -> Terms {
+  mapped = mapped_road([
     ("straight", 0.0, 0.0, 0.0),
     ("straight", 1000.0, 0.0, 1000.0),
     ("straight", 2000.0, 707.0, 1707.0),
   ])
+  Terms { criteria, route: route_along(mapped) }
 }
 
 fn Coast.up_to(self, high: F64) -> Coast { Coast { ..self, positions: Range { low: 0.0, high } } }
@@ -96,8 +99,8 @@ fn Coast.up_to(self, high: F64) -> Coast { Coast { ..self, positions: Range { lo
 test "a bend that either coast covers keeps them apart, unless it's allowed" {
   (out, back) = each((2000.0, 1000.0), (1000.0, 2000.0))
   runs = [coast(0, :outbound).up_to(out), coast(2, :inbound).up_to(back)]
-  expect choose(runs, kinked_road(), Criteria { max_bend: 44.99 }).is_empty()
-  expect choose(runs, kinked_road(), Criteria { max_bend: 45.01 }).size == 1
+  expect choose(runs, kinked(Criteria { max_bend: 44.99 })).is_empty()
+  expect choose(runs, kinked(Criteria { max_bend: 45.01 })).size == 1
 }
 
 test "a bend is a nearer miss than a long wait, and a partner that's taken is nearer still" {
@@ -107,10 +110,10 @@ test "a bend is a nearer miss than a long wait, and a partner that's taken is ne
     ([bent, late], :bend),
     ([bent, coast(4, :inbound), late], :partners_taken),
   )
-  expect nearest_miss([coast(0, :outbound)] + others, 0, kinked_road(), Criteria {}) == miss
+  expect nearest_miss([coast(0, :outbound)] + others, 0, kinked(Criteria {})) == miss
 }
 
 test "a coast passes over a neighbour that spans a bend, for one that doesn't" {
   runs = [coast(0, :outbound), coast(2, :inbound).up_to(2000.0), coast(4, :inbound, 15.5)]
-  expect choose(runs, kinked_road(), Criteria { max_bend: 0.0 }) == [Pair { first: 0, second: 2 }]
+  expect choose(runs, kinked(Criteria { max_bend: 0.0 })) == [Pair { first: 0, second: 2 }]
 }

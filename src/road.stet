@@ -2,8 +2,7 @@
 import ./globe { Arc, Coordinate, Place }
 import ./sheet { Mistake, Sheet }
 
-// `place` is none unless the road's coordinates were needed.
-pub data Mark { position: F64, elevation: F64, place: Place? }
+pub data Mark { position: F64, elevation: F64 }
 
 // A section runs from its first mark to its last, and the road is straight between marks.
 pub type Section { pub readonly name: Text, pub readonly marks: List<Mark> } where marks.size >= 2
@@ -46,17 +45,20 @@ pub fn Section.grade_between(self, a: F64, b: F64) -> F64 {
   (@elevation_at(b) - @elevation_at(a)) / (b - a)
 }
 
-fn Section.place_at(self, position: F64) -> Place {
-  piece = @piece_at(position)
-  (before, after) = (@marks[piece], @marks[piece + 1])
-  (some(from), some(to)) = (before.place, after.place) else panic("the road has coordinates")
-  if position == after.position { return to }
-  Arc(from, to).place_at((position - before.position) / (after.position - before.position))
+// A section as it lies on the ground, with a place for each of its marks.
+pub type Course { pub readonly section: Section, pub readonly places: List<Place> }
+  where places.size == section.marks.size
+
+fn Course.place_at(self, position: F64) -> Place {
+  piece = @section.piece_at(position)
+  (low, high) = (@section.marks[piece].position, @section.marks[piece + 1].position)
+  if position == high { return @places[piece + 1] }
+  Arc(@places[piece], @places[piece + 1]).place_at((position - low) / (high - low))
 }
 
 // Returns the degrees between the straight lines to and from the point halfway. They're rounded, so
-// that a straight road has no bend at all. The road's coordinates have to have been read.
-pub fn Section.bend_between(self, low: F64, high: F64) -> F64 {
+// that a straight road has no bend at all.
+pub fn Course.bend_between(self, low: F64, high: F64) -> F64 {
   middle = @place_at(low / 2.0 + high / 2.0)
   Arc(@place_at(low), middle).turn_into(Arc(middle, @place_at(high))).round_to(6)
 }
@@ -68,39 +70,50 @@ fn read_place(row: Sheet) -> Place {
   Place(latitude, longitude)
 }
 
-// Measures a row's position from the row before it in the file, whatever that one's section.
-fn measure_position(place: Place?, previous: Mark?) -> F64 {
-  before = previous else return 0.0
-  (some(from), some(to)) = (before.place, place) else panic("a road with no positions has places")
-  before.position + from.distance_to(to)
+// The places of a road's rows so far, by section. `last` is the latest row's, whatever its section,
+// and `length` is the distance to it from the first row, by way of all those between.
+type Trail { places: Map<Text, List<Place>> = Map(), last: Place? = none, length: F64 = 0.0 }
+
+fn Trail.add(edit self, place: Place, row: Sheet) {
+  edit own = @places.get_or_insert(row.name("section"), [])
+  if own.last() is some(before) and before.distance_to(place) == 0.0 {
+    fail row.mistake("the row is at the same place as its section's row before")
+  }
+
+  own.push(place)
+  if @last is some(before) { @length += before.distance_to(place) }
+  @last = place
 }
 
-fn read_marks(text: Str, needs_places: Bool) -> Map<Text, List<Mark>> {
+// For a road with no positions, which is measured along its rows.
+fn Trail.read_mark(edit self, row: Sheet) -> Mark {
+  (place, elevation) = (read_place(row), row.number("elevation"))
+  @add(place, row)
+  Mark { position: @length, elevation }
+}
+
+fn has_coordinates(rows: Sheet) -> Bool {
+  Coordinate.all.all(coordinate => rows.has(coordinate.name))
+}
+
+fn read_marks(text: Str) -> Map<Text, List<Mark>> {
   var rows = Sheet(text, ["section", "elevation"], optional: ["position"])
   has_positions = rows.has("position")
-  has_places = Coordinate.all.all(coordinate => rows.has(coordinate.name))
-  if not has_positions and not has_places {
+  if not has_positions and not has_coordinates(rows) {
     message = "the first row has no column named position, nor both latitude and longitude"
     fail Mistake { line: none, message }
   }
 
-  reads_places = has_places and (needs_places or not has_positions)
-  var surveys = Map<Text, List<Mark>>(), previous: Mark? = none
+  var surveys = Map<Text, List<Mark>>(), trail = Trail {}
   while rows.next() {
-    place: Place? = if reads_places { read_place(rows) } else { none }
-    position = if has_positions {
-      rows.number("position")
+    mark = if has_positions {
+      Mark { position: rows.number("position"), elevation: rows.number("elevation") }
     } else {
-      measure_position(place, previous)
+      trail.read_mark(rows)
     }
 
-    mark = Mark { position, elevation: rows.number("elevation"), place }
     edit marks = surveys.get_or_insert(rows.name("section"), [])
     if marks.last() is some(last) {
-      if (last.place, place) is (some(from), some(to)) and from.distance_to(to) == 0.0 {
-        fail rows.mistake("the row is at the same place as its section's row before")
-      }
-
       if mark.position <= last.position { fail rows.mistake("a section's positions have to rise") }
       if (mark.elevation - last.elevation).abs() >= mark.position - last.position {
         fail rows.mistake("the elevation changes by as much as the position, or more")
@@ -108,20 +121,22 @@ fn read_marks(text: Str, needs_places: Bool) -> Map<Text, List<Mark>> {
     }
 
     marks.push(mark)
-    previous = mark
   }
 
   surveys
 }
 
-// Returns the sections in order along the road. They may touch, but not overlap. A road that has
-// positions has its coordinates read, and checked, only if `needs_places` is set.
-pub fn parse(text: Str, needs_places: Bool = false) -> List<Section> {
+// The sections are in order along the road. They may touch, but not overlap.
+pub type Road { pub readonly sections: List<Section>, text: Text }
+
+// A road that has positions doesn't have its coordinates read, or checked, until `courses` is
+// called.
+pub fn parse(text: Str) -> Road {
   // Coasts name their section, so a name has to mean one piece of road.
-  claim if succeeds { result.all_distinct(section => section.name) }
+  claim if succeeds { result.sections.all_distinct(section => section.name) }
 
   var sections = List<Section>()
-  for name, marks in read_marks(text, needs_places) {
+  for name, marks in read_marks(text) {
     if marks.size < 2 {
       fail Mistake { line: none, message: "the section \"{name}\" needs at least two rows" }
     }
@@ -138,5 +153,14 @@ pub fn parse(text: Str, needs_places: Bool = false) -> List<Section> {
     }
   }
 
-  sections
+  Road { sections, text }
+}
+
+// Returns each section's course, in the same order, or none if the road has no coordinates.
+pub fn Road.courses(self) -> List<Course>? {
+  var rows = Sheet(@text, ["section"]), trail = Trail {}
+  if not has_coordinates(rows) { return none }
+  while rows.next() { trail.add(read_place(rows), rows) }
+
+  @sections.map(section => Course { section, places: trail.places[section.name] })
 }

@@ -3,14 +3,14 @@ import ./maps { mapped_road }
 const header = "section,position,elevation\n"
 
 test "sections are put in order, and may touch" {
-  sections = parse(header + "far,500,0\nfar,900,0\nnear,0,0\nnear,500,0\n")
+  sections = parse(header + "far,500,0\nfar,900,0\nnear,0,0\nnear,500,0\n").sections
   expect sections.map(section => section.name) == ["near", "far"]
   expect sections[0].contains(0.0) and sections[0].contains(500.0)
   expect not sections[0].contains(-0.1) and not sections[0].contains(500.1)
 }
 
 test "the grade between two positions follows the marks between them" {
-  hill = parse(header + "hill,0,10\nhill,100,11\nhill,300,7\n")[0]
+  hill = parse(header + "hill,0,10\nhill,100,11\nhill,300,7\n").sections[0]
   expect hill.grade_between(0.0, each(0.0, 50.0, 99.9)) == 0.01
   expect hill.grade_between(300.0, each(100.0, 200.0, 300.0)) == -0.02
   expect hill.grade_between(50.0, 150.0) == -0.005
@@ -43,7 +43,7 @@ const by_place = "section,latitude,longitude,elevation\n"
 
 test "without positions, each row adds its distance from the row before, even across sections" {
   rows = "a,0,0,0\na,0.001,0,0\na,0.001,0.002,0\nb,0.002,0.002,0\nb,0.003,0.002,0\n"
-  sections = parse(by_place + rows + "c,0.003,0.002,0\nc,0.002,0.002,0\n")
+  sections = parse(by_place + rows + "c,0.003,0.002,0\nc,0.002,0.002,0\n").sections
   expect sections.map(section => section.marks.map(mark => mark.position.to_fixed(1)).join(" "))
     == ["0.0 111.2 333.6", "444.8 556.0", "556.0 667.2"]
 }
@@ -55,7 +55,7 @@ test "a road with positions uses them, whatever its coordinates are" {
     ("latitude,Longitude (deg)", "south,2"),
   )
   text = "section,position,elevation,{columns}\na,5,0,{cells}\na,50,1,{cells}\n"
-  expect parse(text) == parse(header + "a,5,0\na,50,1\n")
+  expect parse(text).sections == parse(header + "a,5,0\na,50,1\n").sections
 }
 
 test "a bad row of coordinates is refused with its line" {
@@ -101,15 +101,19 @@ test "a road with positions has its coordinates checked when they're needed" {
     ("1e-200,2", "the row is at the same place as its section's row before"),
   )
   text = "section,position,elevation,latitude,longitude\na,0,0,0,2\na,50,0,{cells}\n"
-  expect parse(text, needs_places: true) fails Mistake { line: 3, message }
+  expect parse(text).courses() fails Mistake { line: 3, message }
 }
 
 type Metres = Int where -500 <= it <= 500
 type Percent = Int where 0 <= it <= 100
 
+fn course_of(road: Road) -> Course { (road.courses() else panic("the road has coordinates"))[0] }
+
 // Rows are 100 apart by position, whatever they are on the ground. Each is metres east and north.
-fn section_through(rows: [(F64, F64)]) -> Section {
-  mapped_road(List.filled_by(rows.size, i => ("a"[..], 100.0 * F64(i), rows[i].0, rows[i].1)))[0]
+fn course_through(rows: [(F64, F64)]) -> Course {
+  course_of(
+    mapped_road(List.filled_by(rows.size, i => ("a"[..], 100.0 * F64(i), rows[i].0, rows[i].1)))
+  )
 }
 
 fn plain_point(rows: [(F64, F64)], position: F64) -> (F64, F64) {
@@ -128,18 +132,18 @@ test "a bend is the change of bearing on a flat map, between any two positions" 
   [a, b, c] = [low, (low + high) / 2.0, high].map(position => plain_point(rows, position))
     else panic("there are three")
   turn = (c.0 - b.0).atan2(c.1 - b.1) - (b.0 - a.0).atan2(b.1 - a.1)
-  expect section_through(rows).bend_between(low, high).is_near(turn.abs().to_degrees(), 0.0001)
+  expect course_through(rows).bend_between(low, high).is_near(turn.abs().to_degrees(), 0.0001)
 }
 
 test "a straight road has no bend at all, wherever it is" {
   rows = each("a,-34.9,138.6,0\na,-34.89,138.61,0", "a,64,179.99,0\na,64.01,-179.99,0")
-  section = parse("section,latitude,longitude,elevation\n{rows}")[0]
-  expect section.bend_between(F64(each(0..10)) * 31.7, F64(each(10..20)) * 33.1) == 0.0
+  course = course_of(parse(by_place + rows))
+  expect course.bend_between(F64(each(0..10)) * 31.7, F64(each(10..20)) * 33.1) == 0.0
 }
 
 test "a road that comes back to where it was bends by 180 degrees, and no more" {
   lap = [(0.0, 0.0), (0.0, 90.0), (70.0, 50.0), (0.0, 0.0)]
   (rows, end) =
     each((lap[..] + [], 300.0), (lap[..] + [(0.0, 90.0), (0.0, 180.0), (0.0, 270.0)], 600.0))
-  expect section_through(rows).bend_between(0.0, end) == 180.0
+  expect course_through(rows).bend_between(0.0, end) == 180.0
 }

@@ -1,7 +1,7 @@
 // The road's line on the ground, and where a logger's fixes fall on it.
 import ./channel { Finite }
 import ./globe { Arc, Place }
-import ./road { Section }
+import ./road { Course, Road }
 
 // m. Distances that differ by less than this are a tie, which rounding would otherwise decide.
 const tie_margin = 1e-6
@@ -19,7 +19,7 @@ data Piece { arc: Arc, section: Size, low: F64, high: F64, is_first: Bool, is_la
 data Cluster { pieces: List<Piece>, centre: Place, reach: F64 }
 
 // The pieces are in order of position, and then of section.
-pub type Route { clusters: List<Cluster> }
+pub type Route { pub readonly courses: List<Course>, clusters: List<Cluster> }
 
 // A fix, and its nearest point on the road.
 pub data Placement {
@@ -40,25 +40,26 @@ fn Cluster.new(pieces: [Piece]) -> Cluster {
   Cluster { pieces, centre, reach }
 }
 
-// Returns none if the sections have no coordinates, or there are no sections.
-pub fn Route.new(sections: [Section]) -> Route? {
+// Returns none if the road has no coordinates, or no sections. Fails if its coordinates are bad.
+pub fn Route.new(road: Road) -> Route? {
+  courses = try road.courses()
   var pieces = List<Piece>()
-  for index, section in sections {
-    for i in 1..section.marks.size {
-      (before, after) = (section.marks[i - 1], section.marks[i])
+  for index, course in courses {
+    marks = course.section.marks
+    for i in 1..marks.size {
       pieces.push(Piece {
-        arc: Arc(try before.place, try after.place),
+        arc: Arc(course.places[i - 1], course.places[i]),
         section: index,
-        low: before.position,
-        high: after.position,
+        low: marks[i - 1].position,
+        high: marks[i].position,
         is_first: i == 1,
-        is_last: i == section.marks.size - 1,
+        is_last: i == marks.size - 1,
       })
     }
   }
 
   if pieces.is_empty() { return none }
-  Route { clusters: pieces.chunks(cluster_size).map(chunk => Cluster(chunk)) }
+  Route { courses, clusters: pieces.chunks(cluster_size).map(chunk => Cluster(chunk)) }
 }
 
 fn Piece.chord_to(self, fix: Place) -> F64 { fix.chord_to(@arc.nearest_to(fix)) }

@@ -1,15 +1,11 @@
 import random
-import ./maps { Origin, RoadRow, degree, mapped_road }
+import ./maps { Origin, RoadRow, degree, mapped_road, route_along }
 
 const origins = [
   Origin { latitude: 0.0, longitude: 0.0 },
   Origin { latitude: -34.9, longitude: 138.6 },
   Origin { latitude: 64.0, longitude: 179.9995 },
 ]
-
-fn route_along(sections: [Section]) -> Route {
-  Route(sections) else panic("the road has coordinates")
-}
 
 // Returns the section, the position, the offset and whether it's beyond, to the nearest 10 cm.
 fn Origin.describe(self, rows: [RoadRow], east: F64, north: F64) -> Text {
@@ -68,7 +64,7 @@ test "no road runs from one section to the next" {
   expect origin.describe(rows, 0.0, 151.0) == "1 at 200.0, off by 49.0, beyond"
 }
 
-fn route_of(rows: Str) -> Route {
+fn route_of(rows: Str) -> Frozen<Route> {
   route_along(road.parse("section,latitude,longitude,elevation\n" + rows))
 }
 
@@ -92,7 +88,7 @@ test "any fix has a place on any road, however far apart they are" (
 
 test "a road with no coordinates, or no rows, has no route" {
   text = each("section,position,elevation\na,0,0\na,9,0", "section,latitude,longitude,elevation\n")
-  expect Route(road.parse(text, needs_places: true)) is none
+  expect Route(road.parse(text)) is none
 }
 
 // A plain version of placing a fix, which tries every piece on a flat map. Returns the offset, the

@@ -1,6 +1,7 @@
 import ./channel { Seconds }
 import ./fixtures { Draft, Row, flat_road }
 import ./maps { degree, equator, mapped_road }
+import ./road { Road }
 
 const rolling = State.rolling("plain", 0)
 
@@ -79,7 +80,7 @@ test "no segment rolls through a change of setup" {
 }
 
 test "no segment rolls from one section into another, or off the survey" {
-  sections = road.parse("section,position,elevation\na,0,0\na,300,0\nb,300,0\nb,825,0")
+  sections = road.parse("section,position,elevation\na,0,0\na,300,0\nb,300,0\nb,825,0").sections
   expect split(Draft().log(), sections, Criteria {}) == [
     segment(0, 10, rolling),
     segment(10, 10.5, :blocked(:off_section)),
@@ -195,11 +196,11 @@ test "a stuck speed is given before a tap" {
     == [segment(25, 30.2, :blocked(:stuck_speed)), segment(30.2, 31, :blocked(:unread_tap))]
 }
 
-fn segments_on(sections: [Section], draft: Draft, max_offset: F64 = 15.0) -> List<Segment> {
-  split(draft.log_on(sections), sections, Criteria { max_offset })
+fn segments_on(mapped: Road, draft: Draft, max_offset: F64 = 15.0) -> List<Segment> {
+  split(draft.log_on(mapped), mapped.sections, Criteria { max_offset })
 }
 
-fn north_road() -> List<Section> {
+fn north_road() -> Road {
   mapped_road([("a", 0.0, 0.0, 0.0), ("a", 2000.0, 0.0, 2000.0)])
 }
 
@@ -220,13 +221,13 @@ test "a bad fix between two speed readings is seen, though good ones are on eith
 }
 
 test "fixes on different sections block all the time between them" {
-  sections = mapped_road([
+  mapped = mapped_road([
     ("a", 0.0, 0.0, 0.0),
     ("a", 300.0, 0.0, 300.0),
     ("b", 300.0, 0.0, 300.0),
     ("b", 1110.0, 0.0, 1110.0),
   ])
-  expect segments_on(sections, Draft().with_fixes()) == [
+  expect segments_on(mapped, Draft().with_fixes()) == [
     segment(0, 10, rolling),
     segment(10, 11, :blocked(:off_section)),
     segment(11, 59, :rolling("plain", 1)),
@@ -235,7 +236,7 @@ test "fixes on different sections block all the time between them" {
 }
 
 test "a coast is on its fixes' section, though another ends at the same position" {
-  sections = mapped_road([
+  mapped = mapped_road([
     ("a", 0.0, 500.0, 0.0),
     ("a", 100.0, 500.0, 100.0),
     ("b", 100.0, 0.0, 100.0),
@@ -243,20 +244,20 @@ test "a coast is on its fixes' section, though another ends at the same position
   ])
   var draft = Draft().with_fixes()
   draft.set_fix(0.5, 0.0, 100.0)
-  expect segments_on(sections, draft) == [segment(0, 60, :rolling("plain", 1))]
+  expect segments_on(mapped, draft) == [segment(0, 60, :rolling("plain", 1))]
 }
 
 test "a change in position is a jump only if the fixes' distance and offsets can't explain it" {
   // The road's positions gain 30.5 m on the ground between the fixes at 30 and 31 s.
-  sections = mapped_road([
+  mapped = mapped_road([
     ("a", 0.0, 0.0, 0.0),
     ("a", 660.0, 0.0, 660.0),
     ("a", 691.5, 0.0, 661.0),
     ("a", 2030.5, 0.0, 2000.0),
   ])
   draft = Draft().with_fixes()
-  expect segments_on(sections, draft, max_offset: 15.24) == blocked_between(30, 31, :position_jump)
-  expect segments_on(sections, draft, max_offset: 15.26) == [segment(0, 60, rolling)]
+  expect segments_on(mapped, draft, max_offset: 15.24) == blocked_between(30, 31, :position_jump)
+  expect segments_on(mapped, draft, max_offset: 15.26) == [segment(0, 60, rolling)]
 }
 
 // A plain version of the rules in README.md and NOTES.md, which works on a draft's own rows.
@@ -294,7 +295,7 @@ fn new_values(rows: [Row], channel: Str) -> List<Row> {
 }
 
 // This road runs north. Its positions gain 99 m on the ground after the first kilometre.
-fn stretched_road() -> List<Section> {
+fn stretched_road() -> Road {
   mapped_road([
     ("a", 0.0, 0.0, 0.0),
     ("a", 1000.0, 0.0, 1000.0),

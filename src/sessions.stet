@@ -5,7 +5,7 @@ import ./coasts { Coast, Stretch }
 import ./criteria { StrictCriteria }
 import ./logs { TestLog, has_setup }
 import ./pairs {
-  Miss, Pair, are_allowed, are_disjoint, are_opposite_runs, leave_no_match, span_no_bend,
+  Miss, Pair, Terms, are_allowed, are_disjoint, are_opposite_runs, leave_no_match, span_no_bend,
 }
 import ./road { Section }
 import ./spikes
@@ -35,9 +35,12 @@ pub type Session {
       and are_opposite_runs(@coasts[pair.first], @coasts[pair.second])
   }
 
-// Returns the sections whose bends count. A log of positions doesn't go by the road's coordinates.
-fn mapped(log: TestLog, sections: [Section]) -> [Section] {
-  if log.fixes.is_empty() { sections[..0] } else { sections }
+// In a log of fixes, no pair spans a bend.
+spec fn Session.spans_no_bend(self, log: TestLog, max_bend: F64) -> Bool {
+  log.fixes.is_empty() or every pair in @pairs {
+    log.route is some(route)
+      and span_no_bend(@coasts[pair.first], @coasts[pair.second], route, max_bend)
+  }
 }
 
 // If spikes were looked for, `log` is what's left, and `as_read` is the whole.
@@ -55,13 +58,9 @@ pub fn Session.new(
 
   claim identical(result.stretches, coasts.find(log, sections, criteria))
   claim every coast in result.coasts { coast.is_true_to(log, sections, criteria) }
-  claim are_allowed(result.pairs, result.coasts, mapped(log, sections), criteria)
-  claim leave_no_match(result.pairs, result.coasts, mapped(log, sections), criteria)
-
-  // No pair in a log of fixes spans a bend, whatever `mapped` does.
-  claim log.fixes.is_empty() or every pair in result.pairs {
-    span_no_bend(result.coasts[pair.first], result.coasts[pair.second], sections, criteria)
-  }
+  claim are_allowed(result.pairs, result.coasts, Terms { criteria, route: log.route })
+  claim leave_no_match(result.pairs, result.coasts, Terms { criteria, route: log.route })
+  claim result.spans_no_bend(log, criteria.max_bend)
 
   // The harm, said of the log and not of the coasts' fields: a pair's coasts never have different
   // setups, or go the same way, or miss each other on the road.
@@ -74,11 +73,12 @@ pub fn Session.new(
 
   stretches = coasts.find(log, sections, criteria)
   accepted = coasts.accepted(stretches)
-  chosen = pairs.choose(accepted, mapped(log, sections), criteria).sorted_by(pair => pair.first)
+  terms = Terms { criteria, route: log.route }
+  chosen = pairs.choose(accepted, terms).sorted_by(pair => pair.first)
   var misses = Map<Size, Miss>()
   for coast in 0..accepted.size {
     if chosen.any(pair => pair.has(coast)) { continue }
-    misses[coast] = pairs.nearest_miss(accepted, coast, mapped(log, sections), criteria)
+    misses[coast] = pairs.nearest_miss(accepted, coast, terms)
   }
 
   Session {
@@ -102,11 +102,9 @@ pub fn Session.without_spikes(
     result.stretches,
     coasts.find(spikes.drop(log, sections, criteria), sections, criteria),
   )
-  claim are_allowed(result.pairs, result.coasts, mapped(log, sections), criteria)
-  claim leave_no_match(result.pairs, result.coasts, mapped(log, sections), criteria)
-  claim log.fixes.is_empty() or every pair in result.pairs {
-    span_no_bend(result.coasts[pair.first], result.coasts[pair.second], sections, criteria)
-  }
+  claim are_allowed(result.pairs, result.coasts, Terms { criteria, route: log.route })
+  claim leave_no_match(result.pairs, result.coasts, Terms { criteria, route: log.route })
+  claim result.spans_no_bend(log, criteria.max_bend)
 
   // The harm: whatever was dropped, no reading taken during a coast showed power or braking.
   claim every coast in result.coasts {

@@ -147,6 +147,7 @@ pub fn drop(log: TestLog, sections: [Section], criteria: Criteria) -> TestLog {
 
   claim identical(result.position, log.position) and identical(result.fittings, log.fittings)
   claim identical(result.fixes, log.fixes) and identical(result.placements, log.placements)
+  claim identical(result.route, log.route)
 
   // The harm, said of the log as it was read: no coast has any power or braking.
   claim every stretch in coasts.find(result, sections, criteria) {
