@@ -212,6 +212,7 @@ fn trace_coast(log: TestLog, span: Span, setup: Str, section: Section) -> Coast 
   }
 
   var points = List<Point>(), speeds = Range { low: readings[0].value, high: readings[0].value }
+  points.reserve(readings.size)
   for i, reading in readings {
     invariant points.size == i
     invariant every k in 0..i {

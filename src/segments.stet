@@ -173,6 +173,12 @@ pub spec fn is_sound(
 }
 
 fn section_during(log: TestLog, step: Span, sections: [Section]) -> Size? {
+  claim if result is none and log.speed.reads_at(step.from) and log.speed.reads_at(step.to) {
+    every index, section in sections {
+      not (stays_on(log, step, section) and has_fixes_on(log, step, index))
+    }
+  }
+
   from = try log.position.value_at(step.from)
   to = try log.position.value_at(step.to)
   for index, section in sections {
@@ -225,8 +231,8 @@ fn outruns_any_car(log: TestLog, step: Span, criteria: Criteria) -> Bool {
   }
 }
 
-fn is_too_slow(log: TestLog, step: Span, criteria: Criteria) -> Bool {
-  log.speed.around(step).any(reading => reading.value < criteria.min_speed)
+fn is_too_slow(speeds: [Reading], criteria: Criteria) -> Bool {
+  speeds.any(reading => reading.value < criteria.min_speed)
 }
 
 pub fn is_speed_jump(before: Reading, after: Reading, criteria: Criteria) -> Bool {
@@ -234,10 +240,9 @@ pub fn is_speed_jump(before: Reading, after: Reading, criteria: Criteria) -> Boo
   (after.value - before.value).abs() > criteria.speed_noise + max_coasting_acceleration * elapsed
 }
 
-fn has_speed_jump(log: TestLog, step: Span, criteria: Criteria) -> Bool {
-  readings = log.speed.around(step)
-  for i in 1..readings.size {
-    if is_speed_jump(readings[i - 1], readings[i], criteria) { return true }
+fn has_speed_jump(speeds: [Reading], criteria: Criteria) -> Bool {
+  for i in 1..speeds.size {
+    if is_speed_jump(speeds[i - 1], speeds[i], criteria) { return true }
   }
 
   false
@@ -256,12 +261,13 @@ fn judge(log: TestLog, taps: Taps, step: Span, sections: [Section], criteria: Cr
   if not log.power.stays_within(step, criteria.power_noise) { return :blocked(:motor_power) }
   if not log.brake.stays_within(step, 0.0) { return :blocked(:braking) }
   if not log.steering.stays_within(step, criteria.max_steering) { return :blocked(:turning) }
-  if is_too_slow(log, step, criteria) { return :blocked(:too_slow) }
+  speeds = log.speed.around(step)
+  if is_too_slow(speeds, criteria) { return :blocked(:too_slow) }
   if is_off_road(log, step, criteria) { return :blocked(:off_road) }
   section = section_during(log, step, sections) else return :blocked(:off_section)
   if outruns_its_fixes(log, step, criteria) { return :blocked(:position_jump) }
   if outruns_any_car(log, step, criteria) { return :blocked(:position_jump) }
-  if has_speed_jump(log, step, criteria) { return :blocked(:speed_jump) }
+  if has_speed_jump(speeds, criteria) { return :blocked(:speed_jump) }
   if not log.position.keeps_changing(step, criteria.max_gap) { return :blocked(:stuck_position) }
   if not log.speed.keeps_changing(step, criteria.max_hold) { return :blocked(:stuck_speed) }
   if taps.spoil(log, step) { return :blocked(:unread_tap) }
