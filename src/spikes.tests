@@ -94,7 +94,7 @@ test "a pedal's spike stays if it's in a coast that putting back another has mad
   expect coast_times(cleaned(draft)) == [(0, 34), (36, 47.5), (48.5, 60)]
 }
 
-// A plain version of the rules in NOTES.md, which works on a draft's own rows.
+// A plain version of the rules in README.md and NOTES.md, which works on a draft's own rows.
 
 fn is_plain_jump(a: Row, b: Row) -> Bool {
   (a.number() - b.number()).abs() > 0.5 + 1.5 * F64(b.time - a.time)
