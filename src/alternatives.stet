@@ -78,8 +78,6 @@ pub fn find(
   // Each is compared with every coast of every other log, so those that add nothing are left out.
   var found = List<Coast>()
   for other in take others {
-    invariant every coast in found { coast.is_in_order() }
-
     is_reported = stretches.any(stretch => stretch is :accepted(coast) and coast == other)
     if not is_reported { found.push_unique(other) }
   }

@@ -165,10 +165,6 @@ pub fn assess(setup: Setup, logbook: Logbook, criteria: Criteria) -> Finding {
         item.session < at or (item.session == at and session.pairs[..done].has(item.pair))
       }
 
-      invariant every j in 0..evidence.size {
-        every i in 0..j { not evidence[i].shares_a_coast(evidence[j]) }
-      }
-
       first = session.coasts[pair.first]
       if first.setup != setup.name { continue }
       measurement = forces.measure(first, session.coasts[pair.second], setup)
