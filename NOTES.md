@@ -23,7 +23,8 @@
 
    That also goes for the coasts that a log would have without `--max-hold`, without the limits on
    taps and leaps, without `--drop-spikes`, or without several of those, and for a coast with its
-   dropped speeds put back.
+   dropped speeds put back. A log of fixes that was converted to positions by hand isn't a copy in
+   this sense.
 7. A setup's estimate rests on its own pairs alone, and one with too little evidence gets none. It
    never comes from fewer than `--min-pairs` runs each way.
 8. A hill or a steady wind doesn't pass for the car's own resistance. So no estimate rests on a pair
